@@ -1,0 +1,60 @@
+// The five singers at one moment, with what lies between them and what the player has decided.
+import ../music/part { Part }
+import ../music/pitch { Range }
+import ../music/style { Style }
+import ./singer { Singer, Year, first_year }
+
+// A singer is known by their seat, which says what they sang when the group began.
+pub type Seat = Int where 0 <= it < 5
+
+pub const seats: List<Seat> = [0, 1, 2, 3, 4]
+
+pub type Feeling = rivals | civil | friends
+
+// `since` finishes the sentence "They've been friends since …".
+pub data Bond { feeling: Feeling = :civil, since: Text = "" }
+
+pub type Credit = unsettled | shared | sole(Seat)
+
+// `bonds` has a place for each pair of seats. `soloist` has been promised the bridge.
+pub data Group {
+  name: Text,
+  singers: [Singer; 5],
+  bonds: [Bond; 25] = [Bond {}; 25],
+  year: Year = first_year,
+  lead: Seat = 0,
+  soloist: Seat? = none,
+  credit: Credit = :unsettled,
+  style: Style = :doo_wop,
+}
+
+fn pair_index(a: Seat, b: Seat) -> Int { min(a, b) * 5 + max(a, b) }
+
+pub fn Group.bond(self, a: Seat, b: Seat) -> read Bond { @bonds[pair_index(a, b)] }
+
+pub fn Group.feeling(self, a: Seat, b: Seat) -> Feeling {
+  if a == b { :civil } else { @bonds[pair_index(a, b)].feeling }
+}
+
+pub fn Group.set_bond(edit self, a: Seat, b: Seat, feeling: Feeling, since: Str) {
+  if @feeling(a, b) != feeling { @bonds[pair_index(a, b)] = Bond { feeling, since } }
+}
+
+pub fn Group.name_of(self, seat: Seat) -> Text { @singers[seat].name }
+
+pub fn Group.range(self, seat: Seat) -> Range { @singers[seat].range_in(@year) }
+
+pub fn Group.is_present(self, seat: Seat) -> Bool { @singers[seat].is_present() }
+
+pub fn Group.present(self) -> List<Seat> { seats.filter(seat => @is_present(seat)) }
+
+// Whose part this is. The top line is the player's to give, and the others stay with their seats.
+pub fn Group.owner(self, part: Part) -> Seat {
+  match part {
+    :lead => @lead
+    :high => 1
+    :middle => 2
+    :low => 3
+    :bass => 4
+  }
+}
