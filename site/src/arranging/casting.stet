@@ -1,0 +1,156 @@
+// Decides who sings which part in one line of the song, and who covers for whom.
+import ../music/part { Part, register }
+import ../music/pitch { Range }
+import ../people/group { Group, Seat, seats }
+
+// A singer can manage a part if they share this many semitones with its register.
+const least_reach = 9
+
+// The notes of a part that a singer has this year.
+pub fn reach(group: Group, seat: Seat, part: Part) -> Range? {
+  group.range(seat).shared_with(register(part))
+}
+
+fn reach_width(group: Group, seat: Seat, part: Part) -> Int {
+  reach(group, seat, part)?.width() else 0
+}
+
+pub fn can_sing(group: Group, seat: Seat, part: Part) -> Bool {
+  group.is_present(seat) and reach_width(group, seat, part) >= least_reach
+}
+
+// Nobody helps a rival out, and someone who's sulking helps nobody. But the ambitious will take the
+// top line from anyone.
+pub fn is_willing(group: Group, seat: Seat, part: Part) -> Bool {
+  singer = group.singers[seat]
+  if seat == group.owner(part) or (part == :lead and singer.is_ambitious()) { return true }
+  not singer.is_sulking() and group.feeling(seat, group.owner(part)) != :rivals
+}
+
+pub fn would_sing(group: Group, seat: Seat, part: Part) -> Bool {
+  can_sing(group, seat, part) and is_willing(group, seat, part)
+}
+
+// A friend of the part's owner comes before anyone else, and then whoever has more of its notes.
+fn fitness(group: Group, seat: Seat, part: Part) -> Int {
+  friendship = if group.feeling(seat, group.owner(part)) == :friends { 100 } else { 0 }
+  friendship + reach_width(group, seat, part)
+}
+
+// Returns the best of those who are available, able and willing.
+fn best_cover(group: Group, part: Part, is_available: pure fn(Seat) -> Bool) -> Seat? {
+  claim if result is some(chosen) { is_available(chosen) and would_sing(group, chosen, part) }
+  claim every seat: Seat {
+    if is_available(seat) and would_sing(group, seat, part) {
+      result is some(chosen) and fitness(group, chosen, part) >= fitness(group, seat, part)
+    }
+  }
+
+  seats
+    .filter(seat => is_available(seat) and would_sing(group, seat, part))
+    .max_by(seat => fitness(group, seat, part))
+}
+
+// Who sings the top line: the player's choice, or a cover if they've gone.
+pub fn leader(group: Group) -> Seat? {
+  claim if group.is_present(group.lead) { result == group.lead }
+  claim if result is some(seat) { group.is_present(seat) and is_willing(group, seat, :lead) }
+  claim if result is none {
+    every seat: Seat { not would_sing(group, seat, :lead) }
+  }
+
+  if group.is_present(group.lead) { group.lead } else { best_cover(group, :lead, _ => true) }
+}
+
+// Each seat has one part or none, so nobody can be given two.
+pub type Casting { pub readonly parts: [Part?; 5] }
+  // And no part is given twice.
+  claim every a: Seat {
+    every b: Seat { a == b or @parts[a] is none or @parts[a] != @parts[b] }
+  }
+
+pub fn Casting.is_vacant(self, part: Part) -> Bool { not @parts.has(part) }
+
+pub fn Casting.singer_of(self, part: Part) -> Seat? {
+  seats.first_where(seat => @parts[seat] == part)
+}
+
+// `front` sings the melody, and `featured` is the part that has this line's answer.
+pub fn cast(group: Group, front: Seat?, featured: Part?) -> Casting {
+  claim every seat: Seat { (result.parts[seat] == Part.lead) == (front == seat) }
+
+  // A backing part only goes to someone who's there, who has its notes and who's willing.
+  claim every seat: Seat {
+    if result.parts[seat] is some(part) and part != :lead { would_sing(group, seat, part) }
+  }
+
+  // No part stays empty while such a singer stands idle.
+  claim every part: Part {
+    if part != :lead and result.is_vacant(part) {
+      every seat: Seat {
+        if result.parts[seat] is none { not would_sing(group, seat, part) }
+      }
+    }
+  }
+
+  // Nobody who can still sing their own backing part loses it and is left with nothing.
+  claim every part: Part {
+    if part != :lead and can_sing(group, group.owner(part), part) {
+      result.parts[group.owner(part)] is not none
+    }
+  }
+
+  var casting = Casting {
+    parts: [
+      if front == 0 { :lead } else { none },
+      usual_part(group, front, :high),
+      usual_part(group, front, :middle),
+      usual_part(group, front, :low),
+      usual_part(group, front, :bass),
+    ],
+  }
+
+  // Whoever moves to one of the first two leaves a gap, so the harmonies are filled afterward.
+  if featured is some(part) and part != :lead { casting.fill_or_borrow(group, part, featured) }
+  casting.fill_or_borrow(group, :bass, featured)
+  casting.fill(group, :middle)
+  casting.fill(group, :high)
+  casting.fill(group, :low)
+  casting
+}
+
+fn usual_part(group: Group, front: Seat?, part: Part) -> Part? {
+  owner = group.owner(part)
+  if front == owner { :lead } else if can_sing(group, owner, part) { part } else { none }
+}
+
+// The song can do without an inner harmony more easily than without these.
+fn is_essential(part: Part, featured: Part?) -> Bool {
+  part == :lead or part == :bass or part == featured
+}
+
+// Gives a vacant part to someone who's idle.
+fn Casting.fill(edit self, group: Group, part: Part) {
+  claim every seat: Seat {
+    @parts[seat] == old @parts[seat]
+      or (old @parts[seat] is none and @parts[seat] == part and would_sing(group, seat, part))
+  }
+
+  claim if @is_vacant(part) {
+    every seat: Seat {
+      if @parts[seat] is none { not would_sing(group, seat, part) }
+    }
+  }
+
+  if not @is_vacant(part) { return }
+  if best_cover(group, part, seat => @parts[seat] is none) is some(seat) { @parts[seat] = part }
+}
+
+// If nobody's idle, takes a singer from a part that isn't essential.
+fn Casting.fill_or_borrow(edit self, group: Group, part: Part, featured: Part?) {
+  @fill(group, part)
+  if not @is_vacant(part) { return }
+  cover =
+    best_cover(group, part, seat => @parts[seat] is some(own) and not is_essential(own, featured))
+  if cover is some(seat) { @parts[seat] = part }
+}
