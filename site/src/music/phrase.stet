@@ -63,3 +63,10 @@ pub fn Phrase.transposed(self, range: Range, shift: Int) -> Phrase {
 pub fn Phrase.note_at(self, tick: Int) -> Note? {
   @notes.first_where(note => note.is_sounding(tick))
 }
+
+// Sings whichever pitch of the range costs least.
+pub fn Phrase.sing_best(edit self, start: Int, end: Int, syllable: Syllable, cost: fn(Int) -> Int) {
+  claim @range == old @range
+
+  @sing(Note { start, end, pitch: @range.best(cost), syllable })
+}
