@@ -1,15 +1,22 @@
 // Arranges the song for the group as it is now. Everything that's heard or drawn comes from here.
-import ../music/part { Part }
+import ../music/part { Part, backing_parts }
 import ../music/phrase { Note, Phrase, is_transposed, line_ticks }
 import ../music/song { Line, Song }
 import ../music/style { Style }
-import ../people/group { Group, Seat }
+import ../people/group { Group, Seat, by_seat }
 import ./backing { Setting }
 import ./casting { Casting, cast, leader }
 import ./front { Front, choose_tonic, front_of }
+import ./manner { Manner, adds_flourish, manner_of }
 
 // Each seat has one phrase, which is empty if that singer has no part.
-pub data SungLine { front: Front?, casting: Casting, phrases: [Phrase; 5] }
+pub data SungLine {
+  front: Front?,
+  casting: Casting,
+  phrases: [Phrase; 5],
+  manners: [Manner; 5],
+  has_flourish: [Bool; 5],
+}
 
 pub type Arrangement {
   pub readonly tonic: Int,
@@ -71,33 +78,58 @@ fn arrange_line(line: Line, group: Group, tonic: Int, front: Front?) -> SungLine
   }
 
   casting = cast(group, front?.seat, line.answer)
-  backing_phrases = back(line, group, tonic, casting)
-  var phrases = backing_phrases
-  if front is some(f) {
-    phrases[f.seat] = line.melody.transposed(group.range(f.seat), f.tonic)
+  var sung = SungLine {
+    front,
+    casting,
+    phrases: by_seat(seat => Phrase(group.range(seat))),
+    manners: by_seat(seat => manner_of(group, casting, line.answer, seat)),
+    has_flourish: by_seat(seat => adds_flourish(group, casting, line.answer, seat)),
   }
 
-  SungLine { front, casting, phrases }
+  if front is some(f) {
+    sung.phrases[f.seat] = line.melody.transposed(group.range(f.seat), f.tonic)
+  }
+
+  // The parts are written from the top down, so a friend's notes are there to be followed. The
+  // ornaments come last, since nobody follows those.
+  spec unbacked = sung
+  for part in backing_parts {
+    invariant only_backing_changed(sung, unbacked)
+
+    sung.write_body(line, group.style, tonic, part)
+  }
+
+  for part in backing_parts {
+    invariant only_backing_changed(sung, unbacked)
+
+    sung.write_ornaments(line, group.style, tonic, part)
+  }
+
+  sung
 }
 
-fn back(line: Line, group: Group, tonic: Int, casting: Casting) -> [Phrase; 5] {
-  claim every seat: Seat { result[seat].range == group.range(seat) }
-  claim every seat: Seat {
-    if casting.parts[seat] is none { result[seat].notes.is_empty() }
+spec fn only_backing_changed(after: SungLine, before: SungLine) -> Bool {
+  after.front == before.front and after.casting == before.casting and every seat: Seat {
+    after.phrases[seat].range == before.phrases[seat].range
+      and (before.casting.is_backing(seat) or after.phrases[seat] == before.phrases[seat])
   }
+}
 
-  var phrases = [
-    Phrase(group.range(0)), Phrase(group.range(1)), Phrase(group.range(2)), Phrase(group.range(3)),
-    Phrase(group.range(4)),
-  ]
-  for part in [Part.high, Part.middle, Part.low, Part.bass] {
-    seat = casting.singer_of(part) else continue
-    setting = Setting { line, tonic, style: group.style, part, others: phrases.list() }
-    backing.sing_plainly(edit phrases[seat], setting)
-    if line.answer == part { backing.sing_answer(edit phrases[seat], setting) }
-  }
+fn SungLine.write_body(edit self, line: Line, style: Style, tonic: Int, part: Part) {
+  claim if part != :lead { only_backing_changed(self, old self) }
 
-  phrases
+  seat = @casting.singer_of(part) else return
+  setting = Setting { line, tonic, style, part, others: @phrases }
+  backing.sing_body(edit @phrases[seat], setting, @manners[seat])
+}
+
+fn SungLine.write_ornaments(edit self, line: Line, style: Style, tonic: Int, part: Part) {
+  claim if part != :lead { only_backing_changed(self, old self) }
+
+  seat = @casting.singer_of(part) else return
+  setting = Setting { line, tonic, style, part, others: @phrases }
+  if @has_flourish[seat] { backing.sing_flourish(edit @phrases[seat], setting) }
+  if line.answer == part { backing.sing_answer(edit @phrases[seat], setting) }
 }
 
 // What a singer is singing `tick` ticks into the song.

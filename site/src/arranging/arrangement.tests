@@ -1,5 +1,6 @@
 import ../music/song { answer_start, compose }
-import ../people/group { seats }
+import ../music/scale { is_in_scale }
+import ../people/group { Feeling, seats }
 import ../people/helpers { quintet, without }
 
 const hit = compose(2)
@@ -46,11 +47,66 @@ test "everyone with a part sings, and holds a note of the chord" (seed: u16, gro
   tune = compose(seed)
   arrangement = arrange(tune, group)
   for i, sung in arrangement.lines {
-    last_tick = tune.lines[i].held_note().end - 1
+    last_tick = tune.lines[i].held_note().start + 13
     for seat in seats {
       if sung.casting.parts[seat] is none { continue }
       note = sung.phrases[seat].note_at(last_tick) else panic("someone with a part is silent")
       expect tune.lines[i].chord_at(last_tick).has(note.pitch - arrangement.tonic)
+    }
+  }
+}
+
+fn words(phrase: Phrase) -> Text { phrase.notes.map(note => note.syllable.text).join(" ") }
+
+fn bonded(a: Seat, b: Seat, feeling: Feeling) -> Group {
+  var group = quintet()
+  group.set_bond(a, b, feeling, "today")
+  group
+}
+
+test "the lead's friend sings her words, within a sixth of her and never clashing" (seed: u16) {
+  for sung in arrange(compose(seed), bonded(0, 2, :friends)).lines {
+    for i, note in sung.phrases[0].notes {
+      friends = sung.phrases[2].notes[i]
+      expect friends == Note { ..note, pitch: friends.pitch }
+      expect (friends.pitch - note.pitch).abs() is 3 | 4 | 5 | 7 | 8 | 9
+    }
+  }
+}
+
+test "two friends in the back move together" {
+  sung = arrange(hit, bonded(1, 2, :friends)).lines[1]
+  expect sung.manners == [:plain, :guiding, :following(1), :plain, :plain]
+  expect words(sung.phrases[1]) == "sha- la- la la sha- la- la la ah"
+  expect words(sung.phrases[2]) == words(sung.phrases[1])
+}
+
+test "the lead's rival only hums, but keeps his own answer" {
+  arrangement = arrange(hit, bonded(0, 3, :rivals))
+  expect words(arrangement.lines[0].phrases[3]) == "mm mm mm"
+  expect words(arrangement.lines[1].phrases[3]) == "mm mm mm whoa- oh- oh yeah"
+}
+
+test "rivals in the back each hold back on the line that the other answers" {
+  lines = arrange(hit, bonded(2, 4, :rivals)).lines
+  expect lines.map(sung => sung.manners[4]) == [:holding_back(2), :plain, :plain, :plain, :plain]
+  expect lines.map(sung => sung.manners[2]) == [:plain, :plain, :plain, :holding_back(4), :plain]
+}
+
+test "an ambitious singer runs over the long note, but not as the lead or behind a rival" {
+  var group = bonded(0, 3, :rivals)
+  for edit singer in group.singers[..4] { singer.ambition = "birth" }
+  sung = arrange(hit, group).lines[0]
+  expect sung.has_flourish == [false, true, true, false, false]
+  expect sung.phrases[1].notes.count(note => note.end - note.start == 1) == 8
+  expect sung.phrases[4].notes.count(note => note.end - note.start == 1) == 0
+}
+
+test "every note is in the key" (seed: u16, group: Group) {
+  arrangement = arrange(compose(seed), group)
+  for sung in arrangement.lines {
+    for phrase in sung.phrases {
+      expect phrase.notes.all(note => is_in_scale(note.pitch - arrangement.tonic))
     }
   }
 }

@@ -71,6 +71,8 @@ pub type Casting { pub readonly parts: [Part?; 5] }
 
 pub fn Casting.is_vacant(self, part: Part) -> Bool { not @parts.has(part) }
 
+pub fn Casting.is_backing(self, seat: Seat) -> Bool { @parts[seat] is some(part) and part != :lead }
+
 pub fn Casting.singer_of(self, part: Part) -> Seat? {
   seats.first_where(seat => @parts[seat] == part)
 }

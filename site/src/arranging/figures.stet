@@ -67,3 +67,24 @@ pub fn answer(part: Part) -> List<Stroke> {
 
 // A single note that lasts for `ticks`.
 pub fn held(ticks: Int) -> List<Stroke> { [stroke(0, ticks, "ah", :ah)] }
+
+// A line that climbs and falls, for two friends to sing side by side.
+pub fn duet() -> List<Stroke> {
+  [
+    stroke(0, 4, "sha-", :ah),
+    stroke(4, 6, "la-", :ah, step: 1),
+    stroke(6, 12, "la", :ah, step: 2),
+    stroke(12, 15, "la", :ah),
+  ]
+}
+
+// A grudging hum, which comes in half a bar late.
+pub fn hum() -> List<Stroke> { [stroke(8, 14, "mm", :mm)] }
+
+// A run of sixteenth notes that turns around its first note, and then holds it until `ticks`.
+pub fn flourish(ticks: Int) -> List<Stroke> {
+  run = [0, 1, 2, 1, 0, -1, -2, -1]
+  var strokes = List.filled_by(run.size, i => stroke(i, i + 1, "", :ah, step: run[i]))
+  strokes[0].syllable.text = "whoa"
+  strokes + [stroke(run.size, ticks, "", :oh)]
+}

@@ -9,6 +9,8 @@ pub table Part | label: Str {
   bass         | "bass part"
 }
 
+pub const backing_parts: List<Part> = [:high, :middle, :low, :bass]
+
 // Where a part lies. The lead has no place of its own, since the key follows whoever sings it.
 pub table register(part: Part) -> Range {
   :lead   => Range { low: 36, high: 84 }

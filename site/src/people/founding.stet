@@ -1,7 +1,7 @@
 // Makes up a new group from a seed.
 import random { Rng }
 
-import ./group { Group, seats }
+import ./group { Group, by_seat, seats }
 import ./singer { Singer, VoiceType }
 
 const women: List<Text> = [
@@ -26,16 +26,13 @@ pub fn found(seed: Int) -> Group {
     else => [:mezzo, :soprano, :tenor, :baritone, :bass]
   }
 
-  singers = seats.map(seat => Singer {
+  singers = by_seat(seat => Singer {
     name: if voices[seat].is_female { hers[seat] } else { his[seat] },
     voice: voices[seat],
     offset: rng.between(-1, 1),
   })
 
-  var group = Group {
-    name: group_names[rng.below(group_names.size)],
-    singers: [singers[0], singers[1], singers[2], singers[3], singers[4]],
-  }
+  var group = Group { name: group_names[rng.below(group_names.size)], singers }
 
   give_a_past(edit group, edit rng)
   group

@@ -9,6 +9,8 @@ pub type Seat = Int where 0 <= it < 5
 
 pub const seats: List<Seat> = [0, 1, 2, 3, 4]
 
+pub fn by_seat<T>(make: fn(Seat) -> T) -> [T; 5] { [make(0), make(1), make(2), make(3), make(4)] }
+
 pub type Feeling = rivals | civil | friends
 
 // `since` finishes the sentence "They've been friends since …".
