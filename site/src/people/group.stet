@@ -60,3 +60,10 @@ pub fn Group.owner(self, part: Part) -> Seat {
     :bass => 4
   }
 }
+
+// Where a singer stands, from -2 on the left to 2 on the right. Whoever's given the top line
+// changes places with the first lead, in the middle.
+pub fn Group.spot(self, seat: Seat) -> Int {
+  usual = [0, -2, -1, 1, 2]
+  if seat == @lead { 0 } else if seat == 0 { usual[@lead] } else { usual[seat] }
+}
