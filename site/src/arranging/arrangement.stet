@@ -1,6 +1,6 @@
 // Arranges the song for the group as it is now. Everything that's heard or drawn comes from here.
 import ../music/part { Part, backing_parts }
-import ../music/phrase { Note, Phrase, is_transposed, line_ticks }
+import ../music/phrase { Note, Phrase, beat_ticks, is_transposed, line_ticks }
 import ../music/song { Line, Song }
 import ../music/style { Style }
 import ../people/group { Group, Seat, by_seat }
@@ -9,13 +9,14 @@ import ./casting { Casting, cast, leader }
 import ./front { Front, choose_tonic, front_of }
 import ./manner { Manner, adds_flourish, manner_of }
 
-// Each seat has one phrase, which is empty if that singer has no part.
+// Each seat has one phrase, which is empty if that singer has no part. A flourish begins a beat
+// into the line's long note.
 pub data SungLine {
   front: Front?,
   casting: Casting,
   phrases: [Phrase; 5],
   manners: [Manner; 5],
-  has_flourish: [Bool; 5],
+  flourish_start: [Int?; 5],
 }
 
 pub type Arrangement {
@@ -83,7 +84,11 @@ fn arrange_line(line: Line, group: Group, tonic: Int, front: Front?) -> SungLine
     casting,
     phrases: by_seat(seat => Phrase(group.range(seat))),
     manners: by_seat(seat => manner_of(group, casting, line.answer, seat)),
-    has_flourish: by_seat(seat => adds_flourish(group, casting, line.answer, seat)),
+    flourish_start: by_seat(seat => if adds_flourish(group, casting, line.answer, seat) {
+      line.held_note().start + beat_ticks
+    } else {
+      none
+    }),
   }
 
   if front is some(f) {
@@ -128,7 +133,10 @@ fn SungLine.write_ornaments(edit self, line: Line, style: Style, tonic: Int, par
 
   seat = @casting.singer_of(part) else return
   setting = Setting { line, tonic, style, part, others: @phrases }
-  if @has_flourish[seat] { backing.sing_flourish(edit @phrases[seat], setting) }
+  if @flourish_start[seat] is some(start) {
+    backing.sing_flourish(edit @phrases[seat], setting, start)
+  }
+
   if line.answer == part { backing.sing_answer(edit @phrases[seat], setting) }
 }
 

@@ -97,7 +97,7 @@ test "an ambitious singer runs over the long note, but not as the lead or behind
   var group = bonded(0, 3, :rivals)
   for edit singer in group.singers[..4] { singer.ambition = "birth" }
   sung = arrange(hit, group).lines[0]
-  expect sung.has_flourish == [false, true, true, false, false]
+  expect sung.flourish_start == [none, 36, 36, none, none]
   expect sung.phrases[1].notes.count(note => note.end - note.start == 1) == 8
   expect sung.phrases[4].notes.count(note => note.end - note.start == 1) == 0
 }

@@ -1,6 +1,6 @@
 // Writes one backing singer's notes for one line.
 import ../music/part { Part, register }
-import ../music/phrase { Note, Phrase, bar_ticks, beat_ticks }
+import ../music/phrase { Note, Phrase, bar_ticks }
 import ../music/pitch { Range, octave }
 import ../music/scale { is_in_scale, step_from }
 import ../music/song { Line, answer_start }
@@ -32,12 +32,11 @@ pub fn sing_body(edit phrase: Phrase, setting: Setting, manner: Manner) {
   sing_figure(edit phrase, setting, held.start, ending)
 }
 
-// Breaks away from the long note after one beat, as high up as the part allows.
-pub fn sing_flourish(edit phrase: Phrase, setting: Setting) {
+// Breaks away from the long note at `start`, as high up as the part allows.
+pub fn sing_flourish(edit phrase: Phrase, setting: Setting, start: Int) {
   claim phrase.range == old phrase.range
 
   held = setting.line.held_note()
-  start = held.start + beat_ticks
   anchor = setting.chord_note_near(phrase, start, setting.home(phrase).high - 4)
   sing_around(edit phrase, setting, start, figures.flourish(held.end - start), anchor)
 }

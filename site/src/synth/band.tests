@@ -1,0 +1,64 @@
+import ../arranging/arrangement { arrange }
+import ../music/song { compose }
+import ../music/timing { seconds_at }
+import ../people/group { Group }
+import ../people/helpers { quintet, without }
+import ./listening { heard_pitch, loudness }
+import ./score { score_of }
+
+const rate = 24000.0
+
+fn score_for(group: Group) -> Score {
+  hit = compose(2)
+  score_of(hit, group, arrange(hit, group))
+}
+
+// Plays from one tick to another, and returns the two channels added together.
+fn heard(take band: Band, from: Int, to: Int) -> List<F64> {
+  seconds = seconds_at(:doo_wop, to) - seconds_at(:doo_wop, from)
+  var samples = List.filled(2 * (seconds * rate).to_int_clamped(0, 1_000_000), F32(0.0))
+  band.fill(edit samples)
+  List.filled_by(samples.size / 2, i => F64(samples[2 * i]) + F64(samples[2 * i + 1]))
+}
+
+fn band_at(score: Score, tick: Int, focus: Seat? = none) -> Band {
+  Band(score, rate, from: seconds_at(:doo_wop, tick), focus: focus)
+}
+
+test "the tune that's heard is the tune that was arranged" {
+  seat = each(0, 4)
+  var score = score_for(Group { ..quintet(), lead: seat })
+  score.hits = []
+  for i in 0..5 {
+    if i != seat { score.tracks[i].cues = [] }
+  }
+
+  tonic = if seat == 0 { 66 } else { 49 }
+  for note in compose(2).lines[1].melody.notes {
+    samples = heard(band_at(score, 64 + note.start), note.start, note.start + 2)
+    pitch = heard_pitch(samples[2400..3600], rate)
+    expect (pitch - F64(tonic + note.pitch)).abs() < 0.4
+  }
+}
+
+test "an answer that nobody covers leaves only the drums" {
+  bass_answer = 3 * 64 + 48
+  full = heard(band_at(score_for(quintet()), bass_answer), 0, 12)
+  empty = heard(band_at(score_for(without([3, 4])), bass_answer), 0, 12)
+  expect loudness(full) > 0.09
+  expect 0.0 < loudness(empty) < loudness(full) / 8.0
+}
+
+test "listening closely to one singer turns the others down" {
+  (score, answer) = (score_for(quintet()), 48)
+  usual = loudness(heard(band_at(score, answer), 0, 8))
+  expect loudness(heard(band_at(score, answer, focus: 2), 0, 8)) > usual
+  expect loudness(heard(band_at(score, answer, focus: 0), 0, 8)) < usual / 4.0
+}
+
+test "five singers showing off at once don't clip" {
+  var group = quintet()
+  for edit singer in group.singers { singer.ambition = "birth" }
+  samples = heard(band_at(score_for(group), 32), 0, 16)
+  expect samples.all(sample => sample.abs() < 1.8)
+}
