@@ -1,0 +1,103 @@
+// What a decision can do to the group.
+import ../music/style { Style }
+import ../people/group { Credit, Feeling, Group, Seat, seats }
+import ../people/singer { Singer, most_goodwill }
+
+pub type Effect =
+  | give_lead(Seat)
+  | give_bridge(Seat)
+  | give_credit(Credit)
+  | restyle(Style)
+  | please(Seat)
+  | delight(Seat)
+  | annoy(Seat)
+  | slight(Seat, what: Text)
+  | apologize(Seat)
+  | bond(Seat, Seat, Feeling)
+  | spur(Seat)
+  | settle(Seat)
+  | strain(Seat, semitones: Int)
+  | leave(Seat, why: Text)
+  | rejoin(Seat)
+  | call_everyone
+
+// `occasion` is how the singers will remember this moment, such as "the night bus in 1967".
+pub fn apply(edit group: Group, effect: Effect, occasion: Str) {
+  match effect {
+    :give_lead(seat) => {
+      group.lead = seat
+      if group.soloist == seat { group.soloist = none }
+    }
+    :give_bridge(seat) => group.soloist = seat
+    :give_credit(credit) => group.credit = credit
+    :restyle(style) => group.style = style
+    :please(seat) => warm(edit group.singers[seat], 1)
+    :delight(seat) => warm(edit group.singers[seat], 2)
+    :annoy(seat) => warm(edit group.singers[seat], -1)
+    :slight(seat, what) => {
+      warm(edit group.singers[seat], -2)
+      group.singers[seat].slights.push(what)
+    }
+    :apologize(seat) => apologize(edit group, seat, occasion)
+    :bond(a, b, feeling) => group.set_bond(a, b, feeling, occasion)
+    :spur(seat) => if not group.singers[seat].is_ambitious() {
+      group.singers[seat].ambition = occasion
+    }
+    :settle(seat) => group.singers[seat].ambition = none
+    :strain(seat, semitones) => {
+      group.singers[seat].strain = (group.singers[seat].strain + semitones).clamp(0, 4)
+    }
+    :leave(seat, why) => group.singers[seat].absence = why
+    :rejoin(seat) => group.singers[seat].absence = none
+    :call_everyone => call_everyone(edit group)
+  }
+}
+
+fn warm(edit singer: Singer, change: Int) {
+  singer.goodwill = (singer.goodwill + change).clamp(0, most_goodwill)
+}
+
+// An apology wipes the slate, and ends the singer's feuds.
+fn apologize(edit group: Group, seat: Seat, occasion: Str) {
+  warm(edit group.singers[seat], 2)
+  group.singers[seat].slights = []
+  for other in seats {
+    if group.feeling(seat, other) == :rivals { group.set_bond(seat, other, :civil, occasion) }
+  }
+}
+
+// How a singer takes the call about a reunion. It doesn't matter when they left, only how.
+pub type Reply = yes | not_yet | no_answer
+
+pub table reply_to_call(goodwill: Int) -> Reply {
+  0      => :no_answer
+  1 or 2 => :not_yet
+  else   => :yes
+}
+
+fn call_everyone(edit group: Group) {
+  claim every seat: Seat {
+    group.is_present(seat) == (old group.singers[seat].goodwill >= 3)
+  }
+
+  for edit singer in group.singers {
+    singer.absence = match reply_to_call(singer.goodwill) {
+      :yes => none
+      :not_yet => "said no to the reunion"
+      :no_answer => "let the phone ring"
+    }
+  }
+}
+
+// Anyone who has run out of goodwill leaves, though nobody walks out on a trio. Returns who went.
+pub fn walk_outs(edit group: Group, occasion: Str) -> List<Seat> {
+  var gone = List<Seat>()
+  for seat in seats {
+    if group.is_present(seat) and group.singers[seat].goodwill == 0 and group.present().size > 3 {
+      group.singers[seat].absence = "walked out after {occasion}"
+      gone.push(seat)
+    }
+  }
+
+  gone
+}

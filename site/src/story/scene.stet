@@ -1,0 +1,56 @@
+// A backstage scene, and ways to pick who's in it. Each scene is written for the group as it finds
+// it.
+import ../arranging/casting { cast, leader }
+import ../people/group { Feeling, Group, Seat }
+import ./effect { Effect }
+
+pub type Place =
+  | stairwell
+  | office
+  | dressing_room
+  | bus
+  | alley
+  | clinic
+  | diner
+  | studio
+  | lounge
+  | kitchen
+  | wings
+
+pub data Speech { seat: Seat, words: Text }
+
+// `hint` is read before choosing, and `outcome` afterward.
+pub data Choice { label: Text, hint: Text, outcome: Text, effects: List<Effect> }
+
+// Those who speak are the ones who are drawn, from left to right.
+pub data Scene { narration: Text, speeches: List<Speech>, question: Text, choices: List<Choice> }
+
+pub fn says(seat: Seat, words: Str) -> Speech { Speech { seat, words } }
+
+// Whoever's out front. If the top line is empty, someone still has to speak for the group.
+pub fn star_of(group: Group) -> Seat { leader(group) else group.present()[0] }
+
+// Everyone else, starting with those who have a part, since a change in them can be heard.
+pub fn backers_of(group: Group) -> List<Seat> {
+  casting = cast(group, leader(group), none)
+  group.present()
+    .filter(seat => seat != star_of(group))
+    .sorted_by(seat => casting.parts[seat] is none)
+}
+
+// The first backer who suits a role, or else the first one at all.
+pub fn backer_who(group: Group, suits: fn(Seat) -> Bool, besides: [Seat] = []) -> Seat {
+  backers = backers_of(group)
+  others = backers.filter(seat => not besides.has(seat))
+  others.first_where(suits) else (others.first() else backers[0])
+}
+
+pub fn feeling_for_star(group: Group, seat: Seat) -> Feeling { group.feeling(seat, star_of(group)) }
+
+pub fn hungriest(group: Group) -> Seat {
+  backer_who(group, seat => group.singers[seat].is_ambitious())
+}
+
+pub fn sorest(group: Group) -> Seat {
+  backers_of(group).min_by(seat => group.singers[seat].goodwill) else star_of(group)
+}
