@@ -4,19 +4,6 @@ import ../arranging/casting { cast, leader }
 import ../people/group { Feeling, Group, Seat }
 import ./effect { Effect }
 
-pub type Place =
-  | stairwell
-  | office
-  | dressing_room
-  | bus
-  | alley
-  | clinic
-  | diner
-  | studio
-  | lounge
-  | kitchen
-  | wings
-
 pub data Speech { seat: Seat, words: Text }
 
 // `hint` is read before choosing, and `outcome` afterward.
@@ -30,19 +17,17 @@ pub fn says(seat: Seat, words: Str) -> Speech { Speech { seat, words } }
 // Whoever's out front. If the top line is empty, someone still has to speak for the group.
 pub fn star_of(group: Group) -> Seat { leader(group) else group.present()[0] }
 
-// Everyone else, starting with those who have a part, since a change in them can be heard.
 pub fn backers_of(group: Group) -> List<Seat> {
-  casting = cast(group, leader(group), none)
-  group.present()
-    .filter(seat => seat != star_of(group))
-    .sorted_by(seat => casting.parts[seat] is none)
+  group.present().filter(seat => seat != star_of(group))
 }
 
-// The first backer who suits a role, or else the first one at all.
+// Finds a backer for a role in a scene. Having a part matters most, since only then can a change in
+// them be heard. If there's nobody `besides` those already chosen, one of them has to do.
 pub fn backer_who(group: Group, suits: fn(Seat) -> Bool, besides: [Seat] = []) -> Seat {
-  backers = backers_of(group)
-  others = backers.filter(seat => not besides.has(seat))
-  others.first_where(suits) else (others.first() else backers[0])
+  casting = cast(group, leader(group), none)
+  backers_of(group)
+      .min_by(seat => (besides.has(seat), casting.parts[seat] is none, not suits(seat)))
+    else panic("a scene needs two singers")
 }
 
 pub fn feeling_for_star(group: Group, seat: Seat) -> Feeling { group.feeling(seat, star_of(group)) }

@@ -1,0 +1,49 @@
+// A group's whole history, which follows from a seed and the choices that the player has made.
+import ../music/song { Song, compose }
+import ../people/founding { found }
+import ../people/group { Group, Seat }
+import ./chapters { Chapter }
+import ./effect { apply, walk_outs }
+import ./scene { Choice }
+
+// The group as it stood for one performance, and the decision that led there.
+pub data Take { chapter: Chapter, choice: Choice, walked_out: List<Seat>, group: Group }
+
+pub type Career {
+  pub readonly song: Song,
+  pub readonly founders: Group,
+  pub readonly takes: List<Take>,
+}
+
+// Replays the choices as far as they make sense, since they may have come from a mangled link.
+pub fn Career.new(seed: Int, choices: [Int]) -> Career {
+  var career = Career { song: compose(seed), founders: found(seed), takes: [] }
+  for index in choices {
+    if not career.decide(index) { break }
+  }
+
+  career
+}
+
+pub fn Career.next_chapter(self) -> Chapter? { Chapter.all.get(@takes.size) }
+
+// The group as a chapter opens: as the last one left it, but older.
+pub fn Career.group_before(self, chapter: Chapter) -> Group {
+  Group { ..@group_after(Int(chapter)), year: chapter.year }
+}
+
+// The group after the first `count` decisions.
+pub fn Career.group_after(self, count: Int) -> Group {
+  if count == 0 { @founders } else { @takes[count - 1].group }
+}
+
+// Returns false if there's no such choice.
+pub fn Career.decide(edit self, index: Int) -> Bool {
+  chapter = @next_chapter() else return false
+  var group = @group_before(chapter)
+  choice = chapter.scene_for(group).choices.get(index) else return false
+  for effect in choice.effects { apply(edit group, effect, chapter.occasion) }
+  walked_out = walk_outs(edit group, chapter.occasion)
+  @takes.push(Take { chapter, choice, walked_out, group })
+  true
+}

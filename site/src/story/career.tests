@@ -1,0 +1,47 @@
+import ../arranging/arrangement { arrange }
+import ../music/phrase { Note }
+import ../music/style { Style }
+import ./playing { random_career }
+
+fn sound_of(song: Song, group: Group) -> (Style, List<List<Note>>) {
+  arrangement = arrange(song, group)
+  (arrangement.style, arrangement.lines.flat_map(sung => sung.phrases.map(phrase => phrase.notes)))
+}
+
+// Returns the labels of the choices that sound like the take before, or like an earlier choice.
+fn unheard_choices(seed: Int) -> List<Text> {
+  whole = random_career(seed)
+  var unheard = List<Text>()
+  for count, chapter in Chapter.all {
+    before = Career { ..whole, takes: whole.takes[..count].list() }
+    var sounds = [sound_of(whole.song, before.group_after(count))].list()
+    for index, choice in chapter.scene_for(before.group_before(chapter)).choices {
+      var after = copy before
+      _ = after.decide(index)
+      sound = sound_of(whole.song, after.group_after(count + 1))
+      if sounds.has(sound) { unheard.push("{chapter.name} {index}: {choice.label}") }
+      sounds.push(sound)
+    }
+  }
+
+  unheard
+}
+
+test "every choice can be heard, and no two in a scene sound alike" {
+  set_time_limit(120s)
+  expect unheard_choices(each(0..40)) == []
+}
+
+test "a choice that doesn't exist ends the replay" {
+  expect Career(1, [0, 1, 7, 0]).takes.size == 2
+  expect Career(1, [-1]).takes.is_empty()
+}
+
+test "nobody has two speeches in a scene, and no two choices have one label" (seed: u16) {
+  career = random_career(seed)
+  for chapter in Chapter.all {
+    scene = chapter.scene_for(career.group_before(chapter))
+    expect Set.of(scene.speeches.map(speech => speech.seat)).size == scene.speeches.size
+    expect Set.of(scene.choices.map(choice => choice.label)).size == scene.choices.size
+  }
+}

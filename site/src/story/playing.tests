@@ -1,0 +1,14 @@
+import random
+
+import ./career { Career }
+
+// Plays a whole career, with choices that the seed decides.
+pub fn random_career(seed: Int) -> Career {
+  var career = Career(seed, []), rng = random.new(seed)
+  while career.next_chapter() is some(chapter) {
+    count = chapter.scene_for(career.group_before(chapter)).choices.size
+    expect career.decide(rng.below(count))
+  }
+
+  career
+}
