@@ -29,7 +29,7 @@ fn unheard_choices(seed: Int) -> List<Text> {
 
 test "every choice can be heard, and no two in a scene sound alike" {
   set_time_limit(120s)
-  expect unheard_choices(each(0..40)) == []
+  expect unheard_choices(each(0..120)) == []
 }
 
 test "a choice that doesn't exist ends the replay" {
@@ -44,4 +44,22 @@ test "nobody has two speeches in a scene, and no two choices have one label" (se
     expect Set.of(scene.speeches.map(speech => speech.seat)).size == scene.speeches.size
     expect Set.of(scene.choices.map(choice => choice.label)).size == scene.choices.size
   }
+}
+
+test "the reunion is for those whose goodwill lasted, whenever they left" (seed: u16) {
+  career = random_career(seed)
+  (before, concert) = (career.group_after(9), career.group_after(11))
+  for seat in 0..5 {
+    if before.singers[seat].goodwill >= 3 { expect concert.is_present(seat) }
+    if before.singers[seat].goodwill == 0 { expect not concert.is_present(seat) }
+  }
+
+  expect concert.present().size <= before.singers.count(singer => singer.goodwill >= 3) + 1
+}
+
+test "if nobody comes, the curtain can still go up" {
+  var career = Career(1, [0; 10])
+  for edit singer in career.takes[9].group.singers { singer.absence = "let the phone ring" }
+  expect not career.decide(1) and career.decide(0)
+  expect career.next_chapter() is none and not career.decide(0)
 }

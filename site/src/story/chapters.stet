@@ -1,16 +1,25 @@
 // The twenty years, in order. Each chapter is a scene, and then a performance.
 import ../people/group { Group }
 import ../people/singer { Year }
+import ./fall
+import ./reunion
 import ./rise
 import ./scene { Scene }
 
 // A chapter is named for the place where its scene happens. `occasion` is what the singers call it
 // afterward, and `venue` is where the song is sung next.
-pub table Chapter | year: Year | title: Str            | occasion: Str                 | venue: Str {
-  stairwell       | 1962       | "One good microphone" | "the first session in 1962"   | "The hit single"
-  office          | 1963       | "The small print"     | "the contract in 1963"        | "Live at the Regal"
-  dressing_room   | 1965       | "Ten minutes to air"  | "the television show in 1965" | "The Sunday night broadcast"
-  bus             | 1967       | "Lovely furniture"    | "the night bus in 1967"       | "The Toledo Armory"
+pub table Chapter | year: Year | title: Str                | occasion: Str                       | venue: Str {
+  stairwell       | 1962       | "One good microphone"     | "the first session in 1962"         | "The hit single"
+  office          | 1963       | "The small print"         | "the contract in 1963"              | "Live at the Regal"
+  dressing_room   | 1965       | "Ten minutes to air"      | "the television show in 1965"       | "The Sunday night broadcast"
+  bus             | 1967       | "Lovely furniture"        | "the night bus in 1967"             | "The Toledo Armory"
+  alley           | 1969       | "The long car"            | "the night of the long car in 1969" | "The second show"
+  clinic          | 1972       | "Doctor's orders"         | "the tour of 1972"                  | "The oldies revue"
+  diner           | 1974       | "Pie and coffee"          | "the diner in 1974"                 | "The county fair"
+  studio          | 1977       | "The white suit"          | "the remake in 1977"                | "The remake"
+  lounge          | 1979       | "Soap money"              | "the soap money in 1979"            | "The Airport Motor Inn"
+  kitchen         | 1982       | "Five phone numbers"      | "the phone calls in 1982"           | "The rehearsal"
+  wings           | 1982       | "Last night at the Regal" | "the reunion"                       | "The reunion concert"
 }
 
 pub fn Chapter.scene_for(self, group: Group) -> Scene {
@@ -19,5 +28,12 @@ pub fn Chapter.scene_for(self, group: Group) -> Scene {
     :office => rise.small_print(group)
     :dressing_room => rise.television(group)
     :bus => rise.night_bus(group)
+    :alley => fall.solo_offer(group)
+    :clinic => fall.doctors_orders(group)
+    :diner => fall.pie_and_coffee(group)
+    :studio => fall.remake(group)
+    :lounge => fall.last_check(group)
+    :kitchen => reunion.phone_calls(group)
+    :wings => reunion.last_night(group)
   }
 }

@@ -37,5 +37,6 @@ pub fn hungriest(group: Group) -> Seat {
 }
 
 pub fn sorest(group: Group) -> Seat {
-  backers_of(group).min_by(seat => group.singers[seat].goodwill) else star_of(group)
+  least = backers_of(group).map(seat => group.singers[seat].goodwill).min()
+  backer_who(group, seat => least == group.singers[seat].goodwill)
 }
