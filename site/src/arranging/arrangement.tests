@@ -110,3 +110,9 @@ test "every note is in the key" (seed: u16, group: Group) {
     }
   }
 }
+
+test "a soloist who's there always gets the bridge" (seed: u16, group: Group) {
+  if group.soloist is some(seat) and group.is_present(seat) and leader(group) is not none {
+    expect arrange(compose(seed), group).lines[2].front?.seat == seat
+  }
+}

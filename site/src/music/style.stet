@@ -2,6 +2,6 @@
 // half takes.
 pub table Style | label: Str            | beats_a_minute: F64 | swing: F64 {
   doo_wop       | "street-corner swing" | 132.0               | 0.63
-  ballad        | "slow ballad"         | 108.0               | 0.58
+  ballad        | "a slow ballad"       | 108.0               | 0.58
   disco         | "disco"               | 126.0               | 0.5
 }

@@ -53,13 +53,16 @@ pub fn Singer.young_range(self) -> Range {
   Range { low, high: low + young_width }
 }
 
-// A voice loses a semitone at the top every four years, and gains one at the bottom every ten.
+// A voice loses a semitone at the top every four years.
+pub fn lost_to_age(year: Year) -> Int { (year - first_year) / 4 }
+
+// It also gains one at the bottom every ten.
 pub fn Singer.range_in(self, year: Year) -> Range {
   // An octave is always left, which is all that the tune needs.
   claim result.width() >= 12
 
   (young, years) = (@young_range(), year - first_year)
-  Range { low: young.low - years / 10, high: young.high - years / 4 - @strain }
+  Range { low: young.low - years / 10, high: young.high - lost_to_age(year) - @strain }
 }
 
 pub proof fn high_notes_never_come_back(singer: Singer, earlier: Year, later: Year) {

@@ -1,0 +1,95 @@
+// Lists what there is to say about an arrangement, so that two of them can be compared.
+import ../arranging/arrangement { Arrangement, SungLine }
+import ../music/part { Part }
+import ../music/style { Style }
+import ../people/group { Credit, Group, Seat, seats }
+import ../people/singer { lost_to_age }
+
+pub type Topic =
+  | absent(Seat)
+  | leads(Seat)
+  | solos(Seat)
+  | key(tonic: Int)
+  | style(Style)
+  | credit(Credit)
+  | strained(Seat, semitones: Int)
+  | aged(semitones: Int)
+  | covers(Seat, Part)
+  | empty(Part)
+  | idle(Seat)
+  | follows(Seat, friend: Seat)
+  | holds_back(Seat, rival: Seat)
+  | flourishes(Seat)
+
+// `lines` has the positions of the song's lines in which it's so. It's empty for a fact about the
+// whole performance.
+pub data Fact { topic: Topic, lines: List<Int> = [] }
+
+pub fn facts_of(group: Group, arrangement: Arrangement) -> List<Fact> {
+  var lines_by_topic = Map<Topic, List<Int>>()
+  for i, sung in arrangement.lines {
+    for topic in topics_of_line(group, sung) { lines_by_topic.get_or_insert(topic, []).push(i) }
+  }
+
+  overall_topics(group, arrangement).map(topic => Fact { topic })
+    + lines_by_topic.map((topic, lines) => Fact { topic, lines })
+}
+
+fn overall_topics(group: Group, arrangement: Arrangement) -> List<Topic> {
+  var topics = seats.filter(seat => not group.is_present(seat)).map(seat => Topic.absent(seat))
+  front = arrangement.lines[0].front?.seat
+  if front is some(seat) { topics.push(:leads(seat)) }
+  for sung in arrangement.lines {
+    if sung.front?.seat is some(seat) and front != seat { topics.push(:solos(seat)) }
+  }
+
+  if not group.present().is_empty() { topics.push(:key(arrangement.tonic)) }
+  topics.push(:style(group.style))
+  if group.credit != :unsettled { topics.push(:credit(group.credit)) }
+  for seat in group.present() {
+    if group.singers[seat].strain > 0 { topics.push(:strained(seat, group.singers[seat].strain)) }
+  }
+
+  lost = lost_to_age(group.year)
+  if lost > 0 and not group.present().is_empty() { topics.push(:aged(lost)) }
+  topics
+}
+
+fn topics_of_line(group: Group, sung: SungLine) -> List<Topic> {
+  var topics = List<Topic>()
+  for part in Part.all {
+    match sung.casting.singer_of(part) {
+      some(seat) => if part != :lead and seat != group.owner(part) {
+        topics.push(:covers(seat, part))
+      }
+      none => topics.push(:empty(part))
+    }
+  }
+
+  for seat in group.present() {
+    if sung.casting.parts[seat] is none { topics.push(:idle(seat)) }
+    if sung.manners[seat] is :following(friend) { topics.push(:follows(seat, friend)) }
+    if sung.manners[seat] is :holding_back(rival) { topics.push(:holds_back(seat, rival)) }
+    if sung.flourish_start[seat] is not none { topics.push(:flourishes(seat)) }
+  }
+
+  topics
+}
+
+// A fact has `begun` if it's new or now covers other lines, and `ended` if nothing of it is left.
+pub data Changes { begun: List<Fact>, ended: List<Fact> }
+
+pub fn changes_between(before: [Fact], after: [Fact]) -> Changes {
+  claim every fact in after { result.begun.has(fact) == not before.has(fact) }
+  claim every fact in result.begun { after.has(fact) }
+  claim every fact in before {
+    result.ended.has(fact) == every other in after { other.topic != fact.topic }
+  }
+
+  claim every fact in result.ended { before.has(fact) }
+
+  Changes {
+    begun: after.filter(fact => not before.has(fact)),
+    ended: before.filter(fact => after.all(other => other.topic != fact.topic)),
+  }
+}

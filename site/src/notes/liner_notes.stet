@@ -1,0 +1,172 @@
+// Explains each way in which one performance differs from an earlier one.
+import ../arranging/arrangement { Arrangement, arrange }
+import ../arranging/casting { can_sing, is_willing }
+import ../music/part { Part }
+import ../music/pitch { key_name, pitch_name }
+import ../music/song { Song }
+import ../people/group { Feeling, Group, Seat, seats }
+import ./facts { Fact, Topic, changes_between, facts_of }
+import ./wording { extent, listed, semitones }
+
+pub table Heading | label: Str {
+  lineup          | "Who's there"
+  song            | "The song"
+  parts           | "The parts"
+  feelings        | "Listen for"
+}
+
+// `seat` is the singer whom it's mostly about.
+pub data LinerNote { heading: Heading, seat: Seat?, text: Text }
+
+data Version { group: Group, arrangement: Arrangement }
+
+pub fn liner_notes(song: Song, earlier: Group, later: Group) -> List<LinerNote> {
+  then = Version { group: earlier, arrangement: arrange(song, earlier) }
+  now = Version { group: later, arrangement: arrange(song, later) }
+  changes = changes_between(facts_of(earlier, then.arrangement), facts_of(later, now.arrangement))
+  begun = changes.begun.map(fact => note_on(fact.topic, now.explain(fact, then)))
+  ended = changes.ended.filter_map(
+    fact => now.explain_end(fact.topic).map(text => note_on(fact.topic, text))
+  )
+  (begun + ended).sorted_by(note => Int(note.heading))
+}
+
+fn note_on(topic: Topic, text: Str) -> LinerNote {
+  LinerNote { heading: heading_of(topic), seat: subject_of(topic), text }
+}
+
+fn heading_of(topic: Topic) -> Heading {
+  match topic {
+    :absent(_) | :leads(_) | :solos(_) | :strained(_, _) => :lineup
+    :key(_) | :style(_) | :credit(_) | :aged(_) => :song
+    :covers(_, _) | :idle(_) | :empty(_) => :parts
+    :follows(_, _) | :holds_back(_, _) | :flourishes(_) => :feelings
+  }
+}
+
+fn subject_of(topic: Topic) -> Seat? {
+  match topic {
+    :absent(seat) | :leads(seat) | :solos(seat) | :idle(seat) | :flourishes(seat) => seat
+    :strained(seat, _) | :covers(seat, _) | :follows(seat, _) | :holds_back(seat, _) => seat
+    :key(_) | :style(_) | :credit(_) | :aged(_) | :empty(_) => none
+  }
+}
+
+fn Version.name(self, seat: Seat) -> Text { @group.name_of(seat) }
+
+fn Version.explain(self, fact: Fact, then: Version) -> Text {
+  match fact.topic {
+    :absent(seat) => "{@name(seat)} {@group.singers[seat].absence else "is away"}."
+    :leads(seat) => @explain_lead(seat)
+    :solos(seat) => "{@name(seat)} steps forward for the bridge, as you promised."
+    :key(_) => @explain_key(then)
+    :style(style) =>
+      "It's played as {style.label}, at {style.beats_a_minute.to_fixed(0)} beats a minute."
+    :credit(_) => "The label credits the song to {writers(@group)}."
+    :strained(seat, lost) => "Overwork has cost {@name(seat)} {semitones(lost)} at the top."
+    :aged(lost) => "Age has taken {semitones(lost)} off the top of every voice since 1962."
+    :covers(seat, part) => @explain_cover(seat, part, fact.lines)
+    :empty(part) => "The {part.label} is empty{extent(fact.lines)}. {@why_vacant(part, fact.lines[0])}, and {@why_uncovered(part, fact.lines[0])}."
+    :idle(seat) => "{@name(seat)} stands silent{extent(fact.lines)}, with no open part that {@group.singers[seat].they()} can and will sing."
+    :follows(seat, friend) => "{@name(seat)} moves in close harmony with {@name(friend)}{extent(fact.lines)}. They've been friends since {@group.bond(seat, friend).since}."
+    :holds_back(seat, rival) => "{@name(seat)} only hums behind {@name(rival)}{extent(fact.lines)}. They've been rivals since {@group.bond(seat, rival).since}."
+    :flourishes(seat) => "{@name(seat)} runs all over the long notes{extent(fact.lines)}, and has wanted the spotlight since {@group.singers[seat].ambition else "birth"}."
+  }
+}
+
+pub fn writers(group: Group) -> Text {
+  if group.credit is :sole(seat) { group.name_of(seat) } else { "all five" }
+}
+
+fn Version.explain_lead(self, seat: Seat) -> Text {
+  if seat == @group.lead { return "{@name(seat)} sings the top line, as you decided." }
+  "{@name(seat)} takes up the top line for {@name(@group.lead)}, {@qualification(seat, :lead)}."
+}
+
+fn Version.explain_key(self, then: Version) -> Text {
+  (from, to) = (then.arrangement.tonic, @arrangement.tonic)
+  if from == to { return "It's in {key_name(to)}." }
+  move = "The tune moves {if to < from { "down" } else { "up" }} {semitones((to - from).abs())}"
+  keys = if key_name(from) == key_name(to) {
+    "still in {key_name(to)}"
+  } else {
+    "from {key_name(from)} to {key_name(to)}"
+  }
+
+  seat = @arrangement.lines[0].front?.seat else return "{move}, {keys}."
+  range = @group.range(seat)
+  is_shared = @arrangement.lines.any(sung => sung.front?.seat is some(other) and other != seat)
+  "{move}, {keys}, to suit {@name(seat)}, whose top note is {pitch_name(range.high)}.{if is_shared { " The soloist has to reach it too." } else { "" }}"
+}
+
+fn Version.explain_cover(self, seat: Seat, part: Part, lines: [Int]) -> Text {
+  "{@name(seat)} covers the {part.label}{extent(lines)}, {@qualification(seat, part)}. {@why_vacant(part, lines[0])}."
+}
+
+fn Version.qualification(self, seat: Seat, part: Part) -> Text {
+  match @group.feeling(seat, @group.owner(part)) {
+    :friends => "out of friendship"
+    :rivals => "out of sheer ambition"
+    :civil => "having the range for it"
+  }
+}
+
+// Says why a part's owner isn't singing it in this line.
+fn Version.why_vacant(self, part: Part, line: Int) -> Text {
+  owner = @group.owner(part)
+  if not @group.is_present(owner) { return "{@name(owner)} is gone" }
+  if not can_sing(@group, owner, part) { return "{@name(owner)} can no longer reach it" }
+  "{@name(owner)} has moved to the {@arrangement.lines[line].casting.parts[owner]?.label else "wings"}"
+}
+
+fn Version.why_uncovered(self, part: Part, line: Int) -> Text {
+  owner = @group.owner(part)
+  parts = @arrangement.lines[line].casting.parts
+  able = seats.filter(seat => seat != owner and can_sing(@group, seat, part))
+  if able.is_empty() { return "nobody else has the notes" }
+  refuser = able.first_where(
+    seat => parts[seat] != :lead and not is_willing(@group, seat, part)
+  ) else {
+    return "{listed(able.map(seat => @name(seat)))} {if able.size == 1 { "is" } else { "are" }} needed elsewhere"
+  }
+
+  if @group.feeling(refuser, owner) == :rivals { return "{@name(refuser)} won't cover for a rival" }
+  "{@name(refuser)} is too sore to do you a favor"
+}
+
+// Some facts end only by being replaced, or because their singer has gone, which has its own note.
+fn Version.explain_end(self, topic: Topic) -> Text? {
+  if subject_of(topic) is some(seat) and not @group.is_present(seat) { return none }
+  match topic {
+    :absent(seat) => "{@name(seat)} is back."
+    :solos(seat) => if @is_leading(seat) { none } else { "{@name(seat)} no longer has the bridge." }
+    :covers(seat, part) => "{@name(seat)} no longer covers the {part.label}."
+    :empty(part) => "The {part.label} is whole again."
+    :idle(seat) => "{@name(seat)} has a part again."
+    :follows(seat, friend) =>
+      "{@name(seat)} no longer follows {@name(friend)}{@why_apart(seat, friend, :friends)}."
+    :holds_back(seat, rival) =>
+      "{@name(seat)} has stopped holding back on {@name(rival)}{@why_apart(seat, rival, :rivals)}."
+    :flourishes(seat) => "{@name(seat)} leaves the long notes alone now{@why_modest(seat)}."
+    :leads(_) | :key(_) | :style(_) | :credit(_) | :strained(_, _) | :aged(_) => none
+  }
+}
+
+fn Version.is_leading(self, seat: Seat) -> Bool { @arrangement.lines[0].front?.seat == seat }
+
+// Says why two singers no longer sing as they did when they were on `former` terms.
+fn Version.why_apart(self, seat: Seat, other: Seat, former: Feeling) -> Text {
+  if not @group.is_present(other) { return ", who's gone" }
+  if @is_leading(seat) { return ", having the tune to carry" }
+  bond = @group.bond(seat, other)
+  if bond.feeling == former { return ", now that the parts have changed hands" }
+  if bond.feeling == :rivals { return ". They fell out over {bond.since}" }
+  ". They've been {if former == :friends { "merely polite" } else { "at peace" }} since {bond.since}"
+}
+
+fn Version.why_modest(self, seat: Seat) -> Text {
+  if @is_leading(seat) { return ", having the spotlight already" }
+  if not @group.singers[seat].is_ambitious() { return ", with nothing left to prove" }
+  is_snubbing = @arrangement.lines.any(sung => sung.manners[seat] is :holding_back(_))
+  if is_snubbing { ", rather than decorate a rival's" } else { ", having no part to sing" }
+}

@@ -1,0 +1,81 @@
+import ../music/song { compose }
+import ../people/helpers { quintet, without }
+import ../story/playing { random_career }
+
+fn texts(earlier: Group, later: Group) -> List<Text> {
+  liner_notes(compose(2), earlier, later).map(note => note.text)
+}
+
+test "nothing is said if nothing has changed" { expect texts(quintet(), quintet()) == [] }
+
+test "a new lead changes the key, and her old part is covered" {
+  expect texts(quintet(), Group { ..quintet(), lead: 2 }) == [
+    "Ada sings the top line, as you decided.",
+    "The tune moves down 3 semitones, from F♯ to E♭, to suit Ada, whose top note is D5.",
+    "Mae covers the middle harmony, having the range for it. Ada has moved to the top line.",
+  ]
+}
+
+test "an empty part says why nobody took it" {
+  expect texts(quintet(), without([3, 4]))
+    .has("The bass part is empty. Bo is gone, and nobody else has the notes.")
+
+  var group = without([4])
+  group.singers[3].goodwill = 1
+  expect texts(quintet(), group) == [
+    "Bo left in 1969.",
+    "The bass part is empty. Bo is gone, and Barry is too sore to do you a favor.",
+  ]
+
+  group.set_bond(3, 4, :rivals, "the bus")
+  expect texts(quintet(), group)[1].ends_with("Barry won't cover for a rival.")
+}
+
+test "a friendship that turns to rivalry is told from both ends" {
+  var friends = quintet()
+  friends.set_bond(0, 2, :friends, "school")
+  var rivals = copy friends
+  rivals.set_bond(0, 2, :rivals, "the bus")
+  expect texts(friends, rivals) == [
+    "Ada only hums behind Mae. They've been rivals since the bus.",
+    "Ada no longer follows Mae. They fell out over the bus.",
+  ]
+}
+
+test "a return fills the gap" {
+  expect texts(without([1]), quintet()) == [
+    "Sue is back.",
+    "The high harmony is whole again.",
+    "Ada no longer covers the high harmony.",
+    "The middle harmony is whole again.",
+  ]
+}
+
+fn duties(song: Song, group: Group, seat: Seat) -> List<(Part?, Bool, Bool)> {
+  arrange(song, group).lines.map(sung => {
+    (
+      sung.casting.parts[seat],
+      sung.manners[seat] is :holding_back(_),
+      sung.flourish_start[seat] is none,
+    )
+  })
+}
+
+test "the reunion's notes name everyone whose job has changed since the record" (seed: u16) {
+  career = random_career(seed)
+  (record, concert) = (career.group_after(1), career.group_after(11))
+  notes = liner_notes(career.song, record, concert)
+  for seat in seats {
+    if duties(career.song, record, seat) != duties(career.song, concert, seat) {
+      expect notes.any(note => note.text.contains(record.name_of(seat)))
+    }
+  }
+}
+
+test "every decision gets a note" (seed: u16) {
+  career = random_career(seed)
+  for count in 0..career.takes.size {
+    expect not liner_notes(career.song, career.group_after(count), career.group_after(count + 1))
+      .is_empty()
+  }
+}
