@@ -13,6 +13,7 @@ import ./manner { Manner, adds_flourish, manner_of }
 // into the line's long note.
 pub data SungLine {
   front: Front?,
+  answer: Part?,
   casting: Casting,
   phrases: [Phrase; 5],
   manners: [Manner; 5],
@@ -81,6 +82,7 @@ fn arrange_line(line: Line, group: Group, tonic: Int, front: Front?) -> SungLine
   casting = cast(group, front?.seat, line.answer)
   var sung = SungLine {
     front,
+    answer: line.answer,
     casting,
     phrases: by_seat(seat => Phrase(group.range(seat))),
     manners: by_seat(seat => manner_of(group, casting, line.answer, seat)),

@@ -2,7 +2,7 @@
 import random { Rng }
 
 import ./group { Group, by_seat, seats }
-import ./singer { Singer, VoiceType }
+import ./singer { Looks, Singer, VoiceType }
 
 const women: List<Text> = [
   "Odessa", "Marlene", "Ruby", "Connie", "Pearl", "Inez", "Loretta", "Bernice", "Gloria", "Faye",
@@ -26,9 +26,15 @@ pub fn found(seed: Int) -> Group {
     else => [:mezzo, :soprano, :tenor, :baritone, :bass]
   }
 
+  (skins, first_hairdo) = (rng.sample([0, 1, 2, 3, 4, 5], 5), rng.below(3))
   singers = by_seat(seat => Singer {
     name: if voices[seat].is_female { hers[seat] } else { his[seat] },
     voice: voices[seat],
+    looks: Looks {
+      skin: skins[seat],
+      hair_color: rng.below(if skins[seat] < 2 { 4 } else { 2 }),
+      hairdo: (first_hairdo + seat) % 3,
+    },
     offset: rng.between(-1, 1),
   })
 

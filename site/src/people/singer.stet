@@ -28,11 +28,15 @@ pub type Offset = Int where -1 <= it <= 1
 // The semitones that overwork has taken off the top of a voice.
 pub type Strain = Int where 0 <= it <= 4
 
+// Each of these picks one of the drawings or colors that there are for it.
+pub data Looks { skin: Int = 0, hair_color: Int = 0, hairdo: Int = 0 }
+
 // The texts are for the liner notes. `ambition` says since when the singer has wanted the
 // spotlight, `absence` says why they're gone, and `slights` has what they've not yet forgiven.
 pub data Singer {
   name: Text,
   voice: VoiceType,
+  looks: Looks = Looks {},
   offset: Offset = 0,
   strain: Strain = 0,
   goodwill: Goodwill = 4,
