@@ -1,7 +1,6 @@
-import ./arranging/arrangement { arrange }
-import ./drawing/stage { Stage }
 import ./drawing/venue { Venue }
 import ./story/career { Career }
+import ./views/performance { Performance }
 
 const debut = Career(7, [])
 
@@ -9,9 +8,9 @@ view Page() {
   <main>
     <h1>"Who Sings the Top Line"</h1>
     <div class="venue-stairwell">
-      <Stage group={debut.founders} arrangement={arrange(debut.song, debut.founders)} tick={none}>
+      <Performance song={debut.song} group={debut.founders}>
         <Venue chapter={:stairwell} sign={debut.founders.name}/>
-      </Stage>
+      </Performance>
     </div>
   </main>
 }

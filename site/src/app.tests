@@ -1,5 +1,21 @@
-import test_tabs { css, open_tab }
+import test_tabs { css, open_tab, wait }
 
-test "five singers stand on the stage" with test_tabs {
-  expect open_tab("/").count(css(".stage .figure")) == 5
+with test_tabs
+
+test "the song plays, pauses, carries on and ends" {
+  tab = open_tab("/")
+  tab.set_frame_rate(10)
+  expect tab.count(css(".stage .figure")) == 5 and tab.count(css(".mouth")) == 0
+  tab.click("Play")
+  wait(2s)
+  expect tab.count(css(".mouth")) > 0
+  tab.click("Pause")
+  sung = tab.count(css(".words .sung"))
+  wait(2s)
+  expect tab.count(css(".mouth")) == 0 and tab.count(css(".words .sung")) == sung
+  tab.click("Play")
+  wait(33s)
+  expect tab.is_visible("Pause")
+  wait(1s)
+  expect tab.is_visible("Play") and tab.count(css(".playhead")) == 0
 }

@@ -1,0 +1,101 @@
+// One performance of the song: the stage, the words, the controls and the picture of the notes.
+import icons { Icon }
+
+import ../arranging/arrangement { arrange }
+import ../drawing/roll { Roll }
+import ../drawing/stage { Stage }
+import ../music/phrase { line_ticks }
+import ../music/pitch { key_name }
+import ../music/song { Line, Song }
+import ../music/timing { seconds_at, tick_at }
+import ../people/group { Group }
+import ../state/player
+import ../synth/score { score_of }
+
+const line_names: List<Text> = ["First line", "Second line", "Bridge", "Hook", "Ending"]
+
+pub fn play(song: Song, group: Group, from: F64 = 0.0) {
+  player.play(score_of(song, group, arrange(song, group)), from: from)
+}
+
+// The children are the scenery.
+pub view Performance(song: Song, group: Group, children: view()) {
+  live arrangement = arrange(song, group)
+  live playhead: F64? = if player.is_playing or player.seconds > 0.0 {
+    min(tick_at(group.style, player.seconds), F64(song.ticks()))
+  } else {
+    none
+  }
+
+  live tick = @playhead.map(at => at.floor().to_int_clamped(-1, song.ticks()))
+  live line = max(@tick else 0, 0) / line_ticks
+
+  <section class="performance" aria-label="The performance">
+    <Stage
+      group={group}
+      arrangement={@arrangement}
+      tick={if player.is_playing { @tick } else { none }}
+    >
+      children()
+    </Stage>
+    <div class="transport">
+      <button
+        class="play"
+        on.click={
+          if player.is_playing { player.pause() } else { play(song, group, from: player.seconds) }
+        }
+      >
+        if player.is_playing {
+          <Icon name={icons.pause}/>"Pause"
+        } else {
+          <Icon name={icons.play}/>"Play"
+        }
+      </button>
+      <Words
+        line={song.lines[@line]}
+        tick={(@tick else -1) - @line * line_ticks}
+        is_sung={@arrangement.lines[@line].front is not none}
+      />
+      <p class="key">"Key of {key_name(@arrangement.tonic)}"</p>
+    </div>
+    if player.is_silent {
+      <p class="silent" role="status">
+        "This browser can't play the sound here, so they're miming."
+      </p>
+    }
+    <div class="lines">
+      for i, name in line_names key i {
+        <button
+          class="plain"
+          aria-label="Play from the {name.lower_ascii()}"
+          aria-current={@tick is not none and @line == i}
+          on.click={play(song, group, from: seconds_at(group.style, i * line_ticks) - 0.1)}
+        >
+          {name}
+        </button>
+      }
+    </div>
+    <Roll
+      arrangement={@arrangement}
+      ticks={song.ticks()}
+      playhead={@playhead}
+      focus={player.focus}
+    />
+    <ul class="legend">
+      <li class="melody">"The tune"</li>
+      <li class="backing">"Backing"</li>
+      <li class="hummed">"Holding back"</li>
+      <li class="gap">"Nobody sings"</li>
+    </ul>
+  </section>
+}
+
+view Words(line: Line, tick: Int, is_sung: Bool) {
+  <p class="words" class.unsung={not is_sung}>
+    for i, note in line.melody.notes key i {
+      <span class.sung={note.start <= tick}>
+        {note.syllable.text.strip_suffix("-") else "{note.syllable.text} "}
+      </span>
+    }
+  </p>
+}
