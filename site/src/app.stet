@@ -1,16 +1,55 @@
-import ./drawing/venue { Venue }
-import ./story/career { Career }
-import ./views/performance { Performance }
+import widgets/dialog
 
-const debut = Career(7, [])
+import ./drawing/venue { Venue }
+import ./state/game
+import ./story/chapters { Chapter }
+import ./views/backstage { Decision, ScenePicture }
+import ./views/panels { Aftermath, Introduction }
+import ./views/performance { Performance }
+import ./views/timeline { Timeline }
 
 view Page() {
-  <main>
-    <h1>"Who Sings the Top Line"</h1>
-    <div class="venue-stairwell">
-      <Performance song={debut.song} group={debut.founders}>
-        <Venue chapter={:stairwell} sign={debut.founders.name}/>
-      </Performance>
-    </div>
-  </main>
+  <div class="page" id="top">
+    <header class="masthead">
+      <h1>"Who Sings the " <em>"Top Line"</em></h1>
+      <Timeline/>
+    </header>
+    <main>
+      if game.is_backstage and game.career.next_chapter() is some(chapter) {
+        <Backstage chapter={chapter}/>
+      } else {
+        <OnStage/>
+      }
+    </main>
+    <dialog.ConfirmDialog/>
+  </div>
+}
+
+view Backstage(chapter: Chapter) {
+  live scene = chapter.scene_for(game.group)
+
+  <div class="act place-{chapter.name}">
+    <ScenePicture chapter={chapter} group={game.group} speeches={@scene.speeches}/>
+    <section class="panel">
+      <Decision chapter={chapter} scene={@scene} on.choose={game.decide(value)}/>
+    </section>
+  </div>
+}
+
+view OnStage() {
+  live chapter = game.shown_take?.chapter else Chapter.stairwell
+
+  <div class="act venue-{@chapter.name}">
+    <Performance
+      song={game.career.song}
+      group={game.group}
+      arrangement={game.arrangement}
+      on.play={game.play(from: value)}
+    >
+      <Venue chapter={@chapter} sign={game.group.name}/>
+    </Performance>
+    <section class="panel">
+      if game.shown_take is some(shown) { <Aftermath shown={shown}/> } else { <Introduction/> }
+    </section>
+  </div>
 }

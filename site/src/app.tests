@@ -19,3 +19,13 @@ test "the song plays, pauses, carries on and ends" {
   wait(1s)
   expect tab.is_visible("Play") and tab.count(css(".playhead")) == 0
 }
+
+test "a choice leads to a performance, and can be taken back" {
+  tab = open_tab("/")
+  tab.click("Begin")
+  expect tab.is_visible("Who sings the top line?") and tab.is_focused(css("#heading"))
+  tab.click(css(".choice:nth-child(5)"))
+  expect tab.is_visible("The hit single") and tab.is_visible("Pause")
+  tab.click("Decide again")
+  expect tab.is_visible("Who sings the top line?") and tab.is_disabled("1963: Live at the Regal")
+}

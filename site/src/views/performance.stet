@@ -1,7 +1,7 @@
 // One performance of the song: the stage, the words, the controls and the picture of the notes.
 import icons { Icon }
 
-import ../arranging/arrangement { arrange }
+import ../arranging/arrangement { Arrangement }
 import ../drawing/roll { Roll }
 import ../drawing/stage { Stage }
 import ../music/phrase { line_ticks }
@@ -10,17 +10,17 @@ import ../music/song { Line, Song }
 import ../music/timing { seconds_at, tick_at }
 import ../people/group { Group }
 import ../state/player
-import ../synth/score { score_of }
 
 const line_names: List<Text> = ["First line", "Second line", "Bridge", "Hook", "Ending"]
 
-pub fn play(song: Song, group: Group, from: F64 = 0.0) {
-  player.play(score_of(song, group, arrange(song, group)), from: from)
-}
-
-// The children are the scenery.
-pub view Performance(song: Song, group: Group, children: view()) {
-  live arrangement = arrange(song, group)
+// The children are the scenery, and `on.play` is sent the second to start from.
+pub view Performance(
+  song: Song,
+  group: Group,
+  arrangement: Arrangement,
+  on.play: F64,
+  children: view(),
+) {
   live playhead: F64? = if player.is_playing or player.seconds > 0.0 {
     min(tick_at(group.style, player.seconds), F64(song.ticks()))
   } else {
@@ -33,7 +33,7 @@ pub view Performance(song: Song, group: Group, children: view()) {
   <section class="performance" aria-label="The performance">
     <Stage
       group={group}
-      arrangement={@arrangement}
+      arrangement={arrangement}
       tick={if player.is_playing { @tick } else { none }}
     >
       children()
@@ -41,9 +41,7 @@ pub view Performance(song: Song, group: Group, children: view()) {
     <div class="transport">
       <button
         class="play"
-        on.click={
-          if player.is_playing { player.pause() } else { play(song, group, from: player.seconds) }
-        }
+        on.click={if player.is_playing { player.pause() } else { on.play(player.seconds) }}
       >
         if player.is_playing {
           <Icon name={icons.pause}/>"Pause"
@@ -54,9 +52,9 @@ pub view Performance(song: Song, group: Group, children: view()) {
       <Words
         line={song.lines[@line]}
         tick={(@tick else -1) - @line * line_ticks}
-        is_sung={@arrangement.lines[@line].front is not none}
+        is_sung={arrangement.lines[@line].front is not none}
       />
-      <p class="key">"Key of {key_name(@arrangement.tonic)}"</p>
+      <p class="key">"Key of {key_name(arrangement.tonic)}"</p>
     </div>
     if player.is_silent {
       <p class="silent" role="status">
@@ -69,18 +67,13 @@ pub view Performance(song: Song, group: Group, children: view()) {
           class="plain"
           aria-label="Play from the {name.lower_ascii()}"
           aria-current={@tick is not none and @line == i}
-          on.click={play(song, group, from: seconds_at(group.style, i * line_ticks) - 0.1)}
+          on.click={on.play(seconds_at(group.style, i * line_ticks) - 0.1)}
         >
           {name}
         </button>
       }
     </div>
-    <Roll
-      arrangement={@arrangement}
-      ticks={song.ticks()}
-      playhead={@playhead}
-      focus={player.focus}
-    />
+    <Roll arrangement={arrangement} ticks={song.ticks()} playhead={@playhead} focus={player.focus}/>
     <ul class="legend">
       <li class="melody">"The tune"</li>
       <li class="backing">"Backing"</li>

@@ -1,0 +1,79 @@
+// What's said beside a performance: the introduction, or what came of a decision.
+import icons { Icon }
+import widgets/dialog
+
+import ../notes/liner_notes { liner_notes }
+import ../state/game
+import ../story/career { Take }
+import ./notes { NoteList }
+
+pub view Introduction() {
+  <p class="kicker">"1962 · A stairwell"</p>
+  <h2 id="heading" tabindex="-1">"Five singers, one song, twenty years"</h2>
+  <p class="narration">
+    "You manage {game.group.name}, and “{game.career.song.title}” is the only hit they'll ever have. You decide who gets the lead, the credit and the apology."
+  </p>
+  <p class="narration">
+    "After each decision they sing it again, and you'll hear what you did. Friends close up in harmony, rivals only hum, and the ambitious show off. In 1982, you'll find out who still picks up the phone."
+  </p>
+  <div class="actions">
+    <Onward/>
+    <button on.click={game.play()}><Icon name={icons.volume_2}/>"Hear them first"</button>
+  </div>
+}
+
+pub view Aftermath(shown: Take) {
+  live earlier = game.career.group_after(game.position - 1)
+
+  <p class="kicker">"{shown.chapter.year} · On stage"</p>
+  <h2 id="heading" tabindex="-1">{shown.chapter.venue}</h2>
+  <p class="narration">{shown.choice.outcome}</p>
+  for seat in shown.walked_out {
+    <p class="walkout">"{shown.group.name_of(seat)} has had enough, and walks out."</p>
+  }
+  <div class="actions"><Onward/><Reconsider/></div>
+  <h3>"What's changed"</h3>
+  <NoteList notes={liner_notes(game.career.song, @earlier, shown.group)}/>
+}
+
+view Onward() {
+  match game.career.next_chapter() {
+    some(chapter) => <button class="primary" on.click={game.go_backstage()}>
+      if game.career.takes.is_empty() {
+        "Begin"
+      } else if chapter == :wings {
+        "On to the concert"
+      } else {
+        "On to {chapter.year}"
+      }
+      <Icon name={icons.arrow_right}/>
+    </button>
+    none => <button class="primary" on.click={game.hear_take(game.career.takes.size)}>
+      "Hear the reunion"
+    </button>
+  }
+}
+
+// Only the latest decision can be taken back without losing others, so the rest ask first.
+action reconsider() {
+  skip if running
+
+  later = game.career.takes.size - game.position
+  if later > 0 {
+    detail = "You'll lose the {later.with_noun("decision", "decisions")} that you made after it."
+    if not await dialog.confirm(
+      "Go back and decide again?",
+      detail: detail,
+      accept: "Go back",
+      is_destructive: true,
+    ) {
+      return
+    }
+  }
+
+  game.reconsider()
+}
+
+view Reconsider() {
+  <button class="ghost" on.click={reconsider()}><Icon name={icons.undo_2}/>"Decide again"</button>
+}
