@@ -1,5 +1,6 @@
 import widgets/dialog
 
+import ./drawing/sets { Backdrop }
 import ./drawing/venue { Venue }
 import ./state/game
 import ./story/chapters { Chapter }
@@ -39,14 +40,18 @@ view Backstage(chapter: Chapter) {
 view OnStage() {
   live chapter = game.shown_take?.chapter else Chapter.stairwell
 
-  <div class="act venue-{@chapter.name}">
+  <div class="act venue-{@chapter.name}" class.place-stairwell={game.position == 0}>
     <Performance
       song={game.career.song}
       group={game.group}
       arrangement={game.arrangement}
       on.play={game.play(from: value)}
     >
-      <Venue chapter={@chapter} sign={game.group.name}/>
+      if game.position == 0 {
+        <Backdrop chapter={:stairwell}/>
+      } else {
+        <Venue chapter={@chapter} sign={game.group.name}/>
+      }
     </Performance>
     <section class="panel">
       if game.shown_take is some(shown) { <Aftermath shown={shown}/> } else { <Introduction/> }

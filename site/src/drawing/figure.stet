@@ -12,6 +12,7 @@ pub table Pose | near: (Int, Int, Int, Int) | far: (Int, Int, Int, Int) {
   soaring      | (58, -190, 72, -228)       | (56, -146, 84, -136)
   embracing    | (60, -154, 92, -166)       | (44, -134, 26, -112)
   arms_folded  | (38, -128, -20, -140)      | (38, -130, -20, -132)
+  phoning      | (56, -150, 36, -196)       | (44, -134, 26, -112)
 }
 
 // `facing` is -1 for left, 1 for right and 0 for the audience.
@@ -32,6 +33,9 @@ pub view Figure(group: Group, seat: Seat, pose: Pose, facing: Int = 0, vowel: Vo
       <Arm joints={pose.near} side={@side} has_sleeve={not @singer.voice.is_female}/>
       <g transform="translate(0 -210)">
         <Head singer={@singer} year={group.year} mood={@mood} vowel={vowel} gaze={facing}/>
+        if pose == :phoning {
+          <path class="handset" transform="scale({@side} 1)" d="M27-4q14 16-6 32"/>
+        }
       </g>
     </g>
   </Colored>

@@ -1,7 +1,7 @@
 // The two scenes of 1982: the phone calls, and the last minute before the concert.
 import ../people/group { Group, Seat, seats }
 import ./effect { reply_to_call }
-import ./scene { Choice, Scene, says }
+import ./scene { Choice, Scene, Speech, says }
 
 const acceptances: List<Text> = [
   "I wondered when you'd ask.",
@@ -15,7 +15,7 @@ pub fn phone_calls(group: Group) -> Scene {
   wavering = seats.filter(seat => reply_to_call(group.singers[seat].goodwill) == :not_yet)
   Scene {
     narration: "The group ended without anyone announcing it. Now the Regal is being pulled down, and they want you for the last night. You sit in the kitchen, and dial five numbers.",
-    speeches: seats.map(seat => says(seat, reply(group, seat))),
+    speeches: seats.map(seat => reply(group, seat)),
     question: if wavering.is_empty() {
       "That's everyone who's coming."
     } else {
@@ -36,15 +36,15 @@ pub fn phone_calls(group: Group) -> Scene {
   }
 }
 
-fn reply(group: Group, seat: Seat) -> Text {
+fn reply(group: Group, seat: Seat) -> Speech {
   singer = group.singers[seat]
   match reply_to_call(singer.goodwill) {
-    :yes => acceptances[seat]
+    :yes => says(seat, acceptances[seat])
     :not_yet => match singer.slights.last() {
-      some(slight) => "After {slight}? No."
-      none => "I don't think so. It wore me out."
+      some(slight) => says(seat, "After {slight}? No.")
+      none => says(seat, "I don't think so. It wore me out.")
     }
-    :no_answer => "(It rings and rings.)"
+    :no_answer => Speech { seat, words: "(It rings and rings.)", is_unseen: true }
   }
 }
 

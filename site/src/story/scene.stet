@@ -4,7 +4,7 @@ import ../arranging/casting { cast, leader }
 import ../people/group { Feeling, Group, Seat }
 import ./effect { Effect }
 
-pub data Speech { seat: Seat, words: Text }
+pub data Speech { seat: Seat, words: Text, is_unseen: Bool = false }
 
 // `hint` is read before choosing, and `outcome` afterward.
 pub data Choice { label: Text, hint: Text, outcome: Text, effects: List<Effect> }

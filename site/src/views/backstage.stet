@@ -1,5 +1,6 @@
 // A scene between performances: the picture, what's said, and the player's choices.
 import ../drawing/figure { Figure, Pose }
+import ../drawing/sets { Backdrop }
 import ../people/group { Group }
 import ../story/chapters { Chapter }
 import ../story/scene { Scene, Speech }
@@ -7,13 +8,14 @@ import ../story/scene { Scene, Speech }
 pub view ScenePicture(chapter: Chapter, group: Group, speeches: [Speech]) {
   <section class="backstage" aria-label="Backstage">
     <svg class="picture" viewBox="0 0 900 400" role="img" aria-label={chapter.title}>
-      <rect class="wall" width="900" height="400"/>
+      <Backdrop chapter={chapter}/>
       for i, speech in speeches key speech.seat {
+        if speech.is_unseen { continue }
         <g transform="translate({900 * (2 * i + 1) / (2 * speeches.size)} 382)">
           <Figure
             group={group}
             seat={speech.seat}
-            pose={pose_of(group, speeches, i)}
+            pose={if chapter == :kitchen { :phoning } else { pose_of(group, speeches, i) }}
             facing={(speeches.size - 1 - 2 * i).clamp(-1, 1)}
           />
         </g>
