@@ -4,6 +4,7 @@
 @import "./styles/stage.css";
 @import "./styles/performance.css";
 @import "./styles/backstage.css";
+@import "./styles/cast.css";
 
 @palette { color: #b93a26; gray: warm }
 
@@ -16,4 +17,4 @@
   --rule: light-dark(#dccbb0, #4d3f40);
 }
 
-body { background: var(--paper); color: var(--ink) }
+html, body { background: var(--paper); color: var(--ink) }

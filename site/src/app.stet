@@ -1,10 +1,12 @@
 import widgets/dialog
+import widgets/tooltips
 
 import ./drawing/sets { Backdrop }
 import ./drawing/venue { Venue }
 import ./state/game
 import ./story/chapters { Chapter }
 import ./views/backstage { Decision, ScenePicture }
+import ./views/cast { Cast }
 import ./views/panels { Aftermath, Introduction }
 import ./views/performance { Performance }
 import ./views/timeline { Timeline }
@@ -21,8 +23,10 @@ view Page() {
       } else {
         <OnStage/>
       }
+      <Cast group={game.group} arrangement={game.arrangement} can_listen={not game.is_backstage}/>
     </main>
     <dialog.ConfirmDialog/>
+    <tooltips.Tooltips/>
   </div>
 }
 

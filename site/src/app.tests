@@ -29,3 +29,12 @@ test "a choice leads to a performance, and can be taken back" {
   tab.click("Decide again")
   expect tab.is_visible("Who sings the top line?") and tab.is_disabled("1963: Live at the Regal")
 }
+
+test "listening closely to a singer dims the others' notes, until it's pressed again" {
+  tab = open_tab("/")
+  headphones = css(".singer.seat-1 button")
+  tab.click(headphones)
+  expect tab.count(css(".voice.dimmed")) == 20 and tab.count(css(".voice.seat-1.dimmed")) == 0
+  tab.click(headphones)
+  expect tab.count(css(".voice.dimmed")) == 0
+}
