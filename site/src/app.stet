@@ -1,4 +1,5 @@
 import widgets/dialog
+import widgets/toasts
 import widgets/tooltips
 
 import ./drawing/sets { Backdrop }
@@ -7,6 +8,7 @@ import ./state/game
 import ./story/chapters { Chapter }
 import ./views/backstage { Decision, ScenePicture }
 import ./views/cast { Cast }
+import ./views/footer { BorrowedNotice, Footer }
 import ./views/panels { Aftermath, Introduction }
 import ./views/performance { Performance }
 import ./views/timeline { Timeline }
@@ -17,14 +19,17 @@ view Page() {
       <h1>"Who Sings the " <em>"Top Line"</em></h1>
       <Timeline/>
     </header>
+    if game.is_borrowed { <BorrowedNotice/> }
     <main>
-      if game.is_backstage and game.career.next_chapter() is some(chapter) {
+      if game.backstage is some(chapter) {
         <Backstage chapter={chapter}/>
       } else {
         <OnStage/>
       }
-      <Cast group={game.group} arrangement={game.arrangement} can_listen={not game.is_backstage}/>
+      <Cast group={game.group} arrangement={game.arrangement} can_listen={game.backstage is none}/>
     </main>
+    <Footer/>
+    <toasts.ToastList/>
     <dialog.ConfirmDialog/>
     <tooltips.Tooltips/>
   </div>

@@ -1,4 +1,4 @@
-import test_tabs { css, open_tab, wait }
+import test_tabs { BrowserTab, css, open_tab, wait }
 
 with test_tabs
 
@@ -37,4 +37,82 @@ test "listening closely to a singer dims the others' notes, until it's pressed a
   expect tab.count(css(".voice.dimmed")) == 20 and tab.count(css(".voice.seat-1.dimmed")) == 0
   tab.click(headphones)
   expect tab.count(css(".voice.dimmed")) == 0
+}
+
+fn heading(tab: BrowserTab) -> Text { tab.texts(css("#heading")).join("") }
+
+fn choose(tab: BrowserTab, number: Int) { tab.click(css(".choice:nth-child({number})")) }
+
+fn with_saved(json: Str) -> BrowserTab {
+  tab = open_tab("/")
+  tab.store(:local, "career", json)
+  tab.reload()
+  tab
+}
+
+test "a reload comes back to the latest performance, without playing it" {
+  tab = open_tab("/")
+  tab.click("Begin")
+  choose(tab, 2)
+  notes = tab.texts(css(".notes li"))
+  tab.reload()
+  expect heading(tab) == "The hit single" and tab.is_visible("Play")
+  expect tab.texts(css(".notes li")) == notes
+}
+
+test "a link plays someone else's career, and leaves the player's own alone" {
+  tab = with_saved(`{"seed":1,"choices":[0]}`)
+  tab.visit("/?career=5-21")
+  expect heading(tab) == "Live at the Regal" and not tab.is_visible("New group, new song")
+  tab.click("On to 1965")
+  choose(tab, 3)
+  expect tab.address() == "/?career=5-212"
+  tab.click("Go to my own group")
+  expect heading(tab) == "The hit single" and tab.is_visible("New group, new song")
+  tab.reload()
+  expect heading(tab) == "The hit single"
+}
+
+test "the copied link is to the performance that's shown" {
+  tab = with_saved(`{"seed":5,"choices":[2,1,2]}`)
+  tab.click("1963: Live at the Regal")
+  tab.click("Copy a link")
+  expect (tab.copied() else "").ends_with("/?career=5-21")
+}
+
+test "a mangled link or save is played as far as it makes sense" {
+  tab = with_saved(`{"seed":5,"choices":[2,9,9]}`)
+  tab.click("On to 1963")
+  choose(tab, 1)
+  expect heading(tab) == "Live at the Regal"
+  tab.visit("/?career=nonsense")
+  expect heading(tab) == "Live at the Regal"
+  tab.store(:local, "career", "\{")
+  tab.reload()
+  expect tab.is_visible("Begin")
+}
+
+test "going back past later decisions asks first, and so does a new group" {
+  tab = with_saved(`{"seed":5,"choices":[2,1,2]}`)
+  tab.click("1962: The hit single")
+  tab.click("Decide again")
+  expect tab.is_visible("You'll lose the 2 decisions that you made after it.")
+  tab.press("escape")
+  expect tab.count(css(".made")) == 3
+  tab.click("1963: Live at the Regal")
+  tab.click("Decide again")
+  tab.click("Go back")
+  expect heading(tab) == "The small print" and tab.count(css(".made")) == 1
+  tab.click("New group, new song")
+  tab.click("Start again")
+  expect tab.is_visible("Begin") and tab.count(css(".made")) == 0
+}
+
+test "a decision in one tab moves another on, so a scene can't be decided twice" {
+  first = with_saved(`{"seed":5,"choices":[2]}`)
+  second = open_tab("/")
+  first.click("On to 1963")
+  second.click("On to 1963")
+  choose(first, 1)
+  expect heading(second) == "Live at the Regal" and second.is_visible("Play")
 }

@@ -84,3 +84,16 @@
   .record { width: 1.35rem }
   .panel h2 { font-size: 1.6rem }
 }
+
+.page > footer { justify-content: center; margin-top: 1.5rem }
+
+.borrowed {
+  display: flex;
+  flex-wrap: wrap;
+  gap: 0 0.6rem;
+  margin: 0 0 0.8rem;
+  padding: 0.4rem 0.8rem;
+  border-radius: 8px;
+  background: var(--sheet);
+  font-size: 0.85rem;
+}

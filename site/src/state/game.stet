@@ -1,55 +1,96 @@
 // The career that's being played, and which part of it is on the screen.
+import router
+import storage
+
 import ../arranging/arrangement { arrange }
 import ../story/career { Career }
-import ../synth/score { score_of }
+import ../story/chapters { Chapter }
+import ../story/saved { Saved, from_code }
+import ../synth/score { Score, score_of }
 import ./player
 
-var seed = Random.below(1_000_000)
-var choices: List<Int> = []
+var first_career = new_career()
 
-pub live career = Career(@seed, @choices)
+live own =
+  storage.slot("career", @first_career, on.outside_change: if not @is_borrowed { show_latest() })
+
+// A career that came in a link lives in the address, so that it never replaces the player's own.
+var borrowed: Saved? = from_code(router.query("career") else "")
+
+pub live is_borrowed = @borrowed is not none
+live current = @borrowed else @own.value
+pub live career = Career(@current.seed, @current.choices)
+
+// A page opens on the latest performance, however far that is.
+var wanted_position: Int = Chapter.all.size
+var wants_backstage = false
 
 // How many decisions lie behind what's shown. None at all gives the group in their stairwell.
-pub var position = 0
-pub var is_backstage = false
+pub live position = min(@wanted_position, @career.takes.size)
+pub live shown_take = @career.takes.get(@position - 1)
 
-pub live shown_take = if @position == 0 { none } else { @career.takes.get(@position - 1) }
-pub live is_latest = @position == @career.takes.size
+// This is the chapter whose scene is shown, or none during a performance.
+pub live backstage = if @wants_backstage { @career.next_chapter() } else { none }
 
-pub live group = if @is_backstage and @career.next_chapter() is some(chapter) {
-  @career.group_before(chapter)
-} else {
-  @career.group_after(@position)
+pub live group = match @backstage {
+  some(chapter) => @career.group_before(chapter)
+  none => @career.group_after(@position)
 }
 
 pub live arrangement = arrange(@career.song, @group)
 
-pub fn play(from: F64 = 0.0) {
-  player.play(score_of(@career.song, @group, @arrangement), from: from)
-}
+// The code for a link to the performance that's shown.
+pub live code = @current.up_to(@position).code()
+
+pub fn score() -> Score { score_of(@career.song, @group, @arrangement) }
+
+pub fn play(from: F64 = 0.0) { player.play(score(), from: from) }
 
 pub fn hear_take(count: Int) {
   show(count, false)
   play()
 }
 
-pub fn go_backstage() { show(@career.takes.size, @career.next_chapter() is not none) }
+pub fn go_backstage() { show(@career.takes.size, true) }
 
 pub fn decide(index: Int) {
-  @choices.push(index)
-  hear_take(@career.takes.size)
+  var next = @current.up_to(@career.takes.size)
+  next.choices.push(index)
+  keep(next)
+  hear_take(next.choices.size)
 }
 
 // Takes back the decision that's shown, and all those after it.
 pub fn reconsider() {
-  @choices.truncate(max(@position - 1, 0))
+  keep(@current.up_to(@position - 1))
   go_backstage()
 }
 
-fn show(count: Int, backstage: Bool) {
+pub fn start_over() {
+  @own.set(new_career())
+  return_to_own()
+}
+
+pub fn return_to_own() {
+  if @is_borrowed { router.replace("?") }
+  @borrowed = none
+  show_latest()
+}
+
+fn new_career() -> Saved { Saved { seed: Random.below(1_000_000) } }
+
+fn keep(next: Saved) {
+  if not @is_borrowed { return @own.set(next) }
+  @borrowed = next
+  router.replace("?career={next.code()}")
+}
+
+fn show_latest() { show(Chapter.all.size, false) }
+
+fn show(count: Int, wants_backstage: Bool) {
   player.stop()
   player.clear_focus()
-  (@position, @is_backstage) = (count, backstage)
+  (@wanted_position, @wants_backstage) = (count, wants_backstage)
   Window.focus("heading")
   Window.scroll_to("top")
 }

@@ -6,7 +6,11 @@ pub view Timeline() {
   <nav class="timeline" aria-label="The twenty years">
     for i, chapter in Chapter.all key i {
       made = game.career.takes.get(i)
-      is_current = if game.is_backstage { i == game.position } else { i + 1 == game.position }
+      is_current = if game.backstage is not none {
+        i == game.position
+      } else {
+        i + 1 == game.position
+      }
       <button
         class="plain seat-{made?.group.lead else 9}"
         class.made={made is not none}
