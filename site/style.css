@@ -5,6 +5,7 @@
 @import "./styles/performance.css";
 @import "./styles/backstage.css";
 @import "./styles/cast.css";
+@import "./styles/album.css";
 
 @palette { color: #b93a26; gray: warm }
 

@@ -9,8 +9,9 @@ import ./story/chapters { Chapter }
 import ./views/backstage { Decision, ScenePicture }
 import ./views/cast { Cast }
 import ./views/footer { BorrowedNotice, Footer }
-import ./views/panels { Aftermath, Introduction }
+import ./views/panels { Aftermath, Finale, Introduction }
 import ./views/performance { Performance }
+import ./views/album { Album }
 import ./views/timeline { Timeline }
 
 view Page() {
@@ -27,6 +28,9 @@ view Page() {
         <OnStage/>
       }
       <Cast group={game.group} arrangement={game.arrangement} can_listen={game.backstage is none}/>
+      if game.position == Chapter.all.size {
+        <Album career={game.career} concert={game.group} on.hear={game.hear_take(value)}/>
+      }
     </main>
     <Footer/>
     <toasts.ToastList/>
@@ -63,7 +67,11 @@ view OnStage() {
       }
     </Performance>
     <section class="panel">
-      if game.shown_take is some(shown) { <Aftermath shown={shown}/> } else { <Introduction/> }
+      match game.shown_take {
+        some(shown) if shown.chapter == :wings => <Finale shown={shown}/>
+        some(shown) => <Aftermath shown={shown}/>
+        none => <Introduction/>
+      }
     </section>
   </div>
 }

@@ -116,3 +116,39 @@ test "a decision in one tab moves another on, so a scene can't be decided twice"
   choose(first, 1)
   expect heading(second) == "Live at the Regal" and second.is_visible("Play")
 }
+
+test "the reunion has a cover, liner notes since the record, and a way back to each year" {
+  tab = open_tab("/?career=5-21212010000")
+  expect heading(tab) == "The reunion concert"
+  expect tab.attribute(css(".stage"), "aria-label") == "On stage: Gloria, Marlene, Hollis"
+  expect tab.count(css(".cover .missing")) == 2
+  expect tab.texts(css(".cover-credit"))
+    == ["Last night at the Regal, 1982 · Words and music by Marlene"]
+  expect tab.has_text(
+    css(".album"),
+    "You called five numbers, and Gloria, Marlene and Hollis came.",
+  )
+
+  // Teddy had gone long before the rehearsal, and only Marlene sang the top line on the record.
+  notes = tab.texts(css(".album .notes li"))
+  expect notes[0]
+    == "Teddy let the phone ring, and hasn't forgiven losing the top line in 1962 and the solo in 1965."
+  expect notes.has("Age has taken 5 semitones off the top of every voice since 1962.")
+  expect tab.texts(css(".history b")).join(" ")
+    == "1962 1963 1965 1967 1969 1972 1974 1977 1979 1982 1982"
+  tab.click(css(".history li:nth-child(8) button"))
+  expect heading(tab) == "The remake" and tab.count(css(".album")) == 0
+  expect tab.texts(css(".reactions li")) == ["Marlene −2", "Hollis +2"]
+}
+
+test "a download is named for the performance that was showing when it began" {
+  set_time_limit(120s)
+  tab = open_tab("/?career=5-21")
+  tab.click("Download this performance")
+  tab.click("On to 1965")
+  wait(2s)
+  expect tab.downloads().map(file => file.name) == ["The Larkspurs - A Day Too Soon (1963).wav"]
+
+  // The song lasts for 75 beats at 132 a minute, and the hall rings on, to make 35.5 seconds.
+  expect tab.downloads()[0].body.size == 44 + 35_500 * 32 * 4
+}

@@ -97,3 +97,27 @@
   background: var(--sheet);
   font-size: 0.85rem;
 }
+
+.reactions {
+  display: flex;
+  flex-wrap: wrap;
+  gap: 0.35rem;
+  margin: 0 0 0.6rem;
+  padding: 0;
+  list-style: none;
+
+  li {
+    display: flex;
+    gap: 0.3rem;
+    align-items: center;
+    margin: 0;
+    padding: 2px 0.6rem 2px 2px;
+    border-radius: 2rem;
+    background: var(--sheet);
+    font-size: 0.82rem;
+    font-weight: 600;
+    color: light-dark(#1d6b4a, #8fdcb6);
+  }
+  .lost { color: var(--primary-text) }
+  .portrait { width: 1.7rem; height: 1.7rem }
+}

@@ -91,3 +91,12 @@ button.play {
   .hummed::before { border-top: 2px dotted }
   .gap::before { height: 0.7rem; border: 1px dashed }
 }
+
+@media (max-width: 560px) {
+  .transport { grid-template-columns: auto auto; justify-content: space-between; gap: 0.5rem }
+  .words { grid-area: 1 / 1 / 2 / 3; font-size: 1.05rem }
+  .lines button { padding-inline: 0.3rem; font-size: 0.68rem }
+  .roll { height: 130px }
+  .legend { column-gap: 0.7rem; padding-inline: 0.6rem; font-size: 0.65rem }
+  .stage .name { font-size: 24px }
+}

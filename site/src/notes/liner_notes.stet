@@ -56,7 +56,7 @@ fn Version.name(self, seat: Seat) -> Text { @group.name_of(seat) }
 
 fn Version.explain(self, fact: Fact, then: Version) -> Text {
   match fact.topic {
-    :absent(seat) => "{@name(seat)} {@group.singers[seat].absence else "is away"}."
+    :absent(seat) => @explain_absence(seat)
     :leads(seat) => @explain_lead(seat)
     :solos(seat) => "{@name(seat)} steps forward for the bridge, as you promised."
     :key(_) => @explain_key(then)
@@ -76,6 +76,17 @@ fn Version.explain(self, fact: Fact, then: Version) -> Text {
 
 pub fn writers(group: Group) -> Text {
   if group.credit is :sole(seat) { group.name_of(seat) } else { "all five" }
+}
+
+fn Version.explain_absence(self, seat: Seat) -> Text {
+  singer = @group.singers[seat]
+  grudge = if singer.slights.is_empty() {
+    ""
+  } else {
+    ", and hasn't forgiven {listed(singer.slights)}"
+  }
+
+  "{singer.name} {singer.absence else "is away"}{grudge}."
 }
 
 fn Version.explain_lead(self, seat: Seat) -> Text {

@@ -7,7 +7,13 @@ import ./effect { apply, walk_outs }
 import ./scene { Choice }
 
 // The group as it stood for one performance, and the decision that led there.
-pub data Take { chapter: Chapter, choice: Choice, walked_out: List<Seat>, group: Group }
+pub data Take {
+  chapter: Chapter,
+  question: Text,
+  choice: Choice,
+  walked_out: List<Seat>,
+  group: Group,
+}
 
 pub type Career {
   pub readonly song: Song,
@@ -41,9 +47,10 @@ pub fn Career.group_after(self, count: Int) -> Group {
 pub fn Career.decide(edit self, index: Int) -> Bool {
   chapter = @next_chapter() else return false
   var group = @group_before(chapter)
-  choice = chapter.scene_for(group).choices.get(index) else return false
+  scene = chapter.scene_for(group)
+  choice = scene.choices.get(index) else return false
   for effect in choice.effects { apply(edit group, effect, chapter.occasion) }
   walked_out = walk_outs(edit group, chapter.occasion)
-  @takes.push(Take { chapter, choice, walked_out, group })
+  @takes.push(Take { chapter, question: scene.question, choice, walked_out, group })
   true
 }

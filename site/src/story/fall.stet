@@ -39,7 +39,7 @@ pub fn solo_offer(group: Group) -> Scene {
       Choice {
         label: "Hold {wanderers} to the contract",
         hint: "It will work, and {loyals} meant it about the lawyers.",
-        outcome: "The lawyers win. {loyals} leaves a stage suit folded on a chair, with no note.",
+        outcome: "The lawyers win. {loyals} leaves a stage outfit folded on a chair, with no note.",
         effects: [
           :slight(wanderer, "the lawyers in 1969"),
           :bond(star, wanderer, :rivals),

@@ -40,7 +40,7 @@ fn new_lead(group: Group, seat: Seat, dreamer: Seat) -> Choice {
     hint: if seat == dreamer {
       "Wants it badly. {first} won't forget."
     } else {
-      "Never asked for it. Two people will mind."
+      "A surprise, and both {first} and {group.name_of(dreamer)} will mind."
     },
     outcome: "{name} steps up, and {first} steps back without a word. By August it's on every radio on the block.",
     effects: envy

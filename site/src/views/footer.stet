@@ -5,6 +5,8 @@ import widgets/dialog
 import widgets/toasts
 
 import ../state/game
+import ../synth/band { Band }
+import ../synth/wav
 
 pub view BorrowedNotice() {
   <p class="borrowed">
@@ -22,6 +24,26 @@ action copy_link() {
   } else {
     toasts.show("This browser wouldn't copy the link. It's {link}", duration: 0s)
   }
+}
+
+const recording_rate = 32000
+
+// Records a quarter of a second at a time, so that the page keeps moving meanwhile.
+action download() {
+  skip if running
+
+  name = "{game.group.name} - {game.career.song.title} ({game.group.year}).wav"
+  score = game.score()
+  pieces = (score.seconds * 4.0).ceil().to_int_clamped(1, 1000)
+  var band = Band(score, F64(recording_rate)), samples = List.filled(recording_rate / 2, F32(0.0))
+  var bytes = wav.header(u32(pieces * recording_rate / 4), recording_rate)
+  for _ in 0..pieces {
+    band.fill(edit samples)
+    wav.add_samples(edit bytes, samples)
+    await sleep(1ms)
+  }
+
+  Files.download(Files.from_bytes(name, "audio/wav", bytes))
 }
 
 action start_over() {
@@ -46,6 +68,10 @@ pub view Footer() {
   <footer class="actions">
     if game.backstage is none {
       <button class="ghost" on.click={copy_link()}><Icon name={icons.link}/>"Copy a link"</button>
+      <button class="ghost" aria-busy={download.running} on.click={download()}>
+        <Icon name={icons.download}/>
+        if download.running { "Recording…" } else { "Download this performance" }
+      </button>
     }
     if not game.is_borrowed {
       <button class="ghost" on.click={start_over()}>

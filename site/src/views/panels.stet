@@ -2,10 +2,13 @@
 import icons { Icon }
 import widgets/dialog
 
+import ../drawing/head { Portrait }
 import ../notes/liner_notes { liner_notes }
+import ../people/group { Group, seats }
 import ../state/game
 import ../story/career { Take }
 import ./notes { NoteList }
+import ./album { Cover }
 
 pub view Introduction() {
   <p class="kicker">"1962 · A stairwell"</p>
@@ -25,15 +28,54 @@ pub view Introduction() {
 pub view Aftermath(shown: Take) {
   live earlier = game.career.group_after(game.position - 1)
 
-  <p class="kicker">"{shown.chapter.year} · On stage"</p>
-  <h2 id="heading" tabindex="-1">{shown.chapter.venue}</h2>
-  <p class="narration">{shown.choice.outcome}</p>
+  <Outcome shown={shown}/>
+  <Reactions earlier={@earlier} later={shown.group}/>
   for seat in shown.walked_out {
     <p class="walkout">"{shown.group.name_of(seat)} has had enough, and walks out."</p>
   }
   <div class="actions"><Onward/><Reconsider/></div>
   <h3>"What's changed"</h3>
   <NoteList notes={liner_notes(game.career.song, @earlier, shown.group)}/>
+}
+
+pub view Finale(shown: Take) {
+  <Outcome shown={shown}/>
+  <Cover title={game.career.song.title} concert={shown.group}/>
+  <div class="actions">
+    <button
+      class="primary"
+      on.click={
+        Window.focus("liner-notes")
+        Window.scroll_to("liner-notes")
+      }
+    >
+      "Read the liner notes"<Icon name={icons.arrow_down}/>
+    </button>
+    <button on.click={game.hear_take(1)}>"Hear them in 1962"</button>
+    <Reconsider/>
+  </div>
+}
+
+view Outcome(shown: Take) {
+  <p class="kicker">"{shown.chapter.year} · On stage"</p>
+  <h2 id="heading" tabindex="-1">{shown.chapter.venue}</h2>
+  <p class="narration">{shown.choice.outcome}</p>
+}
+
+// Shows whose goodwill the decision raised or lowered.
+view Reactions(earlier: Group, later: Group) {
+  <ul class="reactions" aria-label="Changes in goodwill">
+    for seat in seats {
+      change = later.singers[seat].goodwill - earlier.singers[seat].goodwill
+      if change != 0 {
+        <li class.lost={change < 0}>
+          <Portrait group={later} seat={seat}/>
+          "{later.name_of(seat)} {if change > 0 { "+" } else { "−" }}{change.abs()}"
+          <Icon name={if change > 0 { icons.heart } else { icons.heart_crack }}/>
+        </li>
+      }
+    }
+  </ul>
 }
 
 view Onward() {

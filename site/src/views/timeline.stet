@@ -5,21 +5,19 @@ import ../story/chapters { Chapter }
 pub view Timeline() {
   <nav class="timeline" aria-label="The twenty years">
     for i, chapter in Chapter.all key i {
-      made = game.career.takes.get(i)
+      is_made = i < game.career.takes.size
       is_current = if game.backstage is not none {
         i == game.position
       } else {
         i + 1 == game.position
       }
       <button
-        class="plain seat-{made?.group.lead else 9}"
-        class.made={made is not none}
+        class="plain seat-{if is_made { game.career.takes[i].group.lead } else { 0 }}"
+        class.made={is_made}
         aria-label="{chapter.year}: {chapter.venue}"
         aria-current={if is_current { "step" }}
         disabled={i > game.career.takes.size}
-        on.click={
-          if i < game.career.takes.size { game.hear_take(i + 1) } else { game.go_backstage() }
-        }
+        on.click={if is_made { game.hear_take(i + 1) } else { game.go_backstage() }}
       >
         <span class="record"></span>
         <span>
