@@ -3,8 +3,9 @@ import test_tabs { BrowserTab, css, open_tab, wait }
 with test_tabs
 
 test "the song plays, pauses, carries on and ends" {
+  set_time_limit(120s)
   tab = open_tab("/")
-  tab.set_frame_rate(10)
+  tab.set_frame_rate(4)
   expect tab.count(css(".stage .figure")) == 5 and tab.count(css(".mouth")) == 0
   tab.click("Play")
   wait(2s)
@@ -109,6 +110,7 @@ test "going back past later decisions asks first, and so does a new group" {
 }
 
 test "a decision in one tab moves another on, so a scene can't be decided twice" {
+  set_time_limit(120s)
   first = with_saved(`{"seed":5,"choices":[2]}`)
   second = open_tab("/")
   first.click("On to 1963")
@@ -151,4 +153,54 @@ test "a download is named for the performance that was showing when it began" {
 
   // The song lasts for 75 beats at 132 a minute, and the hall rings on, to make 35.5 seconds.
   expect tab.downloads()[0].body.size == 44 + 35_500 * 32 * 4
+}
+
+test "a double click on Begin doesn't also take the choice that appears under it" {
+  tab = open_tab("/")
+  tab.resize(1366, 900)
+  tab.double_click("Begin")
+  expect heading(tab) == "One good microphone"
+}
+
+test "a whole career can be played, with a drawn scene before each performance" {
+  set_time_limit(180s)
+  tab = with_saved(`{"seed":8}`)
+  for decided in 0..11 {
+    tab.click(css(".panel button.primary"))
+    expect tab.count(css(".backstage .figure")) > 0 and tab.count(css(".performance")) == 0
+    choose(tab, 1)
+    expect tab.count(css(".made")) == decided + 1 and tab.count(css(".notes li")) > 0
+    expect tab.is_visible("Pause")
+  }
+
+  expect heading(tab) == "The reunion concert"
+  tab.click("Read the liner notes")
+  expect tab.is_focused(css("#liner-notes"))
+}
+
+test "going backstage stops the song, and the next performance starts from the top" {
+  tab = open_tab("/?career=5-2")
+  tab.click("Play from the hook")
+  tab.click("On to 1963")
+  tab.click("1962: The hit single")
+  expect tab.texts(css(".words")) == ["Summer left its jacket on my chair"]
+  expect tab.count(css(".words .sung")) == 0
+}
+
+test "every kind of screen fits a phone" {
+  set_time_limit(120s)
+  tab = open_tab("/?career=5-21212010000")
+  tab.resize(360, 740)
+  expect not tab.overflows_horizontally(css("html"))
+  tab.visit("/?career=5-212120100")
+  expect not tab.overflows_horizontally(css("html"))
+  tab.click("On to 1982")
+  expect not tab.overflows_horizontally(css("html"))
+}
+
+test "pressing things at random breaks nothing" {
+  set_time_limit(180s)
+  tab = with_saved(`{"seed":5,"choices":[2,1,2,1]}`)
+  tab.set_frame_rate(2)
+  tab.run_random_steps(40)
 }

@@ -136,7 +136,7 @@ pub fn television(group: Group) -> Scene {
       Choice {
         label: "Keep the camera on {stars}",
         hint: "One face sells records, and makes an enemy.",
-        outcome: "{stars} is magnificent. In the corner of the picture you can see {hopefuls}, hardly singing.",
+        outcome: "{stars} is magnificent. {hopefuls} has to telephone home, and tell them to give the television back.",
         effects: [
           :please(star),
           :slight(hopeful, "the solo in 1965"),

@@ -62,3 +62,18 @@ test "five singers showing off at once don't clip" {
   samples = heard(band_at(score_for(group), 32), 0, 16)
   expect samples.all(sample => sample.abs() < 1.8)
 }
+
+test "each track has its singer's notes in order, and no two of them overlap" (
+  seed: u16,
+  group: Group,
+) {
+  song = compose(seed)
+  arrangement = arrange(song, group)
+  score = score_of(song, group, arrangement)
+  for seat, track in score.tracks {
+    notes = arrangement.lines.flat_map(sung => sung.phrases[seat].notes)
+    expect track.cues.map(cue => cue.pitch) == notes.map(note => F64(note.pitch))
+    expect track.cues.all(cue => 0.0 < cue.start < cue.end < score.seconds)
+    for i in 1..track.cues.size { expect track.cues[i - 1].end <= track.cues[i].start }
+  }
+}

@@ -1,0 +1,92 @@
+// Reads back what the page shows of one career, and compares it with answers worked out by hand.
+//
+// Seed 5 has Teddy (a tenor), Gloria (soprano), Marlene (alto), Hollis (baritone) and Eugene
+// (bass). Marlene is given the top line, the credit and the camera. Teddy walks out in 1965, and
+// Eugene in 1967. Gloria quits in 1969, and Marlene sings through her illness in 1972.
+import test_tabs { BrowserTab, css, open_tab, wait }
+
+with test_tabs
+
+fn singing(tab: BrowserTab) -> List<Text> {
+  names: List<Text> = ["Teddy", "Gloria", "Marlene", "Hollis", "Eugene"]
+  names.filter(name => tab.count(css("[data-singer={name}] .mouth")) == 1)
+}
+
+test "the cards give each singer's part, range, goodwill and grudges" {
+  tab = open_tab("/?career=5-212")
+  expect tab.texts(css(".singer h3")) == ["Gloria", "Teddy", "Marlene", "Hollis", "Eugene"]
+  expect tab.texts(css(".job")) == [
+    "high harmony",
+    "walked out after the television show in 1965",
+    "top line",
+    "low harmony",
+    "bass part",
+  ]
+  expect tab.texts(css(".reach")) == ["A3 to G5", "B2 to A4", "E3 to D5", "G2 to F4", "E♭2 to D♭4"]
+  expect [0, 1, 2, 3, 4].map(seat => tab.count(css(".singer.seat-{seat} .full"))) == [0, 4, 6, 3, 2]
+  expect tab.texts(css(".singer.seat-2 li")) == ["Close to Gloria", "Can't stand Teddy and Eugene"]
+  expect tab.texts(css(".singer.seat-4 li"))
+    == ["Can't stand Marlene", "Hasn't forgiven the credit in 1963"]
+}
+
+test "ten years and ninety dates take six semitones off Marlene, and off the key" {
+  tab = open_tab("/?career=5-212120")
+  expect tab.texts(css(".singer.seat-2 .reach")) == ["E♭3 to A♭4"]
+  expect tab.attribute(css(".singer.seat-2 .now"), "width") == "17"
+  expect tab.attribute(css(".singer.seat-2 .young"), "width") == "22"
+  expect tab.texts(css(".key")) == ["Key of A"]
+}
+
+test "a scene shows the singers at its own date, before anything is decided" {
+  tab = open_tab("/?career=5-21212")
+  expect tab.texts(css(".singer.seat-2 .reach")) == ["E3 to D♭5"]
+  tab.click("On to 1972")
+  expect tab.texts(css(".singer.seat-2 .reach")) == ["E♭3 to C5"]
+  expect tab.texts(css(".speeches b")) == ["Marlene", "Hollis"]
+}
+
+test "the picture of the notes has the tune in the lead's color, and a box for each lost answer" {
+  tab = open_tab("/?career=5-212")
+  expect tab.texts(css(".key")) == ["Key of E♭"]
+  expect tab.count(css(".roll .melody.seat-2 path")) == 39 and tab.count(css(".roll .melody")) == 5
+
+  // The tune starts on G4 and goes up to A♭4, which are 17 and 16 semitones below the top edge.
+  first_line = ".roll-line:first-child .melody"
+  expect tab.attribute(css("{first_line} path:nth-child(1)"), "d") == "M0 17h5.7"
+  expect tab.attribute(css("{first_line} path:nth-child(2)"), "d") == "M6 16h1.7"
+  expect tab.count(css(".roll .hummed.seat-4")) == 5 and tab.count(css(".roll .seat-0 path")) == 0
+  expect tab.count(css(".roll .gap")) == 0
+
+  tab.visit("/?career=5-21212")
+  expect [1, 2, 3, 4].map(line => tab.count(css(".roll-line:nth-child({line}) .gap")))
+    == [1, 0, 1, 1]
+}
+
+test "mouths, poses and words follow the music" {
+  set_time_limit(120s)
+  tab = open_tab("/?career=5-212")
+  tab.set_frame_rate(5)
+  tab.click("Play from the second line")
+
+  // A beat is 0.45 s, so this is in the line's third bar, during its long note and the flourish.
+  wait(4400ms)
+  expect tab.texts(css(".words")) == ["I keep turning round and you're not there"]
+  expect tab.count(css(".words .sung")) == 9
+  expect singing(tab) == ["Gloria", "Marlene", "Hollis"]
+  expect tab.count(css("[data-singer=Hollis] .pose-soaring")) == 1
+  expect tab.count(css("[data-singer=Eugene] .pose-arms_folded")) == 1
+  expect tab.count(css("[data-singer=Gloria] .pose-embracing")) == 1
+  expect tab.count(css("[data-singer=Teddy] .figure")) == 0
+
+  // The fourth bar belongs to the low harmony.
+  wait(1800ms)
+  expect singing(tab) == ["Hollis"]
+}
+
+test "the notes beside a performance compare it with the one before" {
+  tab = open_tab("/?career=5-21")
+  expect tab.texts(css(".notes li")) == [
+    "The label credits the song to Marlene.",
+    "Eugene only hums behind Marlene. They've been rivals since the contract in 1963.",
+  ]
+}
