@@ -46,6 +46,15 @@ fn best_cover(group: Group, part: Part, is_available: pure fn(Seat) -> Bool) -> 
     }
   }
 
+  // A friend of the owner is never passed over for someone who isn't one.
+  claim every seat: Seat {
+    if is_available(seat)
+        and would_sing(group, seat, part)
+        and group.feeling(seat, group.owner(part)) == :friends {
+      result is some(chosen) and group.feeling(chosen, group.owner(part)) == :friends
+    }
+  }
+
   seats
     .filter(seat => is_available(seat) and would_sing(group, seat, part))
     .max_by(seat => fitness(group, seat, part))
@@ -86,7 +95,20 @@ pub fn cast(group: Group, front: Seat?, featured: Part?) -> Casting {
     if result.parts[seat] is some(part) and part != :lead { would_sing(group, seat, part) }
   }
 
-  // No part stays empty while such a singer stands idle.
+  // In the singers' own terms, nobody's made to cover for a rival, or while they sulk, or from
+  // afar.
+  claim every seat: Seat {
+    if result.parts[seat] is some(part) and part != :lead and seat != group.owner(part) {
+      group.feeling(seat, group.owner(part)) != :rivals
+        and group.singers[seat].goodwill >= 2
+        and group.singers[seat].absence is none
+        and min(group.range(seat).high, register(part).high)
+            - max(group.range(seat).low, register(part).low)
+          >= 9
+    }
+  }
+
+  // No part stays empty while an able and willing singer stands idle.
   claim every part: Part {
     if part != :lead and result.is_vacant(part) {
       every seat: Seat {

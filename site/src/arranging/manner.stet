@@ -7,11 +7,19 @@ import ./casting { Casting }
 pub type Manner = plain | holding_back(rival: Seat) | following(friend: Seat) | guiding
 
 pub fn manner_of(group: Group, casting: Casting, featured: Part?, seat: Seat) -> Manner {
-  // Backing a rival means holding back, and nobody holds back for any other reason.
+  // Backing a rival means holding back.
   claim if casting.is_backing(seat) and casting.singer_of(:lead) is some(front) {
     if group.feeling(seat, front) == :rivals { result == :holding_back(front) }
   }
 
+  // Backing a friend means harmonizing with them, unless a rival has the line's answer.
+  claim if casting.is_backing(seat) and casting.singer_of(:lead) is some(front) {
+    if group.feeling(seat, front) == :friends {
+      result == :following(front) or result is :holding_back(_)
+    }
+  }
+
+  // Nobody does either for any other reason.
   claim if result is :holding_back(rival) { group.feeling(seat, rival) == :rivals }
   claim if result is :following(friend) { group.feeling(seat, friend) == :friends }
 
