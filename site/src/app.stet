@@ -6,12 +6,12 @@ import ./drawing/sets { Backdrop }
 import ./drawing/venue { Venue }
 import ./state/game
 import ./story/chapters { Chapter }
+import ./views/album { Album }
 import ./views/backstage { Decision, ScenePicture }
 import ./views/cast { Cast }
 import ./views/footer { BorrowedNotice, Footer }
 import ./views/panels { Aftermath, Finale, Introduction }
 import ./views/performance { Performance }
-import ./views/album { Album }
 import ./views/timeline { Timeline }
 
 view Page() {

@@ -204,3 +204,12 @@ test "pressing things at random breaks nothing" {
   tab.set_frame_rate(2)
   tab.run_random_steps(40)
 }
+
+test "an answer to a stale question takes nothing back" {
+  tab = with_saved(`{"seed":5,"choices":[2,1]}`)
+  tab.click("1962: The hit single")
+  tab.click("Decide again")
+  tab.store(:local, "career", `{"seed":5,"choices":[2,1,2]}`)
+  tab.click("Go back")
+  expect tab.count(css(".made")) == 3
+}

@@ -45,6 +45,8 @@ button.play {
   grid-template-columns: repeat(4, minmax(0, 64fr)) minmax(0, 40fr);
 
   button {
+    display: block;
+    text-align: start;
     padding: 0.35rem 0.5rem;
     border-left: 1px solid #ffffff24;
     border-radius: 0;
@@ -53,6 +55,7 @@ button.play {
     font-size: 0.75rem;
     white-space: nowrap;
   }
+  button::first-letter { text-transform: uppercase }
   button:hover, button[aria-current="true"] { background: #ffffff21; color: #fff6e4 }
 }
 

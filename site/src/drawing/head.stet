@@ -1,7 +1,7 @@
 // A singer's head, drawn around the origin. Its colors are in figures.css.
 import ../music/syllable { Vowel }
 import ../people/group { Group, Seat }
-import ../people/singer { Singer, Year }
+import ../people/singer { Singer, Year, first_year }
 import ../synth/mouth { opening_shape }
 
 pub type Mood = glad | level | sore
@@ -14,7 +14,7 @@ pub fn mood_of(singer: Singer) -> Mood {
 pub view Colored(group: Group, seat: Seat, children: view()) {
   live looks = group.singers[seat].looks
 
-  <g class="seat-{seat} skin-{@looks.skin} hair-{@looks.hair_color} gray-{(group.year - 1962) / 5}">
+  <g class="seat-{seat} skin-{@looks.skin} hair-{@looks.hair_color} gray-{(group.year - first_year) / 5}">
     children()
   </g>
 }

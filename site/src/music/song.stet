@@ -23,6 +23,8 @@ pub data Line { section: Section, chords: List<Chord>, melody: Phrase, answer: P
 
 pub data Song { title: Text, lines: List<Line> }
 
+pub const line_names: List<Text> = ["first line", "second line", "bridge", "hook", "ending"]
+
 pub const answer_start: Int = 3 * bar_ticks
 
 pub fn Line.chord_at(self, tick: Int) -> Chord { @chords[min(tick / bar_ticks, @chords.size - 1)] }

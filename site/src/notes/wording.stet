@@ -1,8 +1,5 @@
 // Small pieces of English.
-
-const line_names: List<Text> = [
-  "the first line", "the second line", "the bridge", "the hook", "the ending",
-]
+import ../music/song { line_names }
 
 // Joins items as in "a, b and c".
 pub fn listed(items: [Text]) -> Text {
@@ -15,8 +12,8 @@ pub fn extent(lines: [Int]) -> Text {
   missing = List.filled_by(line_names.size, i => i).filter(i => not lines.has(i))
   match missing {
     [] => ""
-    [only] => " everywhere but {line_names[only]}"
-    else => " in {listed(lines.map(i => line_names[i]))}"
+    [only] => " everywhere but the {line_names[only]}"
+    else => " in {listed(lines.map(i => "the {line_names[i]}"))}"
   }
 }
 

@@ -100,6 +100,7 @@ view Onward() {
 action reconsider() {
   skip if running
 
+  asked_about = copy game.code
   later = game.career.takes.size - game.position
   if later > 0 {
     detail = "You'll lose the {later.with_noun("decision", "decisions")} that you made after it."
@@ -113,7 +114,8 @@ action reconsider() {
     }
   }
 
-  game.reconsider()
+  // Another tab may have moved the career on while the question was open.
+  if game.code == asked_about { game.reconsider() }
 }
 
 view Reconsider() {

@@ -6,12 +6,10 @@ import ../drawing/roll { Roll }
 import ../drawing/stage { Stage }
 import ../music/phrase { line_ticks }
 import ../music/pitch { key_name }
-import ../music/song { Line, Song }
+import ../music/song { Line, Song, line_names }
 import ../music/timing { seconds_at, tick_at }
 import ../people/group { Group }
 import ../state/player
-
-const line_names: List<Text> = ["First line", "Second line", "Bridge", "Hook", "Ending"]
 
 // The children are the scenery, and `on.play` is sent the second to start from.
 pub view Performance(
@@ -27,7 +25,8 @@ pub view Performance(
     none
   }
 
-  live tick = @playhead.map(at => at.floor().to_int_clamped(-1, song.ticks()))
+  // The nudge keeps a rounding error from landing a jump at the end of the line before.
+  live tick = @playhead.map(at => (at + 0.01).floor().to_int_clamped(-1, song.ticks()))
   live line = max(@tick else 0, 0) / line_ticks
 
   <section class="performance" aria-label="The performance">
@@ -65,9 +64,9 @@ pub view Performance(
       for i, name in line_names key i {
         <button
           class="plain"
-          aria-label="Play from the {name.lower_ascii()}"
+          aria-label="Play from the {name}"
           aria-current={@tick is not none and @line == i}
-          on.click={on.play(seconds_at(group.style, i * line_ticks) - 0.1)}
+          on.click={on.play(seconds_at(group.style, i * line_ticks))}
         >
           {name}
         </button>
