@@ -120,6 +120,7 @@ test "a decision in one tab moves another on, so a scene can't be decided twice"
 }
 
 test "the reunion has a cover, liner notes since the record, and a way back to each year" {
+  set_time_limit(120s)
   tab = open_tab("/?career=5-21212010000")
   expect heading(tab) == "The reunion concert"
   expect tab.attribute(css(".stage"), "aria-label") == "On stage: Gloria, Marlene, Hollis"

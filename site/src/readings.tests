@@ -90,3 +90,47 @@ test "the notes beside a performance compare it with the one before" {
     "Eugene only hums behind Marlene. They've been rivals since the contract in 1963.",
   ]
 }
+
+// The largest sample of a downloaded performance, between two times in tenths of a second.
+fn peak(wav: [u8], from: Int, to: Int) -> Int {
+  samples = List.filled_by((to - from) * 6400, i => wav.le16(44 + from * 12800 + 2 * i) else 0)
+  samples.map(sample => Int(i16.wrap(sample)).abs()).max() else 0
+}
+
+test "the gap that's drawn and lit is the gap that's heard" {
+  set_time_limit(180s)
+  tab = open_tab("/?career=5-21212")
+  tab.set_frame_rate(5)
+  tab.click("Download this performance")
+  wait(1s)
+  file = tab.downloads()[0]
+
+  // The first is in the long note. The second is in the lost answer, between two of the drum's
+  // beats.
+  expect peak(file.body, 46, 50) > 3000 and peak(file.body, 70, 72) < 300
+
+  // The high harmony's answer is lost, and Gloria stood at the far left.
+  tab.click("Play from the bridge")
+  wait(6s)
+  expect singing(tab) == []
+  expect tab.attribute(css(".spotlight"), "style") == "translate: 134px;"
+}
+
+test "a new lead changes places with the first, and colors that year's record" {
+  tab = open_tab("/?career=5-21212010")
+  expect tab.attribute(css("[data-singer=Hollis]"), "transform") == "translate(450 360)"
+  expect tab.attribute(css("[data-singer=Teddy]"), "transform") == "translate(608 360)"
+  expect tab.count(css(".made.seat-2")) == 7 and tab.count(css(".made.seat-3")) == 1
+}
+
+test "the reunion's notes start from the hit single, on which Marlene had the top line" {
+  tab = open_tab("/?career=5-21212010000")
+  expect tab.texts(css(".album .notes li"))
+    .has("Gloria no longer follows Marlene, having the tune to carry.")
+  expect tab.texts(css(".album .notes li"))
+    .has("Hollis steps forward for the bridge, as you promised.")
+  expect not tab.has_text(css(".album"), "The tune moves")
+  expect tab.texts(css(".singer.seat-3 .job")) == ["bass part, and the bridge"]
+  tab.click("Hear them in 1962")
+  expect tab.has_text(css(".notes"), "The tune moves up 5 semitones, from B♭ to E♭")
+}

@@ -77,3 +77,10 @@ test "each track has its singer's notes in order, and no two of them overlap" (
     for i in 1..track.cues.size { expect track.cues[i - 1].end <= track.cues[i].start }
   }
 }
+
+test "the lead is louder than the backing, and a rival is quietest of all" {
+  var group = quintet()
+  group.set_bond(0, 3, :rivals, "today")
+  levels = score_for(group).tracks.map(track => track.cues[0].level)
+  expect levels[0] > levels[4] > levels[1] > 2.0 * levels[3] > 0.0
+}
