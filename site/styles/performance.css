@@ -14,7 +14,7 @@
   padding: 0.7rem 1rem;
 
   p { margin: 0 }
-  .key { font-size: 0.85rem; color: #cdbfb4; white-space: nowrap }
+  .key { font-size: 0.85rem; text-align: end; color: #cdbfb4; white-space: nowrap }
 }
 
 button.play {

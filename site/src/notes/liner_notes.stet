@@ -150,6 +150,7 @@ fn Version.explain_end(self, topic: Topic) -> Text? {
   if subject_of(topic) is some(seat) and not @group.is_present(seat) { return none }
   match topic {
     :absent(seat) => "{@name(seat)} is back."
+    :leads(seat) => "{@name(seat)} steps back from the top line."
     :solos(seat) => if @is_leading(seat) { none } else { "{@name(seat)} no longer has the bridge." }
     :covers(seat, part) => "{@name(seat)} no longer covers the {part.label}."
     :empty(part) => "The {part.label} is whole again."
@@ -159,7 +160,7 @@ fn Version.explain_end(self, topic: Topic) -> Text? {
     :holds_back(seat, rival) =>
       "{@name(seat)} has stopped holding back on {@name(rival)}{@why_apart(seat, rival, :rivals)}."
     :flourishes(seat) => "{@name(seat)} leaves the long notes alone now{@why_modest(seat)}."
-    :leads(_) | :key(_) | :style(_) | :credit(_) | :strained(_, _) | :aged(_) => none
+    :key(_) | :style(_) | :credit(_) | :strained(_, _) | :aged(_) => none
   }
 }
 

@@ -11,9 +11,15 @@ test "nothing is said if nothing has changed" { expect texts(quintet(), quintet(
 test "a new lead changes the key, and her old part is covered" {
   expect texts(quintet(), Group { ..quintet(), lead: 2 }) == [
     "Ada sings the top line, as you decided.",
+    "Mae steps back from the top line.",
     "The tune moves down 3 semitones, from F♯ to E♭, to suit Ada, whose top note is D5.",
     "Mae covers the middle harmony, having the range for it. Ada has moved to the top line.",
   ]
+}
+
+test "a lead who returns to her own part is mentioned" {
+  expect texts(Group { ..quintet(), lead: 1 }, Group { ..quintet(), lead: 2 })
+    .has("Sue steps back from the top line.")
 }
 
 test "an empty part says why nobody took it" {
