@@ -101,6 +101,7 @@ fn arrange_line(line: Line, group: Group, tonic: Int, front: Front?) -> SungLine
   // ornaments come last, since nobody follows those.
   spec unbacked = sung
   for part in backing_parts {
+    // The melody is already in place, and writing the backing never touches it.
     invariant only_backing_changed(sung, unbacked)
 
     sung.write_body(line, group.style, tonic, part)
