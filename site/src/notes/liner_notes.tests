@@ -1,6 +1,6 @@
 import ../music/song { compose }
 import ../people/helpers { quintet, without }
-import ../story/playing { random_career }
+import ../story/playing { linked_career, random_career }
 
 fn texts(earlier: Group, later: Group) -> List<Text> {
   liner_notes(compose(2), earlier, later).map(note => note.text)
@@ -54,6 +54,34 @@ test "a return fills the gap" {
     "The high harmony is whole again.",
     "Ada no longer covers the high harmony.",
     "The middle harmony is whole again.",
+  ]
+}
+
+// The notes that a link shows, and that have `words` in them.
+fn shown_at(code: Str, words: Str) -> List<Text> {
+  career = linked_career(code)
+  count = career.takes.size
+  earlier = career.group_after(if career.next_chapter() is none { 1 } else { count - 1 })
+  liner_notes(career.song, earlier, career.group_after(count))
+    .map(note => note.text)
+    .filter(text => text.contains(words))
+}
+
+test "each reason for a gap is given with its own lines" {
+  expect shown_at("19-00000", "middle harmony is empty") == [
+    "The middle harmony is empty in the second line. Faye has moved to the low harmony, and Ruby and Bernice are needed elsewhere.",
+    "The middle harmony is empty in the bridge. Faye has moved to the top line, and Ruby is too sore to do you a favor.",
+  ]
+  expect shown_at("4-12000111011", "high harmony is empty") == [
+    "The high harmony is empty in the first line. Odessa has moved to the middle harmony, and nobody else has the notes.",
+    "The high harmony is empty in the bridge. Odessa has moved to the top line, and nobody else has the notes.",
+  ]
+}
+
+test "each reason for a cover is given with its own lines" {
+  expect shown_at("12-321", "covers the middle harmony") == [
+    "Marlene covers the middle harmony in the second line, having the range for it. Bernice has moved to the low harmony.",
+    "Marlene covers the middle harmony in the bridge, having the range for it. Bernice has moved to the top line.",
   ]
 }
 

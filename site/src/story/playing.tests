@@ -1,6 +1,13 @@
 import random
 
 import ./career { Career }
+import ./saved { from_code }
+
+// `code` is what follows "?career=" in a link.
+pub fn linked_career(code: Str) -> Career {
+  saved = from_code(code) else panic("that isn't a career's code")
+  Career(saved.seed, saved.choices)
+}
 
 // Plays a whole career, with choices that the seed decides.
 pub fn random_career(seed: Int) -> Career {
