@@ -1,0 +1,148 @@
+// Holds each note's words up against the performance, one line of the song at a time. This lists
+// all that could truly be said of a line, and leaves the choice among those to liner_notes.stet.
+import ../arranging/arrangement { SungLine, arrange }
+import ../arranging/casting { can_sing }
+import ../music/part { Part }
+import ../music/song { Song, line_names }
+import ../people/group { Group, Seat, seats }
+import ../story/playing { random_career }
+import ./facts { Fact, Topic, changes_between, facts_of }
+import ./liner_notes { liner_notes }
+import ./wording { listed }
+
+const whole_song: List<Int> = [0, 1, 2, 3, 4]
+
+// A note as a reader takes it. One that names no lines speaks of them all, and one that says
+// "everywhere but" denies the rest. `words` is what's left without the lines.
+data Reading { text: Text, words: Text, lines: List<Int>, denies_rest: Bool = false }
+
+fn reading_of(text: Str) -> Reading {
+  named = whole_song.filter(line => text.contains("the {line_names[line]}"))
+  if named.is_empty() { return Reading { text, words: text, lines: whole_song } }
+  places = listed(named.map(line => "the {line_names[line]}"))
+  if text.contains(" everywhere but ") {
+    words = text.replace(" everywhere but {places}", "")
+    lines = whole_song.filter(line => not named.has(line))
+    return Reading { text, words, lines, denies_rest: true }
+  }
+
+  Reading { text, words: text.replace(" in {places}", ""), lines: named }
+}
+
+// One line of a performance.
+data Heard { group: Group, sung: SungLine }
+
+fn Heard.name(self, seat: Seat) -> Text { @group.name_of(seat) }
+
+fn Heard.part(self, seat: Seat) -> Part? { @sung.casting.parts[seat] }
+
+fn true_ones(options: [(Bool, Text)]) -> List<Text> {
+  options.filter(option => option.0).map(option => option.1)
+}
+
+// All the notes that would be true of this line, about something that goes on in it.
+fn Heard.true_notes(self, topic: Topic) -> List<Text> {
+  match topic {
+    :empty(part) if @sung.casting.is_vacant(part) => @vacancies(part).flat_map(vacancy => {
+      @excuses(part).map(excuse => "The {part.label} is empty. {vacancy}, and {excuse}.")
+    })
+    :covers(seat, part) if @part(seat) == part => @vacancies(part).map(vacancy => {
+      is_friend = @group.feeling(seat, @group.owner(part)) == :friends
+      motive = if is_friend { "out of friendship" } else { "having the range for it" }
+      "{@name(seat)} covers the {part.label}, {motive}. {vacancy}."
+    })
+    :idle(seat) if @part(seat) is none => [
+      "{@name(seat)} stands silent, with no open part that {@group.singers[seat].they()} can and will sing.",
+    ]
+    else => []
+  }
+}
+
+fn Heard.vacancies(self, part: Part) -> List<Text> {
+  owner = @group.owner(part)
+  (name, is_here) = (@name(owner), @group.is_present(owner))
+  true_ones([
+    (not is_here, "{name} is gone"),
+    (is_here and not can_sing(@group, owner, part), "{name} can no longer reach it"),
+  ])
+    + Part.all
+      .filter(other => @part(owner) == other)
+      .map(other => { "{name} has moved to the {other.label}" })
+}
+
+fn Heard.excuses(self, part: Part) -> List<Text> {
+  owner = @group.owner(part)
+  able = seats.filter(seat => seat != owner and can_sing(@group, seat, part))
+  if able.is_empty() { return ["nobody else has the notes"] }
+  busy = "{listed(able.map(seat => @name(seat)))} {if able.size == 1 { "is" } else { "are" }}"
+  true_ones([(able.all(seat => @part(seat) is not none), "{busy} needed elsewhere")])
+    + able.filter(seat => @part(seat) != :lead).flat_map(seat => true_ones([
+      (@group.feeling(seat, owner) == :rivals, "{@name(seat)} won't cover for a rival"),
+      (@group.singers[seat].goodwill <= 1, "{@name(seat)} is too sore to do you a favor"),
+    ]))
+}
+
+// The same, about something that has stopped.
+fn Heard.true_endings(self, topic: Topic) -> List<Text> {
+  match topic {
+    :empty(part) if not @sung.casting.is_vacant(part) => ["The {part.label} is whole again."]
+    :covers(seat, part) if @part(seat) != part => [
+      "{@name(seat)} no longer covers the {part.label}.",
+    ]
+    :idle(seat) if @part(seat) is not none => ["{@name(seat)} has a part again."]
+    else => []
+  }
+}
+
+// Whether a change is in who sings what, and so is owed a note. Someone who has gone gets one note
+// for all that went with them.
+fn is_owed(topic: Topic, group: Group) -> Bool {
+  match topic {
+    :empty(_) => true
+    :covers(seat, _) | :idle(seat) => group.is_present(seat)
+    else => false
+  }
+}
+
+// Whether `notes` speak of each of a fact's lines once, name no others, and have no reason twice.
+fn tell_exactly(notes: [Reading], fact: Fact) -> Bool {
+  fact.lines.all(line => notes.count(note => note.lines.has(line)) == 1)
+    and notes.all(note => note.lines == whole_song or note.lines.all(line => fact.lines.has(line)))
+    and notes.all(note => not note.denies_rest or note.lines == fact.lines)
+    and Set.of(notes.map(note => note.words)).size == notes.size
+}
+
+fn faults(song: Song, earlier: Group, later: Group) -> List<Text> {
+  arrangement = arrange(song, later)
+  heard = arrangement.lines.map(sung => Heard { group: later, sung })
+  changes = changes_between(facts_of(earlier, arrange(song, earlier)), facts_of(later, arrangement))
+  var doubted = liner_notes(song, earlier, later)
+    .filter(note => note.heading == :parts)
+    .map(note => reading_of(note.text))
+  var untold = List<Fact>()
+  for fact in (changes.begun + changes.ended).filter(fact => is_owed(fact.topic, later)) {
+    truths = heard.map(line => if changes.begun.has(fact) {
+      line.true_notes(fact.topic)
+    } else {
+      line.true_endings(fact.topic)
+    })
+
+    notes = doubted.filter(note => note.lines.all(line => truths[line].has(note.words)))
+    doubted.retain(note => not notes.has(note))
+    if not tell_exactly(notes, fact) { untold.push(fact) }
+  }
+
+  doubted.map(note => "Untrue: {note.text}") + untold.map(
+    fact => "Not told line by line: {fact.topic.name} in lines {fact.lines.map(line => "{line}").join(" ")}"
+  )
+}
+
+test "every change is told, and each note is true of every line that it speaks of" {
+  set_time_limit(120s)
+  career = random_career(each(0..300))
+  for count in 0..10 {
+    expect faults(career.song, career.group_after(count), career.group_after(count + 1)) == []
+  }
+
+  expect faults(career.song, career.group_after(1), career.group_after(11)) == []
+}
