@@ -76,6 +76,18 @@ fn topics_of_line(group: Group, sung: SungLine) -> List<Topic> {
   topics
 }
 
+// Gives each reason with just the lines that it's true of.
+pub fn by_reason(lines: [Int], reason_in: pure fn(Int) -> Text) -> Map<Text, List<Int>> {
+  claim every line in lines { result.get(reason_in(line)) is some(sharing) and sharing.has(line) }
+  claim every reason, sharing in result {
+    every line in sharing { lines.has(line) and reason_in(line) == reason }
+  }
+
+  var found = Map<Text, List<Int>>()
+  for line in lines { found.get_or_insert(reason_in(line), []).push(line) }
+  found
+}
+
 // A fact has `begun` if it's new or now covers other lines, and `ended` if nothing of it is left.
 pub data Changes { begun: List<Fact>, ended: List<Fact> }
 

@@ -5,8 +5,8 @@ import ../music/part { Part }
 import ../music/pitch { key_name, pitch_name }
 import ../music/song { Song }
 import ../people/group { Feeling, Group, Seat, seats }
-import ./facts { Fact, Topic, changes_between, facts_of }
-import ./wording { extent, listed, semitones }
+import ./facts { Fact, Topic, by_reason, changes_between, facts_of }
+import ./wording { extent, listed, partial_extent, semitones }
 
 pub table Heading | label: Str {
   lineup          | "Who's there"
@@ -24,7 +24,8 @@ pub fn liner_notes(song: Song, earlier: Group, later: Group) -> List<LinerNote> 
   then = Version { group: earlier, arrangement: arrange(song, earlier) }
   now = Version { group: later, arrangement: arrange(song, later) }
   changes = changes_between(facts_of(earlier, then.arrangement), facts_of(later, now.arrangement))
-  begun = changes.begun.map(fact => note_on(fact.topic, now.explain(fact, then)))
+  begun =
+    changes.begun.flat_map(fact => now.explain(fact, then).map(text => note_on(fact.topic, text)))
   ended = changes.ended.filter_map(
     fact => now.explain_end(fact.topic).map(text => note_on(fact.topic, text))
   )
@@ -54,23 +55,33 @@ fn subject_of(topic: Topic) -> Seat? {
 
 fn Version.name(self, seat: Seat) -> Text { @group.name_of(seat) }
 
-fn Version.explain(self, fact: Fact, then: Version) -> Text {
+// A fact gets a note for each reason that lies behind it.
+fn Version.explain(self, fact: Fact, then: Version) -> List<Text> {
   match fact.topic {
-    :absent(seat) => @explain_absence(seat)
-    :leads(seat) => @explain_lead(seat)
-    :solos(seat) => "{@name(seat)} steps forward for the bridge, as you promised."
-    :key(_) => @explain_key(then)
-    :style(style) =>
-      "It's played as {style.label}, at {style.beats_a_minute.to_fixed(0)} beats a minute."
-    :credit(_) => "The label credits the song to {writers(@group)}."
-    :strained(seat, lost) => "Overwork has cost {@name(seat)} {semitones(lost)} at the top."
-    :aged(lost) => "Age has taken {semitones(lost)} off the top of every voice since 1962."
+    :absent(seat) => [@explain_absence(seat)]
+    :leads(seat) => [@explain_lead(seat)]
+    :solos(seat) => ["{@name(seat)} steps forward for the bridge, as you promised."]
+    :key(_) => [@explain_key(then)]
+    :style(style) => [
+      "It's played as {style.label}, at {style.beats_a_minute.to_fixed(0)} beats a minute.",
+    ]
+    :credit(_) => ["The label credits the song to {writers(@group)}."]
+    :strained(seat, lost) => ["Overwork has cost {@name(seat)} {semitones(lost)} at the top."]
+    :aged(lost) => ["Age has taken {semitones(lost)} off the top of every voice since 1962."]
     :covers(seat, part) => @explain_cover(seat, part, fact.lines)
-    :empty(part) => "The {part.label} is empty{extent(fact.lines)}. {@why_vacant(part, fact.lines[0])}, and {@why_uncovered(part, fact.lines[0])}."
-    :idle(seat) => "{@name(seat)} stands silent{extent(fact.lines)}, with no open part that {@group.singers[seat].they()} can and will sing."
-    :follows(seat, friend) => "{@name(seat)} moves in close harmony with {@name(friend)}{extent(fact.lines)}. They've been friends since {@group.bond(seat, friend).since}."
-    :holds_back(seat, rival) => "{@name(seat)} only hums behind {@name(rival)}{extent(fact.lines)}. They've been rivals since {@group.bond(seat, rival).since}."
-    :flourishes(seat) => "{@name(seat)} runs all over the long notes{extent(fact.lines)}, and has wanted the spotlight since {@group.singers[seat].ambition else "birth"}."
+    :empty(part) => @explain_gap(part, fact.lines)
+    :idle(seat) => [
+      "{@name(seat)} stands silent{extent(fact.lines)}, with no open part that {@group.singers[seat].they()} can and will sing.",
+    ]
+    :follows(seat, friend) => [
+      "{@name(seat)} moves in close harmony with {@name(friend)}{extent(fact.lines)}. They've been friends since {@group.bond(seat, friend).since}.",
+    ]
+    :holds_back(seat, rival) => [
+      "{@name(seat)} only hums behind {@name(rival)}{extent(fact.lines)}. They've been rivals since {@group.bond(seat, rival).since}.",
+    ]
+    :flourishes(seat) => [
+      "{@name(seat)} runs all over the long notes{extent(fact.lines)}, and has wanted the spotlight since {@group.singers[seat].ambition else "birth"}.",
+    ]
   }
 }
 
@@ -110,8 +121,16 @@ fn Version.explain_key(self, then: Version) -> Text {
   "{move}, {keys}, to suit {@name(seat)}, whose top note is {pitch_name(range.high)}.{if is_shared { " The soloist has to reach it too." } else { "" }}"
 }
 
-fn Version.explain_cover(self, seat: Seat, part: Part, lines: [Int]) -> Text {
-  "{@name(seat)} covers the {part.label}{extent(lines)}, {@qualification(seat, part)}. {@why_vacant(part, lines[0])}."
+fn Version.explain_cover(self, seat: Seat, part: Part, lines: [Int]) -> List<Text> {
+  by_reason(lines, line => @why_vacant(part, line)).map((reason, sharing) => {
+    "{@name(seat)} covers the {part.label}{partial_extent(sharing, lines)}, {@qualification(seat, part)}. {reason}."
+  })
+}
+
+fn Version.explain_gap(self, part: Part, lines: [Int]) -> List<Text> {
+  by_reason(lines, line => "{@why_vacant(part, line)}, and {@why_uncovered(part, line)}").map(
+    (reason, sharing) => "The {part.label} is empty{partial_extent(sharing, lines)}. {reason}."
+  )
 }
 
 fn Version.qualification(self, seat: Seat, part: Part) -> Text {
