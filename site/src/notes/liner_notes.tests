@@ -85,6 +85,27 @@ test "each reason for a cover is given with its own lines" {
   ]
 }
 
+test "a harmony ends for its own cause, though no part has changed hands" {
+  expect shown_at("5-31", "no longer follows")
+    == ["Marlene no longer follows Gloria, who's holding back from Hollis."]
+  expect shown_at("4-12", "no longer follows")
+    == ["Desmond no longer follows Loretta, now that he follows Odessa."]
+}
+
+test "a run ends for what happens in the line where it was heard" {
+  expect shown_at("11-3001", "long notes") == [
+    "In the bridge, Teddy leaves the long notes alone now, rather than decorate them for his rival Pearl.",
+  ]
+}
+
+test "a hum that ends in silence isn't told as a truce" {
+  expect shown_at("0-111220102", "holding back") == []
+  expect shown_at("0-111220102", "no longer hums") == [
+    "Faye no longer hums behind Eugene, having no part to sing.",
+    "In the bridge, Eugene no longer hums behind Faye, who isn't singing.",
+  ]
+}
+
 fn duties(song: Song, group: Group, seat: Seat) -> List<(Part?, Bool, Bool)> {
   arrange(song, group).lines.map(sung => {
     (
