@@ -26,7 +26,11 @@ fn reading_of(text: Str) -> Reading {
     return Reading { text, words, lines, denies_rest: true }
   }
 
-  Reading { text, words: text.replace(" in {places}", ""), lines: named }
+  Reading {
+    text,
+    words: text.trim_prefix("In {places}, ").replace(" in {places}", ""),
+    lines: named,
+  }
 }
 
 // One line of a performance.
@@ -53,6 +57,15 @@ fn Heard.true_notes(self, topic: Topic) -> List<Text> {
     })
     :idle(seat) if @part(seat) is none => [
       "{@name(seat)} stands silent, with no open part that {@group.singers[seat].they()} can and will sing.",
+    ]
+    :follows(seat, friend) if @sung.manners[seat] == :following(friend) => [
+      "{@name(seat)} moves in close harmony with {@name(friend)}. They've been friends since {@group.bond(seat, friend).since}.",
+    ]
+    :holds_back(seat, rival) if @sung.manners[seat] == :holding_back(rival) => [
+      "{@name(seat)} only hums behind {@name(rival)}. They've been rivals since {@group.bond(seat, rival).since}.",
+    ]
+    :flourishes(seat) if @sung.flourish_start[seat] is not none => [
+      "{@name(seat)} runs all over the long notes, and has wanted the spotlight since {@group.singers[seat].ambition else "?"}.",
     ]
     else => []
   }
@@ -90,16 +103,85 @@ fn Heard.true_endings(self, topic: Topic) -> List<Text> {
       "{@name(seat)} no longer covers the {part.label}.",
     ]
     :idle(seat) if @part(seat) is not none => ["{@name(seat)} has a part again."]
+    :follows(seat, friend) if @sung.manners[seat] != :following(friend) => @harmony_enders(
+      seat, friend,
+    ).map(why => "{@name(seat)} no longer follows {@name(friend)}{why}.")
+    :holds_back(seat, rival) if @sung.manners[seat] != :holding_back(rival) => @hum_enders(
+      seat, rival,
+    ).map(why => "{@name(seat)} no longer hums behind {@name(rival)}{why}.")
+    :flourishes(seat) if @sung.flourish_start[seat] is none =>
+      @run_enders(seat).map(why => "{@name(seat)} leaves the long notes alone now{why}.")
     else => []
   }
 }
 
-// Whether a change is in who sings what, and so is owed a note. Someone who has gone gets one note
-// for all that went with them.
+// Each of these causes, and of those below, is enough by itself.
+fn Heard.pair_enders(self, seat: Seat, other: Seat) -> List<Text> {
+  true_ones([
+    (not @group.is_present(other), ", who's gone"),
+    (@group.is_present(other) and @part(other) is none, ", who isn't singing"),
+    (@part(seat) == :lead, ", having the tune to carry"),
+    (@part(seat) is none, ", having no part to sing"),
+  ])
+}
+
+fn Heard.harmony_enders(self, seat: Seat, friend: Seat) -> List<Text> {
+  (bond, singer) = (@group.bond(seat, friend), @group.singers[seat])
+  @pair_enders(seat, friend)
+    + true_ones([
+      (bond.feeling == :rivals, ". They fell out over {bond.since}"),
+      (bond.feeling == :civil, ". They've been merely polite since {bond.since}"),
+      (@is_above(seat, friend), ", whose part is now below {singer.their()} own"),
+    ])
+    + seats.flat_map(other => true_ones([
+      (@sung.manners[friend] == :holding_back(other), ", who's holding back from {@name(other)}"),
+      (
+        @sung.manners[seat] == :holding_back(other),
+        ", now that {singer.they()}'s holding back from {@name(other)}",
+      ),
+      (
+        @sung.manners[seat] == :following(other) and @is_above(other, friend),
+        ", now that {singer.they()} follows {@name(other)}",
+      ),
+    ]))
+}
+
+fn Heard.is_above(self, seat: Seat, other: Seat) -> Bool {
+  @part(seat) is some(upper) and @part(other) is some(lower) and Int(upper) < Int(lower)
+}
+
+fn Heard.hum_enders(self, seat: Seat, rival: Seat) -> List<Text> {
+  bond = @group.bond(seat, rival)
+  is_unlit = @part(rival) is some(part) and part != :lead and @sung.answer != part
+  @pair_enders(seat, rival)
+    + true_ones([
+      (bond.feeling != :rivals, ". They've been at peace since {bond.since}"),
+      (is_unlit, ", who's out of the spotlight now"),
+    ])
+    + seats
+      .filter(other => @part(other) == :lead and @sung.manners[seat] == :holding_back(other))
+      .map(other => ", now that {@group.singers[seat].they()}'s holding back from {@name(other)}")
+}
+
+fn Heard.run_enders(self, seat: Seat) -> List<Text> {
+  singer = @group.singers[seat]
+  true_ones([
+    (not singer.is_ambitious(), ", with nothing left to prove"),
+    (@part(seat) == :lead, ", having the spotlight already"),
+    (@part(seat) is none, ", having no part to sing"),
+  ])
+    + seats
+      .filter(rival => @sung.manners[seat] == :holding_back(rival))
+      .map(rival => ", rather than decorate them for {singer.their()} rival {@name(rival)}")
+}
+
+// Whether a change is in who sings what, or how, and so is owed a note. Someone who has gone gets
+// one note for all that went with them.
 fn is_owed(topic: Topic, group: Group) -> Bool {
   match topic {
     :empty(_) => true
-    :covers(seat, _) | :idle(seat) => group.is_present(seat)
+    :covers(seat, _) | :idle(seat) | :flourishes(seat) => group.is_present(seat)
+    :follows(seat, _) | :holds_back(seat, _) => group.is_present(seat)
     else => false
   }
 }
@@ -117,7 +199,7 @@ fn faults(song: Song, earlier: Group, later: Group) -> List<Text> {
   heard = arrangement.lines.map(sung => Heard { group: later, sung })
   changes = changes_between(facts_of(earlier, arrange(song, earlier)), facts_of(later, arrangement))
   var doubted = liner_notes(song, earlier, later)
-    .filter(note => note.heading == :parts)
+    .filter(note => note.heading is :parts | :feelings)
     .map(note => reading_of(note.text))
   var untold = List<Fact>()
   for fact in (changes.begun + changes.ended).filter(fact => is_owed(fact.topic, later)) {
