@@ -125,8 +125,12 @@ test "a new lead changes places with the first, and colors that year's record" {
 
 test "the reunion's notes start from the hit single, on which Marlene had the top line" {
   tab = open_tab("/?career=5-21212010000")
-  expect tab.texts(css(".album .notes li"))
-    .has("Gloria no longer follows Marlene, having the tune to carry.")
+
+  // Gloria has the tune except in the bridge, where she's back on the high harmony.
+  expect tab.texts(css(".album .notes li")).filter(note => note.contains("no longer follows")) == [
+    "In the first line, the second line, the hook and the ending, Gloria no longer follows Marlene, having the tune to carry.",
+    "In the bridge, Gloria no longer follows Marlene, whose part is now below her own.",
+  ]
   expect tab.texts(css(".album .notes li"))
     .has("Hollis steps forward for the bridge, as you promised.")
   expect not tab.has_text(css(".album"), "The tune moves")

@@ -78,7 +78,10 @@ fn topics_of_line(group: Group, sung: SungLine) -> List<Topic> {
 
 // Gives each reason with just the lines that it's true of.
 pub fn by_reason(lines: [Int], reason_in: pure fn(Int) -> Text) -> Map<Text, List<Int>> {
-  claim every line in lines { result.get(reason_in(line)) is some(sharing) and sharing.has(line) }
+  claim every line in lines {
+    result.get(reason_in(line)) is some(sharing) and sharing.has(line)
+  }
+
   claim every reason, sharing in result {
     every line in sharing { lines.has(line) and reason_in(line) == reason }
   }

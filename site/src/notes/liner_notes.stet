@@ -4,9 +4,9 @@ import ../arranging/casting { can_sing, is_willing }
 import ../music/part { Part }
 import ../music/pitch { key_name, pitch_name }
 import ../music/song { Song }
-import ../people/group { Feeling, Group, Seat, seats }
+import ../people/group { Group, Seat, seats }
 import ./facts { Fact, Topic, by_reason, changes_between, facts_of }
-import ./wording { extent, listed, partial_extent, semitones }
+import ./wording { extent, every_line, listed, named_lines, partial_extent, semitones }
 
 pub table Heading | label: Str {
   lineup          | "Who's there"
@@ -26,9 +26,8 @@ pub fn liner_notes(song: Song, earlier: Group, later: Group) -> List<LinerNote> 
   changes = changes_between(facts_of(earlier, then.arrangement), facts_of(later, now.arrangement))
   begun =
     changes.begun.flat_map(fact => now.explain(fact, then).map(text => note_on(fact.topic, text)))
-  ended = changes.ended.filter_map(
-    fact => now.explain_end(fact.topic).map(text => note_on(fact.topic, text))
-  )
+  ended =
+    changes.ended.flat_map(fact => now.explain_end(fact).map(text => note_on(fact.topic, text)))
   (begun + ended).sorted_by(note => Int(note.heading))
 }
 
@@ -165,39 +164,93 @@ fn Version.why_uncovered(self, part: Part, line: Int) -> Text {
 }
 
 // Some facts end only by being replaced, or because their singer has gone, which has its own note.
-fn Version.explain_end(self, topic: Topic) -> Text? {
-  if subject_of(topic) is some(seat) and not @group.is_present(seat) { return none }
-  match topic {
-    :absent(seat) => "{@name(seat)} is back."
-    :leads(seat) => "{@name(seat)} steps back from the top line."
-    :solos(seat) => if @is_leading(seat) { none } else { "{@name(seat)} no longer has the bridge." }
-    :covers(seat, part) => "{@name(seat)} no longer covers the {part.label}."
-    :empty(part) => "The {part.label} is whole again."
-    :idle(seat) => "{@name(seat)} has a part again."
-    :follows(seat, friend) =>
-      "{@name(seat)} no longer follows {@name(friend)}{@why_apart(seat, friend, :friends)}."
-    :holds_back(seat, rival) =>
-      "{@name(seat)} has stopped holding back on {@name(rival)}{@why_apart(seat, rival, :rivals)}."
-    :flourishes(seat) => "{@name(seat)} leaves the long notes alone now{@why_modest(seat)}."
-    :key(_) | :style(_) | :credit(_) | :strained(_, _) | :aged(_) => none
+fn Version.explain_end(self, fact: Fact) -> List<Text> {
+  if subject_of(fact.topic) is some(seat) and not @group.is_present(seat) { return [] }
+  match fact.topic {
+    :absent(seat) => ["{@name(seat)} is back."]
+    :leads(seat) => ["{@name(seat)} steps back from the top line."]
+    :solos(seat) => if @is_leading(seat) { [] } else { ["{@name(seat)} no longer has the bridge."] }
+    :covers(seat, part) => ["{@name(seat)} no longer covers the {part.label}."]
+    :empty(part) => ["The {part.label} is whole again."]
+    :idle(seat) => ["{@name(seat)} has a part again."]
+    :follows(seat, friend) => explain_stop(
+      "{@name(seat)} no longer follows {@name(friend)}",
+      fact.lines,
+      line => @why_not_following(seat, friend, line),
+    )
+    :holds_back(seat, rival) => explain_stop(
+      "{@name(seat)} no longer hums behind {@name(rival)}",
+      fact.lines,
+      line => @why_not_humming(seat, rival, line),
+    )
+    :flourishes(seat) => explain_stop(
+      "{@name(seat)} leaves the long notes alone now",
+      fact.lines,
+      line => @why_modest(seat, line),
+    )
+    :key(_) | :style(_) | :credit(_) | :strained(_, _) | :aged(_) => []
   }
 }
 
 fn Version.is_leading(self, seat: Seat) -> Bool { @arrangement.lines[0].front?.seat == seat }
 
-// Says why two singers no longer sing as they did when they were on `former` terms.
-fn Version.why_apart(self, seat: Seat, other: Seat, former: Feeling) -> Text {
-  if not @group.is_present(other) { return ", who's gone" }
-  if @is_leading(seat) { return ", having the tune to carry" }
-  bond = @group.bond(seat, other)
-  if bond.feeling == former { return ", now that the parts have changed hands" }
-  if bond.feeling == :rivals { return ". They fell out over {bond.since}" }
-  ". They've been {if former == :friends { "merely polite" } else { "at peace" }} since {bond.since}"
+// `lines` is where something used to be heard. A cause that holds all through the song needs no
+// lines named.
+fn explain_stop(what: Str, lines: [Int], cause_in: pure fn(Int) -> Text) -> List<Text> {
+  by_reason(lines, cause_in).map((cause, sharing) => {
+    is_throughout = every_line.all(line => cause_in(line) == cause)
+    if is_throughout { "{what}{cause}." } else { "In {named_lines(sharing)}, {what}{cause}." }
+  })
 }
 
-fn Version.why_modest(self, seat: Seat) -> Text {
-  if @is_leading(seat) { return ", having the spotlight already" }
-  if not @group.singers[seat].is_ambitious() { return ", with nothing left to prove" }
-  is_snubbing = @arrangement.lines.any(sung => sung.manners[seat] is :holding_back(_))
-  if is_snubbing { ", rather than decorate a rival's" } else { ", having no part to sing" }
+// This and the next go through what manner.stet asks of a harmony or a hum. The causes that hold in
+// every line come first, so that they get a single note.
+fn Version.why_not_following(self, seat: Seat, friend: Seat, line: Int) -> Text {
+  if not @group.is_present(friend) { return ", who's gone" }
+  bond = @group.bond(seat, friend)
+  if bond.feeling == :rivals { return ". They fell out over {bond.since}" }
+  if bond.feeling == :civil { return ". They've been merely polite since {bond.since}" }
+  if @why_not_backing(seat, friend, line) is some(cause) { return cause }
+  (manners, singer) = (@arrangement.lines[line].manners, @group.singers[seat])
+  if manners[friend] is :holding_back(rival) { return ", who's holding back from {@name(rival)}" }
+  match manners[seat] {
+    :holding_back(rival) => ", now that {singer.they()}'s holding back from {@name(rival)}"
+    :following(other) => ", now that {singer.they()} follows {@name(other)}"
+    :plain | :guiding => ", whose part is now below {singer.their()} own"
+  }
+}
+
+fn Version.why_not_humming(self, seat: Seat, rival: Seat, line: Int) -> Text {
+  if not @group.is_present(rival) { return ", who's gone" }
+  bond = @group.bond(seat, rival)
+  if bond.feeling != :rivals { return ". They've been at peace since {bond.since}" }
+  if @why_not_backing(seat, rival, line) is some(cause) { return cause }
+  sung = @arrangement.lines[line]
+  if sung.casting.parts[rival] == sung.answer and sung.manners[seat] is :holding_back(other) {
+    return ", now that {@group.singers[seat].they()}'s holding back from {@name(other)}"
+  }
+
+  ", who's out of the spotlight now"
+}
+
+// Says why `seat` can't be singing behind `other` in this line, whatever lies between them.
+fn Version.why_not_backing(self, seat: Seat, other: Seat, line: Int) -> Text? {
+  parts = @arrangement.lines[line].casting.parts
+  if parts[seat] == :lead { return ", having the tune to carry" }
+  if parts[seat] is none { return ", having no part to sing" }
+  if parts[other] is none { ", who isn't singing" } else { none }
+}
+
+fn Version.why_modest(self, seat: Seat, line: Int) -> Text {
+  (singer, sung) = (@group.singers[seat], @arrangement.lines[line])
+  if not singer.is_ambitious() { return ", with nothing left to prove" }
+  if sung.manners[seat] is :holding_back(rival) {
+    return ", rather than decorate them for {singer.their()} rival {@name(rival)}"
+  }
+
+  if sung.front?.seat == seat {
+    ", having the spotlight already"
+  } else {
+    ", having no part to sing"
+  }
 }

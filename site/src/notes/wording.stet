@@ -1,6 +1,8 @@
 // Small pieces of English.
 import ../music/song { line_names }
 
+pub const every_line: List<Int> = List.filled_by(line_names.size, i => i)
+
 // Joins items as in "a, b and c".
 pub fn listed(items: [Text]) -> Text {
   if items.size < 2 { return items.join("") }
@@ -11,7 +13,7 @@ pub fn named_lines(lines: [Int]) -> Text { listed(lines.map(i => "the {line_name
 
 // Says where in the song something happens, with a space in front, or nothing if it's everywhere.
 pub fn extent(lines: [Int]) -> Text {
-  missing = List.filled_by(line_names.size, i => i).filter(i => not lines.has(i))
+  missing = every_line.filter(i => not lines.has(i))
   match missing {
     [] => ""
     [only] => " everywhere but the {line_names[only]}"
