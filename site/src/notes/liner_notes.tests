@@ -106,6 +106,15 @@ test "a hum that ends in silence isn't told as a truce" {
   ]
 }
 
+test "a note on the lead leaves out a bridge that goes the other way" {
+  expect shown_at("5-212121", "the top line everywhere") == [
+    "Hollis sings the top line everywhere but the bridge, as you decided.",
+    "Marlene steps back from the top line everywhere but the bridge.",
+  ]
+  expect texts(quintet(), Group { ..without([0]), soloist: 4 })
+    .has("Sue takes up the top line for Mae everywhere but the bridge, having the range for it.")
+}
+
 fn duties(song: Song, group: Group, seat: Seat) -> List<(Part?, Bool, Bool)> {
   arrange(song, group).lines.map(sung => {
     (
