@@ -219,12 +219,34 @@ fn faults(song: Song, earlier: Group, later: Group) -> List<Text> {
   )
 }
 
+// The notes that give someone the tune in a line where they don't have it, or take it from them in
+// one where they do.
+fn misplaced_tunes(song: Song, earlier: Group, later: Group) -> List<Text> {
+  fronts = arrange(song, later).lines.map(sung => sung.front?.seat)
+  var misplaced = List<Text>()
+  for note in liner_notes(song, earlier, later) {
+    seat = note.seat else continue
+    says = ["sings the top line", "takes up the top line", "steps forward"]
+    denies = ["steps back", "no longer has the bridge"]
+    has_tune = says.any(words => note.text.contains(words))
+    if not has_tune and not denies.any(words => note.text.contains(words)) { continue }
+    reading = reading_of(note.text)
+    true_of = whole_song.filter(line => (fronts[line] == seat) == has_tune)
+    is_true = reading.lines.all(line => true_of.has(line))
+      and (not reading.denies_rest or reading.lines == true_of)
+    if not is_true { misplaced.push(note.text) }
+  }
+
+  misplaced
+}
+
 test "every change is told, and each note is true of every line that it speaks of" {
   set_time_limit(120s)
   career = random_career(each(0..300))
-  for count in 0..10 {
-    expect faults(career.song, career.group_after(count), career.group_after(count + 1)) == []
+  for count in 1..=11 {
+    // The reunion is compared with the record, and the others with the performance before.
+    earlier = career.group_after(if count == 11 { 1 } else { count - 1 })
+    expect faults(career.song, earlier, career.group_after(count)) == []
+    expect misplaced_tunes(career.song, earlier, career.group_after(count)) == []
   }
-
-  expect faults(career.song, career.group_after(1), career.group_after(11)) == []
 }
