@@ -100,8 +100,12 @@ fn Version.explain_absence(self, seat: Seat) -> Text {
 }
 
 fn Version.explain_lead(self, seat: Seat) -> Text {
-  if seat == @group.lead { return "{@name(seat)} sings the top line, as you decided." }
-  "{@name(seat)} takes up the top line for {@name(@group.lead)}, {@qualification(seat, :lead)}."
+  place = extent(every_line.filter(line => @has_tune(seat, line)))
+  if seat == @group.lead {
+    return "{@name(seat)} sings the top line{place}, as you decided."
+  }
+
+  "{@name(seat)} takes up the top line for {@name(@group.lead)}{place}, {@qualification(seat, :lead)}."
 }
 
 fn Version.explain_key(self, then: Version) -> Text {
@@ -168,7 +172,10 @@ fn Version.explain_end(self, fact: Fact) -> List<Text> {
   if subject_of(fact.topic) is some(seat) and not @group.is_present(seat) { return [] }
   match fact.topic {
     :absent(seat) => ["{@name(seat)} is back."]
-    :leads(seat) => ["{@name(seat)} steps back from the top line."]
+    :leads(seat) => {
+      place = extent(every_line.filter(line => not @has_tune(seat, line)))
+      ["{@name(seat)} steps back from the top line{place}."]
+    }
     :solos(seat) => if @is_leading(seat) { [] } else { ["{@name(seat)} no longer has the bridge."] }
     :covers(seat, part) => ["{@name(seat)} no longer covers the {part.label}."]
     :empty(part) => ["The {part.label} is whole again."]
@@ -192,7 +199,11 @@ fn Version.explain_end(self, fact: Fact) -> List<Text> {
   }
 }
 
-fn Version.is_leading(self, seat: Seat) -> Bool { @arrangement.lines[0].front?.seat == seat }
+fn Version.has_tune(self, seat: Seat, line: Int) -> Bool {
+  @arrangement.lines[line].front?.seat == seat
+}
+
+fn Version.is_leading(self, seat: Seat) -> Bool { @has_tune(seat, 0) }
 
 // `lines` is where something used to be heard. A cause that holds all through the song needs no
 // lines named.
@@ -248,9 +259,5 @@ fn Version.why_modest(self, seat: Seat, line: Int) -> Text {
     return ", rather than decorate them for {singer.their()} rival {@name(rival)}"
   }
 
-  if sung.front?.seat == seat {
-    ", having the spotlight already"
-  } else {
-    ", having no part to sing"
-  }
+  if @has_tune(seat, line) { ", having the spotlight already" } else { ", having no part to sing" }
 }
