@@ -1,4 +1,6 @@
-import ./playing { linked_career }
+import ../people/group { seats }
+import ./career { Career, Take }
+import ./playing { linked_career, random_career }
 import ./scene { Choice }
 
 // The choices that are offered after the performance that a link shows.
@@ -24,4 +26,74 @@ test "someone who'll walk out isn't promised the bridge" {
   expect choice.hint == "Odessa gets the year. Pearl will walk out."
   expect linked_career("9-120221102").takes[8].choice.outcome
     == "You change the beat, and Pearl goes to look up the buses home. It doesn't turn around."
+}
+
+// Each choice that's offered along a career, as the player read it, and what comes of taking it.
+fn every_choice(seed: Int) -> List<(Choice, Take)> {
+  whole = random_career(seed)
+  var career = Career(seed, []), tried = List<(Choice, Take)>()
+  for count, chapter in Chapter.all {
+    var next = copy career
+    for index, choice in chapter.scene_for(career.group_before(chapter)).choices {
+      var after = copy career
+      expect after.decide(index)
+      tried.push((choice, after.takes[count]))
+      if choice.label == whole.takes[count].choice.label { next = after }
+    }
+
+    career = next
+  }
+
+  tried
+}
+
+fn sentences(text: Str) -> List<Text> {
+  text.trim_suffix(".").split_text(". ").map(sentence => "{sentence}.")
+}
+
+test "a hint warns of a walk-out just when there is one, and names those who go" {
+  set_time_limit(120s)
+  for (choice, made) in every_choice(each(0..500)) {
+    singers = made.group.singers
+    gone = singers.filter(singer => singer.absence == "walked out after {made.chapter.occasion}")
+    warning = sentences(choice.hint).filter(sentence => sentence.contains("walk")).join(" ")
+    expect warning.is_empty() == gone.is_empty()
+    expect singers.filter(singer => warning.contains(singer.name)) == gone
+  }
+}
+
+// All that may be said of someone who walks out, with X for them and Y for anyone else. Add a
+// sentence only if it gives X no place in the performance that follows.
+const parting_words: List<Text> = [
+  "X will walk out.",
+  "X won't stand there and smile.",
+  "X doesn't stay to carry it upstairs.",
+  "X has to telephone home, and tell them to give the television back.",
+  "X says the words, and gets off at the next stop.",
+  "The lawyers win, and X gets into the car anyway.",
+  "X gets as far as the first rehearsal, reaches for a note and finds that it has gone.",
+  "X takes a day job.",
+  "X never left, and gets nothing.",
+  "The moment will pass, and X will see it go.",
+  "X stops waiting for the old days, and the drummer tries it another way for those who are left.",
+  "It's your last chance at the charts, and X pays for it.",
+  "Where X should be on the sleeve, there's a fern.",
+  "X didn't buy those boots to stand at the back.",
+  "X leaves in the boots.",
+  "X can't return the boots.",
+  "Y goes home happy, and X won't finish the tour for nothing.",
+  "You change the beat, and X goes to look up the buses home.",
+]
+
+test "neither a hint nor an outcome gives a place to someone who walks out" {
+  set_time_limit(120s)
+  for (choice, made) in every_choice(each(0..500)) {
+    var text = "{choice.hint} {made.choice.outcome}"
+    for seat in seats {
+      text =
+        text.replace(made.group.name_of(seat), if made.walked_out.has(seat) { "X" } else { "Y" })
+    }
+
+    expect sentences(text).filter(said => said.contains("X") and not parting_words.has(said)) == []
+  }
 }
