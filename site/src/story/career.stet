@@ -3,7 +3,7 @@ import ../music/song { Song, compose }
 import ../people/founding { found }
 import ../people/group { Group, Seat }
 import ./chapters { Chapter }
-import ./effect { apply, walk_outs }
+import ./effect { carry_out }
 import ./scene { Choice }
 
 // The group as it stood for one performance, and the decision that led there.
@@ -49,8 +49,7 @@ pub fn Career.decide(edit self, index: Int) -> Bool {
   var group = @group_before(chapter)
   scene = chapter.scene_for(group)
   choice = scene.choices.get(index) else return false
-  for effect in choice.effects { apply(edit group, effect, chapter.occasion) }
-  walked_out = walk_outs(edit group, chapter.occasion)
+  walked_out = carry_out(edit group, choice.effects, chapter.occasion)
   @takes.push(Take { chapter, question: scene.question, choice, walked_out, group })
   true
 }

@@ -23,6 +23,11 @@ pub table Chapter | year: Year | title: Str                | occasion: Str      
 }
 
 pub fn Chapter.scene_for(self, group: Group) -> Scene {
+  scene = @script_for(group)
+  Scene { ..scene, choices: scene.choices.map(choice => choice.with_warning(group, @occasion)) }
+}
+
+fn Chapter.script_for(self, group: Group) -> Scene {
   match self {
     :stairwell => rise.stairwell(group)
     :office => rise.small_print(group)

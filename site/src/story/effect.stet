@@ -21,8 +21,14 @@ pub type Effect =
   | rejoin(Seat)
   | call_everyone
 
+// Does all that a decision does, and returns who walked out over it.
+pub fn carry_out(edit group: Group, effects: [Effect], occasion: Str) -> List<Seat> {
+  for effect in effects { apply(edit group, effect, occasion) }
+  walk_outs(edit group, occasion)
+}
+
 // `occasion` is how the singers will remember this moment, such as "the night bus in 1967".
-pub fn apply(edit group: Group, effect: Effect, occasion: Str) {
+fn apply(edit group: Group, effect: Effect, occasion: Str) {
   match effect {
     :give_lead(seat) => {
       group.lead = seat
@@ -90,7 +96,7 @@ fn call_everyone(edit group: Group) {
 }
 
 // Anyone who has run out of goodwill leaves, though nobody walks out on a trio. Returns who went.
-pub fn walk_outs(edit group: Group, occasion: Str) -> List<Seat> {
+fn walk_outs(edit group: Group, occasion: Str) -> List<Seat> {
   var gone = List<Seat>()
   for seat in seats {
     if group.is_present(seat) and group.singers[seat].goodwill == 0 and group.present().size > 3 {

@@ -2,7 +2,9 @@
 import ../music/style { Style }
 import ../people/group { Group, Seat, seats }
 import ./effect { Effect }
-import ./scene { Choice, Scene, backer_who, feeling_for_star, hungriest, says, sorest, star_of }
+import ./scene {
+  Choice, Parting, Scene, backer_who, feeling_for_star, hungriest, says, sorest, star_of,
+}
 
 pub fn solo_offer(group: Group) -> Scene {
   (star, wanderer) = (star_of(group), hungriest(group))
@@ -40,6 +42,11 @@ pub fn solo_offer(group: Group) -> Scene {
         label: "Hold {wanderers} to the contract",
         hint: "It will work, and {loyals} meant it about the lawyers.",
         outcome: "The lawyers win. {loyals} leaves a stage outfit folded on a chair, with no note.",
+        parting: Parting {
+          seat: wanderer,
+          hint: "No contract is strong enough, and {loyals} will quit over the lawyers.",
+          outcome: "The lawyers win, and {wanderers} gets into the car anyway. {loyals} leaves a stage outfit folded on a chair, with no note.",
+        },
         effects: [
           :slight(wanderer, "the lawyers in 1969"),
           :bond(star, wanderer, :rivals),
@@ -67,6 +74,11 @@ pub fn doctors_orders(group: Group) -> Scene {
         label: "{stars} sings through it",
         hint: "Everyone gets paid. Those high notes won't come back.",
         outcome: "You play all ninety. Somewhere around the sixtieth, {stars} reaches for a note and finds that it has gone.",
+        parting: Parting {
+          seat: star,
+          hint: "Everyone else gets paid. Those high notes won't come back.",
+          outcome: "{stars} gets as far as the first rehearsal, reaches for a note and finds that it has gone. You play all ninety, a voice short.",
+        },
         effects: [:strain(star, 4), :slight(star, "the ninety dates in 1972"), :please(understudy)],
       },
       Choice {
@@ -106,6 +118,10 @@ pub fn pie_and_coffee(group: Group) -> Scene {
           label: "Nobody. Order the pie",
           hint: "The moment will pass, and {group.name_of(star)} will see it go.",
           outcome: "It's good pie. {group.name_of(star)} stops waiting for the old days, and asks the drummer to try it another way.",
+          parting: Parting {
+            seat: star,
+            outcome: "It's good pie. {group.name_of(star)} stops waiting for the old days, and the drummer tries it another way for those who are left.",
+          },
           effects: [:annoy(star), :restyle(other_pace(group))],
         },
       ],
@@ -164,6 +180,10 @@ pub fn remake(group: Group) -> Scene {
         label: "Yes, with {freshs} out front",
         hint: "It's your last chance at the charts, and {stars} pays for it.",
         outcome: "It reaches number nineteen in Belgium. {stars} is on the sleeve, behind a fern.",
+        parting: Parting {
+          seat: star,
+          outcome: "It reaches number nineteen in Belgium. Where {stars} should be on the sleeve, there's a fern.",
+        },
         effects: [
           :restyle(:disco),
           :give_lead(fresh),
@@ -176,6 +196,11 @@ pub fn remake(group: Group) -> Scene {
         label: "Yes, but {stars} keeps the lead",
         hint: "{freshs} will have to get noticed from the back.",
         outcome: "{stars} sings it with tremendous dignity. {freshs} wears the boots anyway.",
+        parting: Parting {
+          seat: fresh,
+          hint: "{freshs} didn't buy those boots to stand at the back.",
+          outcome: "{stars} sings it with tremendous dignity. {freshs} leaves in the boots.",
+        },
         effects: [:restyle(:disco), :annoy(fresh), :spur(fresh)],
       },
       Choice {
@@ -207,6 +232,10 @@ pub fn last_check(group: Group) -> Scene {
         label: "Sign it all over to {tireds}",
         hint: "One of them goes home happy. {stars} finishes the tour for nothing.",
         outcome: "{tireds} reads the check twice, and hugs you hard enough to hurt. The second set goes on without {group.singers[tired].them()}.",
+        parting: Parting {
+          seat: star,
+          hint: "{tireds} goes home happy, and {stars} won't finish the tour for nothing.",
+        },
         effects: [
           :give_credit(:sole(tired)),
           :apologize(tired),
@@ -229,6 +258,11 @@ pub fn last_check(group: Group) -> Scene {
         label: "Spend it on one more year",
         hint: "{stars} gets the year. {tireds} gets the bridge, and a worn-out voice.",
         outcome: "You change the beat, and give {tireds} the bridge, as if that were the same as going home. It doesn't turn around.",
+        parting: Parting {
+          seat: tired,
+          hint: "{stars} gets the year.",
+          outcome: "You change the beat, and {tireds} goes to look up the buses home. It doesn't turn around.",
+        },
         effects: [
           :delight(star),
           :restyle(last_resort(group)),

@@ -1,7 +1,7 @@
 // The scenes of the good years, from 1962 to 1967.
 import ../people/group { Group, Seat, seats }
 import ./effect { Effect }
-import ./scene { Choice, Scene, backer_who, feeling_for_star, hungriest, says, star_of }
+import ./scene { Choice, Parting, Scene, backer_who, feeling_for_star, hungriest, says, star_of }
 
 pub fn stairwell(group: Group) -> Scene {
   dreamer = hungriest(group)
@@ -125,6 +125,11 @@ pub fn television(group: Group) -> Scene {
         label: "Surprise {shys} with it",
         hint: "{hopefuls} will have to stand there and smile.",
         outcome: "The mail comes in sacks, and all of it is for {shys}. {hopefuls} has to carry it upstairs.",
+        parting: Parting {
+          seat: hopeful,
+          hint: "{hopefuls} won't stand there and smile.",
+          outcome: "The mail comes in sacks, and all of it is for {shys}. {hopefuls} doesn't stay to carry it upstairs.",
+        },
         effects: [
           :give_bridge(shy),
           :delight(shy),
@@ -175,6 +180,10 @@ pub fn night_bus(group: Group) -> Scene {
         label: "{hurts} apologizes to {stars}",
         hint: "You need your lead happy, and in shoes.",
         outcome: "{hurts} says the words, and moves to the back of the bus. {witnesses} takes the empty seat beside {stars}.",
+        parting: Parting {
+          seat: hurt,
+          outcome: "{hurts} says the words, and gets off at the next stop. {witnesses} takes the empty seat beside {stars}.",
+        },
         effects: [
           :please(star),
           :slight(hurt, "being made to apologize in 1967"),

@@ -1,13 +1,37 @@
 // A backstage scene, and ways to pick who's in it. Each scene is written for the group as it finds
 // it.
 import ../arranging/casting { cast, leader }
+import ../notes/wording { listed }
 import ../people/group { Feeling, Group, Seat }
-import ./effect { Effect }
+import ./effect { Effect, carry_out }
 
 pub data Speech { seat: Seat, words: Text, is_unseen: Bool = false }
 
 // `hint` is read before choosing, and `outcome` afterward.
-pub data Choice { label: Text, hint: Text, outcome: Text, effects: List<Effect> }
+pub data Choice {
+  label: Text,
+  hint: Text,
+  outcome: Text,
+  parting: Parting? = none,
+  effects: List<Effect>,
+}
+
+// What to say instead if the choice makes `seat` walk out, where its usual words have them staying.
+pub data Parting { seat: Seat, hint: Text? = none, outcome: Text? = none }
+
+// Tries the choice on a copy of the group, and words it for whoever would walk out.
+pub fn Choice.with_warning(self, group: Group, occasion: Str) -> Choice {
+  var trial = copy group, choice = copy self
+  gone = carry_out(edit trial, @effects, occasion)
+  if gone.is_empty() { return choice }
+  if @parting is some(parting) and gone.has(parting.seat) {
+    choice.hint = parting.hint else @hint
+    choice.outcome = parting.outcome else @outcome
+  }
+
+  choice.hint.add(" {listed(gone.map(seat => group.name_of(seat)))} will walk out.")
+  choice
+}
 
 // Those who speak are the ones who are drawn, from left to right.
 pub data Scene { narration: Text, speeches: List<Speech>, question: Text, choices: List<Choice> }
