@@ -28,6 +28,13 @@ test "someone who'll walk out isn't promised the bridge" {
     == "You change the beat, and Pearl goes to look up the buses home. It doesn't turn around."
 }
 
+test "someone who has never shown off isn't said to stop" {
+  choice = choices_after("12-32")[0]
+  expect choice.label == "Give Inez the bridge"
+  expect choice.hint == "It's only one line, and it would mean the world."
+  expect choice.outcome == "Inez gets nine syllables in close-up, and the whole street sees it."
+}
+
 // Each choice that's offered along a career, as the player read it, and what comes of taking it.
 fn every_choice(seed: Int) -> List<(Choice, Take)> {
   whole = random_career(seed)
