@@ -104,3 +104,15 @@ test "neither a hint nor an outcome gives a place to someone who walks out" {
     expect sentences(text).filter(said => said.contains("X") and not parting_words.has(said)) == []
   }
 }
+
+test "a choice speaks of an end to showing off just when it ends someone's ambition" {
+  set_time_limit(120s)
+  seed = each(0..500)
+  career = random_career(seed)
+  for (choice, made) in every_choice(seed) {
+    (before, after) = (career.group_before(made.chapter).singers, made.group.singers)
+    settles = seats.any(seat => before[seat].is_ambitious() and not after[seat].is_ambitious())
+    expect choice.hint.contains("showing off") == settles
+    expect made.choice.outcome.contains("nothing left to prove") == settles
+  }
+}
