@@ -106,6 +106,7 @@ pub fn television(group: Group) -> Scene {
   )
   shy = backer_who(group, seat => not group.singers[seat].is_ambitious(), besides: [hopeful])
   (stars, hopefuls, shys) = (group.name_of(star), group.name_of(hopeful), group.name_of(shy))
+  is_show_off = group.singers[hopeful].is_ambitious()
   Scene {
     narration: "It's ten minutes to air, with thirty million watching. The director has a second camera, and wants a second face for the bridge.",
     speeches: [
@@ -117,8 +118,16 @@ pub fn television(group: Group) -> Scene {
     choices: [
       Choice {
         label: "Give {hopefuls} the bridge",
-        hint: "It might be enough to stop the showing off.",
-        outcome: "{hopefuls} gets nine syllables in close-up, and for once has nothing left to prove.",
+        hint: if is_show_off {
+          "It might be enough to stop the showing off."
+        } else {
+          "It's only one line, and it would mean the world."
+        },
+        outcome: if is_show_off {
+          "{hopefuls} gets nine syllables in close-up, and for once has nothing left to prove."
+        } else {
+          "{hopefuls} gets nine syllables in close-up, and the whole street sees it."
+        },
         effects: [:give_bridge(hopeful), :delight(hopeful), :settle(hopeful), :annoy(star)],
       },
       Choice {
