@@ -91,6 +91,27 @@ test "the notes beside a performance compare it with the one before" {
   ]
 }
 
+test "a hint warns of the walk-out that follows, and the notes give each gap its own reason" {
+  tab = open_tab("/?career=5-21")
+  tab.click("On to 1965")
+
+  // Teddy has two hearts left, and either of the last two choices costs him both.
+  expect tab.texts(css(".choice small")) == [
+    "It might be enough to stop the showing off.",
+    "Teddy won't stand there and smile. Teddy will walk out.",
+    "One face sells records, and makes an enemy. Teddy will walk out.",
+  ]
+  tab.click(css(".choice:nth-child(2)"))
+  expect tab.texts(css(".walkout")) == ["Teddy has had enough, and walks out."]
+  expect tab.has_text(css(".narration"), "Teddy doesn't stay to carry it upstairs.")
+
+  tab.visit("/?career=19-00000")
+  expect tab.texts(css(".notes li")).filter(note => note.starts_with("The middle harmony")) == [
+    "The middle harmony is empty in the second line. Faye has moved to the low harmony, and Ruby and Bernice are needed elsewhere.",
+    "The middle harmony is empty in the bridge. Faye has moved to the top line, and Ruby is too sore to do you a favor.",
+  ]
+}
+
 // The largest sample of a downloaded performance, between two times in tenths of a second.
 fn peak(wav: [u8], from: Int, to: Int) -> Int {
   samples = List.filled_by((to - from) * 6400, i => wav.le16(44 + from * 12800 + 2 * i) else 0)
