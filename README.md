@@ -45,6 +45,13 @@ The brief left the details open, so these are the ones that I chose.
 - **Goodwill** runs from no hearts to six. At none a singer walks out, though never on a trio. Three
   hearts bring them to the reunion. With one or two they need your last apology, and with none they
   don't pick up.
+- **Hints.** A hint warns of a walk-out just when its choice causes one, and names whoever walks
+  out. Neither it nor the outcome then gives them a place in the performance. Only an ambitious
+  singer is said to show off.
+- **Notes.** A note is true of every line that it names, or of the whole song if it names none. A gap
+  or a cover gets one note for each reason, with the lines that share it. A harmony, a hum or a run
+  that stops gets the cause that holds in the lines where it was heard. If several do, a departure
+  or a change of heart is given first.
 
 ## What's proved
 
@@ -64,6 +71,8 @@ These hold for every song and every group, as they leave the arranger.
   they're holding back from a rival. Nobody is told to do either without that rivalry or friendship.
 - Given the lists of facts about two performances, the comparison behind the liner notes reports
   each fact that's new and each that has ended, and no others.
+- Given a reason for each of a fact's lines, sorting the lines by reason loses none, and puts none
+  under another's reason. Finding the reasons is only tested.
 - When you call, just those with three hearts or more come.
 
 ## What's only tested
@@ -72,7 +81,12 @@ These hold for every song and every group, as they leave the arranger.
   hum and that the ambitious add runs. So is the order in which covers are asked.
 - That every choice changes the notes or the tempo, and that no two in a scene sound alike. The test
   tries every choice along 120 careers.
-- Gathering the liner notes' facts, and putting them into words.
+- Gathering the liner notes' facts, and putting them into words. Along 300 careers,
+  `notes/truth.tests` checks each note on the parts, the feelings or who has the tune against every
+  line that it speaks of, and that each change in the parts or the feelings has its note.
+- The hints and outcomes. `story/chapters.tests` takes every choice along 500 careers, and compares
+  its warning with who walks out. What's said of those singers by name has to be on a list that was
+  read by hand.
 - Turning an arrangement into sound. Tests measure the samples, for pitch, loudness and the silence
   of a gap. A synthesized voice scoops into a note and has vibrato, so it strays by a fraction of a
   semitone from what's written. Nobody has yet judged the voices by ear.
