@@ -28,6 +28,15 @@ pub fn is_willing(group: Group, seat: Seat, part: Part) -> Bool {
 }
 
 pub fn would_sing(group: Group, seat: Seat, part: Part) -> Bool {
+  // The claims below lean on this function, so this one spells it out in the singers' own terms.
+  spec singer = group.singers[seat]
+  spec shared = min(group.range(seat).high, register(part).high)
+    - max(group.range(seat).low, register(part).low)
+  spec has_notes = part == :lead or shared >= 9
+  spec is_obliging = singer.goodwill >= 2 and group.feeling(seat, group.owner(part)) != :rivals
+  spec wants_it = seat == group.owner(part) or (part == :lead and singer.ambition is not none)
+  claim result == (singer.absence is none and has_notes and (wants_it or is_obliging))
+
   can_sing(group, seat, part) and is_willing(group, seat, part)
 }
 
@@ -37,12 +46,27 @@ fn fitness(group: Group, seat: Seat, part: Part) -> Int {
   friendship + reach_width(group, seat, part)
 }
 
+// Whether `chosen` has as good a right to a part as `other`. A friend of its owner comes first, and
+// then whoever has more of its notes.
+spec fn comes_first(group: Group, part: Part, chosen: Seat, other: Seat) -> Bool {
+  opaque
+
+  is_friend = group.feeling(chosen, group.owner(part)) == :friends
+  if is_friend != (group.feeling(other, group.owner(part)) == :friends) { return is_friend }
+  notes = register(part)
+  (ours, theirs) = (group.range(chosen), group.range(other))
+  min(ours.high, notes.high) - max(ours.low, notes.low)
+    >= min(theirs.high, notes.high) - max(theirs.low, notes.low)
+}
+
 // Returns the best of those who are available, able and willing.
 fn best_cover(group: Group, part: Part, is_available: pure fn(Seat) -> Bool) -> Seat? {
   claim if result is some(chosen) { is_available(chosen) and would_sing(group, chosen, part) }
   claim every seat: Seat {
     if is_available(seat) and would_sing(group, seat, part) {
-      result is some(chosen) and fitness(group, chosen, part) >= fitness(group, seat, part)
+      result is some(chosen)
+        and fitness(group, chosen, part) >= fitness(group, seat, part)
+        and comes_first(group, part, chosen, seat)
     }
   }
 
@@ -68,6 +92,12 @@ pub fn leader(group: Group) -> Seat? {
     every seat: Seat { not would_sing(group, seat, :lead) }
   }
 
+  claim if not group.is_present(group.lead) and result is some(cover) {
+    every seat: Seat {
+      if would_sing(group, seat, :lead) { comes_first(group, :lead, cover, seat) }
+    }
+  }
+
   if group.is_present(group.lead) { group.lead } else { best_cover(group, :lead, _ => true) }
 }
 
@@ -84,6 +114,38 @@ pub fn Casting.is_backing(self, seat: Seat) -> Bool { @parts[seat] is some(part)
 
 pub fn Casting.singer_of(self, part: Part) -> Seat? {
   seats.first_where(seat => @parts[seat] == part)
+}
+
+// Whether this backing part's owner is free to sing it.
+spec fn owner_is_free(group: Group, front: Seat?, part: Part) -> Bool {
+  part != :lead and front != group.owner(part) and would_sing(group, group.owner(part), part)
+}
+
+spec fn has_own_part(group: Group, front: Seat?, seat: Seat) -> Bool {
+  any part: Part {
+    group.owner(part) == seat and owner_is_free(group, front, part)
+  }
+}
+
+// Whether a singer ends up with the tune, the bass or the line's answer.
+spec fn is_needed(casting: Casting, featured: Part?, seat: Seat) -> Bool {
+  casting.parts[seat] is some(part) and (part == :lead or part == :bass or part == featured)
+}
+
+// Whether `other` was in the running for the part that went to `cover`. Someone who ends up idle
+// always was. For the bass or the answer, so was someone who ends up on another inner harmony,
+// unless it's their own and `cover` had none to give up.
+spec fn was_asked(
+  group: Group,
+  casting: Casting,
+  featured: Part?,
+  cover: Seat,
+  other: Seat,
+) -> Bool {
+  casting.parts[other] is none
+    or (is_needed(casting, featured, cover)
+      and not is_needed(casting, featured, other)
+      and (has_own_part(group, none, cover) or not has_own_part(group, none, other)))
 }
 
 // `front` sings the melody, and `featured` is the part that has this line's answer.
@@ -121,6 +183,51 @@ pub fn cast(group: Group, front: Seat?, featured: Part?) -> Casting {
   claim every part: Part {
     if part != :lead and can_sing(group, group.owner(part), part) {
       result.parts[group.owner(part)] is not none
+    }
+  }
+
+  // An inner harmony is given up only for the tune, or for a bass or an answer that has lost its
+  // owner. The bass and the answer are given up only for the tune.
+  claim every own: Part {
+    if owner_is_free(group, front, own) and result.parts[group.owner(own)] != own {
+      own != :bass
+        and own != featured
+        and result.parts[group.owner(own)] is some(part)
+        and (part == :bass or part == featured)
+        and not owner_is_free(group, front, part)
+    }
+  }
+
+  // The bass and the answer are never empty while someone who'd sing them has a lesser part.
+  claim every part: Part {
+    if (part == :bass or part == featured) and part != :lead and result.is_vacant(part) {
+      every seat: Seat {
+        if would_sing(group, seat, part) { is_needed(result, featured, seat) }
+      }
+    }
+  }
+
+  // Of those who'd have covered a part, nobody who was asked has a better right than its singer.
+  claim every cover: Seat {
+    if result.parts[cover] is some(part) and part != :lead and cover != group.owner(part) {
+      every other: Seat {
+        if would_sing(group, other, part) and was_asked(group, result, featured, cover, other) {
+          comes_first(group, part, cover, other)
+        }
+      }
+    }
+  }
+
+  // Nobody is taken off their own part while someone without one could be spared, and would do.
+  claim every own: Part {
+    if owner_is_free(group, front, own)
+        and result.parts[group.owner(own)] is some(part)
+        and part != own {
+      every other: Seat {
+        if would_sing(group, other, part) and not is_needed(result, featured, other) {
+          has_own_part(group, front, other)
+        }
+      }
     }
   }
 
@@ -163,6 +270,16 @@ fn Casting.fill(edit self, group: Group, part: Part) {
   claim if @is_vacant(part) {
     every seat: Seat {
       if @parts[seat] is none { not would_sing(group, seat, part) }
+    }
+  }
+
+  claim every cover: Seat {
+    if @parts[cover] != old @parts[cover] {
+      every other: Seat {
+        if old @parts[other] is none and would_sing(group, other, part) {
+          comes_first(group, part, cover, other)
+        }
+      }
     }
   }
 

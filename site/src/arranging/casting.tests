@@ -53,3 +53,21 @@ test "a singer whose voice has gone below her part moves to one that she can rea
   group.singers[1].strain = 4
   expect parts(group) == "lead middle - low bass"
 }
+
+test "a friend of the owner gives up her harmony for the answer, though another has more notes" {
+  var group = without([2])
+  expect parts(group, featured: :middle) == "lead middle - low bass"
+  group.singers[3].offset = 1
+  group.set_bond(2, 3, :friends, "school")
+  expect parts(group, featured: :middle) == "lead high - middle bass"
+}
+
+test "an idle singer covers the answer before a friend is taken off her own part" {
+  var group = Group { ..without([2]), lead: 4 }
+  group.set_bond(1, 2, :friends, "school")
+  expect parts(group, featured: :middle) == "middle high - bass lead"
+}
+
+test "someone who could cover either of two harmonies takes the middle one" {
+  expect parts(Group { ..without([1, 2]), lead: 4 }) == "middle - - bass lead"
+}
