@@ -289,6 +289,16 @@ fn Casting.fill(edit self, group: Group, part: Part) {
 
 // If nobody's idle, takes a singer from a part that isn't essential.
 fn Casting.fill_or_borrow(edit self, group: Group, part: Part, featured: Part?) {
+  claim if @is_vacant(part) {
+    every seat: Seat {
+      if would_sing(group, seat, part) { is_needed(self, featured, seat) }
+    }
+  }
+
+  claim every seat: Seat {
+    if is_needed(old self, featured, seat) { @parts[seat] == old @parts[seat] }
+  }
+
   @fill(group, part)
   if not @is_vacant(part) { return }
   cover =

@@ -40,6 +40,7 @@ pub fn key_name(pitch: Int) -> Text { names[pitch.floor_mod(octave)] }
 
 pub fn pitch_name(pitch: Int) -> Text { "{key_name(pitch)}{pitch.floor_div(octave) - 1}" }
 
+expect [49, 50, 60, 61].filter(pitch => Range { low: 50, high: 60 }.has(pitch)) == [50, 60]
 expect pitch_name(60) == "C4" and pitch_name(46) == "B♭2"
 expect Range { low: 50, high: 60 }.best(pitch => (pitch - 72).abs()) == 60
 expect Range { low: 50, high: 60 }.best(pitch => (pitch - 55).abs()) == 55

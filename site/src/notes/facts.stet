@@ -87,7 +87,15 @@ pub fn by_reason(lines: [Int], reason_in: pure fn(Int) -> Text) -> Map<Text, Lis
   }
 
   var found = Map<Text, List<Int>>()
-  for line in lines { found.get_or_insert(reason_in(line), []).push(line) }
+  for at, line in lines {
+    // Without this the proof is a long search, which an edit elsewhere can lose.
+    invariant every done in lines[..at] {
+      found.get(reason_in(done)) is some(sharing) and sharing.has(done)
+    }
+
+    found.get_or_insert(reason_in(line), []).push(line)
+  }
+
   found
 }
 

@@ -39,14 +39,34 @@ pub fn Group.feeling(self, a: Seat, b: Seat) -> Feeling {
 }
 
 pub fn Group.set_bond(edit self, a: Seat, b: Seat, feeling: Feeling, since: Str) {
+  // Both of them feel it, and nothing changes between any other two.
+  claim if a != b { @feeling(a, b) == feeling and @feeling(b, a) == feeling }
+  claim every c: Seat {
+    every d: Seat {
+      if (c, d) != (a, b) and (c, d) != (b, a) { @feeling(c, d) == old @feeling(c, d) }
+    }
+  }
+
   if @feeling(a, b) != feeling { @bonds[pair_index(a, b)] = Bond { feeling, since } }
 }
 
 pub fn Group.name_of(self, seat: Seat) -> Text { @singers[seat].name }
 
-pub fn Group.range(self, seat: Seat) -> Range { @singers[seat].range_in(@year) }
+pub fn Group.range(self, seat: Seat) -> Range {
+  // Every claim about range means this one, so it's stated here as the README gives it.
+  spec singer = @singers[seat]
+  spec first_low = singer.voice.lowest + singer.offset
+  claim result.low == first_low - (@year - 1962) / 10
+  claim result.high == first_low + 22 - (@year - 1962) / 4 - singer.strain
 
-pub fn Group.is_present(self, seat: Seat) -> Bool { @singers[seat].is_present() }
+  @singers[seat].range_in(@year)
+}
+
+pub fn Group.is_present(self, seat: Seat) -> Bool {
+  claim result == (@singers[seat].absence is none)
+
+  @singers[seat].is_present()
+}
 
 pub fn Group.present(self) -> List<Seat> { seats.filter(seat => @is_present(seat)) }
 
