@@ -46,6 +46,15 @@ spec fn keeps_melody(sung: SungLine, line: Line, group: Group, tonic: Int) -> Bo
   }
 }
 
+// The bridge goes to the soloist if they're there, and every other line goes to the leader.
+spec fn due_at_front(line: Line, group: Group) -> Seat? {
+  if line.section == :bridge and group.soloist is some(seat) and group.is_present(seat) {
+    return seat
+  }
+
+  leader(group)
+}
+
 // The parts are given out as `cast` says, and a singer who has none is silent.
 spec fn follows_casting(sung: SungLine, line: Line, group: Group) -> Bool {
   sung.casting == cast(group, sung.front?.seat, line.answer) and every seat: Seat {
@@ -57,6 +66,7 @@ pub fn arrange(song: Song, group: Group) -> Arrangement {
   claim result.lines.size == song.lines.size
   claim every sung in result.lines { is_singable(sung, group) }
   claim every i, line in song.lines { keeps_melody(result.lines[i], line, group, result.tonic) }
+  claim every i, line in song.lines { result.lines[i].front?.seat == due_at_front(line, group) }
   claim every i, line in song.lines { follows_casting(result.lines[i], line, group) }
 
   tonic = choose_tonic(song, group)

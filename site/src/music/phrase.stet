@@ -65,7 +65,13 @@ pub fn Phrase.note_at(self, tick: Int) -> Note? {
 }
 
 // Sings whichever pitch of the range costs least.
-pub fn Phrase.sing_best(edit self, start: Int, end: Int, syllable: Syllable, cost: fn(Int) -> Int) {
+pub fn Phrase.sing_best(
+  edit self,
+  start: Int,
+  end: Int,
+  syllable: Syllable,
+  cost: pure fn(Int) -> Int,
+) {
   claim @range == old @range
 
   @sing(Note { start, end, pitch: @range.best(cost), syllable })

@@ -22,11 +22,14 @@ pub fn Range.shared_with(self, other: Range) -> Range? {
 
 // Returns the pitch that costs least, or the lowest of several. Every backing note is chosen here,
 // so no musical preference can take a singer out of their range.
-pub fn Range.best(self, cost: fn(Int) -> Int) -> Int {
+pub fn Range.best(self, cost: pure fn(Int) -> Int) -> Int {
   claim @has(result)
+  claim every pitch in @low..=@high { cost(result) <= cost(pitch) }
 
   var best = @low, least = cost(@low)
   for pitch in @low..=@high {
+    invariant least == cost(best) and every tried in @low..pitch { least <= cost(tried) }
+
     this_cost = cost(pitch)
     if this_cost < least { (best, least) = (pitch, this_cost) }
   }

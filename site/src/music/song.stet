@@ -12,14 +12,19 @@ import ./syllable { Syllable, syllables }
 pub const compass = Range { low: -5, high: 7 }
 
 // The bridge keeps to the top of it, so that a second singer can usually find an octave to suit.
-const bridge_compass = Range { low: 0, high: 7 }
+pub const bridge_compass = Range { low: 0, high: 7 }
 
 pub type Section = verse | bridge | hook | tag
 
 // There's a chord for each bar. Each line but the tag ends with a bar in which everyone stops, and
 // one backing part sings the `answer` alone.
-pub data Line { section: Section, chords: List<Chord>, melody: Phrase, answer: Part? }
-  where compass.low <= melody.range.low and melody.range.high <= compass.high
+pub type Line {
+  pub readonly section: Section,
+  pub readonly chords: List<Chord>,
+  pub readonly melody: Phrase,
+  pub readonly answer: Part?,
+} where compass.low <= melody.range.low and melody.range.high <= compass.high
+  claim if @section == :bridge { @melody.range == bridge_compass }
 
 pub data Song { title: Text, lines: List<Line> }
 
