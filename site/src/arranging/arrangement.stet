@@ -62,12 +62,25 @@ spec fn follows_casting(sung: SungLine, line: Line, group: Group) -> Bool {
   }
 }
 
+// Each singer is told to sing as their feelings have it. A flourish starts during the long note.
+spec fn follows_feelings(sung: SungLine, line: Line, group: Group) -> Bool {
+  sung.answer == line.answer and every seat: Seat {
+    sung.manners[seat] == manner_of(group, sung.casting, line.answer, seat)
+      and if adds_flourish(group, sung.casting, line.answer, seat) {
+        sung.flourish_start[seat] == line.held_note().start + beat_ticks
+      } else {
+        sung.flourish_start[seat] is none
+      }
+  }
+}
+
 pub fn arrange(song: Song, group: Group) -> Arrangement {
   claim result.lines.size == song.lines.size
   claim every sung in result.lines { is_singable(sung, group) }
   claim every i, line in song.lines { keeps_melody(result.lines[i], line, group, result.tonic) }
   claim every i, line in song.lines { result.lines[i].front?.seat == due_at_front(line, group) }
   claim every i, line in song.lines { follows_casting(result.lines[i], line, group) }
+  claim every i, line in song.lines { follows_feelings(result.lines[i], line, group) }
 
   tonic = choose_tonic(song, group)
   Arrangement {
@@ -85,6 +98,7 @@ fn arrange_line(line: Line, group: Group, tonic: Int, front: Front?) -> SungLine
   claim result.front == front
     and is_singable(result, group)
     and follows_casting(result, line, group)
+  claim follows_feelings(result, line, group)
   claim if front is some(f) {
     is_transposed(result.phrases[f.seat].notes, line.melody.notes, f.tonic)
   }
@@ -127,7 +141,7 @@ fn arrange_line(line: Line, group: Group, tonic: Int, front: Front?) -> SungLine
 }
 
 spec fn only_backing_changed(after: SungLine, before: SungLine) -> Bool {
-  after.front == before.front and after.casting == before.casting and every seat: Seat {
+  after == SungLine { ..before, phrases: after.phrases } and every seat: Seat {
     after.phrases[seat].range == before.phrases[seat].range
       and (before.casting.is_backing(seat) or after.phrases[seat] == before.phrases[seat])
   }

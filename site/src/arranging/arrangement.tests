@@ -116,3 +116,41 @@ test "a soloist who's there always gets the bridge" (seed: u16, group: Group) {
     expect arrange(compose(seed), group).lines[2].front?.seat == seat
   }
 }
+
+test "whoever is told to add a flourish sings its run, and nobody else does" (
+  seed: u16,
+  group: Group,
+) {
+  for sung in arrange(compose(seed), group).lines {
+    for seat in seats {
+      quick = sung.phrases[seat].notes.filter(note => note.end - note.start == 1)
+      run = sung.flourish_start[seat].map(start => List.filled_by(8, i => start + i))
+      expect quick.map(note => note.start) == (run else [])
+    }
+  }
+}
+
+test "whoever is told to hold back only hums, and a follower keeps to the friend's words" (
+  seed: u16,
+  group: Group,
+) {
+  tune = compose(seed)
+  for i, sung in arrange(tune, group).lines {
+    // Flourishes and answers come after this, and nobody follows those.
+    last_start = tune.lines[i].held_note().start
+    for seat in seats {
+      notes = sung.phrases[seat].notes
+      if sung.manners[seat] is :holding_back(_) {
+        expect notes.all(note => (note.syllable.vowel == :mm) == (note.start < answer_start))
+      }
+
+      if sung.manners[seat] is :following(friend) {
+        expect entries(notes, last_start) == entries(sung.phrases[friend].notes, last_start)
+      }
+    }
+  }
+}
+
+fn entries(notes: [Note], last_start: Int) -> List<(Int, Text)> {
+  notes.filter(note => note.start <= last_start).map(note => (note.start, note.syllable.text))
+}

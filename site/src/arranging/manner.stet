@@ -6,6 +6,11 @@ import ./casting { Casting }
 // Someone who's `guiding` sings a moving line, so that a friend has something to follow.
 pub type Manner = plain | holding_back(rival: Seat) | following(friend: Seat) | guiding
 
+// The spotlight is on whoever has the line's melody, and on whoever has its answer.
+spec fn is_in_spotlight(casting: Casting, featured: Part?, seat: Seat) -> Bool {
+  casting.parts[seat] is some(part) and (part == :lead or part == featured)
+}
+
 pub fn manner_of(group: Group, casting: Casting, featured: Part?, seat: Seat) -> Manner {
   // Backing a rival means holding back.
   claim if casting.is_backing(seat) and casting.singer_of(:lead) is some(front) {
@@ -23,6 +28,16 @@ pub fn manner_of(group: Group, casting: Casting, featured: Part?, seat: Seat) ->
   claim if result is :holding_back(rival) { group.feeling(seat, rival) == :rivals }
   claim if result is :following(friend) { group.feeling(seat, friend) == :friends }
 
+  // A backing singer holds back just when a rival has the melody or the answer.
+  claim if result is :holding_back(rival) { is_in_spotlight(casting, featured, rival) }
+  claim every other: Seat {
+    if casting.is_backing(seat)
+        and group.feeling(seat, other) == :rivals
+        and is_in_spotlight(casting, featured, other) {
+      result is :holding_back(_)
+    }
+  }
+
   if not casting.is_backing(seat) { return :plain }
   if rival_in_spotlight(group, casting, featured, seat) is some(rival) {
     return :holding_back(rival)
@@ -35,12 +50,18 @@ pub fn manner_of(group: Group, casting: Casting, featured: Part?, seat: Seat) ->
 
 // The ambitious can't resist a long note, unless they're busy snubbing a rival.
 pub fn adds_flourish(group: Group, casting: Casting, featured: Part?, seat: Seat) -> Bool {
+  spec is_snubbing = any other: Seat {
+    group.feeling(seat, other) == :rivals and is_in_spotlight(casting, featured, other)
+  }
+
+  claim result
+    == (group.singers[seat].ambition is not none and casting.is_backing(seat) and not is_snubbing)
+
   group.singers[seat].is_ambitious()
     and casting.is_backing(seat)
     and rival_in_spotlight(group, casting, featured, seat) is none
 }
 
-// The spotlight is on whoever has the line's melody, and on whoever has its answer.
 fn rival_in_spotlight(group: Group, casting: Casting, featured: Part?, seat: Seat) -> Seat? {
   if casting.singer_of(:lead) is some(front) and group.feeling(seat, front) == :rivals {
     return front
