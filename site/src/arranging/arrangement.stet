@@ -1,10 +1,10 @@
 // Arranges the song for the group as it is now. Everything that's heard or drawn comes from here.
 import ../music/part { Part, backing_parts }
 import ../music/phrase { Note, Phrase, beat_ticks, is_transposed, line_ticks }
-import ../music/song { Line, Song }
+import ../music/song { Line, Song, answer_start }
 import ../music/style { Style }
 import ../people/group { Group, Seat, by_seat }
-import ./backing { Setting }
+import ./backing { Setting, leaves_answer_clear }
 import ./casting { Casting, cast, leader }
 import ./front { Front, choose_tonic, front_of }
 import ./manner { Manner, adds_flourish, manner_of }
@@ -62,6 +62,21 @@ spec fn follows_casting(sung: SungLine, line: Line, group: Group) -> Bool {
   }
 }
 
+// Everyone who has a part is heard before the line's last bar. That bar is for whoever has the
+// answer and nobody else, so an answer that nobody covers is a bar of silence.
+spec fn is_heard(sung: SungLine) -> Bool {
+  every seat: Seat {
+    if sung.casting.parts[seat] is some(part) {
+      sings_part(sung.phrases[seat], part != :lead and part == sung.answer)
+    }
+  }
+}
+
+spec fn sings_part(phrase: Phrase, has_answer: Bool) -> Bool {
+  if not has_answer { return leaves_answer_clear(phrase) }
+  phrase.entry() < answer_start and phrase.notes.last() is some(last) and last.start >= answer_start
+}
+
 // Each singer is told to sing as their feelings have it. A flourish starts during the long note.
 spec fn follows_feelings(sung: SungLine, line: Line, group: Group) -> Bool {
   sung.answer == line.answer and every seat: Seat {
@@ -77,6 +92,7 @@ spec fn follows_feelings(sung: SungLine, line: Line, group: Group) -> Bool {
 pub fn arrange(song: Song, group: Group) -> Arrangement {
   claim result.lines.size == song.lines.size
   claim every sung in result.lines { is_singable(sung, group) }
+  claim every sung in result.lines { is_heard(sung) }
   claim every i, line in song.lines { keeps_melody(result.lines[i], line, group, result.tonic) }
   claim every i, line in song.lines { result.lines[i].front?.seat == due_at_front(line, group) }
   claim every i, line in song.lines { follows_casting(result.lines[i], line, group) }
@@ -99,6 +115,7 @@ fn arrange_line(line: Line, group: Group, tonic: Int, front: Front?) -> SungLine
     and is_singable(result, group)
     and follows_casting(result, line, group)
   claim follows_feelings(result, line, group)
+  claim is_heard(result)
   claim if front is some(f) {
     is_transposed(result.phrases[f.seat].notes, line.melody.notes, f.tonic)
   }
@@ -124,15 +141,25 @@ fn arrange_line(line: Line, group: Group, tonic: Int, front: Front?) -> SungLine
   // The parts are written from the top down, so a friend's notes are there to be followed. The
   // ornaments come last, since nobody follows those.
   spec unbacked = sung
-  for part in backing_parts {
+  for done, part in backing_parts {
     // The melody is already in place, and writing the backing never touches it.
     invariant only_backing_changed(sung, unbacked)
+    invariant every seat: Seat {
+      if casting.parts[seat] is some(own) and Int(own) <= done {
+        leaves_answer_clear(sung.phrases[seat])
+      }
+    }
 
     sung.write_body(line, group.style, tonic, part)
   }
 
-  for part in backing_parts {
+  for done, part in backing_parts {
     invariant only_backing_changed(sung, unbacked)
+    invariant every seat: Seat {
+      if casting.parts[seat] is some(own) {
+        sings_part(sung.phrases[seat], 0 < Int(own) <= done and own == line.answer)
+      }
+    }
 
     sung.write_ornaments(line, group.style, tonic, part)
   }
@@ -148,7 +175,20 @@ spec fn only_backing_changed(after: SungLine, before: SungLine) -> Bool {
 }
 
 fn SungLine.write_body(edit self, line: Line, style: Style, tonic: Int, part: Part) {
+  proved require every seat: Seat {
+    if @casting.parts[seat] == part and @manners[seat] is :following(friend) {
+      leaves_answer_clear(@phrases[friend])
+    }
+  }
+
   claim if part != :lead { only_backing_changed(self, old self) }
+  claim every seat: Seat {
+    if @casting.parts[seat] == part {
+      leaves_answer_clear(@phrases[seat])
+    } else {
+      @phrases[seat] == old @phrases[seat]
+    }
+  }
 
   seat = @casting.singer_of(part) else return
   setting = Setting { line, tonic, style, part, others: @phrases }
@@ -157,6 +197,13 @@ fn SungLine.write_body(edit self, line: Line, style: Style, tonic: Int, part: Pa
 
 fn SungLine.write_ornaments(edit self, line: Line, style: Style, tonic: Int, part: Part) {
   claim if part != :lead { only_backing_changed(self, old self) }
+  claim every seat: Seat {
+    if @casting.parts[seat] != part {
+      @phrases[seat] == old @phrases[seat]
+    } else if part != :lead and leaves_answer_clear(old @phrases[seat]) {
+      sings_part(@phrases[seat], part == line.answer)
+    }
+  }
 
   seat = @casting.singer_of(part) else return
   setting = Setting { line, tonic, style, part, others: @phrases }

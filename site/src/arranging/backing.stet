@@ -14,9 +14,16 @@ pub data Setting { line: Line, tonic: Int, style: Style, part: Part, others: [Ph
 // Costs are in semitones, so this outweighs any leap.
 const forbidden = 1000
 
+// Whether a voice is heard before the line's last bar, and not during it.
+pub spec fn leaves_answer_clear(phrase: Phrase) -> Bool {
+  phrase.entry() < answer_start and phrase.is_over_by(answer_start)
+}
+
 // Sings from the start of the line to the end of its long note.
 pub fn sing_body(edit phrase: Phrase, setting: Setting, manner: Manner) {
+  proved require if manner is :following(friend) { leaves_answer_clear(setting.others[friend]) }
   claim phrase.range == old phrase.range
+  claim leaves_answer_clear(phrase)
 
   if manner is :following(friend) { return follow(edit phrase, setting, setting.others[friend]) }
   figure = match manner {
@@ -35,6 +42,7 @@ pub fn sing_body(edit phrase: Phrase, setting: Setting, manner: Manner) {
 // Breaks away from the long note at `start`, as high up as the part allows.
 pub fn sing_flourish(edit phrase: Phrase, setting: Setting, start: Int) {
   claim phrase.range == old phrase.range
+  claim leaves_answer_clear(phrase)
 
   held = setting.line.held_note()
   anchor = setting.chord_note_near(phrase, start, setting.home(phrase).high - 4)
@@ -42,7 +50,10 @@ pub fn sing_flourish(edit phrase: Phrase, setting: Setting, start: Int) {
 }
 
 pub fn sing_answer(edit phrase: Phrase, setting: Setting) {
-  claim phrase.range == old phrase.range
+  claim phrase.range == old phrase.range and phrase.entry() <= (old phrase).entry()
+  claim if setting.part != :lead {
+    phrase.notes.last() is some(last) and last.start >= answer_start
+  }
 
   sing_figure(edit phrase, setting, answer_start, figures.answer(setting.part))
 }
@@ -50,6 +61,7 @@ pub fn sing_answer(edit phrase: Phrase, setting: Setting) {
 // Sings a friend's words in a friend's rhythm, as close to them as is sweet.
 fn follow(edit phrase: Phrase, setting: Setting, friend: Phrase) {
   claim phrase.range == old phrase.range
+  claim if leaves_answer_clear(friend) { leaves_answer_clear(phrase) }
 
   side = if phrase.range.middle() > friend.range.middle() { 1 } else { -1 }
   for note in friend.notes {
@@ -79,14 +91,22 @@ table harshness(interval: Int) -> Int {
   else             => forbidden
 }
 
+// Whether a phrase finishes with the last stroke of a figure that began at `start`.
+spec fn ends_as(phrase: Phrase, start: Int, figure: [Stroke]) -> Bool {
+  last = figure.last() else return true
+  phrase.notes.last()?.start == start + last.start and phrase.is_over_by(start + last.end)
+}
+
 fn sing_figure(edit phrase: Phrase, setting: Setting, start: Int, figure: [Stroke]) {
-  claim phrase.range == old phrase.range
+  claim phrase.range == old phrase.range and phrase.entry() <= (old phrase).entry()
+  claim ends_as(phrase, start, figure)
 
   sing_around(edit phrase, setting, start, figure, setting.anchor(phrase, start))
 }
 
 fn sing_around(edit phrase: Phrase, setting: Setting, start: Int, figure: [Stroke], anchor: Int) {
-  claim phrase.range == old phrase.range
+  claim phrase.range == old phrase.range and phrase.entry() <= (old phrase).entry()
+  claim ends_as(phrase, start, figure)
 
   for stroke in figure {
     aim = setting.tonic + step_from(anchor - setting.tonic, stroke.step)

@@ -38,6 +38,13 @@ pub fn manner_of(group: Group, casting: Casting, featured: Part?, seat: Seat) ->
     }
   }
 
+  // Whoever's followed has a higher part, so their notes are written first.
+  claim if result is :following(friend) {
+    casting.parts[friend] is some(theirs)
+      and casting.parts[seat] is some(own)
+      and Int(theirs) < Int(own)
+  }
+
   if not casting.is_backing(seat) { return :plain }
   if rival_in_spotlight(group, casting, featured, seat) is some(rival) {
     return :holding_back(rival)

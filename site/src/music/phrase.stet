@@ -22,10 +22,18 @@ pub type Phrase { pub readonly range: Range, pub readonly notes: List<Note> }
 
 pub fn Phrase.new(range: Range) -> Phrase { Phrase { range, notes: [] } }
 
+// The tick at which the voice comes in, or the end of the line if it never does.
+pub spec fn Phrase.entry(self) -> Int { @notes.first()?.start else line_ticks }
+
+pub spec fn Phrase.is_over_by(self, tick: Int) -> Bool {
+  every note in @notes { note.end <= tick }
+}
+
 // Sings a note. As in a real throat, that cuts off whatever was to be sung from then on.
 pub fn Phrase.sing(edit self, take note: Note) {
   proved require @range.has(note.pitch)
   claim @range == old @range and @notes.last() == old note
+  claim @entry() == min((old self).entry(), old note.start) and @is_over_by(old note.end)
 
   @stop_at(note.start)
   @notes.push(note)
@@ -34,6 +42,7 @@ pub fn Phrase.sing(edit self, take note: Note) {
 fn Phrase.stop_at(edit self, tick: Int) {
   claim @range == old @range
   claim every note in @notes { note.end <= tick }
+  claim if (old self).entry() < tick { @entry() == (old self).entry() } else { @notes.is_empty() }
 
   while @notes.last() is some(last) and last.start >= tick { _ = @notes.pop() }
   if @notes.last() is some(last) and last.end > tick { @notes[@notes.size - 1].end = tick }
@@ -73,6 +82,8 @@ pub fn Phrase.sing_best(
   cost: pure fn(Int) -> Int,
 ) {
   claim @range == old @range
+  claim @entry() == min((old self).entry(), start) and @is_over_by(end)
+  claim @notes.last()?.start == start
 
   @sing(Note { start, end, pitch: @range.best(cost), syllable })
 }

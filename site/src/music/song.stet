@@ -23,8 +23,18 @@ pub type Line {
   pub readonly chords: List<Chord>,
   pub readonly melody: Phrase,
   pub readonly answer: Part?,
-} where compass.low <= melody.range.low and melody.range.high <= compass.high
+}
+  where compass.low <= melody.range.low
+    and melody.range.high <= compass.high
+    and leaves_room(melody)
   claim if @section == :bridge { @melody.range == bridge_compass }
+
+// A melody's last note starts at least a bar before the answer, and is over in time for it.
+fn leaves_room(melody: Phrase) -> Bool {
+  melody.notes.last() is some(held)
+    and held.start + bar_ticks <= answer_start
+    and held.end <= answer_start
+}
 
 pub data Song { title: Text, lines: List<Line> }
 
