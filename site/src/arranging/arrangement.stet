@@ -1,7 +1,7 @@
 // Arranges the song for the group as it is now. Everything that's heard or drawn comes from here.
 import ../music/part { Part, backing_parts }
 import ../music/phrase { Note, Phrase, beat_ticks, is_transposed, line_ticks }
-import ../music/song { Line, Song, answer_start }
+import ../music/song { Line, Song, answer_start, line_names }
 import ../music/style { Style }
 import ../people/group { Group, Seat, by_seat }
 import ./backing { Setting, leaves_answer_clear }
@@ -25,6 +25,7 @@ pub type Arrangement {
   pub readonly style: Style,
   pub readonly lines: List<SungLine>,
 }
+  claim @lines.size <= line_names.size
 
 // Nobody sings outside the range that they have this year, and nobody who has left sings at all.
 spec fn is_singable(sung: SungLine, group: Group) -> Bool {
@@ -47,7 +48,7 @@ spec fn keeps_melody(sung: SungLine, line: Line, group: Group, tonic: Int) -> Bo
 }
 
 // The bridge goes to the soloist if they're there, and every other line goes to the leader.
-spec fn due_at_front(line: Line, group: Group) -> Seat? {
+pub spec fn due_at_front(line: Line, group: Group) -> Seat? {
   if line.section == :bridge and group.soloist is some(seat) and group.is_present(seat) {
     return seat
   }
@@ -90,7 +91,7 @@ spec fn follows_feelings(sung: SungLine, line: Line, group: Group) -> Bool {
 }
 
 pub fn arrange(song: Song, group: Group) -> Arrangement {
-  claim result.lines.size == song.lines.size
+  claim result.lines.size == song.lines.size and result.style == group.style
   claim every sung in result.lines { is_singable(sung, group) }
   claim every sung in result.lines { is_heard(sung) }
   claim every i, line in song.lines { keeps_melody(result.lines[i], line, group, result.tonic) }

@@ -36,7 +36,7 @@ fn leaves_room(melody: Phrase) -> Bool {
     and held.end <= answer_start
 }
 
-pub data Song { title: Text, lines: List<Line> }
+pub data Song { title: Text, lines: List<Line> } where lines.size <= line_names.size
 
 pub const line_names: List<Text> = ["first line", "second line", "bridge", "hook", "ending"]
 

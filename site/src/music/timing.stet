@@ -1,5 +1,5 @@
 // Converts between the song's ticks and the seconds of a performance, which may swing.
-import ./phrase { beat_ticks }
+import ./phrase { beat_ticks, line_ticks }
 import ./style { Style }
 
 // The drummer gets this many beats to count the singers in.
@@ -9,6 +9,14 @@ pub fn seconds_at(style: Style, tick: Int) -> F64 {
   swing = style.swing
   within_beat = [0.0, swing / 2.0, swing, (1.0 + swing) / 2.0][tick.floor_mod(beat_ticks)]
   (F64(tick.floor_div(beat_ticks) + count_in_beats) + within_beat) * 60.0 / style.beats_a_minute
+}
+
+// Neither swing nor rounding can reorder two ticks, anywhere in a song's five lines.
+pub proof fn later_ticks_come_later(style: Style, earlier: Int, later: Int) {
+  require 0 <= earlier < later <= 5 * line_ticks
+
+  claim seconds_at(style, earlier) + 0.05 <= seconds_at(style, later)
+  claim 0.4 <= seconds_at(style, earlier) and seconds_at(style, later) <= 60.0
 }
 
 // The result has a fraction, and is negative during the count-in.

@@ -42,7 +42,7 @@ pub live arrangement = arrange(@career.song, @group)
 // The code for a link to the performance that's shown.
 pub live code = @current.up_to(@position).code()
 
-pub fn score() -> Score { score_of(@career.song, @group, @arrangement) }
+pub fn score() -> Score { score_of(@career.song, @group) }
 
 pub fn play(from: F64 = 0.0) { player.play(score(), from: from) }
 

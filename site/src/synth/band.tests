@@ -8,10 +8,7 @@ import ./score { score_of }
 
 const rate = 24000.0
 
-fn score_for(group: Group) -> Score {
-  hit = compose(2)
-  score_of(hit, group, arrange(hit, group))
-}
+fn score_for(group: Group) -> Score { score_of(compose(2), group) }
 
 // Plays from one tick to another, and returns the two channels added together.
 fn heard(take band: Band, from: Int, to: Int) -> List<F64> {
@@ -69,7 +66,7 @@ test "each track has its singer's notes in order, and no two of them overlap" (
 ) {
   song = compose(seed)
   arrangement = arrange(song, group)
-  score = score_of(song, group, arrangement)
+  score = score_of(song, group)
   for seat, track in score.tracks {
     notes = arrangement.lines.flat_map(sung => sung.phrases[seat].notes)
     expect track.cues.map(cue => cue.pitch) == notes.map(note => F64(note.pitch))
