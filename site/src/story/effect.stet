@@ -21,14 +21,65 @@ pub type Effect =
   | rejoin(Seat)
   | call_everyone
 
+spec fn headcount(group: Group) -> Int { seats.count(seat => group.singers[seat].absence is none) }
+
+// Whether just the right singers have walked out, to leave this group. They had no hearts, they're
+// gone, and they left a trio or more. Anyone else with no hearts stayed only to keep up a trio.
+pub spec fn are_walk_outs(gone: [Seat], group: Group) -> Bool {
+  gone.size <= 2 and (gone.is_empty() or headcount(group) >= 3) and every seat: Seat {
+    if gone.has(seat) {
+      group.singers[seat].goodwill == 0 and not group.is_present(seat)
+    } else if group.singers[seat].goodwill == 0 and group.is_present(seat) {
+      headcount(group) <= 3
+    }
+  }
+}
+
+spec fn may_lose(effect: Effect, seat: Seat) -> Bool {
+  effect == :call_everyone or (effect is :leave(leaver, _) and leaver == seat)
+}
+
 // Does all that a decision does, and returns who walked out over it.
 pub fn carry_out(edit group: Group, effects: [Effect], occasion: Str) -> List<Seat> {
-  for effect in effects { apply(edit group, effect, occasion) }
+  claim are_walk_outs(result, group)
+
+  // Nobody else is lost, unless the decision sends them off or is the call to the reunion.
+  claim every seat: Seat {
+    if old group.is_present(seat) and not group.is_present(seat) and not result.has(seat) {
+      any effect in effects { may_lose(effect, seat) }
+    }
+  }
+
+  // Nobody is said to walk out who had already gone.
+  claim every seat in result {
+    (old group).is_present(seat) or effects.has(:rejoin(seat)) or effects.has(:call_everyone)
+  }
+
+  for effect in effects {
+    invariant every seat: Seat {
+      if group.is_present(seat) {
+        (old group).is_present(seat) or effects.has(:rejoin(seat)) or effects.has(:call_everyone)
+      }
+    }
+
+    apply(edit group, effect, occasion)
+  }
+
   walk_outs(edit group, occasion)
 }
 
 // `occasion` is how the singers will remember this moment, such as "the night bus in 1967".
 fn apply(edit group: Group, effect: Effect, occasion: Str) {
+  claim every seat: Seat {
+    if group.is_present(seat) != (old group).is_present(seat) {
+      if group.is_present(seat) {
+        effect == :call_everyone or effect == :rejoin(seat)
+      } else {
+        may_lose(effect, seat)
+      }
+    }
+  }
+
   match effect {
     :give_lead(seat) => {
       group.lead = seat
@@ -97,8 +148,31 @@ fn call_everyone(edit group: Group) {
 
 // Anyone who has run out of goodwill leaves, though nobody walks out on a trio. Returns who went.
 fn walk_outs(edit group: Group, occasion: Str) -> List<Seat> {
+  claim are_walk_outs(result, group)
+  claim every seat in result { (old group).is_present(seat) }
+  claim every seat: Seat {
+    if result.has(seat) {
+      group.singers[seat]
+        == Singer { ..old group.singers[seat], absence: group.singers[seat].absence }
+    } else {
+      group.singers[seat] == old group.singers[seat]
+    }
+  }
+
   var gone = List<Seat>()
-  for seat in seats {
+  for at, seat in seats {
+    // Each one who goes is counted once.
+    invariant headcount(group) + gone.size == headcount(old group)
+    invariant gone.is_empty() or headcount(group) >= 3
+    invariant every left in gone {
+      group.singers[left].goodwill == 0 and not group.is_present(left)
+    }
+
+    invariant every asked in 0..at {
+      if group.singers[asked].goodwill == 0 and group.is_present(asked) { headcount(group) <= 3 }
+    }
+
+    prove seat == at and group.present().size == headcount(group)
     if group.is_present(seat) and group.singers[seat].goodwill == 0 and group.present().size > 3 {
       group.singers[seat].absence = "walked out after {occasion}"
       gone.push(seat)
