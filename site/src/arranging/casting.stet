@@ -122,9 +122,7 @@ spec fn owner_is_free(group: Group, front: Seat?, part: Part) -> Bool {
 }
 
 spec fn has_own_part(group: Group, front: Seat?, seat: Seat) -> Bool {
-  any part: Part {
-    group.owner(part) == seat and owner_is_free(group, front, part)
-  }
+  seat > 0 and owner_is_free(group, front, Part.all[seat])
 }
 
 // Whether a singer ends up with the tune, the bass or the line's answer.
@@ -241,12 +239,59 @@ pub fn cast(group: Group, front: Seat?, featured: Part?) -> Casting {
     ],
   }
 
+  spec usual = casting
+  prove every seat: Seat {
+    usual.parts[seat]
+      == if front == seat {
+        Part.lead
+      } else if has_own_part(group, front, seat) {
+        Part.all[seat]
+      } else {
+        none
+      }
+  }
+
   // Whoever moves to one of the first two leaves a gap, so the harmonies are filled afterward.
   if featured is some(part) and part != :lead { casting.fill_or_borrow(group, part, featured) }
   casting.fill_or_borrow(group, :bass, featured)
+
+  // By now the bass and the answer are settled. The rest only go to those who are still idle.
+  spec settled = casting
+  prove every seat: Seat {
+    settled.parts[seat] == usual.parts[seat]
+      or (is_needed(settled, featured, seat) and not is_needed(usual, featured, seat))
+  }
+
+  prove every cover: Seat {
+    if settled.parts[cover] != usual.parts[cover] and settled.parts[cover] is some(part) {
+      every other: Seat {
+        if would_sing(group, other, part) and not is_needed(settled, featured, other) {
+          if usual.parts[other] is none {
+            usual.parts[cover] is none and comes_first(group, part, cover, other)
+          } else if usual.parts[cover] is not none {
+            comes_first(group, part, cover, other)
+          }
+        }
+      }
+    }
+  }
+
   casting.fill(group, :middle)
   casting.fill(group, :high)
   casting.fill(group, :low)
+  prove every cover: Seat {
+    if casting.parts[cover] != settled.parts[cover] {
+      settled.parts[cover] is none
+        and casting.parts[cover] is some(part)
+        and not is_needed(casting, featured, cover)
+        and every other: Seat {
+          if casting.parts[other] is none and would_sing(group, other, part) {
+            comes_first(group, part, cover, other)
+          }
+        }
+    }
+  }
+
   casting
 }
 
@@ -296,7 +341,24 @@ fn Casting.fill_or_borrow(edit self, group: Group, part: Part, featured: Part?) 
   }
 
   claim every seat: Seat {
-    if is_needed(old self, featured, seat) { @parts[seat] == old @parts[seat] }
+    if @parts[seat] != old @parts[seat] {
+      @parts[seat] == part
+        and would_sing(group, seat, part)
+        and not is_needed(old self, featured, seat)
+        and every other: Seat { old @parts[other] != part }
+    }
+  }
+
+  claim every cover: Seat {
+    every other: Seat {
+      if @parts[cover] != old @parts[cover] and would_sing(group, other, part) {
+        if old @parts[other] is none {
+          old @parts[cover] is none and comes_first(group, part, cover, other)
+        } else if old @parts[cover] is not none and not is_needed(old self, featured, other) {
+          comes_first(group, part, cover, other)
+        }
+      }
+    }
   }
 
   @fill(group, part)
