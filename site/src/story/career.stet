@@ -3,8 +3,8 @@ import ../music/song { Song, compose }
 import ../people/founding { found }
 import ../people/group { Group, Seat }
 import ./chapters { Chapter }
-import ./effect { carry_out }
-import ./scene { Choice }
+import ./effect { are_walk_outs, carry_out }
+import ./scene { Choice, warns_of }
 
 // The group as it stood for one performance, and the decision that led there.
 pub data Take {
@@ -45,6 +45,24 @@ pub fn Career.group_after(self, count: Int) -> Group {
 
 // Returns false if there's no such choice.
 pub fn Career.decide(edit self, index: Int) -> Bool {
+  claim if not result { identical(self, old self) }
+  claim if result {
+    @takes.size == old @takes.size + 1 and (old @takes).is_prefix_of(@takes)
+  }
+
+  // The right singers walk out, and they're the ones that the hint warned of.
+  claim if result and @takes.last() is some(made) { are_walk_outs(made.walked_out, made.group) }
+  claim if result and @takes.last() is some(made) {
+    before = (old self).group_before(made.chapter)
+    made.choice == made.chapter.scene_for(before).choices[index]
+      and warns_of(
+        made.choice,
+        made.chapter.script_for(before).choices[index],
+        made.walked_out,
+        before,
+      )
+  }
+
   chapter = @next_chapter() else return false
   var group = @group_before(chapter)
   scene = chapter.scene_for(group)

@@ -1,10 +1,11 @@
 // The twenty years, in order. Each chapter is a scene, and then a performance.
 import ../people/group { Group }
 import ../people/singer { Year }
+import ./effect { who_would_walk_out }
 import ./fall
 import ./reunion
 import ./rise
-import ./scene { Scene }
+import ./scene { Scene, warns_of }
 
 // A chapter is named for the place where its scene happens. `occasion` is what the singers call it
 // afterward, and `venue` is where the song is sung next.
@@ -23,11 +24,23 @@ pub table Chapter | year: Year | title: Str                | occasion: Str      
 }
 
 pub fn Chapter.scene_for(self, group: Group) -> Scene {
+  spec script = @script_for(group).choices
+  claim result.choices.size == script.size
+  claim every i, written in script {
+    warns_of(
+      result.choices[i],
+      written,
+      who_would_walk_out(group, written.effects, @occasion),
+      group,
+    )
+  }
+
   scene = @script_for(group)
   Scene { ..scene, choices: scene.choices.map(choice => choice.with_warning(group, @occasion)) }
 }
 
-fn Chapter.script_for(self, group: Group) -> Scene {
+// The scene as it's written, before any warnings are added.
+pub fn Chapter.script_for(self, group: Group) -> Scene {
   match self {
     :stairwell => rise.stairwell(group)
     :office => rise.small_print(group)

@@ -68,6 +68,14 @@ pub fn carry_out(edit group: Group, effects: [Effect], occasion: Str) -> List<Se
   walk_outs(edit group, occasion)
 }
 
+// Tries a decision on a copy of the group.
+pub fn who_would_walk_out(group: Group, effects: [Effect], occasion: Str) -> List<Seat> {
+  claim result.size <= 2
+
+  var trial = copy group
+  carry_out(edit trial, effects, occasion)
+}
+
 // `occasion` is how the singers will remember this moment, such as "the night bus in 1967".
 fn apply(edit group: Group, effect: Effect, occasion: Str) {
   claim every seat: Seat {

@@ -3,7 +3,7 @@
 import ../arranging/casting { cast, leader }
 import ../notes/wording { listed }
 import ../people/group { Feeling, Group, Seat }
-import ./effect { Effect, carry_out }
+import ./effect { Effect, who_would_walk_out }
 
 pub data Speech { seat: Seat, words: Text, is_unseen: Bool = false }
 
@@ -19,10 +19,28 @@ pub data Choice {
 // What to say instead if the choice makes `seat` walk out, where its usual words have them staying.
 pub data Parting { seat: Seat, hint: Text? = none, outcome: Text? = none }
 
-// Tries the choice on a copy of the group, and words it for whoever would walk out.
+// Whether `offered` is the choice that was `written`, with a warning of just these walk-outs.
+pub spec fn warns_of(offered: Choice, written: Choice, gone: [Seat], group: Group) -> Bool {
+  words = if written.parting is some(parting) and gone.has(parting.seat) {
+    parting.hint else written.hint
+  } else {
+    written.hint
+  }
+
+  offered.label == written.label and offered.effects == written.effects and match gone {
+    [] => offered == written
+    [a] => offered.hint == "{words} {group.name_of(a)} will walk out."
+    [a, b] => offered.hint == "{words} {group.name_of(a)} and {group.name_of(b)} will walk out."
+    else => false
+  }
+}
+
+// Words the choice for whoever would walk out.
 pub fn Choice.with_warning(self, group: Group, occasion: Str) -> Choice {
-  var trial = copy group, choice = copy self
-  gone = carry_out(edit trial, @effects, occasion)
+  claim warns_of(result, self, who_would_walk_out(group, @effects, occasion), group)
+
+  var choice = copy self
+  gone = who_would_walk_out(group, @effects, occasion)
   if gone.is_empty() { return choice }
   if @parting is some(parting) and gone.has(parting.seat) {
     choice.hint = parting.hint else @hint
