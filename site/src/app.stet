@@ -5,6 +5,7 @@ import widgets/tooltips
 import ./drawing/sets { Backdrop }
 import ./drawing/venue { Venue }
 import ./state/game
+import ./state/player { BrowserSpeakers, Speakers }
 import ./story/chapters { Chapter }
 import ./views/album { Album }
 import ./views/backstage { Decision, ScenePicture }
@@ -13,6 +14,8 @@ import ./views/footer { BorrowedNotice, Footer }
 import ./views/panels { Aftermath, Finale, Introduction }
 import ./views/performance { Performance }
 import ./views/timeline { Timeline }
+
+with Speakers = BrowserSpeakers {}
 
 view Page() {
   <div class="page" id="top">

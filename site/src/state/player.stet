@@ -6,6 +6,15 @@ import ../people/group { Seat }
 import ../synth/band { Band }
 import ../synth/score { Score }
 
+// This is a port so that a test can have a browser with no sound.
+pub port Speakers { exist() -> Bool }
+
+pub data BrowserSpeakers {}
+
+pub BrowserSpeakers is Speakers {
+  fn exist(self) -> Bool { window.supports("AudioContext") }
+}
+
 pub var is_playing = false
 
 // How far the performance has got. It stays there during a pause.
@@ -21,7 +30,7 @@ pub var is_silent = false
 var audio: AudioContext? = none
 
 pub fn play(score: Score, from: F64 = 0.0) {
-  if @audio is none and window.supports("AudioContext") {
+  if @audio is none and Speakers.exist() {
     @audio = AudioContext(latency_hint: :playback)
   }
 
