@@ -4,7 +4,7 @@ import widgets/tooltips
 
 import ./drawing/sets { Backdrop }
 import ./drawing/venue { Venue }
-import ./state/game
+import ./state/game { Founders, SeededFounders }
 import ./state/player { BrowserSpeakers, Speakers }
 import ./story/chapters { Chapter }
 import ./views/album { Album }
@@ -15,6 +15,7 @@ import ./views/panels { Aftermath, Finale, Introduction }
 import ./views/performance { Performance }
 import ./views/timeline { Timeline }
 
+with Founders = SeededFounders {}
 with Speakers = BrowserSpeakers {}
 
 view Page() {

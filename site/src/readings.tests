@@ -113,7 +113,7 @@ test "a hint warns of the walk-out that follows, and the notes give each gap its
 }
 
 // The largest sample of a downloaded performance, between two times in tenths of a second.
-fn peak(wav: [u8], from: Int, to: Int) -> Int {
+pub fn peak(wav: [u8], from: Int, to: Int) -> Int {
   samples = List.filled_by((to - from) * 6400, i => wav.le16(44 + from * 12800 + 2 * i) else 0)
   samples.map(sample => Int(i16.wrap(sample)).abs()).max() else 0
 }

@@ -3,11 +3,24 @@ import router
 import storage
 
 import ../arranging/arrangement { arrange }
-import ../story/career { Career }
+import ../people/founding { found }
+import ../people/group { Group }
+import ../story/career { replay }
 import ../story/chapters { Chapter }
 import ../story/saved { Saved, from_code }
 import ../synth/score { Score, score_of }
 import ./player
+
+// This is a port so that a test can start with a sorer group than any seed gives.
+pub port Founders {
+  of(seed: Int) pure -> Group
+}
+
+pub data SeededFounders {}
+
+pub SeededFounders is Founders {
+  fn of(self, seed: Int) -> Group { found(seed) }
+}
 
 var first_career = new_career()
 
@@ -19,7 +32,7 @@ var borrowed: Saved? = from_code(router.query("career") else "")
 
 pub live is_borrowed = @borrowed is not none
 live current = @borrowed else @own.value
-pub live career = Career(@current.seed, @current.choices)
+pub live career = replay(@current.seed, Founders.of(@current.seed), @current.choices)
 
 // A page opens on the latest performance, however far that is.
 var wanted_position: Int = Chapter.all.size

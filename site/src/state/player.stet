@@ -7,7 +7,9 @@ import ../synth/band { Band }
 import ../synth/score { Score }
 
 // This is a port so that a test can have a browser with no sound.
-pub port Speakers { exist() -> Bool }
+pub port Speakers {
+  exist() -> Bool
+}
 
 pub data BrowserSpeakers {}
 
@@ -30,9 +32,7 @@ pub var is_silent = false
 var audio: AudioContext? = none
 
 pub fn play(score: Score, from: F64 = 0.0) {
-  if @audio is none and Speakers.exist() {
-    @audio = AudioContext(latency_hint: :playback)
-  }
+  if @audio is none and Speakers.exist() { @audio = AudioContext(latency_hint: :playback) }
 
   (@is_playing, @seconds) = (true, from)
   perform(score)

@@ -21,9 +21,11 @@ pub type Career {
   pub readonly takes: List<Take>,
 }
 
+pub fn Career.new(seed: Int, choices: [Int]) -> Career { replay(seed, found(seed), choices) }
+
 // Replays the choices as far as they make sense, since they may have come from a mangled link.
-pub fn Career.new(seed: Int, choices: [Int]) -> Career {
-  var career = Career { song: compose(seed), founders: found(seed), takes: [] }
+pub fn replay(seed: Int, founders: Group, choices: [Int]) -> Career {
+  var career = Career { song: compose(seed), founders, takes: [] }
   for index in choices {
     if not career.decide(index) { break }
   }
