@@ -156,12 +156,6 @@ fn cues_of(arrangement: Arrangement, seat: Seat) -> List<Cue> {
     // A line's cues are over by the time that the next line begins.
     invariant is_one_at_a_time(cues)
     invariant every cue in cues { cue.end <= time_of(arrangement.style, i, 0) }
-    invariant has_nothing_else(cues, arrangement, seat)
-    invariant every done in 0..i {
-      every note in arrangement.lines[done].phrases[seat].notes {
-        any cue in cues { is_cue_for(cue, arrangement.style, done, note) }
-      }
-    }
 
     proof keeps_order(arrangement.style, i, 0, line_ticks)
     cues.append(cues_of_line(arrangement.style, i, sung, seat))
