@@ -108,11 +108,17 @@ pub type Casting { pub readonly parts: [Part?; 5] }
     every b: Seat { a == b or @parts[a] is none or @parts[a] != @parts[b] }
   }
 
-pub fn Casting.is_vacant(self, part: Part) -> Bool { not @parts.has(part) }
+pub fn Casting.is_vacant(self, part: Part) -> Bool {
+  claim result == every seat: Seat { @parts[seat] != part }
+
+  not @parts.has(part)
+}
 
 pub fn Casting.is_backing(self, seat: Seat) -> Bool { @parts[seat] is some(part) and part != :lead }
 
 pub fn Casting.singer_of(self, part: Part) -> Seat? {
+  claim every seat: Seat { (result == seat) == (@parts[seat] == part) }
+
   seats.first_where(seat => @parts[seat] == part)
 }
 
