@@ -55,43 +55,91 @@ The brief left the details open, so these are the ones that I chose.
 
 ## What's proved
 
-These hold for every song and every group, as they leave the arranger.
+These hold for every song and every group. A proof says nothing about a call that panics, such as
+one that's stopped by a check in the next section.
+
+**The score that's played or downloaded.** These stop at the list of notes, timed in seconds, that
+the synthesizer is given.
 
 - Nobody has a note outside their range for that year, and nobody who has left has any notes. That
-  range always has an octave in it, and age only ever lowers its top.
-- Nobody has two notes at once in a line, or two parts, and no part has two singers.
-- Whoever has a line's melody sings all of it and nothing else, with its words, rhythm and intervals
-  unchanged, in the performance's key. The lead never changes octave, and a soloist gets only the
-  bridge. The lead is your choice if they're there, and the melody goes unsung only if nobody who's
-  there is able and willing.
+  range is the one given above. It always has an octave in it, and age only ever lowers its top.
+- Nobody has two notes at once, within a line or from one line to the next, however the beat swings.
+- Whoever has a line's melody sings all of it, with its vowels, rhythm and intervals unchanged, in
+  one key for the whole song. Only a soloist may change octave.
+- The score has every note of the arrangement, at some volume above zero, and no others.
+
+**The arrangement.**
+
+- Whoever has a line's melody sings nothing else in that line, and keeps its words. A promised
+  soloist who's there gets the bridge, and no other line unless they're the lead. The lead is your
+  choice if they're there, and the melody goes unsung only if nobody who's there is able and willing.
+- Nobody has two parts, and no part has two singers. Everyone with a part sings before the line's
+  last bar, and nobody without one sings. Whoever has the answer sings in that bar, and nobody else
+  does, so a lost answer is a bar without voices.
 - A backing part only goes to someone who's there, can reach it and is willing. It's never empty
-  while such a singer stands idle, and among those who are asked, a friend of its owner is never
-  passed over for someone who isn't one.
-- The lead's rivals are told to hold back, and the lead's friends are told to harmonize unless
-  they're holding back from a rival. Nobody is told to do either without that rivalry or friendship.
+  while such a singer stands idle, and the bass and the answer never are while one has a lesser part.
+- A singer who can still reach their own part keeps it, unless they have the tune, or it's an inner
+  harmony and the bass or the line's answer has lost its owner. Even then they aren't moved while
+  someone with no part of their own could be spared, and would do.
+- A friend of a part's owner is never passed over for someone who isn't one, and otherwise the cover
+  has the most of its notes. For the top line, that's among all who'd sing it. For a backing part
+  it's among those who are left idle, and for the bass or the answer, also among those who were
+  asked and are left on an inner harmony.
+- A backing singer is told to hold back just when a rival has the tune or the answer. The lead's
+  friends are told to harmonize unless they're holding back, and nobody is told to follow someone who
+  isn't a friend. An ambitious backing singer is told to add a flourish in the long note unless
+  they're holding back, and nobody else is. The notes that come of this are only tested.
+
+**The story.**
+
+- After any decision, those who walk out have no hearts, and they leave at least a trio. Anyone else
+  with no hearts stays only if the group is down to three or fewer. Nobody goes in any other way,
+  unless the choice sends them off or is the call to the reunion.
+- A hint ends with a warning that names just those who then walk out. If nobody will, the choice is
+  offered as it's written. That no hint is written with a warning of its own is only tested.
+- When you call, just those with three hearts or more come.
+
+**The liner notes.**
+
 - Given the lists of facts about two performances, the comparison behind the liner notes reports
   each fact that's new and each that has ended, and no others.
 - Given a reason for each of a fact's lines, sorting the lines by reason loses none, and puts none
   under another's reason. Finding the reasons is only tested.
-- When you call, just those with three hearts or more come.
+
+## What's checked as it runs
+
+The proofs above rely on these. The page panics where one fails, and no test has seen that happen.
+
+- A song has at most five lines. Each melody stays within an octave, and its last note starts at
+  least a bar before the answer and is over in time for it.
+- Each note has some length, and lies within its line.
 
 ## What's only tested
 
-- The notes that backing singers choose: that they're in key, that friends stay close, that rivals
-  hum and that the ambitious add runs. So is the order in which covers are asked.
+- The notes that backing singers choose: that they're in key, that friends stay close and keep to
+  each other's words, that rivals hum and that the ambitious add runs. So is which part is filled
+  first, when one singer could cover either of two.
 - That every choice changes the notes or the tempo, and that no two in a scene sound alike. The test
   tries every choice along 120 careers.
+- What each choice does to hearts and feelings, and that the last apology is offered to just those
+  with one or two hearts, and brings them.
 - Gathering the liner notes' facts, and putting them into words. Along 300 careers,
   `notes/truth.tests` checks each note on the parts, the feelings or who has the tune against every
   line that it speaks of, and that each change in the parts or the feelings has its note.
-- The hints and outcomes. `story/chapters.tests` takes every choice along 500 careers, and compares
-  its warning with who walks out. What's said of those singers by name has to be on a list that was
-  read by hand.
-- Turning an arrangement into sound. Tests measure the samples, for pitch, loudness and the silence
-  of a gap. A synthesized voice scoops into a note and has vibrato, so it strays by a fraction of a
-  semitone from what's written. Nobody has yet judged the voices by ear.
+- The rest of the hints, and the outcomes. `story/chapters.tests` takes every choice along 500
+  careers. What's said by name of a singer who walks out has to be on a list that was read by hand.
+- That a kept save or link still gives the same song, group and career. `story/kept.tests` holds 200
+  whole careers to their fingerprints, and opens three in the page, both ways. It leaves out the
+  scenes' wording and the arrangement, so a change to those isn't noticed there.
+- Turning the score into sound, and its consonants and balance. Tests measure the samples, for pitch,
+  loudness and the silence of a gap. A synthesized voice scoops into a note and has vibrato, so it
+  strays by a fraction of a semitone from what's written. Nobody has yet judged the voices by ear.
 - All that the page shows and saves. `readings.tests` checks one career against figures that were
-  worked out by hand.
+  worked out by hand. `miming.tests` has a browser with no audio. A page without https comes to the
+  same miming by another way, which no test tries.
+- A reunion that nobody attends, in `reunion.tests`. No player can reach it today, since someone
+  always ends with three hearts. That was found by playing every career of all 2,187 kinds of
+  founding group, once and outside the gate. So the test starts the singers with one heart each.
 
 ## The code
 
@@ -108,7 +156,11 @@ It's all in site/src. Only state/, views/, drawing/ and app.stet have vars or vi
 | state/, views/, drawing/ | The page |
 
 A save or a link holds only the seed and the choices. So changing the composer, the founding of a
-group or the order of a scene's choices changes the careers that people have kept.
+group, or the order or the effects of a scene's choices changes the careers that people have kept,
+and `story/kept.tests` then fails.
+
+The page gets its founders, and learns whether there's audio, through the ports `Founders` and
+`Speakers`. They're there so that a page test can answer differently.
 
 The page uses Stet's look, icons, dialog, toasts, tooltips and `sound`. It leaves out widgets/tabs
 for the row of years, since arrow keys would start a performance at each step. It leaves out
