@@ -59,7 +59,8 @@ These hold for every song and every group. A proof says nothing about a call tha
 one that's stopped by a check in the next section.
 
 **The score that's played or downloaded.** These stop at the list of notes, timed in seconds, that
-the synthesizer is given.
+the synthesizer is given. Turning beats into seconds is proved to keep their order. That it gives the
+right tempo and swing is only tested.
 
 - Nobody has a note outside their range for that year, and nobody who has left has any notes. That
   range is the one given above. It always has an octave in it, and age only ever lowers its top.
@@ -73,9 +74,9 @@ the synthesizer is given.
 - Whoever has a line's melody sings nothing else in that line, and keeps its words. A promised
   soloist who's there gets the bridge, and no other line unless they're the lead. The lead is your
   choice if they're there, and the melody goes unsung only if nobody who's there is able and willing.
-- Nobody has two parts, and no part has two singers. Everyone with a part sings before the line's
-  last bar, and nobody without one sings. Whoever has the answer sings in that bar, and nobody else
-  does, so a lost answer is a bar without voices.
+- Nobody has two parts, and no part has two singers. Everyone with a part sings in the line's first
+  three bars, and nobody without one sings. Whoever has the answer sings in the fourth, and nobody
+  else does, so a lost answer is a bar without voices.
 - A backing part only goes to someone who's there, can reach it and is willing. It's never empty
   while such a singer stands idle, and the bass and the answer never are while one has a lesser part.
 - A singer who can still reach their own part keeps it, unless they have the tune, or it's an inner
