@@ -130,8 +130,8 @@ The proofs above rely on these. The page panics where one fails, and no test has
 - The rest of the hints, and the outcomes. `story/chapters.tests` takes every choice along 500
   careers. What's said by name of a singer who walks out has to be on a list that was read by hand.
 - That a kept save or link still gives the same song, group and career. `story/kept.tests` holds 200
-  whole careers to their fingerprints, and opens three in the page, both ways. It leaves out the
-  scenes' wording and the arrangement, so a change to those isn't noticed there.
+  whole careers to their fingerprints, and opens three in the page, both ways. One more fingerprint
+  has every note that's sung along them. The scenes' wording and the voices' timbre are left out.
 - Turning the score into sound, and its consonants and balance. Tests measure the samples, for pitch,
   loudness and the silence of a gap. A synthesized voice scoops into a note and has vibrato, so it
   strays by a fraction of a semitone from what's written. Nobody has yet judged the voices by ear.

@@ -6,7 +6,9 @@
 import crc { crc32 }
 import test_tabs { css, open_blank_tab }
 
+import ../arranging/arrangement { arrange }
 import ../music/lyrics
+import ../music/phrase { Note }
 import ../music/song { Song }
 import ../people/group { Group, Seat, seats }
 import ./career { Career }
@@ -23,14 +25,19 @@ fn kept_lines() -> List<Text> {
 
 fn code_in(line: Str) -> Text { line.cut(' ').0 }
 
+fn describe_notes(notes: [Note]) -> Text {
+  notes
+    .map(note => {
+      "{note.syllable.text}:{note.syllable.vowel.name} {note.pitch} {note.start}-{note.end}"
+    })
+    .join(", ")
+}
+
 fn describe_song(song: Song) -> List<Text> {
   [song.title] + song.lines.map(line => {
     chords = line.chords.map(chord => chord.name).join(" ")
-    notes = line.melody.notes.map(note => {
-      "{note.syllable.text}:{note.syllable.vowel.name} {note.pitch} {note.start}-{note.end}"
-    })
-
-    "{line.section.name}, {chords}, answered by {line.answer?.name else "nobody"}: {notes.join(", ")}"
+    notes = describe_notes(line.melody.notes)
+    "{line.section.name}, {chords}, answered by {line.answer?.name else "nobody"}: {notes}"
   })
 }
 
@@ -91,6 +98,22 @@ fn line_for(code: Str) -> Text {
 test "every kept link gives the song, the group and the career that it always has" {
   expect kept_lines().size >= 200
   for line in kept_lines() { expect line_for(code_in(line)) == line }
+}
+
+// Every note that each singer has, in each of a career's performances.
+fn describe_performances(career: Career) -> List<Text> {
+  career.takes
+    .flat_map(made => arrange(career.song, made.group).lines)
+    .flat_map(sung => sung.phrases.map(phrase => describe_notes(phrase.notes)))
+}
+
+// Whoever copies a link is told that it will play this performance. A better arrangement may be
+// worth breaking that for, so unlike the file's fingerprints, this one can be changed on purpose.
+test "the first 200 kept links are still sung to the same notes" {
+  set_time_limit(120s)
+  careers = kept_lines()[..200].map(line => linked_career(code_in(line)))
+  expect fingerprint(careers.map(career => fingerprint(describe_performances(career))))
+    == "cf5b224f"
 }
 
 test "a kept link is written the same way when it's copied again" {
