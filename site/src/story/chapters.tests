@@ -1,3 +1,4 @@
+import ../arranging/arrangement { arrange }
 import ../people/group { seats }
 import ./career { Career, Take }
 import ./playing { linked_career, random_career }
@@ -33,6 +34,22 @@ test "someone who has never shown off isn't said to stop" {
   expect choice.label == "Give Inez the bridge"
   expect choice.hint == "It's only one line, and it would mean the world."
   expect choice.outcome == "Inez gets nine syllables in close-up, and the whole street sees it."
+}
+
+test "a stand-in who's told that he keeps the lead does keep it" {
+  // Bernice has walked out, and her rival Pearl would take her top line only out of ambition.
+  career = linked_career("1482-00020021")
+  made = career.takes[7]
+  expect made.choice.label == "Yes, but Clyde keeps the lead"
+  expect arrange(career.song, made.group).lines[0].front
+      .map(front => made.group.name_of(front.seat))
+    == "Clyde"
+}
+
+test "someone who walks out before the tour isn't said to sing it" {
+  made = linked_career("5-021020").takes[5]
+  expect made.walked_out.map(seat => made.group.name_of(seat)) == ["Teddy"]
+  expect made.choice.label == "Tell Teddy to sing through it"
 }
 
 // Each choice that's offered along a career, as the player read it, and what comes of taking it.
