@@ -1,4 +1,5 @@
 import ../arranging/arrangement { arrange }
+import ../music/song { Song }
 import ../people/group { seats }
 import ./career { Career, Take }
 import ./playing { linked_career, random_career }
@@ -132,4 +133,51 @@ test "a choice speaks of an end to showing off just when it ends someone's ambit
     expect choice.hint.contains("showing off") == settles
     expect made.choice.outcome.contains("nothing left to prove") == settles
   }
+}
+
+// The words by which a label gives X the tune, and the line of the song in which to hear that.
+const promises: List<(Text, Int)> = [
+  ("X, the ", 0), ("Keep the camera on X", 0), ("Offer X the top line", 0), ("X sings", 0),
+  ("X takes the top line", 0), ("X out front", 0), ("X keeps the lead", 0),
+  ("Give X the bridge", 2), ("Surprise X with it", 2),
+]
+
+fn broken_promises(song: Song, made: Take) -> List<Text> {
+  var broken = List<Text>()
+  for seat in seats {
+    label = made.choice.label.replace(made.group.name_of(seat), "X")
+    for (words, line) in promises {
+      if label.contains(words) and arrange(song, made.group).lines[line].front?.seat != seat {
+        broken.push(made.choice.label)
+      }
+    }
+  }
+
+  broken
+}
+
+test "whoever a choice gives the tune to sings it" {
+  set_time_limit(120s)
+  seed = each(0..200)
+  song = Career(seed, []).song
+  for (_, made) in every_choice(seed) { expect broken_promises(song, made) == [] }
+}
+
+fn broken_promises_until(career: Career, year: Int) -> List<Text> {
+  var broken = List<Text>()
+  for index in 0..10 {
+    var after = copy career
+    if not after.decide(index) { break }
+    made = after.takes[career.takes.size]
+    broken += broken_promises(career.song, made)
+    if made.chapter.year < year { broken += broken_promises_until(after, year) }
+  }
+
+  broken
+}
+
+// A stand-in with a rival for the top line comes up about once in a thousand careers.
+test "that's so in every career of a few groups, up to the last change of lead before the reunion" {
+  set_time_limit(120s)
+  expect Set.of(broken_promises_until(Career(each(0..3), []), 1977)).keys() == []
 }
