@@ -1,7 +1,8 @@
 // The scenes of the hard years, from 1969 to 1979.
+import ../arranging/casting { leader }
 import ../music/style { Style }
 import ../people/group { Group, Seat, seats }
-import ./effect { Effect }
+import ./effect { Effect, carry_out }
 import ./scene {
   Choice, Parting, Scene, backer_who, feeling_for_star, hungriest, says, sorest, star_of,
 }
@@ -71,7 +72,7 @@ pub fn doctors_orders(group: Group) -> Scene {
     question: "Who sings the tour?",
     choices: [
       Choice {
-        label: "{stars} sings through it",
+        label: "Tell {stars} to sing through it",
         hint: "Everyone gets paid. Those high notes won't come back.",
         outcome: "You play all ninety. Somewhere around the sixtieth, {stars} reaches for a note and finds that it has gone.",
         parting: Parting {
@@ -165,6 +166,14 @@ fn last_resort(group: Group) -> Style {
   if group.style == :disco { :doo_wop } else { :disco }
 }
 
+// A stand-in has the top line only until someone with a better right wants it. If `effects` would
+// bring that about, they're given it outright. Doing so every time would change kept careers.
+fn keeping_lead(group: Group, star: Seat, take effects: List<Effect>) -> List<Effect> {
+  var trial = copy group
+  _ = carry_out(edit trial, effects, "a trial")
+  if leader(trial) == star { effects } else { effects + [:give_lead(star)] }
+}
+
 pub fn remake(group: Group) -> Scene {
   (star, fresh) = (star_of(group), hungriest(group))
   (stars, freshs) = (group.name_of(star), group.name_of(fresh))
@@ -201,7 +210,7 @@ pub fn remake(group: Group) -> Scene {
           hint: "{freshs} didn't buy those boots to stand at the back.",
           outcome: "{stars} sings it with tremendous dignity. {freshs} leaves in the boots.",
         },
-        effects: [:restyle(:disco), :annoy(fresh), :spur(fresh)],
+        effects: keeping_lead(group, star, [:restyle(:disco), :annoy(fresh), :spur(fresh)]),
       },
       Choice {
         label: "No. Cut it your own way",
