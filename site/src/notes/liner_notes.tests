@@ -106,6 +106,21 @@ test "a hum that ends in silence isn't told as a truce" {
   ]
 }
 
+test "what stops in just some lines is told as stopping there, and not as news in the rest" {
+  // Teddy is given the bridge. Until then, each of these was heard all through the song.
+  expect shown_at("5-210", "Eugene")
+    == ["In the bridge, Eugene no longer hums behind Marlene, who's out of the spotlight now."]
+  expect shown_at("5-210", "Gloria") == [
+    "Marlene moves in close harmony with Gloria in the bridge. They've been friends since school.",
+    "In the bridge, Gloria no longer follows Marlene, whose part is now below her own.",
+  ]
+  expect shown_at("5-210", "covers") == ["Teddy no longer covers the middle harmony in the bridge."]
+
+  // Hollis ran over every long note on the record.
+  expect shown_at("5-21212010000", "long notes")
+    == ["In the bridge, Hollis leaves the long notes alone now, having the spotlight already."]
+}
+
 test "a note on the lead leaves out a bridge that goes the other way" {
   expect shown_at("5-212121", "the top line everywhere") == [
     "Hollis sings the top line everywhere but the bridge, as you decided.",
