@@ -99,10 +99,21 @@ pub fn by_reason(lines: [Int], reason_in: pure fn(Int) -> Text) -> Map<Text, Lis
   found
 }
 
+spec fn is_so_in(facts: [Fact], topic: Topic, line: Int) -> Bool {
+  any fact in facts { fact.topic == topic and fact.lines.has(line) }
+}
+
 // A fact has `begun` if it's new or now covers other lines, and `ended` if nothing of it is left.
 pub data Changes { begun: List<Fact>, ended: List<Fact> }
 
 pub fn changes_between(before: [Fact], after: [Fact]) -> Changes {
+  // Whatever has stopped in a line is reported for that line, even if it goes on in others.
+  claim every fact in before {
+    every line in fact.lines {
+      is_so_in(after, fact.topic, line) or is_so_in(result.ended, fact.topic, line)
+    }
+  }
+
   claim every fact in after { result.begun.has(fact) == not before.has(fact) }
   claim every fact in result.begun { after.has(fact) }
   claim every fact in before {

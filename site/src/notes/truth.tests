@@ -1,12 +1,13 @@
 // Holds each note's words up against the performance, one line of the song at a time. This lists
 // all that could truly be said of a line, and leaves the choice among those to liner_notes.stet.
+// It works out for itself what has changed, so that a slip in facts.stet can't hide a change.
 import ../arranging/arrangement { SungLine, arrange }
 import ../arranging/casting { can_sing }
 import ../music/part { Part }
 import ../music/song { Song, line_names }
 import ../people/group { Group, Seat, seats }
 import ../story/playing { random_career }
-import ./facts { Fact, Topic, changes_between, facts_of }
+import ./facts { Fact, Topic }
 import ./liner_notes { liner_notes }
 import ./wording { listed }
 
@@ -175,15 +176,33 @@ fn Heard.run_enders(self, seat: Seat) -> List<Text> {
       .map(rival => ", rather than decorate them for {singer.their()} rival {@name(rival)}")
 }
 
-// Whether a change is in who sings what, or how, and so is owed a note. Someone who has gone gets
-// one note for all that went with them.
-fn is_owed(topic: Topic, group: Group) -> Bool {
-  match topic {
-    :empty(_) => true
-    :covers(seat, _) | :idle(seat) | :flourishes(seat) => group.is_present(seat)
-    :follows(seat, _) | :holds_back(seat, _) => group.is_present(seat)
-    else => false
+// The changes in who sings what, or how, that are owed a note. Someone who has gone gets one note
+// for all that went with them.
+fn owed_topics(group: Group) -> List<Topic> {
+  var topics = Part.all.map(part => Topic.empty(part))
+  for seat in group.present() {
+    topics += [:idle(seat), :flourishes(seat)]
+    topics += Part.all.map(part => Topic.covers(seat, part))
+    for other in seats { topics += [:follows(seat, other), :holds_back(seat, other)] }
   }
+
+  topics
+}
+
+fn Heard.has(self, topic: Topic) -> Bool {
+  match topic {
+    :empty(part) => not @sung.casting.parts.has(part)
+    :covers(seat, part) => @part(seat) == part and part != :lead and seat != @group.owner(part)
+    :idle(seat) => @group.is_present(seat) and @part(seat) is none
+    :follows(seat, friend) => @sung.manners[seat] == :following(friend)
+    :holds_back(seat, rival) => @sung.manners[seat] == :holding_back(rival)
+    :flourishes(seat) => @sung.flourish_start[seat] is not none
+    else => panic("that isn't about a line")
+  }
+}
+
+fn performance(song: Song, group: Group) -> List<Heard> {
+  arrange(song, group).lines.map(sung => Heard { group, sung })
 }
 
 // Whether `notes` speak of each of a fact's lines once, name no others, and have no reason twice.
@@ -195,26 +214,34 @@ fn tell_exactly(notes: [Reading], fact: Fact) -> Bool {
 }
 
 fn faults(song: Song, earlier: Group, later: Group) -> List<Text> {
-  arrangement = arrange(song, later)
-  heard = arrangement.lines.map(sung => Heard { group: later, sung })
-  changes = changes_between(facts_of(earlier, arrange(song, earlier)), facts_of(later, arrangement))
+  (then, now) = (performance(song, earlier), performance(song, later))
+
+  // Something that's heard in a new line is told wherever it's heard now. Something that stops is
+  // told of the lines where it stops. Each comes with what could be said of it, line by line.
+  var owed = List<(Fact, List<List<Text>>)>()
+  for topic in owed_topics(later) {
+    heard = whole_song.filter(line => now[line].has(topic))
+    stopped = whole_song.filter(line => then[line].has(topic) and not heard.has(line))
+    if heard.any(line => not then[line].has(topic)) {
+      owed.push((Fact { topic, lines: heard }, now.map(line => line.true_notes(topic))))
+    }
+
+    if not stopped.is_empty() {
+      owed.push((Fact { topic, lines: stopped }, now.map(line => line.true_endings(topic))))
+    }
+  }
+
   var doubted = liner_notes(song, earlier, later)
     .filter(note => note.heading is :parts | :feelings)
     .map(note => reading_of(note.text))
   var untold = List<Fact>()
-  for fact in (changes.begun + changes.ended).filter(fact => is_owed(fact.topic, later)) {
-    truths = heard.map(line => if changes.begun.has(fact) {
-      line.true_notes(fact.topic)
-    } else {
-      line.true_endings(fact.topic)
-    })
-
+  for (fact, truths) in owed {
     notes = doubted.filter(note => note.lines.all(line => truths[line].has(note.words)))
     doubted.retain(note => not notes.has(note))
     if not tell_exactly(notes, fact) { untold.push(fact) }
   }
 
-  doubted.map(note => "Untrue: {note.text}") + untold.map(
+  doubted.map(note => "Untrue, or not news: {note.text}") + untold.map(
     fact => "Not told line by line: {fact.topic.name} in lines {fact.lines.map(line => "{line}").join(" ")}"
   )
 }
