@@ -103,10 +103,24 @@ spec fn is_so_in(facts: [Fact], topic: Topic, line: Int) -> Bool {
   any fact in facts { fact.topic == topic and fact.lines.has(line) }
 }
 
-// A fact has `begun` if it's new or now covers other lines, and `ended` if nothing of it is left.
+spec fn has_topic(facts: [Fact], topic: Topic) -> Bool {
+  any fact in facts { fact.topic == topic }
+}
+
+// Whether a fact says anything that these others don't.
+spec fn adds_to(others: [Fact], fact: Fact) -> Bool {
+  not has_topic(others, fact.topic)
+    or any line in fact.lines { not is_so_in(others, fact.topic, line) }
+}
+
+// A fact has `begun` if it's new in any line, and comes with all of its lines. One that has `ended`
+// comes with just the lines where it has, and may go on in others.
 pub data Changes { begun: List<Fact>, ended: List<Fact> }
 
 pub fn changes_between(before: [Fact], after: [Fact]) -> Changes {
+  claim every fact in after { result.begun.has(fact) == adds_to(before, fact) }
+  claim every fact in result.begun { after.has(fact) }
+
   // Whatever has stopped in a line is reported for that line, even if it goes on in others.
   claim every fact in before {
     every line in fact.lines {
@@ -114,16 +128,34 @@ pub fn changes_between(before: [Fact], after: [Fact]) -> Changes {
     }
   }
 
-  claim every fact in after { result.begun.has(fact) == not before.has(fact) }
-  claim every fact in result.begun { after.has(fact) }
-  claim every fact in before {
-    result.ended.has(fact) == every other in after { other.topic != fact.topic }
-  }
+  claim every fact in before { has_topic(after, fact.topic) or result.ended.has(fact) }
 
-  claim every fact in result.ended { before.has(fact) }
+  // Nothing is said to have stopped where it never was, or where it goes on.
+  claim every fact in result.ended {
+    has_topic(before, fact.topic) and adds_to(after, fact) and every line in fact.lines {
+      is_so_in(before, fact.topic, line) and not is_so_in(after, fact.topic, line)
+    }
+  }
 
   Changes {
-    begun: after.filter(fact => not before.has(fact)),
-    ended: before.filter(fact => after.all(other => other.topic != fact.topic)),
+    begun: after.filter(fact => fact.beyond(before) is not none),
+    ended: before.filter_map(fact => fact.beyond(after)),
   }
+}
+
+// The part of a fact that these others don't have, if there is any.
+fn Fact.beyond(self, others: [Fact]) -> Fact? {
+  claim (result is not none) == adds_to(others, self)
+  claim if not has_topic(others, @topic) { result == self }
+  claim if result is some(rest) { rest.topic == @topic and adds_to(others, rest) }
+  claim if result is some(rest) {
+    every line: Int {
+      rest.lines.has(line) == (@lines.has(line) and not is_so_in(others, @topic, line))
+    }
+  }
+
+  alike = others.filter(other => other.topic == @topic)
+  if alike.is_empty() { return self }
+  lines = @lines.filter(line => not alike.any(other => other.lines.has(line)))
+  if lines.is_empty() { none } else { Fact { topic: @topic, lines } }
 }

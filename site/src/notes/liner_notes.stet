@@ -23,11 +23,15 @@ data Version { group: Group, arrangement: Arrangement }
 pub fn liner_notes(song: Song, earlier: Group, later: Group) -> List<LinerNote> {
   then = Version { group: earlier, arrangement: arrange(song, earlier) }
   now = Version { group: later, arrangement: arrange(song, later) }
-  changes = changes_between(facts_of(earlier, then.arrangement), facts_of(later, now.arrangement))
+  facts = facts_of(later, now.arrangement)
+  changes = changes_between(facts_of(earlier, then.arrangement), facts)
   begun =
     changes.begun.flat_map(fact => now.explain(fact, then).map(text => note_on(fact.topic, text)))
-  ended =
-    changes.ended.flat_map(fact => now.explain_end(fact).map(text => note_on(fact.topic, text)))
+  ended = changes.ended.flat_map(fact => {
+    goes_on = facts.any(other => other.topic == fact.topic)
+    now.explain_end(fact, goes_on).map(text => note_on(fact.topic, text))
+  })
+
   (begun + ended).sorted_by(note => Int(note.heading))
 }
 
@@ -168,8 +172,10 @@ fn Version.why_uncovered(self, part: Part, line: Int) -> Text {
 }
 
 // Some facts end only by being replaced, or because their singer has gone, which has its own note.
-fn Version.explain_end(self, fact: Fact) -> List<Text> {
+// One that `goes_on` in other lines has to name those where it has stopped.
+fn Version.explain_end(self, fact: Fact, goes_on: Bool) -> List<Text> {
   if subject_of(fact.topic) is some(seat) and not @group.is_present(seat) { return [] }
+  lines = if goes_on { " in {named_lines(fact.lines)}" } else { "" }
   match fact.topic {
     :absent(seat) => ["{@name(seat)} is back."]
     :leads(seat) => {
@@ -177,22 +183,25 @@ fn Version.explain_end(self, fact: Fact) -> List<Text> {
       ["{@name(seat)} steps back from the top line{place}."]
     }
     :solos(seat) => if @is_leading(seat) { [] } else { ["{@name(seat)} no longer has the bridge."] }
-    :covers(seat, part) => ["{@name(seat)} no longer covers the {part.label}."]
-    :empty(part) => ["The {part.label} is whole again."]
-    :idle(seat) => ["{@name(seat)} has a part again."]
+    :covers(seat, part) => ["{@name(seat)} no longer covers the {part.label}{lines}."]
+    :empty(part) => ["The {part.label} is whole again{lines}."]
+    :idle(seat) => ["{@name(seat)} has a part again{lines}."]
     :follows(seat, friend) => explain_stop(
       "{@name(seat)} no longer follows {@name(friend)}",
       fact.lines,
+      goes_on,
       line => @why_not_following(seat, friend, line),
     )
     :holds_back(seat, rival) => explain_stop(
       "{@name(seat)} no longer hums behind {@name(rival)}",
       fact.lines,
+      goes_on,
       line => @why_not_humming(seat, rival, line),
     )
     :flourishes(seat) => explain_stop(
       "{@name(seat)} leaves the long notes alone now",
       fact.lines,
+      goes_on,
       line => @why_modest(seat, line),
     )
     :key(_) | :style(_) | :credit(_) | :strained(_, _) | :aged(_) => []
@@ -207,9 +216,14 @@ fn Version.is_leading(self, seat: Seat) -> Bool { @has_tune(seat, 0) }
 
 // `lines` is where something used to be heard. A cause that holds all through the song needs no
 // lines named.
-fn explain_stop(what: Str, lines: [Int], cause_in: pure fn(Int) -> Text) -> List<Text> {
+fn explain_stop(
+  what: Str,
+  lines: [Int],
+  goes_on: Bool,
+  cause_in: pure fn(Int) -> Text,
+) -> List<Text> {
   by_reason(lines, cause_in).map((cause, sharing) => {
-    is_throughout = every_line.all(line => cause_in(line) == cause)
+    is_throughout = not goes_on and every_line.all(line => cause_in(line) == cause)
     if is_throughout { "{what}{cause}." } else { "In {named_lines(sharing)}, {what}{cause}." }
   })
 }
