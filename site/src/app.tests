@@ -214,3 +214,13 @@ test "an answer to a stale question takes nothing back" {
   tab.click("Go back")
   expect tab.count(css(".made")) == 3
 }
+
+test "agreeing to forget one group doesn't erase another that was saved meanwhile" {
+  tab = with_saved(`{"seed":5,"choices":[2,1]}`)
+  tab.click("New group, new song")
+  expect tab.is_visible("The Larkspurs will be forgotten, unless you've copied a link to them.")
+  tab.store(:local, "career", `{"seed":9,"choices":[1,2,0,2,2]}`)
+  tab.click("Start again")
+  expect tab.stored(:local, "career") == `{"seed":9,"choices":[1,2,0,2,2]}`
+  expect heading(tab) == "The second show"
+}
