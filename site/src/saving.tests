@@ -1,0 +1,68 @@
+// Nothing that the player has decided is lost, unless they were shown it and let it go.
+import test_tabs { BrowserTab, css, open_blank_tab }
+
+with test_tabs
+
+fn tab_with(save: Str) -> BrowserTab {
+  tab = open_blank_tab()
+  tab.store(:local, "career", save)
+  tab.visit("/")
+  tab
+}
+
+// Each way to write the save: what it starts as, and what's pressed.
+fn ways_to_save() -> List<(Text, List<Text>)> {
+  (begun, fresh) = (`{"seed":5,"choices":[2,1]}`, `{"seed":5,"choices":[]}`)
+  [
+    (begun, ["On to 1965", css(".choice:first-child")]),
+    (begun, ["Decide again"]),
+    (begun, ["1962: The hit single", "Decide again", "Go back"]),
+    (begun, ["New group, new song", "Start again"]),
+    (fresh, ["Begin", css(".choice:first-child")]),
+    (fresh, ["New group, new song"]),
+  ]
+}
+
+test "a press never saves over what another tab has saved since the page offered it" {
+  set_time_limit(180s)
+  (save, presses) = ways_to_save()[each(0..6)]
+  newer = each(`{"seed":5,"choices":[2,1,2,1]}`, `{"seed":9,"choices":[1,2,0,2]}`)
+  tab = tab_with(save)
+  last = presses[presses.size - 1]
+  for target in presses[..presses.size - 1] { tab.click(target) }
+
+  // News of the save moves the page on, so only a question that's open can be answered after it.
+  is_asking = tab.count(css("dialog[open]")) == 1
+  tab.store(:local, "career", newer, is_heard: is_asking and each(true, false))
+  tab.click(last)
+  expect tab.stored(:local, "career") == newer
+  expect tab.texts(css("#heading")) == ["The Toledo Armory"] and tab.is_visible("Play")
+}
+
+test "each of those presses is saved if no other tab has been at work" {
+  set_time_limit(120s)
+  (save, presses) = ways_to_save()[each(0..6)]
+  tab = tab_with(save)
+  for target in presses { tab.click(target) }
+  expect tab.stored(:local, "career") != save
+  shown = (tab.count(css(".made")), tab.texts(css(".singer h3")))
+  tab.reload()
+  expect (tab.count(css(".made")), tab.texts(css(".singer h3"))) == shown
+}
+
+test "a career goes on when the browser can't save it, and is saved once it can" {
+  set_time_limit(120s)
+  tab = tab_with(`{"seed":5,"choices":[2]}`)
+  tab.set_storage_full(true)
+  for year in [1963, 1965, 1967] {
+    if year == 1967 {
+      expect tab.is_visible("Your changes couldn't be saved on this device.")
+      tab.set_storage_full(false)
+    }
+
+    tab.click("On to {year}")
+    tab.click(css(".choice:first-child"))
+  }
+
+  expect tab.stored(:local, "career") == `{"seed":5,"choices":[2,0,0,0]}`
+}
