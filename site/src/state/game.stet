@@ -31,7 +31,7 @@ live own =
 var borrowed: Saved? = from_code(router.query("career") else "")
 
 pub live is_borrowed = @borrowed is not none
-live current = @borrowed else @own.value
+pub live current = @borrowed else @own.value
 pub live career = replay(@current.seed, Founders.of(@current.seed), @current.choices)
 
 // A page opens on the latest performance, however far that is.
@@ -69,19 +69,17 @@ pub fn go_backstage() { show(@career.takes.size, true) }
 pub fn decide(index: Int) {
   var next = @current.up_to(@career.takes.size)
   next.choices.push(index)
-  keep(next)
-  hear_take(next.choices.size)
+  if keep(next, @current) { hear_take(next.choices.size) }
 }
 
-// Takes back the decision that's shown, and all those after it.
-pub fn reconsider() {
-  keep(@current.up_to(@position - 1))
-  go_backstage()
+// Takes back all but the first `count` decisions. `seen` is the career that the player was asked
+// about, here and below.
+pub fn reconsider(seen: Saved, count: Int) {
+  if keep(seen.up_to(count), seen) { go_backstage() }
 }
 
-pub fn start_over() {
-  @own.set(new_career())
-  return_to_own()
+pub fn start_over(seen: Saved) {
+  if keep(new_career(), seen) { show_latest() }
 }
 
 pub fn return_to_own() {
@@ -92,10 +90,27 @@ pub fn return_to_own() {
 
 fn new_career() -> Saved { Saved { seed: Random.below(1_000_000) } }
 
-fn keep(next: Saved) {
-  if not @is_borrowed { return @own.set(next) }
+// Every change to a career comes through here. If another tab has moved it on from `seen`, this
+// changes nothing, shows where it has got to, and returns false.
+fn keep(next: Saved, seen: Saved) -> Bool {
+  is_kept = if @is_borrowed { keep_in_address(next, seen) } else { keep_in_browser(next, seen) }
+  if not is_kept { show_latest() }
+  is_kept
+}
+
+fn keep_in_address(next: Saved, seen: Saved) -> Bool {
+  if @borrowed != seen { return false }
   @borrowed = next
   router.replace("?career={next.code()}")
+  true
+}
+
+fn keep_in_browser(next: Saved, seen: Saved) -> Bool {
+  @own.change(newest => {
+    if newest != seen { return false }
+    newest = next
+    true
+  })
 }
 
 fn show_latest() { show(Chapter.all.size, false) }

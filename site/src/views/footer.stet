@@ -49,6 +49,7 @@ action download() {
 action start_over() {
   skip if running
 
+  seen = copy game.current
   if not game.career.takes.is_empty() {
     detail = "{game.group.name} will be forgotten, unless you've copied a link to them."
     if not await dialog.confirm(
@@ -61,7 +62,7 @@ action start_over() {
     }
   }
 
-  game.start_over()
+  game.start_over(seen)
 }
 
 pub view Footer() {

@@ -100,7 +100,7 @@ view Onward() {
 action reconsider() {
   skip if running
 
-  asked_about = copy game.code
+  (seen, earlier) = (copy game.current, game.position - 1)
   later = game.career.takes.size - game.position
   if later > 0 {
     detail = "You'll lose the {later.with_noun("decision", "decisions")} that you made after it."
@@ -114,8 +114,7 @@ action reconsider() {
     }
   }
 
-  // Another tab may have moved the career on while the question was open.
-  if game.code == asked_about { game.reconsider() }
+  game.reconsider(seen, earlier)
 }
 
 view Reconsider() {
