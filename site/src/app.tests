@@ -224,3 +224,17 @@ test "agreeing to forget one group doesn't erase another that was saved meanwhil
   expect tab.stored(:local, "career") == `{"seed":9,"choices":[1,2,0,2,2]}`
   expect heading(tab) == "The second show"
 }
+
+test "Back returns to what was decided in a linked career, after going to the player's own" {
+  tab = with_saved(`{"seed":1,"choices":[0]}`)
+  tab.visit("/?career=5-21")
+  tab.click("On to 1965")
+  choose(tab, 3)
+  tab.click("Go to my own group")
+  tab.click("Play")
+  tab.back()
+  expect tab.address() == "/?career=5-212"
+  expect heading(tab) == "The Sunday night broadcast" and tab.is_visible("Play")
+  tab.forward()
+  expect heading(tab) == "The hit single" and tab.is_visible("New group, new song")
+}
