@@ -66,3 +66,27 @@ test "a career goes on when the browser can't save it, and is saved once it can"
 
   expect tab.stored(:local, "career") == `{"seed":5,"choices":[2,0,0,0]}`
 }
+
+test "no control loses a linked career for good, apart from Decide again" {
+  set_time_limit(180s)
+  tab = tab_with(`{"seed":1,"choices":[0]}`)
+  tab.set_frame_rate(2)
+  link = "/?career=5-21"
+
+  // The keyboard reaches every control, so this tries any that's added later too.
+  tab.visit(link)
+  count = tab.count(css("button:enabled, a[href]"))
+  expect count >= 19
+  for place in 1..=count {
+    tab.visit("/")
+    tab.visit(link)
+    for _ in 0..place { tab.press("tab") }
+    expect tab.count(css("button:focus, a:focus")) == 1
+    if tab.is_focused("Decide again") { continue }
+    tab.press("enter")
+    if tab.address() != link { tab.back() }
+    expect tab.address() == link and tab.count(css(".made")) == 2
+  }
+
+  expect tab.stored(:local, "career") == `{"seed":1,"choices":[0]}`
+}
