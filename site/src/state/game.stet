@@ -28,7 +28,7 @@ live own =
   storage.slot("career", @first_career, on.outside_change: if not @is_borrowed { show_latest() })
 
 // A career that came in a link lives in the address, so that it never replaces the player's own.
-var borrowed: Saved? = from_code(router.query("career") else "")
+var borrowed = career_in_address()
 
 pub live is_borrowed = @borrowed is not none
 pub live current = @borrowed else @own.value
@@ -82,11 +82,22 @@ pub fn start_over(seen: Saved) {
   if keep(new_career(), seen) { show_latest() }
 }
 
+// The address is all that's kept of a linked career, so this leaves it for Back to return to.
 pub fn return_to_own() {
-  if @is_borrowed { router.replace("?") }
+  router.push("?")
   @borrowed = none
   show_latest()
 }
+
+task follow_back_and_forward {
+  restart on router.url
+
+  if router.arrival != :back_forward { return }
+  @borrowed = career_in_address()
+  show_latest()
+}
+
+fn career_in_address() -> Saved? { from_code(router.query("career") else "") }
 
 fn new_career() -> Saved { Saved { seed: Random.below(1_000_000) } }
 
