@@ -60,6 +60,14 @@ test "five singers showing off at once don't clip" {
   expect samples.all(sample => sample.abs() < 1.8)
 }
 
+test "a headset that plays 8,000 samples a second gets no blast" {
+  var band = Band(score_for(Group { ..quintet(), lead: 1 }), 8000.0)
+  var samples = List.filled(2 * 8000 * 4, F32(0.0))
+  band.fill(edit samples)
+  expect 0.06 < loudness(samples.map(sample => F64(sample))) < 0.12
+  expect samples.all(sample => F64(sample).abs() < 0.9)
+}
+
 test "each track has its singer's notes in order, and no two of them overlap" (
   seed: u16,
   group: Group,
