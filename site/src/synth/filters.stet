@@ -8,18 +8,16 @@ pub type Resonator {
   c: F64 = 0.0,
   last: F64 = 0.0,
   before: F64 = 0.0,
-  hertz: F64 = 1.0,
-  width: F64 = 1.0,
 }
 
 pub fn Resonator.new() -> Resonator { Resonator {} }
 
+// Close to half the sample rate it would only whistle, so there it lets everything through.
 pub fn Resonator.tune(edit self, hertz: F64, width: F64, rate: F64) {
-  radius = (-pi * width / rate).exp()
+  radius = if hertz < 0.4 * rate { (-pi * width / rate).exp() } else { 0.0 }
   @b = 2.0 * radius * (tau * hertz / rate).cos()
   @c = -radius * radius
   @gain = 1.0 - @b - @c
-  (@hertz, @width) = (hertz, width)
 }
 
 pub fn Resonator.pass(edit self, input: F64) -> F64 {
@@ -29,11 +27,10 @@ pub fn Resonator.pass(edit self, input: F64) -> F64 {
   output
 }
 
-// About how many times the power of a tone is multiplied.
-pub fn Resonator.power_at(self, hertz: F64) -> F64 {
-  ratio = hertz / @hertz
-  (real, imaginary) = (1.0 - ratio * ratio, ratio * @width / @hertz)
-  1.0 / (real * real + imaginary * imaginary)
+// How many times the power of a tone is multiplied, given the cosine of its turn in one sample.
+pub fn Resonator.power_at(self, cosine: F64) -> F64 {
+  (real, imaginary) = ((1.0 - @c) * cosine - @b, 1.0 + @c)
+  @gain * @gain / (real * real + imaginary * imaginary * (1.0 - cosine * cosine))
 }
 
 // Noise, either plain or in a band around one frequency.

@@ -131,7 +131,8 @@ fn Throat.loudness(self, hertz: F64) -> F64 {
   var power = 0.0, harmonic = 1.0
   while harmonic * hertz < 4000.0 {
     var of_harmonic = 0.2 / (harmonic * harmonic)
-    for formant in @formants { of_harmonic *= formant.power_at(harmonic * hertz) }
+    cosine = (tau * harmonic * hertz / @rate).cos()
+    for formant in @formants { of_harmonic *= formant.power_at(cosine) }
     power += of_harmonic
     harmonic += 1.0
   }
