@@ -3,7 +3,7 @@ import ../music/song { Song, compose }
 import ../people/founding { found }
 import ../people/group { Group, Seat }
 import ./chapters { Chapter }
-import ./effect { are_walk_outs, carry_out }
+import ./effect { are_walk_outs, carry_out, is_lead_as_decided }
 import ./scene { Choice, warns_of }
 
 // The group as it stood for one performance, and the decision that led there.
@@ -50,6 +50,17 @@ pub fn Career.decide(edit self, index: Int) -> Bool {
   claim if not result { identical(self, old self) }
   claim if result {
     @takes.size == old @takes.size + 1 and (old @takes).is_prefix_of(@takes)
+  }
+
+  // The performance is for the voices of that year, and the top line is where the player put it.
+  claim if result and @takes.last() is some(made) {
+    made.chapter == Chapter.all[old @takes.size]
+      and made.group.year == made.chapter.year
+      and is_lead_as_decided(
+        made.choice.effects,
+        (old self).group_after(old @takes.size),
+        made.group,
+      )
   }
 
   // The right singers walk out, and they're the ones that the hint warned of.

@@ -39,9 +39,19 @@ spec fn may_lose(effect: Effect, seat: Seat) -> Bool {
   effect == :call_everyone or (effect is :leave(leaver, _) and leaver == seat)
 }
 
+// Whether the top line has gone to someone whom these effects give it to, or else stayed put.
+pub spec fn is_lead_as_decided(effects: [Effect], before: Group, after: Group) -> Bool {
+  if any seat: Seat { effects.has(:give_lead(seat)) } {
+    effects.has(:give_lead(after.lead))
+  } else {
+    after.lead == before.lead
+  }
+}
+
 // Does all that a decision does, and returns who walked out over it.
 pub fn carry_out(edit group: Group, effects: [Effect], occasion: Str) -> List<Seat> {
   claim are_walk_outs(result, group)
+  claim group.year == old group.year and is_lead_as_decided(effects, old group, group)
 
   // Nobody else is lost, unless the decision sends them off or is the call to the reunion.
   claim every seat: Seat {
@@ -55,7 +65,8 @@ pub fn carry_out(edit group: Group, effects: [Effect], occasion: Str) -> List<Se
     (old group).is_present(seat) or effects.has(:rejoin(seat)) or effects.has(:call_everyone)
   }
 
-  for effect in effects {
+  for at, effect in effects {
+    invariant is_lead_as_decided(effects[..at], old group, group)
     invariant every seat: Seat {
       if group.is_present(seat) {
         (old group).is_present(seat) or effects.has(:rejoin(seat)) or effects.has(:call_everyone)
@@ -78,6 +89,8 @@ pub fn who_would_walk_out(group: Group, effects: [Effect], occasion: Str) -> Lis
 
 // `occasion` is how the singers will remember this moment, such as "the night bus in 1967".
 fn apply(edit group: Group, effect: Effect, occasion: Str) {
+  claim group.year == old group.year
+  claim group.lead == if effect is :give_lead(seat) { seat } else { old group.lead }
   claim every seat: Seat {
     if group.is_present(seat) != (old group).is_present(seat) {
       if group.is_present(seat) {
