@@ -82,9 +82,12 @@ fn Version.explain(self, fact: Fact, then: Version) -> List<Text> {
     :holds_back(seat, rival) => [
       "{@name(seat)} only hums behind {@name(rival)}{extent(fact.lines)}. They've been rivals since {@group.bond(seat, rival).since}.",
     ]
-    :flourishes(seat) => [
-      "{@name(seat)} runs all over the long notes{extent(fact.lines)}, and has wanted the spotlight since {@group.singers[seat].ambition else "birth"}.",
-    ]
+    :flourishes(seat) => {
+      since = @group.singers[seat].ambition else panic("only the ambitious add runs")
+      [
+        "{@name(seat)} runs all over the long notes{extent(fact.lines)}, and has wanted the spotlight since {since}.",
+      ]
+    }
   }
 }
 
@@ -100,7 +103,8 @@ fn Version.explain_absence(self, seat: Seat) -> Text {
     ", and hasn't forgiven {listed(singer.slights)}"
   }
 
-  "{singer.name} {singer.absence else "is away"}{grudge}."
+  absence = singer.absence else panic("that singer is still here")
+  "{singer.name} {absence}{grudge}."
 }
 
 fn Version.explain_lead(self, seat: Seat) -> Text {
@@ -153,7 +157,8 @@ fn Version.why_vacant(self, part: Part, line: Int) -> Text {
   owner = @group.owner(part)
   if not @group.is_present(owner) { return "{@name(owner)} is gone" }
   if not can_sing(@group, owner, part) { return "{@name(owner)} can no longer reach it" }
-  "{@name(owner)} has moved to the {@arrangement.lines[line].casting.parts[owner]?.label else "wings"}"
+  other = @arrangement.lines[line].casting.parts[owner] else panic("an able owner is never idle")
+  "{@name(owner)} has moved to the {other.label}"
 }
 
 fn Version.why_uncovered(self, part: Part, line: Int) -> Text {

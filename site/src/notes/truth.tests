@@ -4,8 +4,9 @@
 import ../arranging/arrangement { SungLine, arrange }
 import ../arranging/casting { can_sing }
 import ../music/part { Part }
-import ../music/song { Song, line_names }
+import ../music/song { Song, compose, line_names }
 import ../people/group { Group, Seat, seats }
+import ../people/helpers { quintet }
 import ../story/playing { random_career }
 import ./facts { Fact, Topic }
 import ./liner_notes { liner_notes }
@@ -276,4 +277,23 @@ test "every change is told, and each note is true of every line that it speaks o
     expect faults(career.song, earlier, career.group_after(count)) == []
     expect misplaced_tunes(career.song, earlier, career.group_after(count)) == []
   }
+}
+
+// A group's texts are all written by the game, and a random one could be read as a line's name.
+fn in_plain_words(take group: Group) -> Group {
+  for edit bond in group.bonds { bond.since = "school" }
+  for seat, singer in quintet().singers {
+    group.singers[seat].name = singer.name
+    if group.singers[seat].is_ambitious() { group.singers[seat].ambition = "birth" }
+  }
+
+  group
+}
+
+test "that's so between any two groups, however unlikely" (
+  seed: u16,
+  earlier: Group,
+  later: Group,
+) {
+  expect faults(compose(seed), in_plain_words(earlier), in_plain_words(later)) == []
 }

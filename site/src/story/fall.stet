@@ -140,8 +140,9 @@ fn grievance(group: Group, seat: Seat) -> Text {
 
 fn win_back(group: Group, seat: Seat, overlooked: Seat) -> Choice {
   name = group.name_of(seat)
+  absence = group.singers[seat].absence else panic("that singer is still here")
   Choice {
-    label: "{name}, who {group.singers[seat].absence else "left"}",
+    label: "{name}, who {absence}",
     hint: "{name} would come back. {group.name_of(overlooked)} never left, and gets nothing.",
     outcome: "{name} hears you out, finishes your coffee, and asks what time rehearsal is.",
     effects: [:apologize(seat), :rejoin(seat), :annoy(overlooked)],
