@@ -13,6 +13,22 @@ It's written in Stet, whose pages are experimental. It has only been tried in Ch
     stet test           # the page's tests need Chromium
     stet release        # writes the site to site/dist
 
+## Questions for the owner
+
+1. **Must every decision be heard by itself?** Some leave the notes just as the passing years would
+   have, such as an apology between two singers who are already friends. About one career in four is
+   offered such a choice in 1967, and one in forty later on. It still sounds unlike the scene's
+   other choices. Giving it more effects would change careers that people have kept.
+2. **Should a reunion that nobody attends be possible?** Someone always ends with three hearts.
+   Harsher rules would change kept careers too.
+3. **Does range hold for the written note, or for the sound?** It holds for the note. A voice scoops
+   up from 0.6 of a semitone below, for some 20 ms, and its vibrato reaches 0.4 either way. So at
+   the edge of a range it strays by that much. Those notes could be sung without either.
+4. **Should a first group be saved before its first decision?** It isn't, so a reload brings another
+   group and song.
+5. **Should a link that can't be read say so?** One that has picked up a full stop, for example,
+   opens the listener's own career without a word.
+
 ## Playing
 
 Press **Begin**, read the scene, and choose. Then listen for these:
@@ -29,7 +45,9 @@ Press **Begin**, read the scene, and choose. Then listen for these:
 The records along the top replay any earlier year, and **Decide again** goes back to that scene. The
 headphones on a singer's card turn the others down. A career is saved in the browser. You can
 download any performance as a WAV file, or copy a link to it, which leaves the listener's own career
-alone. Sound needs https or localhost, and elsewhere the page says that the singers are miming.
+alone. What they decide in a linked career is kept in its address, and Back returns to it. If
+another tab has moved a career on, a press that was meant for the old one changes nothing. Sound
+needs https or localhost, and elsewhere the page says that the singers are miming.
 
 ## The rules
 
@@ -48,10 +66,13 @@ The brief left the details open, so these are the ones that I chose.
 - **Hints.** A hint warns of a walk-out just when its choice causes one, and names whoever walks
   out. Neither it nor the outcome then gives them a place in the performance. Only an ambitious
   singer is said to show off.
-- **Notes.** A note is true of every line that it names, or of the whole song if it names none. A gap
-  or a cover gets one note for each reason, with the lines that share it. A harmony, a hum or a run
-  that stops gets the cause that holds in the lines where it was heard. If several do, a departure
-  or a change of heart is given first.
+- **Stand-ins.** Someone who's covering the top line has it until a singer with a better right wants
+  it. If you say that they keep the lead, and they'd have lost it, it becomes their own.
+- **Notes.** A note is true of every line that it names, or of the whole song if it names none. A
+  gap or a cover gets one note for each reason, with the lines that share it. A harmony, a hum or a
+  run that stops gets the cause that holds in the lines where it was heard. If several do, a
+  departure or a change of heart is given first. What stops in only some lines is told as stopping
+  in those. A gap or a cover whose reason changes, but not its lines, gets no new note.
 
 ## What's proved
 
@@ -98,12 +119,15 @@ right tempo and swing is only tested.
   unless the choice sends them off or is the call to the reunion.
 - A hint ends with a warning that names just those who then walk out. If nobody will, the choice is
   offered as it's written. That no hint is written with a warning of its own is only tested.
+- Each performance is for the singers' ranges in its scene's year. If the choice's effects name a
+  lead, the top line is given to a singer whom they name, and otherwise it isn't given to anyone
+  new. That the label names the same singer is only tested.
 - When you call, just those with three hearts or more come.
 
 **The liner notes.**
 
 - Given the lists of facts about two performances, the comparison behind the liner notes reports
-  each fact that's new and each that has ended, and no others.
+  each fact that's new in any line, and each line in which one has stopped, and no others.
 - Given a reason for each of a fact's lines, sorting the lines by reason loses none, and puts none
   under another's reason. Finding the reasons is only tested.
 
@@ -120,24 +144,28 @@ The proofs above rely on these. The page panics where one fails, and no test has
 - The notes that backing singers choose: that they're in key, that friends stay close and keep to
   each other's words, that rivals hum and that the ambitious add runs. So is which part is filled
   first, when one singer could cover either of two.
-- That every choice changes the notes or the tempo, and that no two in a scene sound alike. The test
-  tries every choice along 120 careers.
+- That each performance differs from the last in its notes or tempo, if only through age, and that
+  no two choices in a scene sound alike. The test tries every choice along 120 careers.
+- That whoever a label gives the top line or the bridge then sings it. `story/chapters.tests` knows
+  those labels by their words, and tries 200 careers, and every career of three groups up to 1977.
 - What each choice does to hearts and feelings, and that the last apology is offered to just those
   with one or two hearts, and brings them.
 - Gathering the liner notes' facts, and putting them into words. Along 300 careers,
   `notes/truth.tests` checks each note on the parts, the feelings or who has the tune against every
-  line that it speaks of, and that each change in the parts or the feelings has its note.
+  line that it speaks of, and that each change in the parts or the feelings has its note. It does
+  the same for the parts and the feelings of generated groups.
 - The rest of the hints, and the outcomes. `story/chapters.tests` takes every choice along 500
   careers. What's said by name of a singer who walks out has to be on a list that was read by hand.
 - That a kept save or link still gives the same song, group and career. `story/kept.tests` holds 200
   whole careers to their fingerprints, and opens three in the page, both ways. One more fingerprint
   has every note that's sung along them. The scenes' wording and the voices' timbre are left out.
-- Turning the score into sound, and its consonants and balance. Tests measure the samples, for pitch,
-  loudness and the silence of a gap. A synthesized voice scoops into a note and has vibrato, so it
-  strays by a fraction of a semitone from what's written. Nobody has yet judged the voices by ear.
+- Turning the score into sound, and its consonants and balance. Tests measure the samples, for
+  pitch, the silence of a gap, and loudness at rates from 8 to 192 kHz. Nobody has yet judged the
+  voices by ear.
 - All that the page shows and saves. `readings.tests` checks one career against figures that were
-  worked out by hand. `miming.tests` has a browser with no audio. A page without https comes to the
-  same miming by another way, which no test tries.
+  worked out by hand. `saving.tests` tries each press that saves against another tab's newer save.
+  `miming.tests` has a browser with no audio. A page without https comes to the same miming by
+  another way, which has been tried in Chromium, but by no test.
 - A reunion that nobody attends, in `reunion.tests`. No player can reach it today, since someone
   always ends with three hearts. That was found by playing every career of all 2,187 kinds of
   founding group, once and outside the gate. So the test starts the singers with one heart each.
