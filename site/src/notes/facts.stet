@@ -76,24 +76,24 @@ fn topics_of_line(group: Group, sung: SungLine) -> List<Topic> {
   topics
 }
 
-// Gives each reason with just the lines that it's true of.
-pub fn by_reason(lines: [Int], reason_in: pure fn(Int) -> Text) -> Map<Text, List<Int>> {
-  claim every line in lines {
-    result.get(reason_in(line)) is some(sharing) and sharing.has(line)
+// Given lines and their reasons, gives each reason with just the lines that it's true of.
+pub fn by_reason(reasons: [(Int, Text)]) -> Map<Text, List<Int>> {
+  claim every given in reasons {
+    result.get(given.1) is some(sharing) and sharing.has(given.0)
   }
 
   claim every reason, sharing in result {
-    every line in sharing { lines.has(line) and reason_in(line) == reason }
+    every line in sharing { reasons.has((line, reason)) }
   }
 
   var found = Map<Text, List<Int>>()
-  for at, line in lines {
+  for at, (line, reason) in reasons {
     // Without this the proof is a long search, which an edit elsewhere can lose.
-    invariant every done in lines[..at] {
-      found.get(reason_in(done)) is some(sharing) and sharing.has(done)
+    invariant every done in reasons[..at] {
+      found.get(done.1) is some(sharing) and sharing.has(done.0)
     }
 
-    found.get_or_insert(reason_in(line), []).push(line)
+    found.get_or_insert(reason, []).push(line)
   }
 
   found

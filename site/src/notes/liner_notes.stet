@@ -133,13 +133,14 @@ fn Version.explain_key(self, then: Version) -> Text {
 }
 
 fn Version.explain_cover(self, seat: Seat, part: Part, lines: [Int]) -> List<Text> {
-  by_reason(lines, line => @why_vacant(part, line)).map((reason, sharing) => {
+  by_reason(lines.map(line => (line, @why_vacant(part, line)))).map((reason, sharing) => {
     "{@name(seat)} covers the {part.label}{partial_extent(sharing, lines)}, {@qualification(seat, part)}. {reason}."
   })
 }
 
 fn Version.explain_gap(self, part: Part, lines: [Int]) -> List<Text> {
-  by_reason(lines, line => "{@why_vacant(part, line)}, and {@why_uncovered(part, line)}").map(
+  reasons = lines.map(line => (line, "{@why_vacant(part, line)}, and {@why_uncovered(part, line)}"))
+  by_reason(reasons).map(
     (reason, sharing) => "The {part.label} is empty{partial_extent(sharing, lines)}. {reason}."
   )
 }
@@ -227,7 +228,7 @@ fn explain_stop(
   goes_on: Bool,
   cause_in: pure fn(Int) -> Text,
 ) -> List<Text> {
-  by_reason(lines, cause_in).map((cause, sharing) => {
+  by_reason(lines.map(line => (line, cause_in(line)))).map((cause, sharing) => {
     is_throughout = not goes_on and every_line.all(line => cause_in(line) == cause)
     if is_throughout { "{what}{cause}." } else { "In {named_lines(sharing)}, {what}{cause}." }
   })
