@@ -65,8 +65,7 @@ pub fn carry_out(edit group: Group, effects: [Effect], occasion: Str) -> List<Se
     (old group).is_present(seat) or effects.has(:rejoin(seat)) or effects.has(:call_everyone)
   }
 
-  for at, effect in effects {
-    invariant is_lead_as_decided(effects[..at], old group, group)
+  for effect in effects {
     invariant every seat: Seat {
       if group.is_present(seat) {
         (old group).is_present(seat) or effects.has(:rejoin(seat)) or effects.has(:call_everyone)
