@@ -13,22 +13,6 @@ It's written in Stet, whose pages are experimental. It has only been tried in Ch
     stet test           # the page's tests need Chromium
     stet release        # writes the site to site/dist
 
-## Questions for the owner
-
-1. **Must every decision be heard by itself?** Some leave the notes just as the passing years would
-   have, such as an apology between two singers who are already friends. About one career in four is
-   offered such a choice in 1967, and one in forty later on. It still sounds unlike the scene's
-   other choices. Giving it more effects would change careers that people have kept.
-2. **Should a reunion that nobody attends be possible?** Someone always ends with three hearts.
-   Harsher rules would change kept careers too.
-3. **Does range hold for the written note, or for the sound?** It holds for the note. A voice scoops
-   up from 0.6 of a semitone below, for some 20 ms, and its vibrato reaches 0.4 either way. So at
-   the edge of a range it strays by that much. Those notes could be sung without either.
-4. **Should a first group be saved before its first decision?** It isn't, so a reload brings another
-   group and song.
-5. **Should a link that can't be read say so?** One that has picked up a full stop, for example,
-   opens the listener's own career without a word.
-
 ## Playing
 
 Press **Begin**, read the scene, and choose. Then listen for these:
@@ -51,10 +35,12 @@ needs https or localhost, and elsewhere the page says that the singers are mimin
 
 ## The rules
 
-The brief left the details open, so these are the ones that I chose.
+The brief left the details open, so these are the ones that have been settled.
 
 - **Range.** A voice starts with 22 semitones. It loses one at the top every four years, gains one
-  at the bottom every ten, and can lose up to four more to overwork.
+  at the bottom every ten, and can lose up to four more to overwork. Range holds for the written
+  note. The sound scoops up from 0.6 of a semitone below, and its vibrato reaches 0.4 either way, so
+  at the edge of a range it strays by that much.
 - **Covering.** A singer can take a backing part if their range spans nine semitones of it. They
   won't if its owner is a rival, or if they're sulking, at one heart or none. The ambitious will take
   a vacant top line from anyone. Idle singers are asked first, and an inner harmony is given up only
@@ -62,17 +48,17 @@ The brief left the details open, so these are the ones that I chose.
   and then whoever has most of the part's notes.
 - **Goodwill** runs from no hearts to six. At none a singer walks out, though never on a trio. Three
   hearts bring them to the reunion. With one or two they need your last apology, and with none they
-  don't pick up.
+  don't pick up. No career needs to reach a reunion that nobody attends, and none does.
 - **Hints.** A hint warns of a walk-out just when its choice causes one, and names whoever walks
-  out. Neither it nor the outcome then gives them a place in the performance. Only an ambitious
-  singer is said to show off.
+  out. Neither it nor the outcome then gives them a place in the performance. A departure that's
+  written into the choice needs no "will walk out". Only an ambitious singer is said to show off.
 - **Stand-ins.** Someone who's covering the top line has it until a singer with a better right wants
   it. If you say that they keep the lead, and they'd have lost it, it becomes their own.
 - **Notes.** A note is true of every line that it names, or of the whole song if it names none. A
   gap or a cover gets one note for each reason, with the lines that share it. A harmony, a hum or a
-  run that stops gets the cause that holds in the lines where it was heard. If several do, a
-  departure or a change of heart is given first. What stops in only some lines is told as stopping
-  in those. A gap or a cover whose reason changes, but not its lines, gets no new note.
+  run that stops gets the cause that holds in the lines where it was heard. A note gives one
+  cause, and if several hold, a departure or a change of heart comes first. What stops in only some
+  lines is told as stopping in those. A gap or a cover whose reason alone changes gets no new note.
 
 ## What's proved
 
