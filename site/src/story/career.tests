@@ -1,7 +1,7 @@
 import ../arranging/arrangement { arrange }
 import ../music/phrase { Note }
 import ../music/style { Style }
-import ./playing { random_career }
+import ./playing { linked_career, random_career }
 
 fn sound_of(song: Song, group: Group) -> (Style, List<List<Note>>) {
   arrangement = arrange(song, group)
@@ -30,6 +30,12 @@ fn unheard_choices(seed: Int) -> List<Text> {
 test "every choice can be heard, and no two in a scene sound alike" {
   set_time_limit(120s)
   expect unheard_choices(each(0..120)) == []
+}
+
+test "an apology between friends can be heard, and so can sleeping through an old feud" {
+  career = linked_career(each("3-2220", "0-1112"))
+  expect sound_of(career.song, career.group_after(4))
+    != sound_of(career.song, career.group_before(:bus))
 }
 
 test "a choice that doesn't exist ends the replay" {
