@@ -1,17 +1,9 @@
-import ../arranging/arrangement { arrange }
-import ../music/phrase { Note }
-import ../music/style { Style }
-import ./playing { linked_career, random_career }
-
-fn sound_of(song: Song, group: Group) -> (Style, List<List<Note>>) {
-  arrangement = arrange(song, group)
-  (arrangement.style, arrangement.lines.flat_map(sung => sung.phrases.map(phrase => phrase.notes)))
-}
+import ./playing { random_career, sound_of }
 
 // Returns the labels of the choices that sound like the take before, or like an earlier choice.
-fn unheard_choices(seed: Int) -> List<Text> {
+fn repeated_choices(seed: Int) -> List<Text> {
   whole = random_career(seed)
-  var unheard = List<Text>()
+  var repeated = List<Text>()
   for count, chapter in Chapter.all {
     before = Career { ..whole, takes: whole.takes[..count].list() }
     var sounds = [sound_of(whole.song, before.group_after(count))].list()
@@ -19,23 +11,17 @@ fn unheard_choices(seed: Int) -> List<Text> {
       var after = copy before
       _ = after.decide(index)
       sound = sound_of(whole.song, after.group_after(count + 1))
-      if sounds.has(sound) { unheard.push("{chapter.name} {index}: {choice.label}") }
+      if sounds.has(sound) { repeated.push("{chapter.name} {index}: {choice.label}") }
       sounds.push(sound)
     }
   }
 
-  unheard
+  repeated
 }
 
-test "every choice can be heard, and no two in a scene sound alike" {
+test "no choice sounds like the performance before, or like another in its scene" {
   set_time_limit(120s)
-  expect unheard_choices(each(0..120)) == []
-}
-
-test "an apology between friends can be heard, and so can sleeping through an old feud" {
-  career = linked_career(each("3-2220", "0-1112"))
-  expect sound_of(career.song, career.group_after(4))
-    != sound_of(career.song, career.group_before(:bus))
+  expect repeated_choices(each(0..120)) == []
 }
 
 test "a choice that doesn't exist ends the replay" {

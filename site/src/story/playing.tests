@@ -1,5 +1,10 @@
 import random
 
+import ../arranging/arrangement { arrange }
+import ../music/phrase { Note }
+import ../music/song { Song }
+import ../music/style { Style }
+import ../people/group { Group }
 import ./career { Career }
 import ./saved { from_code }
 
@@ -18,4 +23,10 @@ pub fn random_career(seed: Int) -> Career {
   }
 
   career
+}
+
+// The tempo, and the notes that each singer has in each line.
+pub fn sound_of(song: Song, group: Group) -> (Style, List<List<Note>>) {
+  arrangement = arrange(song, group)
+  (arrangement.style, arrangement.lines.flat_map(sung => sung.phrases.map(phrase => phrase.notes)))
 }
