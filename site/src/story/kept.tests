@@ -108,12 +108,13 @@ fn describe_performances(career: Career) -> List<Text> {
 }
 
 // Whoever copies a link is told that it will play this performance. A better arrangement may be
-// worth breaking that for, so unlike the file's fingerprints, this one can be changed on purpose.
+// worth breaking that for, so unlike the file's fingerprints, these can be changed on purpose.
+// The last 15 take a choice in 1967 that's only heard because a third singer is drawn in.
 test "the first 200 kept links are still sung to the same notes" {
   set_time_limit(120s)
   careers = kept_lines()[..200].map(line => linked_career(code_in(line)))
-  expect fingerprint(careers.map(career => fingerprint(describe_performances(career))))
-    == "cf5b224f"
+  sung = careers.map(career => fingerprint(describe_performances(career)))
+  expect (fingerprint(sung[..185]), fingerprint(sung[185..])) == ("0b237d40", "485bfaca")
 }
 
 test "a kept link is written the same way when it's copied again" {

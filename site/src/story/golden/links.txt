@@ -1,21 +1,16 @@
 0-30110112113 song 1ec21c7f group c6cee2b4 career 21c671f1
 1-10120112202 song 498307ae group bdec14ee career ad813ebd
-2-42002031012 song 74e5a866 group bfd6339b career 178a7184
-3-42002010111 song 4d63bbf2 group f99ae886 career f2f05bbe
 4-12201021000 song 12479455 group c610e896 career 0cb03204
 5-32111110004 song c7a71084 group d3fbc4a2 career 1531c17b
 6-32201200113 song 107a6afe group 086726bd career 4642aebb
 7-40022101200 song 3adde40e group 079badc4 career 61f3d469
 8-12022220003 song 843c5636 group 95438569 career 1ab76c1c
 9-30020202111 song dee8c896 group 9ef62eee career ccb5005c
-50247-22101112010 song 337f3966 group dfeca958 career 6779c8ed
 55270-20021121211 song 9e294c38 group f029e43e career 7267def9
 60293-32120011201 song d47f93f9 group 49a4dc24 career 1ed28f28
 65316-40210202111 song f76d87f6 group 8c721a39 career 838d1ce6
 70339-32210111101 song d4218851 group 9d2ef37c career 5419e4ec
 75362-02221200100 song f6aafad5 group 65499388 career 3da470bf
-80385-41120211101 song 569a895d group 6008d717 career 00d02b0f
-85408-00221000200 song a063277a group 7ad5f918 career cd115592
 90431-31102122000 song 788febec group 6276105d career 3161cd0b
 95454-41120220111 song 50c61eae group ecf7a7bc career ce0ca3d3
 100477-12012102000 song 9851e69b group 8022b4a1 career 05db4630
@@ -47,8 +42,6 @@
 231075-30111002203 song 28ea2cba group ee66d496 career 725064cd
 236098-02002221202 song a938b3bd group 6423dd47 career 6b4590be
 241121-10221031120 song 025c2564 group f9849b23 career c9ae0250
-246144-31122222201 song 4ffbdf5c group c24928c3 career 30c78d6c
-251167-32000021210 song 116c1bc3 group 1e2e37c8 career 82ad62f7
 256190-11112040011 song 255686df group c84aa272 career 3700516f
 261213-31101222221 song 5f08ed20 group 5923131f career 458ffddf
 266236-11120020211 song 32d76799 group 0d70198b career 5851cb49
@@ -64,7 +57,6 @@
 316466-01221210113 song b33b16b2 group cb8d4f72 career 7caf4a10
 321489-11211230112 song e0888b43 group 7493d0a5 career 6c8d7d01
 326512-42120201001 song 484bede0 group 1cfe2f37 career 7b8b4682
-331535-01121012003 song 8cf98bc2 group 2e4434f5 career c433609b
 336558-21002211104 song c67147f9 group 9abff975 career e2802bdb
 341581-21100201113 song fc799026 group 5cfe154c career 545852bd
 346604-40211200200 song 4d605425 group d08d5911 career 29aeaf76
@@ -100,7 +92,6 @@
 497294-41002211212 song 7b2f85db group 0a66475a career 5523170d
 502317-30010122102 song e38f0e2e group 715daf30 career edf41614
 507340-21202101022 song 8b33b482 group cf4424ee career eef5244a
-512363-01121111000 song 9172d4fd group aec6bb9e career ed97d8e3
 517386-11120222103 song 6292591f group 7c4dde73 career 721d01a6
 522409-10221002111 song 7108f09d group 8d5aa5d3 career 2987ce24
 527432-30212111202 song 5e201990 group 708bfe63 career fe3a5476
@@ -115,7 +106,6 @@
 572639-22121110231 song bd599082 group 72c90e6a career 9217c00c
 577662-40002212210 song 0569cf7f group c0a20ab3 career 3b5d977b
 582685-42211201102 song cf0e4c69 group 226fa85b career dbe828f5
-587708-21120231131 song 387180ae group 4b9ae35e career 0533d4ed
 592731-30011011103 song 210a2a88 group c0b5251f career d9cd7572
 597754-01000122111 song 9f426bb9 group 9f52d60a career 2c93d941
 602777-30022220022 song f4ba02dc group acc7e946 career 26e68690
@@ -131,13 +121,11 @@
 653007-00211012112 song fed348c1 group d4292ed4 career 752a8e06
 658030-41121121202 song aa623407 group b544ca21 career 1e748c5f
 663053-20001000002 song 19460246 group bc293817 career 75597312
-668076-40220121103 song a3f34c30 group 564db088 career 98d70a71
 673099-01222000200 song 15e29cd4 group ce7d53a4 career ebda4533
 678122-10012222101 song 8e67a5f6 group 8e802662 career 87b5d504
 683145-10121002001 song c0576ee6 group 9d266762 career 3b0bd71c
 688168-11210201122 song 14113eff group 9e0557dd career 6c59cdd7
 693191-31200230210 song 689de5c7 group eb0e88fd career 8be23687
-698214-01121101202 song 1cd0c299 group 42d279e7 career 42b96740
 703237-22020222101 song 61dd1aa1 group cd1a1253 career 4590b05c
 708260-00121201202 song 09095b1e group 89d10c58 career 76f2be70
 713283-11022202202 song a3442f62 group ea5a9df3 career 5f0407dd
@@ -147,7 +135,6 @@
 733375-02201021203 song 9537a50c group fd396b93 career e733581b
 738398-22210010112 song dc633cb0 group bd107770 career 8def6f11
 743421-21210200003 song c0292e49 group cf074938 career d379d551
-748444-31121111002 song cd2bf97a group 45819e10 career 8bc84868
 753467-31110100100 song 37e773e3 group b98bb2b5 career d32290dd
 758490-22102201013 song 455fdf4f group 1a0bde60 career 05f37c6d
 763513-30211001013 song cc198c17 group a30a0c1b career 202010a9
@@ -184,7 +171,6 @@
 919226-12112201210 song 521323c7 group 4fe37e59 career 932ccc4f
 924249-20012100111 song 4813bd08 group afc329cb career 43699ca7
 929272-12121111013 song 4f1e78c8 group c210cbac career fb713f69
-934295-21222012111 song 74b44f90 group 9daf68cd career 62dbce0f
 939318-20111211104 song 1423ad18 group ec7ab618 career 8a010020
 944341-02212011001 song 8b06c9df group 62b514bf career e28ada8a
 949364-40201211122 song e2722334 group 9ddca17d career bd61a748
@@ -192,9 +178,23 @@
 959410-10221002113 song 451ccf3d group 324d19ce career 1da7ff82
 964433-21111130211 song 15772579 group 6b29c421 career 3763312f
 969456-40001202012 song b5c9f980 group a108c7c7 career 142dc7b9
-974479-01121200210 song 53433deb group 99d64bb8 career 6c1737de
 979502-20111010000 song cb4a9306 group ad81bcf6 career 4cda215d
 984525-42102222200 song e3e8986f group 599755a2 career 41653c70
 989548-31002110003 song b861e183 group 36950728 career 1bb68243
 994571-10111222110 song b56bdd1f group 6f5ed1ef career fb08aec5
 999999-12101121201 song 749e6c6d group 2b1bc02e career c9224149
+2-42002031012 song 74e5a866 group bfd6339b career 178a7184
+3-42002010111 song 4d63bbf2 group f99ae886 career f2f05bbe
+50247-22101112010 song 337f3966 group dfeca958 career 6779c8ed
+80385-41120211101 song 569a895d group 6008d717 career 00d02b0f
+85408-00221000200 song a063277a group 7ad5f918 career cd115592
+246144-31122222201 song 4ffbdf5c group c24928c3 career 30c78d6c
+251167-32000021210 song 116c1bc3 group 1e2e37c8 career 82ad62f7
+331535-01121012003 song 8cf98bc2 group 2e4434f5 career c433609b
+512363-01121111000 song 9172d4fd group aec6bb9e career ed97d8e3
+587708-21120231131 song 387180ae group 4b9ae35e career 0533d4ed
+668076-40220121103 song a3f34c30 group 564db088 career 98d70a71
+698214-01121101202 song 1cd0c299 group 42d279e7 career 42b96740
+748444-31121111002 song cd2bf97a group 45819e10 career 8bc84868
+934295-21222012111 song 74b44f90 group 9daf68cd career 62dbce0f
+974479-01121200210 song 53433deb group 99d64bb8 career 6c1737de
