@@ -11,6 +11,7 @@ It's written in Stet, whose pages are experimental. It has only been tried in Ch
     stet run --watch    # serves it at http://127.0.0.1:8080
     stet prove
     stet test           # the page's tests need Chromium
+    slow/night_bus.sh   # a few minutes more, after a change to the scenes or the arranging
     stet release        # writes the site to site/dist
 
 ## Playing
@@ -54,6 +55,10 @@ The brief left the details open, so these are the ones that have been settled.
   written into the choice needs no "will walk out". Only an ambitious singer is said to show off.
 - **Stand-ins.** Someone who's covering the top line has it until a singer with a better right wants
   it. If you say that they keep the lead, and they'd have lost it, it becomes their own.
+- **The night bus.** A decision is *unheard* if its performance has the notes and the tempo that the
+  passing years alone would have given. No choice in 1967 is. Where the lead's apology would be, a
+  third singer becomes the lead's friend too, and where pretending to sleep would be, one becomes a
+  rival. The outcome tells of it, and the hint doesn't.
 - **Notes.** A note is true of every line that it names, or of the whole song if it names none. A
   gap or a cover gets one note for each reason, with the lines that share it. A harmony, a hum or a
   run that stops gets the cause that holds in the lines where it was heard. A note gives one
@@ -132,6 +137,9 @@ The proofs above rely on these. The page panics where one fails, and no test has
   first, when one singer could cover either of two.
 - That each performance differs from the last in its notes or tempo, if only through age, and that
   no two choices in a scene sound alike. The test tries every choice along 120 careers.
+- That every choice in 1967 is heard, changes the words that someone sings, and has a note on a
+  singer who now sings differently. `story/night_bus.tests` tries all 135 ways through that scene
+  for 100 groups, and `slow/night_bus.sh` does for all 2,187 kinds of group, with one song each.
 - That whoever a label gives the top line or the bridge then sings it. `story/chapters.tests` knows
   those labels by their words, and tries 200 careers, and every career of three groups up to 1977.
 - What each choice does to hearts and feelings, and that the last apology is offered to just those
@@ -143,8 +151,8 @@ The proofs above rely on these. The page panics where one fails, and no test has
 - The rest of the hints, and the outcomes. `story/chapters.tests` takes every choice along 500
   careers. What's said by name of a singer who walks out has to be on a list that was read by hand.
 - That a kept save or link still gives the same song, group and career. `story/kept.tests` holds 200
-  whole careers to their fingerprints, and opens three in the page, both ways. One more fingerprint
-  has every note that's sung along them. The scenes' wording and the voices' timbre are left out.
+  whole careers to their fingerprints, and opens three in the page, both ways. Two more fingerprints
+  have every note that's sung along them. The scenes' wording and the voices' timbre are left out.
 - Turning the score into sound, and its consonants and balance. Tests measure the samples, for
   pitch, the silence of a gap, and loudness at rates from 8 to 192 kHz. Nobody has yet judged the
   voices by ear.
@@ -172,7 +180,8 @@ It's all in site/src. Only state/, views/, drawing/ and app.stet have vars or vi
 
 A save or a link holds only the seed and the choices. So changing the composer, the founding of a
 group, or the order or the effects of a scene's choices changes the careers that people have kept,
-and `story/kept.tests` then fails.
+and `story/kept.tests` then fails. So can a change to the arranging, since the notes decide whether a
+choice in 1967 draws in a third singer.
 
 The page gets its founders, and learns whether there's audio, through the ports `Founders` and
 `Speakers`. They're there so that a page test can answer differently.

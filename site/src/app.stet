@@ -44,7 +44,7 @@ view Page() {
 }
 
 view Backstage(chapter: Chapter) {
-  live scene = chapter.scene_for(game.group)
+  live scene = chapter.scene_for(game.career.song, game.group)
 
   <div class="act place-{chapter.name}">
     <ScenePicture chapter={chapter} group={game.group} speeches={@scene.speeches}/>

@@ -215,6 +215,15 @@ fn SungLine.write_ornaments(edit self, line: Line, style: Style, tonic: Int, par
   if line.answer == part { backing.sing_answer(edit @phrases[seat], setting) }
 }
 
+// Whether two groups sing the song at one tempo, with the same notes from each singer.
+pub fn sound_alike(song: Song, one: Group, other: Group) -> Bool {
+  one.style == other.style and arrange(song, one).notes() == arrange(song, other).notes()
+}
+
+fn Arrangement.notes(self) -> List<List<Note>> {
+  @lines.flat_map(sung => sung.phrases.map(phrase => phrase.notes))
+}
+
 // What a singer is singing `tick` ticks into the song.
 pub fn Arrangement.note_at(self, seat: Seat, tick: Int) -> Note? {
   sung = try @lines.get(tick.floor_div(line_ticks))

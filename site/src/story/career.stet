@@ -67,10 +67,10 @@ pub fn Career.decide(edit self, index: Int) -> Bool {
   claim if result and @takes.last() is some(made) { are_walk_outs(made.walked_out, made.group) }
   claim if result and @takes.last() is some(made) {
     before = (old self).group_before(made.chapter)
-    made.choice == made.chapter.scene_for(before).choices[index]
+    made.choice == made.chapter.scene_for(@song, before).choices[index]
       and warns_of(
         made.choice,
-        made.chapter.script_for(before).choices[index],
+        made.chapter.script_for(@song, before).choices[index],
         made.walked_out,
         before,
       )
@@ -78,7 +78,7 @@ pub fn Career.decide(edit self, index: Int) -> Bool {
 
   chapter = @next_chapter() else return false
   var group = @group_before(chapter)
-  scene = chapter.scene_for(group)
+  scene = chapter.scene_for(@song, group)
   choice = scene.choices.get(index) else return false
   walked_out = carry_out(edit group, choice.effects, chapter.occasion)
   @takes.push(Take { chapter, question: scene.question, choice, walked_out, group })

@@ -7,7 +7,7 @@ fn repeated_choices(seed: Int) -> List<Text> {
   for count, chapter in Chapter.all {
     before = Career { ..whole, takes: whole.takes[..count].list() }
     var sounds = [sound_of(whole.song, before.group_after(count))].list()
-    for index, choice in chapter.scene_for(before.group_before(chapter)).choices {
+    for index, choice in chapter.scene_for(before.song, before.group_before(chapter)).choices {
       var after = copy before
       _ = after.decide(index)
       sound = sound_of(whole.song, after.group_after(count + 1))
@@ -32,7 +32,7 @@ test "a choice that doesn't exist ends the replay" {
 test "nobody has two speeches in a scene, and no two choices have one label" (seed: u16) {
   career = random_career(seed)
   for chapter in Chapter.all {
-    scene = chapter.scene_for(career.group_before(chapter))
+    scene = chapter.scene_for(career.song, career.group_before(chapter))
     expect Set.of(scene.speeches.map(speech => speech.seat)).size == scene.speeches.size
     expect Set.of(scene.choices.map(choice => choice.label)).size == scene.choices.size
   }

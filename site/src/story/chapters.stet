@@ -1,4 +1,5 @@
 // The twenty years, in order. Each chapter is a scene, and then a performance.
+import ../music/song { Song }
 import ../people/group { Group }
 import ../people/singer { Year }
 import ./effect { who_would_walk_out }
@@ -23,8 +24,8 @@ pub table Chapter | year: Year | title: Str                | occasion: Str      
   wings           | 1982       | "Last night at the Regal" | "the reunion"                       | "The reunion concert"
 }
 
-pub fn Chapter.scene_for(self, group: Group) -> Scene {
-  spec script = @script_for(group).choices
+pub fn Chapter.scene_for(self, song: Song, group: Group) -> Scene {
+  spec script = @script_for(song, group).choices
   claim result.choices.size == script.size
   claim every i, written in script {
     warns_of(
@@ -35,17 +36,17 @@ pub fn Chapter.scene_for(self, group: Group) -> Scene {
     )
   }
 
-  scene = @script_for(group)
+  scene = @script_for(song, group)
   Scene { ..scene, choices: scene.choices.map(choice => choice.with_warning(group, @occasion)) }
 }
 
 // The scene as it's written, before any warnings are added.
-pub fn Chapter.script_for(self, group: Group) -> Scene {
+pub fn Chapter.script_for(self, song: Song, group: Group) -> Scene {
   match self {
     :stairwell => rise.stairwell(group)
     :office => rise.small_print(group)
     :dressing_room => rise.television(group)
-    :bus => rise.night_bus(group)
+    :bus => rise.night_bus(song, group)
     :alley => fall.solo_offer(group)
     :clinic => fall.doctors_orders(group)
     :diner => fall.pie_and_coffee(group)

@@ -9,7 +9,7 @@ import ./scene { Choice }
 fn choices_after(code: Str) -> List<Choice> {
   career = linked_career(code)
   chapter = career.next_chapter() else panic("that career is over")
-  chapter.scene_for(career.group_before(chapter)).choices
+  chapter.scene_for(career.song, career.group_before(chapter)).choices
 }
 
 test "holding someone to a contract doesn't work if she'll walk out" {
@@ -59,7 +59,7 @@ fn every_choice(seed: Int) -> List<(Choice, Take)> {
   var career = Career(seed, []), tried = List<(Choice, Take)>()
   for count, chapter in Chapter.all {
     var next = copy career
-    for index, choice in chapter.scene_for(career.group_before(chapter)).choices {
+    for index, choice in chapter.scene_for(career.song, career.group_before(chapter)).choices {
       var after = copy career
       expect after.decide(index)
       tried.push((choice, after.takes[count]))

@@ -114,7 +114,7 @@ test "the first 200 kept links are still sung to the same notes" {
   set_time_limit(120s)
   careers = kept_lines()[..200].map(line => linked_career(code_in(line)))
   sung = careers.map(career => fingerprint(describe_performances(career)))
-  expect (fingerprint(sung[..185]), fingerprint(sung[185..])) == ("0b237d40", "485bfaca")
+  expect (fingerprint(sung[..185]), fingerprint(sung[185..])) == ("0b237d40", "53dac1f0")
 }
 
 test "a kept link is written the same way when it's copied again" {

@@ -1,7 +1,12 @@
 // Every choice in 1967 is heard, whatever has come before it.
+import ../arranging/arrangement { arrange }
+import ../music/phrase { Note }
 import ../notes/liner_notes { liner_notes }
+import ../people/founding { found }
+import ../people/group { seats }
 import ./career { Career }
 import ./playing { linked_career, sound_of }
+import ./scene { star_of }
 
 test "an apology between friends can be heard, and so can sleeping through an old feud" {
   career = linked_career(each("3-2220", "0-1112"))
@@ -9,14 +14,41 @@ test "an apology between friends can be heard, and so can sleeping through an ol
     != sound_of(career.song, career.group_before(:bus))
 }
 
+fn notes_on(code: Str) -> List<Text> {
+  career = linked_career(code)
+  liner_notes(career.song, career.group_after(3), career.group_after(4)).map(note => note.text)
+}
+
+test "an apology between friends brings a third singer into their harmony" {
+  expect linked_career("3-2220").takes[3].choice.outcome
+    .ends_with("all your fault. Sal thinks so too, and Bernice makes room under the blanket.")
+  expect notes_on("3-2220") == [
+    "The tune moves down a semitone, from D to D♭, to suit Bernice, whose top note is C5.",
+    "Age has taken a semitone off the top of every voice since 1962.",
+    "Sal moves in close harmony with Bernice. They've been friends since the night bus in 1967.",
+  ]
+}
+
+test "an old feud that's slept through spreads to a third singer" {
+  expect linked_career("0-1112").takes[3].choice.outcome
+    .ends_with("By dawn Teddy has read the magazine too, and isn't speaking to Faye either.")
+  expect notes_on("0-1112").has(
+    "Teddy only hums behind Faye everywhere but the bridge. They've been rivals since the night bus in 1967."
+  )
+}
+
 // Each career that's one decision further on.
-fn sequels(career: Career) -> List<Career> {
-  var found = List<Career>()
+fn next_careers(career: Career) -> List<Career> {
+  var careers = List<Career>()
   loop {
     var after = copy career
-    if not after.decide(found.size) { return found }
-    found.push(after)
+    if not after.decide(careers.size) { return careers }
+    careers.push(after)
   }
+}
+
+fn words_of(phrases: [List<Note>]) -> List<List<Text>> {
+  phrases.map(notes => notes.map(note => note.syllable.text))
 }
 
 // Whether a note that age alone wouldn't have brought is about someone who now sings differently.
@@ -32,23 +64,46 @@ fn is_explained(career: Career) -> Bool {
   })
 }
 
+// Whether those whom the outcome draws in, or says have room to show off, are heard to behave so.
+fn is_told_truly(career: Career) -> Bool {
+  (before, made) = (career.group_before(:bus), career.takes[3])
+  (star, lines) = (star_of(before), arrange(career.song, made.group).lines)
+  seats.all(seat => {
+    (name, outcome) = (before.name_of(seat), made.choice.outcome)
+    is_new = made.group.bond(seat, star).since == "the night bus in 1967"
+    if outcome.contains("{name} thinks so too") {
+      is_new and lines.any(sung => sung.manners[seat] == :following(star))
+    } else if outcome.contains("{name} has read the magazine too") {
+      is_new and lines.any(sung => sung.manners[seat] == :holding_back(star))
+    } else if outcome.contains("{name} notices how much room") {
+      lines.any(sung => sung.flourish_start[seat] is not none)
+    } else {
+      true
+    }
+  })
+}
+
 // Tries each choice in 1967, after each of the 45 ways in which this group can get there.
-pub fn faults_on_the_bus(seed: Int) -> List<Text> {
-  arrivals = sequels(Career(seed, [])).flat_map(sequels).flat_map(sequels)
+fn faults_on_the_bus(seed: Int) -> List<Text> {
+  arrivals = next_careers(Career(seed, [])).flat_map(next_careers).flat_map(next_careers)
   expect arrivals.size == 45
   var faults = List<Text>()
   for before in arrivals {
     aged = sound_of(before.song, before.group_before(:bus))
     var others = [sound_of(before.song, before.group_after(3))].list()
-    for after in sequels(before) {
+    for after in next_careers(before) {
       sound = sound_of(after.song, after.group_after(4))
       path = after.takes.map(made => made.choice.label).join(" / ")
       if sound == aged {
         faults.push("Unheard: {path}")
+      } else if words_of(sound.1) == words_of(aged.1) {
+        faults.push("Heard only in pitches, which another song might not show: {path}")
       } else if others.has(sound) {
         faults.push("Like 1965, or another choice: {path}")
       } else if not is_explained(after) {
         faults.push("Not explained: {path}")
+      } else if not is_told_truly(after) {
+        faults.push("Untrue outcome: {path}")
       }
 
       others.push(sound)
@@ -62,3 +117,17 @@ test "every choice in 1967 is heard, sounds unlike the others, and is explained 
   set_time_limit(180s)
   expect faults_on_the_bus(each(0..100)) == []
 }
+
+// A seed for each kind of group: three sets of voices, each of five voices at one of three heights,
+// and three singers who may be the dreamer. slow/night_bus.sh tries them all.
+fn seed_of_every_kind() -> List<Int> {
+  Map
+    .of(List.filled_by(30_000, seed => seed), seed => {
+      kind = found(seed).singers
+        .map(singer => "{singer.voice.name} {singer.offset} {singer.is_ambitious()}")
+      (kind.join(", "), seed)
+    })
+    .values()
+}
+
+expect seed_of_every_kind().size == 3 * 3.pow(5) * 3

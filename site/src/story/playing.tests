@@ -18,7 +18,7 @@ pub fn linked_career(code: Str) -> Career {
 pub fn random_career(seed: Int) -> Career {
   var career = Career(seed, []), rng = random.new(seed)
   while career.next_chapter() is some(chapter) {
-    count = chapter.scene_for(career.group_before(chapter)).choices.size
+    count = chapter.scene_for(career.song, career.group_before(chapter)).choices.size
     expect career.decide(rng.below(count))
   }
 

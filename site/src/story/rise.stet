@@ -1,4 +1,5 @@
 // The scenes of the good years, from 1962 to 1967.
+import ../music/song { Song }
 import ../people/group { Group, Seat, seats }
 import ./effect { Effect }
 import ./scene { Choice, Parting, Scene, backer_who, feeling_for_star, hungriest, says, star_of }
@@ -161,11 +162,22 @@ pub fn television(group: Group) -> Scene {
   }
 }
 
-pub fn night_bus(group: Group) -> Scene {
+pub fn night_bus(song: Song, group: Group) -> Scene {
   star = star_of(group)
   hurt = backer_who(group, seat => feeling_for_star(group, seat) == :rivals)
   witness = backer_who(group, seat => feeling_for_star(group, seat) == :civil, besides: [hurt])
   (stars, hurts, witnesses) = (group.name_of(star), group.name_of(hurt), group.name_of(witness))
+
+  // These two are only drawn in if a choice wouldn't be heard. The first has no friend in the star's
+  // circle, or they might be singing the star's words already.
+  circle = seats.filter(seat => seat == star or feeling_for_star(group, seat) == :friends)
+  outsider = backer_who(
+    group,
+    seat => circle.all(member => group.feeling(seat, member) == :civil),
+    besides: [hurt],
+  )
+  bystander =
+    backer_who(group, seat => feeling_for_star(group, seat) != :rivals, besides: [hurt, witness])
   Scene {
     narration: "It's three in the morning, somewhere in Ohio. {stars} told a magazine that the others are \"lovely furniture\", and {hurts} has thrown {group.singers[star].their()} best shoes out of the window.",
     speeches: [
@@ -184,7 +196,12 @@ pub fn night_bus(group: Group) -> Scene {
           :bond(star, hurt, :friends),
           :slight(star, "being made to apologize in 1967"),
         ],
-      },
+      }.made_heard(
+        song,
+        group,
+        :bond(star, outsider, :friends),
+        "{group.name_of(outsider)} thinks so too, and {stars} makes room under the blanket.",
+      ),
       Choice {
         label: "{hurts} apologizes to {stars}",
         hint: "You need your lead happy, and in shoes.",
@@ -205,7 +222,12 @@ pub fn night_bus(group: Group) -> Scene {
         hint: "Neither will thank you, and {witnesses} sees an opening.",
         outcome: "Nobody apologizes. With those two not speaking, {witnesses} notices how much room there is in the song.",
         effects: [:annoy(star), :annoy(hurt), :bond(star, hurt, :rivals), :spur(witness)],
-      },
+      }.made_heard(
+        song,
+        group,
+        :bond(star, bystander, :rivals),
+        "By dawn {group.name_of(bystander)} has read the magazine too, and isn't speaking to {stars} either.",
+      ),
     ],
   }
 }

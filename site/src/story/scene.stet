@@ -1,9 +1,11 @@
 // A backstage scene, and ways to pick who's in it. Each scene is written for the group as it finds
 // it.
+import ../arranging/arrangement { sound_alike }
 import ../arranging/casting { cast, leader }
+import ../music/song { Song }
 import ../notes/wording { listed }
 import ../people/group { Feeling, Group, Seat }
-import ./effect { Effect, who_would_walk_out }
+import ./effect { Effect, carry_out, who_would_walk_out }
 
 pub data Speech { seat: Seat, words: Text, is_unseen: Bool = false }
 
@@ -49,6 +51,15 @@ pub fn Choice.with_warning(self, group: Group, occasion: Str) -> Choice {
 
   choice.hint.add(" {listed(gone.map(seat => group.name_of(seat)))} will walk out.")
   choice
+}
+
+// If the singers are already as this choice would leave them, nobody would hear it. It then has one
+// more effect, which `sequel` tells of. Adding that every time would change kept careers.
+pub fn Choice.made_heard(self, song: Song, group: Group, effect: Effect, sequel: Str) -> Choice {
+  var trial = copy group
+  _ = carry_out(edit trial, @effects, "a trial")
+  if not sound_alike(song, group, trial) { return self }
+  Choice { ..self, outcome: "{@outcome} {sequel}", effects: @effects + [effect] }
 }
 
 // Those who speak are the ones who are drawn, from left to right.

@@ -183,18 +183,18 @@
 989548-31002110003 song b861e183 group 36950728 career 1bb68243
 994571-10111222110 song b56bdd1f group 6f5ed1ef career fb08aec5
 999999-12101121201 song 749e6c6d group 2b1bc02e career c9224149
-2-42002031012 song 74e5a866 group bfd6339b career 178a7184
-3-42002010111 song 4d63bbf2 group f99ae886 career f2f05bbe
-50247-22101112010 song 337f3966 group dfeca958 career 6779c8ed
-80385-41120211101 song 569a895d group 6008d717 career 00d02b0f
-85408-00221000200 song a063277a group 7ad5f918 career cd115592
-246144-31122222201 song 4ffbdf5c group c24928c3 career 30c78d6c
-251167-32000021210 song 116c1bc3 group 1e2e37c8 career 82ad62f7
-331535-01121012003 song 8cf98bc2 group 2e4434f5 career c433609b
-512363-01121111000 song 9172d4fd group aec6bb9e career ed97d8e3
-587708-21120231131 song 387180ae group 4b9ae35e career 0533d4ed
-668076-40220121103 song a3f34c30 group 564db088 career 98d70a71
-698214-01121101202 song 1cd0c299 group 42d279e7 career 42b96740
-748444-31121111002 song cd2bf97a group 45819e10 career 8bc84868
-934295-21222012111 song 74b44f90 group 9daf68cd career 62dbce0f
-974479-01121200210 song 53433deb group 99d64bb8 career 6c1737de
+2-42002031012 song 74e5a866 group bfd6339b career cb224d31
+3-42002010111 song 4d63bbf2 group f99ae886 career 39f20e85
+50247-22101112010 song 337f3966 group dfeca958 career 32e45e07
+80385-41120211101 song 569a895d group 6008d717 career fac2ffe0
+85408-00221000200 song a063277a group 7ad5f918 career 0042e59a
+246144-31122222201 song 4ffbdf5c group c24928c3 career 392a1660
+251167-32000021210 song 116c1bc3 group 1e2e37c8 career 697d5e2e
+331535-01121012003 song 8cf98bc2 group 2e4434f5 career 0cec2ef0
+512363-01121111000 song 9172d4fd group aec6bb9e career f816ed48
+587708-21120231131 song 387180ae group 4b9ae35e career 6a28a104
+668076-40220121103 song a3f34c30 group 564db088 career 25eaba3e
+698214-01121101202 song 1cd0c299 group 42d279e7 career ef87244a
+748444-31121111002 song cd2bf97a group 45819e10 career a41f0b26
+934295-21222012111 song 74b44f90 group 9daf68cd career cb250bd3
+974479-01121200210 song 53433deb group 99d64bb8 career c5a8128a

@@ -1,0 +1,11 @@
+#!/bin/sh
+# Tries every choice in 1967, in every career of every kind of group. It takes a few minutes.
+set -eu
+cd "$(dirname "$0")/.."
+report=$(stet eval site/src/story/night_bus.tests --for 30m <<'END'
+const kinds: List<Int> = seed_of_every_kind()
+faults_on_the_bus(kinds[each(0..2187)])
+END
+)
+echo "$report"
+echo "$report" | grep -qF '=> [] (all 2187 cases)'
