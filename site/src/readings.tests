@@ -159,3 +159,29 @@ test "the reunion's notes start from the hit single, on which Marlene had the to
   tab.click("Hear them in 1962")
   expect tab.has_text(css(".notes"), "The tune moves up 5 semitones, from B♭ to E♭")
 }
+
+test "a decision that can't be heard is owned up to, ahead of the other notes" {
+  tab = open_tab("/?career=49-0210100")
+  expect tab.texts(css(".notes li")) == [
+    "Your decision leaves the song as it was.",
+    "Amos is back.",
+    "The tune moves down a semitone, from E to E♭, to suit Loretta, whose top note is D5.",
+    "Age has taken 3 semitones off the top of every voice since 1962.",
+    "Amos stands silent, with no open part that he can and will sing.",
+  ]
+}
+
+test "a decision that can be heard has only its own notes" {
+  tab = open_tab("/?career=6-2221")
+  expect tab.texts(css(".key")) == ["Key of E♭"]
+  expect tab.texts(css(".notes li")) == [
+    "The tune moves down a semitone, from E to E♭, to suit Marlene, whose top note is D5.",
+    "Age has taken a semitone off the top of every voice since 1962.",
+    "The middle harmony is empty. Marlene has moved to the top line, and Pearl won't cover for a rival.",
+    "The high harmony is whole again.",
+    "Connie no longer covers the middle harmony.",
+    "Connie only hums behind Marlene. They've been rivals since the night bus in 1967.",
+    "Vernon moves in close harmony with Marlene. They've been friends since the night bus in 1967.",
+    "Vernon no longer follows Connie, who's holding back from Marlene.",
+  ]
+}
