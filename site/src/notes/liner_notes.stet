@@ -35,6 +35,11 @@ pub fn liner_notes(song: Song, earlier: Group, later: Group) -> List<LinerNote> 
   (begun + ended).sorted_by(note => Int(note.heading))
 }
 
+// What's said beside the performance that follows a decision.
+pub fn whats_changed(song: Song, earlier: Group, later: Group) -> List<LinerNote> {
+  liner_notes(song, earlier, later)
+}
+
 fn note_on(topic: Topic, text: Str) -> LinerNote {
   LinerNote { heading: heading_of(topic), seat: subject_of(topic), text }
 }

@@ -1,6 +1,6 @@
 import ../music/song { compose }
 import ../people/helpers { quintet, without }
-import ../story/playing { linked_career, random_career }
+import ../story/playing { linked_career, random_career, sound_of }
 
 fn texts(earlier: Group, later: Group) -> List<Text> {
   liner_notes(compose(2), earlier, later).map(note => note.text)
@@ -157,4 +157,34 @@ test "every decision gets a note" (seed: u16) {
     expect not liner_notes(career.song, career.group_after(count), career.group_after(count + 1))
       .is_empty()
   }
+}
+
+const no_change = "Your decision leaves the song as it was."
+
+test "the notes begin by saying that the song is as it was just when a decision is unheard" {
+  set_time_limit(180s)
+  var unheard_years = Set<Int>()
+  for seed in 0..500 {
+    career = random_career(seed)
+    for count, made in career.takes {
+      (song, earlier) = (career.song, career.group_after(count))
+      is_unheard = sound_of(song, made.group) == sound_of(song, career.group_before(made.chapter))
+      if is_unheard { unheard_years.add(made.chapter.year) }
+      opening: List<Text> = if is_unheard { [no_change] } else { [] }
+      rest = liner_notes(song, earlier, made.group).map(note => note.text)
+      expect whats_changed(song, earlier, made.group).map(note => note.text) == opening + rest
+      expect not rest.has(no_change)
+
+      // The concert has no "What's changed" to say it in.
+      if made.chapter == :wings { expect not is_unheard }
+    }
+  }
+
+  expect unheard_years.has(1974) and not unheard_years.has(1967)
+}
+
+test "a change of tempo alone is heard, and a change of credit alone isn't" {
+  (song, group) = (compose(2), without([0, 1, 2, 3, 4]))
+  expect whats_changed(song, group, Group { ..group, style: :ballad })[0].text != no_change
+  expect whats_changed(song, quintet(), Group { ..quintet(), credit: :shared })[0].text == no_change
 }

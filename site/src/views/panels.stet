@@ -3,7 +3,7 @@ import icons { Icon }
 import widgets/dialog
 
 import ../drawing/head { Portrait }
-import ../notes/liner_notes { liner_notes }
+import ../notes/liner_notes { whats_changed }
 import ../people/group { Group, seats }
 import ../state/game
 import ../story/career { Take }
@@ -35,7 +35,7 @@ pub view Aftermath(shown: Take) {
   }
   <div class="actions"><Onward/><Reconsider/></div>
   <h3>"What's changed"</h3>
-  <NoteList notes={liner_notes(game.career.song, @earlier, shown.group)}/>
+  <NoteList notes={whats_changed(game.career.song, @earlier, shown.group)}/>
 }
 
 pub view Finale(shown: Take) {
