@@ -2,8 +2,9 @@
 
 You manage five singers from 1962 to 1982, and they only ever have one hit. In eleven backstage
 scenes you decide who gets the lead, the credit and the apology. After each one they sing the song
-again, and you hear what you did. The last performance is a reunion of whoever still answers your
-call, with liner notes on all that has changed since the record.
+again, and you hear what you did, or on rare occasions are told that there's nothing to hear. The
+last performance is a reunion of whoever still answers your call, with liner notes on all that has
+changed since the record.
 
 The song and the singers are made up for each new group, and every sound is synthesized in the page.
 It's written in Stet, whose pages are experimental. It has only been tried in Chromium.
@@ -55,10 +56,12 @@ The brief left the details open, so these are the ones that have been settled.
   written into the choice needs no "will walk out". Only an ambitious singer is said to show off.
 - **Stand-ins.** Someone who's covering the top line has it until a singer with a better right wants
   it. If you say that they keep the lead, and they'd have lost it, it becomes their own.
-- **The night bus.** A decision is *unheard* if its performance has the notes and the tempo that the
-  passing years alone would have given. No choice in 1967 is. Where the lead's apology would be, a
-  third singer becomes the lead's friend too, and where pretending to sleep would be, one becomes a
-  rival. The outcome tells of it, and the hint doesn't.
+- **Unheard decisions.** A decision is *unheard* if its performance has the notes and the tempo that
+  the passing years alone would have given. No choice in 1967 is. Where the lead's apology would be,
+  a third singer becomes the lead's friend too, and where pretending to sleep would be, one becomes a
+  rival. The outcome tells of that, and the hint doesn't. In other years an unheard decision is rare,
+  but can happen, as when someone comes back to no part. Just then, "What's changed" begins "Your
+  decision leaves the song as it was." The album's notes never say so.
 - **Notes.** A note is true of every line that it names, or of the whole song if it names none. A
   gap or a cover gets one note for each reason, with the lines that share it. A harmony, a hum or a
   run that stops gets the cause that holds in the lines where it was heard. A note gives one
@@ -140,6 +143,8 @@ The proofs above rely on these. The page panics where one fails, and no test has
 - That every choice in 1967 is heard, changes the words that someone sings, and has a note on a
   singer who now sings differently. `story/night_bus.tests` tries all 135 ways through that scene
   for 100 groups, and `slow/night_bus.sh` does for all 2,187 kinds of group, with one song each.
+- That the notes own up to just the unheard decisions, and that the concert's, which has no such
+  notes, is never one. `notes/liner_notes.tests` tries 500 careers.
 - That whoever a label gives the top line or the bridge then sings it. `story/chapters.tests` knows
   those labels by their words, and tries 200 careers, and every career of three groups up to 1977.
 - What each choice does to hearts and feelings, and that the last apology is offered to just those

@@ -1,5 +1,5 @@
 // Explains each way in which one performance differs from an earlier one.
-import ../arranging/arrangement { Arrangement, arrange }
+import ../arranging/arrangement { Arrangement, arrange, sound_alike }
 import ../arranging/casting { can_sing, is_willing }
 import ../music/part { Part }
 import ../music/pitch { key_name, pitch_name }
@@ -35,9 +35,13 @@ pub fn liner_notes(song: Song, earlier: Group, later: Group) -> List<LinerNote> 
   (begun + ended).sorted_by(note => Int(note.heading))
 }
 
-// What's said beside the performance that follows a decision.
+// What's said beside the performance that follows a decision. If the passing years alone would have
+// given the same performance, that comes first.
 pub fn whats_changed(song: Song, earlier: Group, later: Group) -> List<LinerNote> {
-  liner_notes(song, earlier, later)
+  notes = liner_notes(song, earlier, later)
+  if not sound_alike(song, Group { ..earlier, year: later.year }, later) { return notes }
+  [LinerNote { heading: :song, seat: none, text: "Your decision leaves the song as it was." }]
+    + notes
 }
 
 fn note_on(topic: Topic, text: Str) -> LinerNote {
