@@ -55,3 +55,66 @@ test "a link with a choice that isn't offered stops there, and says so until the
   expect tab.address() == "/?career=6-220" and notices(tab) == []
   expect tab.stored(:local, "career") == own_save
 }
+
+test "wherever a link is damaged, the page plays just what it spells, or else has a notice" {
+  set_time_limit(240s)
+  (whole, at) = ("6-2221", each(0, 1, 2, 4, 6))
+  stray = each(".", "?!", ",;:", "x", "9", "-", "%20", "%FF", "00000000", "99999999999999999999")
+  code = "{whole[..at]}{stray}{whole[at..]}"
+  tab = opened(code)
+  tab.click("Copy a link")
+  played = (tab.copied() else "").cut('=').1 else ""
+  meant = if at == whole.size and stray is "." | "?!" | ",;:" { whole } else { code }
+  expect notices(tab)
+    == if not shown(tab).2 {
+      [unreadable]
+    } else if played != meant.trim_prefix("00000000") {
+      [cut_short]
+    } else {
+      []
+    }
+
+  expect meant != whole or played == whole
+  expect tab.stored(:local, "career") == own_save
+}
+
+test "a twelfth choice is damage, and eleven aren't" {
+  set_time_limit(120s)
+  expect notices(opened("5-21212010000")) == []
+  tab = opened("5-212120100000")
+  expect shown(tab).0 == "The reunion concert" and notices(tab) == [cut_short]
+}
+
+test "a notice stays while the player listens, and a reload after a decision doesn't bring it back" {
+  set_time_limit(120s)
+  (code, notice) = each(("6-22x1", unreadable), ("6-29", cut_short))
+  tab = opened(code)
+  tab.click("1962: The hit single")
+  tab.click("On to 1963")
+  expect notices(tab) == [notice]
+  tab.click(css(".choice:first-child"))
+  expect shown(tab).0 == "Live at the Regal" and notices(tab) == []
+  tab.reload()
+  expect shown(tab).0 == "Live at the Regal" and notices(tab) == []
+}
+
+test "a notice goes when its career is left, and Back to the link brings both again" {
+  tab = opened("6-2291")
+  tab.click("Go to my own group")
+  expect shown(tab) == ("The hit single", "Teddy", false) and notices(tab) == []
+  tab.back()
+  expect shown(tab) == ("Live at the Regal", "Pearl", true) and notices(tab) == [cut_short]
+
+  tab.visit("/?career=nonsense")
+  tab.click("New group, new song")
+  expect notices(tab) == [unreadable]
+  tab.click("Start again")
+  expect tab.is_visible("Begin") and notices(tab) == []
+}
+
+test "a damaged save isn't blamed on a link" {
+  tab = open_blank_tab()
+  tab.store(:local, "career", each(`{"seed":5,"choices":[2,9]}`, "\{"))
+  tab.visit(each("/", "/?from=a-friend"))
+  expect not shown(tab).2 and notices(tab) == []
+}
