@@ -62,6 +62,11 @@ The brief left the details open, so these are the ones that have been settled.
   rival. The outcome tells of that, and the hint doesn't. In other years an unheard decision is rare,
   but can happen, as when someone comes back to no part. Just then, "What's changed" begins "Your
   decision leaves the song as it was." The album's notes never say so.
+- **Links.** Opening one, whole or damaged, never changes a saved career. Any run of `. , ; : ! ? )`
+  at the end of its code is ignored. A code that still can't be read, or is empty, opens the
+  listener's own career under a notice. One with a choice that isn't offered, or more than eleven,
+  opens as far as it goes, under another. Either notice goes when the player makes a decision, takes
+  one back or leaves that career, and it's back if they return to the damaged link.
 - **Notes.** A note is true of every line that it names, or of the whole song if it names none. A
   gap or a cover gets one note for each reason, with the lines that share it. A harmony, a hum or a
   run that stops gets the cause that holds in the lines where it was heard. A note gives one
@@ -163,6 +168,7 @@ The proofs above rely on these. The page panics where one fails, and no test has
   voices by ear.
 - All that the page shows and saves. `readings.tests` checks one career against figures that were
   worked out by hand. `saving.tests` tries each press that saves against another tab's newer save.
+  `links.tests` damages a link in fifty ways.
   `miming.tests` has a browser with no audio. A page without https comes to the same miming by
   another way, which has been tried in Chromium, but by no test.
 - A reunion that nobody attends, in `reunion.tests`. No player can reach it today, since someone

@@ -10,7 +10,7 @@ import ./story/chapters { Chapter }
 import ./views/album { Album }
 import ./views/backstage { Decision, ScenePicture }
 import ./views/cast { Cast }
-import ./views/footer { BorrowedNotice, Footer }
+import ./views/footer { BorrowedNotice, DamageNotice, Footer }
 import ./views/panels { Aftermath, Finale, Introduction }
 import ./views/performance { Performance }
 import ./views/timeline { Timeline }
@@ -25,6 +25,7 @@ view Page() {
       <Timeline/>
     </header>
     if game.is_borrowed { <BorrowedNotice/> }
+    if game.link_damage is some(damage) { <DamageNotice damage={damage}/> }
     <main>
       if game.backstage is some(chapter) {
         <Backstage chapter={chapter}/>

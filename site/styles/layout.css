@@ -98,6 +98,8 @@
   font-size: 0.85rem;
 }
 
+.damage { margin: 0 0 0.8rem; border-left: 4px solid var(--primary-text) }
+
 .reactions {
   display: flex;
   flex-wrap: wrap;

@@ -34,6 +34,15 @@ pub live is_borrowed = @borrowed is not none
 pub live current = @borrowed else @own.value
 pub live career = replay(@current.seed, Founders.of(@current.seed), @current.choices)
 
+pub type LinkDamage = unreadable | cut_short
+
+// What's wrong with the link in the address. Any change to the career rewrites that, and ends this.
+pub live link_damage: LinkDamage? = if @is_borrowed {
+  if @career.takes.size < @current.choices.size { :cut_short } else { none }
+} else {
+  if has_link() { :unreadable } else { none }
+}
+
 // A page opens on the latest performance, however far that is.
 var wanted_position: Int = Chapter.all.size
 var wants_backstage = false
@@ -97,6 +106,8 @@ task follow_back_and_forward {
   show_latest()
 }
 
+fn has_link() -> Bool { router.query("career") is not none }
+
 fn career_in_address() -> Saved? { from_code(router.query("career") else "") }
 
 fn new_career() -> Saved { Saved { seed: Random.below(1_000_000) } }
@@ -117,11 +128,14 @@ fn keep_in_address(next: Saved, seen: Saved) -> Bool {
 }
 
 fn keep_in_browser(next: Saved, seen: Saved) -> Bool {
-  @own.change(newest => {
+  is_kept = @own.change(newest => {
     if newest != seen { return false }
     newest = next
     true
   })
+
+  if is_kept and has_link() { router.replace("?") }
+  is_kept
 }
 
 fn show_latest() { show(Chapter.all.size, false) }

@@ -4,7 +4,7 @@ import icons { Icon }
 import widgets/dialog
 import widgets/toasts
 
-import ../state/game
+import ../state/game { LinkDamage }
 import ../synth/band { Band }
 import ../synth/wav
 
@@ -12,6 +12,15 @@ pub view BorrowedNotice() {
   <p class="borrowed">
     "This career came from a link. Nothing that you decide here touches your own."
     <button class="link" on.click={game.return_to_own()}>"Go to my own group"</button>
+  </p>
+}
+
+pub view DamageNotice(damage: LinkDamage) {
+  <p class="alert warning damage" role="status">
+    match damage {
+      :unreadable => "That link couldn't be read, so this is your own group."
+      :cut_short => "Part of that link couldn't be read, so the career stops here."
+    }
   </p>
 }
 
