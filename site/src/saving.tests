@@ -1,5 +1,5 @@
 // Nothing that the player has decided is lost, unless they were shown it and let it go.
-import test_tabs { BrowserTab, css, open_blank_tab }
+import test_tabs { BrowserTab, css, open_blank_tab, open_tab }
 
 with test_tabs
 
@@ -89,4 +89,17 @@ test "no control loses a linked career for good, apart from Decide again" {
   }
 
   expect tab.stored(:local, "career") == `{"seed":1,"choices":[0]}`
+}
+
+// The group's name and song, and who's in it.
+fn group_shown(tab: BrowserTab) -> List<Text> {
+  tab.texts(css(".panel .narration")) + tab.texts(css(".singer h3")) + tab.texts(css(".words"))
+}
+
+test "a first group is still there after a reload, and in a second tab" {
+  tab = open_tab("/")
+  met = group_shown(tab)
+  tab.reload()
+  expect group_shown(tab) == met
+  expect group_shown(open_tab("/")) == met
 }
