@@ -103,3 +103,71 @@ test "a first group is still there after a reload, and in a second tab" {
   expect group_shown(tab) == met
   expect group_shown(open_tab("/")) == met
 }
+
+// A browser that has this save, or none, and has come to the player's own group in one of four
+// ways.
+fn arrival(save: Text?, way: Int) -> BrowserTab {
+  tab = open_blank_tab()
+  if save is some(text) { tab.store(:local, "career", text) }
+  match way {
+    0 => tab.visit("/")
+    1 => tab.visit("/?career=6-22x1")
+    else => {
+      tab.visit(if way == 2 { "/?career=6-2221" } else { "/?career=6-2291" })
+      expect tab.stored(:local, "career") == save
+      tab.click("Go to my own group")
+    }
+  }
+
+  tab
+}
+
+test "however the player comes to their own group, it's kept, and no save is replaced" {
+  set_time_limit(240s)
+  saves: List<Text?> = [
+    none,
+    "",
+    "\{",
+    `{"seed":"five"}`,
+    `{ "seed": 5, "choices": [2, 9], "new": 1 }`,
+  ]
+  save = saves[each(0..5)]
+  tab = arrival(save, each(0..4))
+  met = group_shown(tab)
+  tab.reload()
+  expect group_shown(tab) == met and group_shown(open_tab("/")) == met
+  expect save is none or tab.stored(:local, "career") == save
+}
+
+test "a first group isn't saved over what another tab has saved unnoticed" {
+  set_time_limit(120s)
+  newer = each(`{"seed":9,"choices":[1,2,0,2]}`, "\{")
+  tab = open_tab("/?career=6-2221")
+  tab.store(:local, "career", newer, is_heard: false)
+  tab.click("Go to my own group")
+  expect tab.stored(:local, "career") == newer
+  met = group_shown(tab)
+  tab.reload()
+  expect group_shown(tab) == met
+}
+
+test "two tabs that began on links come to the same first group" {
+  (first, second) = (open_tab("/?career=6-2221"), open_tab("/?career=5-2"))
+  first.click("Go to my own group")
+  met = group_shown(first)
+  second.click("Go to my own group")
+  expect group_shown(first) == met and group_shown(second) == met
+}
+
+test "the group that's shown over an unreadable save is the one that a decision saves" {
+  tab = tab_with("\{")
+  names = tab.texts(css(".singer h3"))
+  tab.click("Begin")
+  tab.click(css(".choice:first-child"))
+  tab.reload()
+  expect tab.texts(css(".singer h3")) == names and tab.count(css(".made")) == 1
+}
+
+test "new players get different groups" {
+  expect group_shown(open_tab("/")) != group_shown(open_tab("/", browser: "phone"))
+}
