@@ -62,6 +62,9 @@ The brief left the details open, so these are the ones that have been settled.
   rival. The outcome tells of that, and the hint doesn't. In other years an unheard decision is rare,
   but can happen, as when someone comes back to no part. Just then, "What's changed" begins "Your
   decision leaves the song as it was." The album's notes never say so.
+- **The first group.** The player's own group is kept from when it's first shown. Merely opening the
+  page never replaces a save. Over one that can't be read, it shows the same new group each time,
+  and saves nothing until the player decides something or starts again.
 - **Links.** Opening one, whole or damaged, never changes a saved career. Any run of `. , ; : ! ? )`
   at the end of its code is ignored. A code that still can't be read, or is empty, opens the
   listener's own career under a notice. One with a choice that isn't offered, or more than eleven,
@@ -167,8 +170,8 @@ The proofs above rely on these. The page panics where one fails, and no test has
   pitch, the silence of a gap, and loudness at rates from 8 to 192 kHz. Nobody has yet judged the
   voices by ear.
 - All that the page shows and saves. `readings.tests` checks one career against figures that were
-  worked out by hand. `saving.tests` tries each press that saves against another tab's newer save.
-  `links.tests` damages a link in fifty ways.
+  worked out by hand. `saving.tests` tries each press that saves against another tab's newer save,
+  and each way to a first group over each kind of save. `links.tests` damages a link in fifty ways.
   `miming.tests` has a browser with no audio. A page without https comes to the same miming by
   another way, which has been tried in Chromium, but by no test.
 - A reunion that nobody attends, in `reunion.tests`. No player can reach it today, since someone

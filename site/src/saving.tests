@@ -171,3 +171,16 @@ test "the group that's shown over an unreadable save is the one that a decision 
 test "new players get different groups" {
   expect group_shown(open_tab("/")) != group_shown(open_tab("/", browser: "phone"))
 }
+
+test "a first group that can't be saved isn't lost by going back to a link and forward again" {
+  set_time_limit(120s)
+  tab = open_tab("/?career=6-2221")
+  tab.set_storage_full(true)
+  tab.click("Go to my own group")
+  tab.click("Begin")
+  tab.click(css(".choice:first-child"))
+  decided = group_shown(tab)
+  tab.back()
+  tab.forward()
+  expect group_shown(tab) == decided and tab.count(css(".made")) == 1
+}

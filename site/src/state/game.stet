@@ -1,4 +1,5 @@
 // The career that's being played, and which part of it is on the screen.
+import crc { crc32 }
 import router
 import storage
 
@@ -22,10 +23,13 @@ pub SeededFounders is Founders {
   fn of(self, seed: Int) -> Group { found(seed) }
 }
 
-var first_career = new_career()
+const save_key = "career"
+const seed_count = 1_000_000
+
+var first_career = stand_in_career()
 
 live own =
-  storage.slot("career", @first_career, on.outside_change: if not @is_borrowed { show_latest() })
+  storage.slot(save_key, @first_career, on.outside_change: if not @is_borrowed { show_latest() })
 
 // A career that came in a link lives in the address, so that it never replaces the player's own.
 var borrowed = career_in_address()
@@ -106,11 +110,33 @@ task follow_back_and_forward {
   show_latest()
 }
 
+// The player's own group is kept from when it's first shown, but never in place of a save.
+task keep_first_group {
+  run while not @is_borrowed
+
+  if @own.found is not none { return }
+
+  // Another tab may have saved, unnoticed, while this one was showing a link.
+  @own.read_again()
+  if @own.is_unreadable {
+    @first_career = stand_in_career()
+  } else if @own.found is none {
+    @own.change(_ => {})
+  }
+}
+
+// What's played while there's no save that can be read. An unreadable one has to be left alone, so
+// the group is then made from its text, to be the same at every visit.
+fn stand_in_career() -> Saved {
+  text = Storage.get(:local, save_key) else return new_career()
+  Saved { seed: Int(crc32(0, text)) % seed_count }
+}
+
 fn has_link() -> Bool { router.query("career") is not none }
 
 fn career_in_address() -> Saved? { from_code(router.query("career") else "") }
 
-fn new_career() -> Saved { Saved { seed: Random.below(1_000_000) } }
+fn new_career() -> Saved { Saved { seed: Random.below(seed_count) } }
 
 // Every change to a career comes through here. If another tab has moved it on from `seen`, this
 // changes nothing, shows where it has got to, and returns false.
