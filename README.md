@@ -90,7 +90,8 @@ right tempo and swing is only tested.
 - Nobody has two notes at once, within a line or from one line to the next, however the beat swings.
 - Whoever has a line's melody sings all of it, with its vowels, rhythm and intervals unchanged, in
   one key for the whole song. Only a soloist may change octave.
-- The score has every note of the arrangement, at some volume above zero, and no others.
+- The score has every note of the arrangement, and no others. None is under a seventh of the level
+  of another, so that goes for a run, a friend's harmony and a rival's hum too.
 
 **The arrangement.**
 
@@ -167,8 +168,8 @@ The proofs above rely on these. The page panics where one fails, and no test has
   whole careers to their fingerprints, and opens three in the page, both ways. Two more fingerprints
   have every note that's sung along them. The scenes' wording and the voices' timbre are left out.
 - Turning the score into sound, and its consonants and balance. Tests measure the samples, for
-  pitch, the silence of a gap, and loudness at rates from 8 to 192 kHz. Nobody has yet judged the
-  voices by ear.
+  pitch, the silence of a gap, and loudness at rates from 8 to 192 kHz, and how much of the whole
+  sound comes from a run, a harmony or a hum. Nobody has yet judged the voices by ear.
 - All that the page shows and saves. `readings.tests` checks one career against figures that were
   worked out by hand. `saving.tests` tries each press that saves against another tab's newer save,
   and each way to a first group over each kind of save. `links.tests` damages a link in fifty ways.

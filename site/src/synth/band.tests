@@ -3,6 +3,7 @@ import ../music/song { compose }
 import ../music/timing { seconds_at }
 import ../people/group { Group }
 import ../people/helpers { quintet, without }
+import ../story/playing { linked_career }
 import ./listening { heard_pitch, loudness }
 import ./score { score_of }
 
@@ -88,4 +89,42 @@ test "the lead is louder than the backing, and a rival is quietest of all" {
   group.set_bond(0, 3, :rivals, "today")
   levels = score_for(group).tracks.map(track => track.cues[0].level)
   expect levels[0] > levels[4] > levels[1] > 2.0 * levels[3] > 0.0
+}
+
+// How loud one singer is between two ticks, beside the whole band. Their sound is what the
+// performance would lose without them.
+fn share_of(score: Score, seat: Seat, from: Int, to: Int) -> F64 {
+  var muted = copy score
+  muted.tracks[seat].cues = []
+  (all, others) = (heard(band_at(score, from), from, to), heard(band_at(muted, from), from, to))
+  loudness(List.filled_by(all.size, i => all[i] - others[i])) / loudness(all)
+}
+
+test "Sal's runs and Odessa's harmony with Bernice can be heard, in every line" {
+  career = linked_career("3-222")
+  (group, odessa, bernice, sal) = (career.group_after(3), Seat(1), Seat(2), Seat(3))
+  score = score_of(career.song, group)
+  for line, sung in arrange(career.song, group).lines {
+    run = 64 * line + (sung.flourish_start[sal] else panic("Sal has no run"))
+    expect share_of(score, sal, run, run + 8) > 0.4
+    expect sung.manners[odessa] == :following(bernice)
+    expect share_of(score, odessa, 64 * line, 64 * line + 16) > 0.25
+  }
+}
+
+test "Connie's hum can be heard in every line, though it's faint" {
+  career = linked_career("6-2221")
+  (group, connie, marlene) = (career.group_after(4), Seat(1), Seat(2))
+  score = score_of(career.song, group)
+  for line, sung in arrange(career.song, group).lines {
+    expect sung.manners[connie] == :holding_back(marlene)
+    expect 0.08 < share_of(score, connie, 64 * line + 8, 64 * line + 14) < 0.2
+  }
+}
+
+test "both of two friends in the backing can be heard" {
+  var group = quintet()
+  group.set_bond(1, 2, :friends, "school")
+  expect arrange(compose(2), group).lines[0].manners[1..3].list() == [:guiding, :following(1)]
+  expect share_of(score_for(group), each(1, 2), 0, 16) > 0.25
 }

@@ -31,12 +31,13 @@ spec fn time_of(style: Style, line: Int, tick: Int) -> F64 {
   seconds_at(style, line * line_ticks + tick) - anticipation
 }
 
-// Whether a cue has the rhythm and the vowel of this note of this line, and can be heard.
+// Whether a cue has the rhythm and the vowel of this note of this line, and can be heard. No note is
+// under a seventh of the level of another, so none is drowned out.
 spec fn is_sung_as(cue: Cue, style: Style, line: Int, note: Note) -> Bool {
   cue.start == time_of(style, line, note.start)
     and cue.end == time_of(style, line, note.end)
     and cue.vowel == note.syllable.vowel
-    and cue.level > 0.0
+    and 0.02 <= cue.level <= 0.13
 }
 
 spec fn is_cue_for(cue: Cue, style: Style, line: Int, note: Note) -> Bool {
