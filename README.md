@@ -169,7 +169,8 @@ The proofs above rely on these. The page panics where one fails, and no test has
   have every note that's sung along them. The scenes' wording and the voices' timbre are left out.
 - Turning the score into sound, and its consonants and balance. Tests measure the samples, for
   pitch, the silence of a gap, and loudness at rates from 8 to 192 kHz, and how much of the whole
-  sound comes from a run, a harmony or a hum. Nobody has yet judged the voices by ear.
+  sound comes from a run, a harmony or a hum. They also measure that vibrato slows and widens with
+  the years and with overwork. Nobody has yet judged the voices by ear.
 - All that the page shows and saves. `readings.tests` checks one career against figures that were
   worked out by hand. `saving.tests` tries each press that saves against another tab's newer save,
   and each way to a first group over each kind of save. `links.tests` damages a link in fifty ways.

@@ -3,8 +3,9 @@ import ../music/song { compose }
 import ../music/timing { seconds_at }
 import ../people/group { Group }
 import ../people/helpers { quintet, without }
+import ../people/singer { Strain, Year }
 import ../story/playing { linked_career }
-import ./listening { heard_pitch, loudness }
+import ./listening { Vibrato, heard_pitch, heard_vibrato, loudness }
 import ./score { score_of }
 
 const rate = 24000.0
@@ -127,4 +128,30 @@ test "both of two friends in the backing can be heard" {
   group.set_bond(1, 2, :friends, "school")
   expect arrange(compose(2), group).lines[0].manners[1..3].list() == [:guiding, :following(1)]
   expect share_of(score_for(group), each(1, 2), 0, 16) > 0.25
+}
+
+// Bo's vibrato, once it has settled into the song's last note. A low pitch is the easiest to
+// measure.
+fn vibrato_in(year: Year, strain: Strain) -> Vibrato {
+  var group = Group { ..without([0, 1, 2, 3]), lead: 4, year }
+  group.singers[4].strain = strain
+
+  // This takes the voice before the hall, whose echo blurs the pitch.
+  var band = band_at(score_for(group), 4 * 64 + 20), samples = List.filled(48000, 0.0)
+  for at in 0..samples.size by block_size {
+    band.throats[4].sing(band.time + F64(at) / rate, edit samples[at..at + block_size])
+  }
+
+  heard_vibrato(samples[6000..], rate)
+}
+
+test "vibrato is plainly slower and wider after twenty years, and after overwork" {
+  set_time_limit(120s)
+  (fresh, worn) = match each("years", "overwork") {
+    "years" => (vibrato_in(1962, 0), vibrato_in(1982, 0))
+    else => (vibrato_in(1972, 0), vibrato_in(1972, 4))
+  }
+
+  expect 4.0 < worn.hertz < fresh.hertz - 0.2
+  expect worn.width > fresh.width * 1.2 and fresh.width > 0.1
 }

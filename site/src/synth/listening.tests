@@ -1,4 +1,5 @@
 // Measures sound, as an ear would.
+import math { tau }
 
 pub fn loudness(samples: [F64]) -> F64 {
   (samples.sum(sample => sample * sample) / F64(samples.size)).sqrt()
@@ -22,4 +23,32 @@ fn mismatch(samples: [F64], delay: Int, count: Int) -> F64 {
   }
 
   total
+}
+
+// How many times a second a pitch wavers, and by how many semitones either way.
+pub data Vibrato { hertz: F64, width: F64 }
+
+// Takes the pitch fifty times a second, and finds the wave from 3 to 8 Hz that fits that best.
+pub fn heard_vibrato(samples: [F64], rate: F64) -> Vibrato {
+  step = (rate / 50.0).to_int_clamped(1, 4000)
+  pitches = List.filled_by(samples.size / step - 1, i => {
+    heard_pitch(samples[i * step..][..step * 3 / 2], rate)
+  })
+
+  middle = pitches.sum() / F64(pitches.size)
+  var best = Vibrato { hertz: 0.0, width: 0.0 }
+  for hundredths in 300..800 {
+    hertz = F64(hundredths) / 100.0
+    var sine = 0.0, cosine = 0.0
+    for i, pitch in pitches {
+      angle = tau * hertz * F64(i) / 50.0
+      sine += (pitch - middle) * angle.sin()
+      cosine += (pitch - middle) * angle.cos()
+    }
+
+    width = 2.0 * (sine * sine + cosine * cosine).sqrt() / F64(pitches.size)
+    if width > best.width { best = Vibrato { hertz, width } }
+  }
+
+  best
 }
