@@ -185,3 +185,12 @@ test "a decision that can be heard has only its own notes" {
     "Vernon no longer follows Connie, who's holding back from Marlene.",
   ]
 }
+
+test "the album's notes never speak of an unheard decision, though its year still does" {
+  set_time_limit(120s)
+  tab = open_tab("/?career=49-02101000000")
+  expect tab.count(css(".album .notes li")) > 0
+  expect not tab.has_text(css("main"), "Your decision leaves the song as it was.")
+  tab.click("1974: The county fair")
+  expect tab.has_text(css("main"), "Your decision leaves the song as it was.")
+}
