@@ -168,8 +168,8 @@ pub fn night_bus(song: Song, group: Group) -> Scene {
   witness = backer_who(group, seat => feeling_for_star(group, seat) == :civil, besides: [hurt])
   (stars, hurts, witnesses) = (group.name_of(star), group.name_of(hurt), group.name_of(witness))
 
-  // These two are only drawn in if a choice wouldn't be heard. The first has no friend in the star's
-  // circle, or they might be singing the star's words already.
+  // These two are only drawn in if a choice wouldn't be heard. The first has no friend in the
+  // star's circle, or they might be singing the star's words already.
   circle = seats.filter(seat => seat == star or feeling_for_star(group, seat) == :friends)
   outsider = backer_who(
     group,

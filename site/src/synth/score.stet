@@ -31,8 +31,8 @@ spec fn time_of(style: Style, line: Int, tick: Int) -> F64 {
   seconds_at(style, line * line_ticks + tick) - anticipation
 }
 
-// Whether a cue has the rhythm and the vowel of this note of this line, and can be heard. No note is
-// under a seventh of the level of another, so none is drowned out.
+// Whether a cue has the rhythm and the vowel of this note of this line, and can be heard. No note
+// is under a seventh of the level of another, so none is drowned out.
 spec fn is_sung_as(cue: Cue, style: Style, line: Int, note: Note) -> Bool {
   cue.start == time_of(style, line, note.start)
     and cue.end == time_of(style, line, note.end)
