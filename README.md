@@ -57,24 +57,60 @@ The brief left the details open, so these are the ones that have been settled.
 - **Stand-ins.** Someone who's covering the top line has it until a singer with a better right wants
   it. If you say that they keep the lead, and they'd have lost it, it becomes their own.
 - **Unheard decisions.** A decision is *unheard* if its performance has the notes and the tempo that
-  the passing years alone would have given. No choice in 1967 is. Where the lead's apology would be,
-  a third singer becomes the lead's friend too, and where pretending to sleep would be, one becomes a
-  rival. The outcome tells of that, and the hint doesn't. In other years an unheard decision is rare,
-  but can happen, as when someone comes back to no part. Just then, "What's changed" begins "Your
-  decision leaves the song as it was." The album's notes never say so.
+  the group would have given as its scene opened, with no sound check on either side. No choice in
+  1967 is. Where the lead's apology would be, a third singer becomes the lead's friend too, and where
+  pretending to sleep would be, one becomes a rival. The outcome tells of that, and the hint doesn't.
+  In other years an unheard decision is rare, but can happen, as when someone comes back to no part.
+  Just then, "What's changed" begins "Your decision leaves the song as it was." The album's notes
+  never say so.
 - **The first group.** The player's own group is kept from when it's first shown. Merely opening the
   page never replaces a save. Over one that can't be read, it shows the same new group each time,
   and saves nothing until the player decides something or starts again.
 - **Links.** Opening one, whole or damaged, never changes a saved career. Any run of `. , ; : ! ? )`
   at the end of its code is ignored. A code that still can't be read, or is empty, opens the
   listener's own career under a notice. One with a choice that isn't offered, or more than eleven,
-  opens as far as it goes, under another. Either notice goes when the player makes a decision, takes
-  one back or leaves that career, and it's back if they return to the damaged link.
+  opens as far as it goes, under another. So does one with a sound check that isn't allowed, which
+  stops at that performance, sung their way. Either notice goes when the player makes a decision,
+  takes one back, changes a sound check or leaves that career, and it's back if they return to the
+  damaged link. A link that ends in a quotation mark is unreadable.
 - **Notes.** A note is true of every line that it names, or of the whole song if it names none. A
   gap or a cover gets one note for each reason, with the lines that share it. A harmony, a hum or a
   run that stops gets the cause that holds in the lines where it was heard. A note gives one
   cause, and if several hold, a departure or a change of heart comes first. What stops in only some
-  lines is told as stopping in those. A gap or a cover whose reason alone changes gets no new note.
+  lines is told as stopping in those. A gap or a cover whose reason alone changes gets no new note,
+  unless it's your doing.
+
+### The sound check
+
+The latest performance has one, from the hit single to the concert. It can be changed or cleared
+until the next decision, and holds for that performance alone. *Their way* is the same performance
+without it.
+
+- **Key.** Lower and Higher step through the keys in which the lead has the tune's whole octave, and
+  any soloist has the bridge. A stand-in counts as the lead. With no lead, the key stays.
+- **Parts.** You can name a singer for any backing part. Someone who's gone, has the top line or
+  can't reach the part is refused, with the first of those reasons that holds. Your choice sings it
+  in every line where they don't have the tune, and is never borrowed. Giving them another part takes
+  back the first. The rest are cast as usual, and so is that part while your choice has the bridge.
+  Someone whose part you've given away is idle, and may cover. Parts keep their owners.
+- **Favors.** A career has three. A singer who's unwilling, as a rival or sulking or both, agrees to
+  that part for one, and with none left they refuse. Taking back a request returns its favor, in time
+  to pay for a request that replaces it.
+- **Consequences** are announced beforehand, and come when the next scene opens. The concert has none.
+  - Someone who'd have been silent throughout, and now sings, gains a heart.
+  - Someone who'd have sung, and is now silent throughout, loses one, but never their last.
+  - If you've raised the key as far as it goes, the lead loses a semitone to overwork, and gains a
+    heart if ambitious. A key that was already the highest hasn't been raised.
+  - Each singer gains at most one heart from all of a career's sound checks. The limits on hearts and
+    overwork stay. What a limit stops isn't announced, and a heart that it stops can be gained later.
+- **Compare** plays one line twice, each after a beat's count-in. In the sound check that's their way
+  and then yours. Outside it, from 1963, it's the previous performance and then this one.
+- **Notes** compare what was really sung. A key, a cover, a gap or a silence is *your doing* where
+  their way wouldn't have had it. That's always told, as is each request and its favor, even if the
+  earlier performance had the same.
+- **Keeping it.** Saves, links, replays and downloads include sound checks. Decide again drops those
+  of the performances that it takes back, with their consequences, and returns their favors. The
+  performance before is then the latest, so its sound check can be changed again.
 
 ## What's proved
 
