@@ -40,6 +40,20 @@ pub fn would_sing(group: Group, seat: Seat, part: Part) -> Bool {
   can_sing(group, seat, part) and is_willing(group, seat, part)
 }
 
+// The backing part that the player has named a singer for. They needn't be willing, since a favor
+// sees to that, but no request can bring someone back or stretch their range.
+pub fn named_part(group: Group, seat: Seat) -> Part? {
+  part = try group.sound_check.part_of(seat)
+  if can_sing(group, seat, part) { part } else { none }
+}
+
+// A request lapses in a line where its singer has the tune.
+fn is_given_out(group: Group, front: Seat?, part: Part) -> Bool {
+  group.sound_check.singer_of(part) is some(seat)
+    and front != seat
+    and named_part(group, seat) == part
+}
+
 // A friend of the part's owner comes before anyone else, and then whoever has more of its notes.
 fn fitness(group: Group, seat: Seat, part: Part) -> Int {
   friendship = if group.feeling(seat, group.owner(part)) == :friends { 100 } else { 0 }
@@ -122,18 +136,24 @@ pub fn Casting.singer_of(self, part: Part) -> Seat? {
   seats.first_where(seat => @parts[seat] == part)
 }
 
-// Whether this backing part's owner is free to sing it.
+// Whether this backing part's owner is free to sing it, and the player has had no say in either.
 spec fn owner_is_free(group: Group, front: Seat?, part: Part) -> Bool {
-  part != :lead and front != group.owner(part) and would_sing(group, group.owner(part), part)
+  part != :lead
+    and front != group.owner(part)
+    and would_sing(group, group.owner(part), part)
+    and named_part(group, group.owner(part)) is none
+    and not is_given_out(group, front, part)
 }
 
 spec fn has_own_part(group: Group, front: Seat?, seat: Seat) -> Bool {
   seat > 0 and owner_is_free(group, front, Part.all[seat])
 }
 
-// Whether a singer ends up with the tune, the bass or the line's answer.
-spec fn is_needed(casting: Casting, featured: Part?, seat: Seat) -> Bool {
-  casting.parts[seat] is some(part) and (part == :lead or part == :bass or part == featured)
+// Whether a singer ends up with the tune, the bass, the line's answer or a part that the player
+// named them for.
+spec fn is_needed(group: Group, casting: Casting, featured: Part?, seat: Seat) -> Bool {
+  casting.parts[seat] is some(part)
+    and (part == :lead or part == :bass or part == featured or named_part(group, seat) is not none)
 }
 
 // Whether `other` was in the running for the part that went to `cover`. Someone who ends up idle
@@ -142,31 +162,41 @@ spec fn is_needed(casting: Casting, featured: Part?, seat: Seat) -> Bool {
 spec fn was_asked(
   group: Group,
   casting: Casting,
+  front: Seat?,
   featured: Part?,
   cover: Seat,
   other: Seat,
 ) -> Bool {
   casting.parts[other] is none
-    or (is_needed(casting, featured, cover)
-      and not is_needed(casting, featured, other)
-      and (has_own_part(group, none, cover) or not has_own_part(group, none, other)))
+    or (is_needed(group, casting, featured, cover)
+      and not is_needed(group, casting, featured, other)
+      and (has_own_part(group, front, cover) or not has_own_part(group, front, other)))
 }
 
 // `front` sings the melody, and `featured` is the part that has this line's answer.
 pub fn cast(group: Group, front: Seat?, featured: Part?) -> Casting {
   claim every seat: Seat { (result.parts[seat] == Part.lead) == (front == seat) }
 
-  // A backing part only goes to someone who's there, who has its notes and who's willing.
+  // The player's choice sings their part unless they have the tune, so they're never borrowed.
   claim every seat: Seat {
-    if result.parts[seat] is some(part) and part != :lead { would_sing(group, seat, part) }
+    if named_part(group, seat) is some(part) and front != seat { result.parts[seat] == part }
   }
 
-  // In the singers' own terms, nobody's made to cover for a rival, or while they sulk, or from
-  // afar.
+  // A backing part only goes to someone who's there, who has its notes, and who's willing or was
+  // named for it.
+  claim every seat: Seat {
+    if result.parts[seat] is some(part) and part != :lead {
+      would_sing(group, seat, part) or named_part(group, seat) == part
+    }
+  }
+
+  // In the singers' own terms, nobody's made to cover from afar. Unless the player asks, nobody's
+  // made to cover for a rival either, or while they sulk.
   claim every seat: Seat {
     if result.parts[seat] is some(part) and part != :lead and seat != group.owner(part) {
-      group.feeling(seat, group.owner(part)) != :rivals
-        and group.singers[seat].goodwill >= 2
+      (group.sound_check.singer_of(part) == seat
+          or (group.feeling(seat, group.owner(part)) != :rivals
+            and group.singers[seat].goodwill >= 2))
         and group.singers[seat].absence is none
         and min(group.range(seat).high, register(part).high)
             - max(group.range(seat).low, register(part).low)
@@ -183,9 +213,12 @@ pub fn cast(group: Group, front: Seat?, featured: Part?) -> Casting {
     }
   }
 
-  // Nobody who can still sing their own backing part loses it and is left with nothing.
+  // Nobody who can still sing their own backing part loses it and is left with nothing, unless
+  // the player has given it away.
   claim every part: Part {
-    if part != :lead and can_sing(group, group.owner(part), part) {
+    if part != :lead
+        and can_sing(group, group.owner(part), part)
+        and not is_given_out(group, front, part) {
       result.parts[group.owner(part)] is not none
     }
   }
@@ -206,16 +239,20 @@ pub fn cast(group: Group, front: Seat?, featured: Part?) -> Casting {
   claim every part: Part {
     if (part == :bass or part == featured) and part != :lead and result.is_vacant(part) {
       every seat: Seat {
-        if would_sing(group, seat, part) { is_needed(result, featured, seat) }
+        if would_sing(group, seat, part) { is_needed(group, result, featured, seat) }
       }
     }
   }
 
   // Of those who'd have covered a part, nobody who was asked has a better right than its singer.
   claim every cover: Seat {
-    if result.parts[cover] is some(part) and part != :lead and cover != group.owner(part) {
+    if result.parts[cover] is some(part)
+        and part != :lead
+        and cover != group.owner(part)
+        and named_part(group, cover) is none {
       every other: Seat {
-        if would_sing(group, other, part) and was_asked(group, result, featured, cover, other) {
+        if would_sing(group, other, part)
+            and was_asked(group, result, front, featured, cover, other) {
           comes_first(group, part, cover, other)
         }
       }
@@ -228,7 +265,7 @@ pub fn cast(group: Group, front: Seat?, featured: Part?) -> Casting {
         and result.parts[group.owner(own)] is some(part)
         and part != own {
       every other: Seat {
-        if would_sing(group, other, part) and not is_needed(result, featured, other) {
+        if would_sing(group, other, part) and not is_needed(group, result, featured, other) {
           has_own_part(group, front, other)
         }
       }
@@ -237,7 +274,7 @@ pub fn cast(group: Group, front: Seat?, featured: Part?) -> Casting {
 
   var casting = Casting {
     parts: [
-      if front == 0 { :lead } else { none },
+      if front == 0 { :lead } else { named_part(group, 0) },
       usual_part(group, front, :high),
       usual_part(group, front, :middle),
       usual_part(group, front, :low),
@@ -253,7 +290,7 @@ pub fn cast(group: Group, front: Seat?, featured: Part?) -> Casting {
       } else if has_own_part(group, front, seat) {
         Part.all[seat]
       } else {
-        none
+        named_part(group, seat)
       }
   }
 
@@ -265,13 +302,13 @@ pub fn cast(group: Group, front: Seat?, featured: Part?) -> Casting {
   spec settled = casting
   prove every seat: Seat {
     settled.parts[seat] == usual.parts[seat]
-      or (is_needed(settled, featured, seat) and not is_needed(usual, featured, seat))
+      or (is_needed(group, settled, featured, seat) and not is_needed(group, usual, featured, seat))
   }
 
   prove every cover: Seat {
     if settled.parts[cover] != usual.parts[cover] and settled.parts[cover] is some(part) {
       every other: Seat {
-        if would_sing(group, other, part) and not is_needed(settled, featured, other) {
+        if would_sing(group, other, part) and not is_needed(group, settled, featured, other) {
           if usual.parts[other] is none {
             usual.parts[cover] is none and comes_first(group, part, cover, other)
           } else if usual.parts[cover] is not none {
@@ -289,7 +326,7 @@ pub fn cast(group: Group, front: Seat?, featured: Part?) -> Casting {
     if casting.parts[cover] != settled.parts[cover] {
       settled.parts[cover] is none
         and casting.parts[cover] is some(part)
-        and not is_needed(casting, featured, cover)
+        and not is_needed(group, casting, featured, cover)
         and every other: Seat {
           if casting.parts[other] is none and would_sing(group, other, part) {
             comes_first(group, part, cover, other)
@@ -303,7 +340,9 @@ pub fn cast(group: Group, front: Seat?, featured: Part?) -> Casting {
 
 fn usual_part(group: Group, front: Seat?, part: Part) -> Part? {
   owner = group.owner(part)
-  if front == owner { :lead } else if can_sing(group, owner, part) { part } else { none }
+  if front == owner { return :lead }
+  if named_part(group, owner) is some(named) { return named }
+  if can_sing(group, owner, part) and not is_given_out(group, front, part) { part } else { none }
 }
 
 // The song can do without an inner harmony more easily than without these.
@@ -338,11 +377,12 @@ fn Casting.fill(edit self, group: Group, part: Part) {
   if best_cover(group, part, seat => @parts[seat] is none) is some(seat) { @parts[seat] = part }
 }
 
-// If nobody's idle, takes a singer from a part that isn't essential.
+// If nobody's idle, takes a singer from a part that isn't essential, unless the player put them
+// there.
 fn Casting.fill_or_borrow(edit self, group: Group, part: Part, featured: Part?) {
   claim if @is_vacant(part) {
     every seat: Seat {
-      if would_sing(group, seat, part) { is_needed(self, featured, seat) }
+      if would_sing(group, seat, part) { is_needed(group, self, featured, seat) }
     }
   }
 
@@ -350,7 +390,7 @@ fn Casting.fill_or_borrow(edit self, group: Group, part: Part, featured: Part?) 
     if @parts[seat] != old @parts[seat] {
       @parts[seat] == part
         and would_sing(group, seat, part)
-        and not is_needed(old self, featured, seat)
+        and not is_needed(group, old self, featured, seat)
         and every other: Seat { old @parts[other] != part }
     }
   }
@@ -360,7 +400,8 @@ fn Casting.fill_or_borrow(edit self, group: Group, part: Part, featured: Part?) 
       if @parts[cover] != old @parts[cover] and would_sing(group, other, part) {
         if old @parts[other] is none {
           old @parts[cover] is none and comes_first(group, part, cover, other)
-        } else if old @parts[cover] is not none and not is_needed(old self, featured, other) {
+        } else if old @parts[cover] is not none
+            and not is_needed(group, old self, featured, other) {
           comes_first(group, part, cover, other)
         }
       }
@@ -369,7 +410,12 @@ fn Casting.fill_or_borrow(edit self, group: Group, part: Part, featured: Part?) 
 
   @fill(group, part)
   if not @is_vacant(part) { return }
-  cover =
-    best_cover(group, part, seat => @parts[seat] is some(own) and not is_essential(own, featured))
+  cover = best_cover(
+    group,
+    part,
+    seat => @parts[seat] is some(own)
+      and not is_essential(own, featured)
+      and named_part(group, seat) is none,
+  )
   if cover is some(seat) { @parts[seat] = part }
 }

@@ -1,4 +1,5 @@
 import ../people/helpers { quintet, without }
+import ../people/sound_check { SoundCheck }
 
 fn parts(group: Group, featured: Part? = none) -> Text {
   cast(group, leader(group), featured).parts.map(part => part?.name else "-").join(" ")
@@ -70,4 +71,34 @@ test "an idle singer covers the answer before a friend is taken off her own part
 
 test "someone who could cover either of two harmonies takes the middle one" {
   expect parts(Group { ..without([1, 2]), lead: 4 }) == "middle - - bass lead"
+}
+
+fn asking(group: Group, sound_check: SoundCheck) -> Group { Group { ..group, sound_check } }
+
+test "someone whose part is given away is idle, and covers the one that's left" {
+  expect parts(asking(quintet(), SoundCheck { high: 2 })) == "lead middle high low bass"
+  expect parts(asking(quintet(), SoundCheck { bass: 3 })) == "lead high middle bass low"
+}
+
+test "the player's choice is never borrowed, even from their own part" {
+  expect parts(asking(without([1]), SoundCheck { middle: 2 }), featured: :high)
+    == "lead - middle low bass"
+  expect parts(asking(without([4]), SoundCheck { low: 3 })) == "lead high middle low -"
+}
+
+test "a rival sings the part that they're named for, and no other" {
+  var group = Group { ..quintet(), lead: 2 }
+  group.set_bond(0, 2, :rivals, "today")
+  expect parts(asking(group, SoundCheck { middle: 0 }), featured: :high)
+    == "middle high lead low bass"
+  expect parts(asking(group, SoundCheck { low: 4 })) == "- high lead bass low"
+}
+
+test "a part is cast as usual in a line where the player's choice has the tune" {
+  group = asking(quintet(), SoundCheck { high: 2 })
+  expect cast(group, 2, :high) == cast(quintet(), 2, :high)
+}
+
+test "no request brings someone back, or stretches their range" {
+  expect parts(asking(without([2]), SoundCheck { high: 2, bass: 1 })) == "lead high - low bass"
 }

@@ -3,6 +3,7 @@ import ../music/part { Part }
 import ../music/pitch { Range }
 import ../music/style { Style }
 import ./singer { Singer, Year, first_year }
+import ./sound_check { SoundCheck }
 
 // A singer is known by their seat, which says what they sang when the group began.
 pub type Seat = Int where 0 <= it < 5
@@ -18,7 +19,8 @@ pub data Bond { feeling: Feeling = :civil, since: Text = "" }
 
 pub type Credit = unsettled | shared | sole(Seat)
 
-// `bonds` has a place for each pair of seats. `soloist` has been promised the bridge.
+// `bonds` has a place for each pair of seats. `soloist` has been promised the bridge. A sound check
+// holds for one performance, so a group that's backstage has none.
 pub data Group {
   name: Text,
   singers: [Singer; 5],
@@ -28,7 +30,10 @@ pub data Group {
   soloist: Seat? = none,
   credit: Credit = :unsettled,
   style: Style = :doo_wop,
+  sound_check: SoundCheck = SoundCheck {},
 }
+
+pub fn Group.their_way(self) -> Group { Group { ..self, sound_check: SoundCheck {} } }
 
 fn pair_index(a: Seat, b: Seat) -> Int { min(a, b) * 5 + max(a, b) }
 
