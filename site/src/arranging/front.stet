@@ -33,18 +33,74 @@ proof fn some_key_suits_both(group: Group, lead: Seat, soloist: Seat) {
   claim tonics.low + 3 <= tonics.high
 }
 
-// Puts the tune where it suits the leader, but moves it if that lets a soloist sing the bridge. If
-// there's no leader, the others keep to the key that the missing one would have wanted.
-pub fn choose_tonic(song: Song, group: Group) -> Int {
-  claim if leader(group) is some(seat) {
-    group.range(seat).has(result + compass.low) and group.range(seat).has(result + compass.high)
+// Whether any leader has the tune's whole octave in this key, and any soloist has the bridge.
+pub spec fn suits_front(song: Song, group: Group, tonic: Int) -> Bool {
+  has_tune = if leader(group) is some(seat) {
+    group.range(seat).has(tonic + compass.low) and group.range(seat).has(tonic + compass.high)
   }
 
-  claim if group.soloist is some(seat) and group.is_present(seat) {
-    every line in song.lines {
-      if line.section == :bridge { reaches_bridge(group.range(seat), result) }
+  has_tune
+    and if group.soloist is some(seat) and group.is_present(seat) {
+      every line in song.lines {
+        if line.section == :bridge { reaches_bridge(group.range(seat), tonic) }
+      }
+    }
+}
+
+// Whether the player may ask for this key. With no leader, the key stays.
+pub fn is_open_key(song: Song, group: Group, tonic: Int) -> Bool {
+  claim result == (leader(group) is not none and suits_front(song, group, tonic))
+
+  seat = leader(group) else return false
+  has_soloist = group.soloist is some(soloist) and group.is_present(soloist)
+  tonics_for(group.range(seat)).has(tonic) and song.lines.all(line => {
+    not has_soloist or line.section != :bridge or soloist_for(line, group, tonic) is not none
+  })
+}
+
+pub table Direction | step: Int {
+  lower             | -1
+  higher            | 1
+}
+
+// The nearest key that the player may ask for, going one way from `from`.
+pub fn next_key(song: Song, group: Group, from: Int, direction: Direction) -> Int? {
+  claim if result is some(next) {
+    is_open_key(song, group, next) and (next - from) * direction.step > 0
+  }
+
+  // No key is skipped, and the steps only run out when the keys do.
+  claim every tonic: Int {
+    if is_open_key(song, group, tonic) and (tonic - from) * direction.step > 0 {
+      result is some(next) and (tonic - next) * direction.step >= 0
     }
   }
+
+  tonics = tonics_for(group.range(try leader(group)))
+  var nearest: Int? = none
+  for tonic in tonics.low..=tonics.high {
+    if not is_open_key(song, group, tonic) { continue }
+    if direction == :higher and tonic > from { return tonic }
+    if direction == :lower and tonic < from { nearest = tonic }
+  }
+
+  nearest
+}
+
+pub fn choose_tonic(song: Song, group: Group) -> Int {
+  claim suits_front(song, group, result)
+  claim if group.sound_check.tonic is some(asked) and is_open_key(song, group, asked) {
+    result == asked
+  }
+
+  if group.sound_check.tonic is some(asked) and is_open_key(song, group, asked) { return asked }
+  their_tonic(song, group)
+}
+
+// Puts the tune where it suits the leader, but moves it if that lets a soloist sing the bridge. If
+// there's no leader, the others keep to the key that the missing one would have wanted.
+pub fn their_tonic(song: Song, group: Group) -> Int {
+  claim suits_front(song, group, result)
 
   tonics = tonics_for(group.range(leader(group) else group.lead))
   proof some_key_suits_both(group, leader(group) else group.lead, group.soloist else 0)
