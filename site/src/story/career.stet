@@ -1,12 +1,17 @@
 // A group's whole history, which follows from a seed and the choices that the player has made.
+import ../arranging/requests { Refusal, favors_in, is_allowed, obstacle }
+import ../music/part { Part }
 import ../music/song { Song, compose }
 import ../people/founding { found }
 import ../people/group { Group, Seat }
+import ../people/sound_check { SoundCheck }
 import ./chapters { Chapter }
 import ./effect { are_walk_outs, carry_out, is_lead_as_decided }
 import ./scene { Choice, warns_of }
 
-// The group as it stood for one performance, and the decision that led there.
+pub const most_favors = 3
+
+// The group as it stood for one performance, with any sound check, and the decision that led there.
 pub data Take {
   chapter: Chapter,
   question: Text,
@@ -20,6 +25,11 @@ pub type Career {
   pub readonly founders: Group,
   pub readonly takes: List<Take>,
 }
+  // No career spends more than three favors, or has a sound check that isn't allowed.
+  claim favors_spent(@takes) <= 3
+  claim every made in @takes { is_allowed(@song, made.group) }
+
+fn favors_spent(takes: [Take]) -> Int { takes.sum(made => favors_in(made.group)) }
 
 pub fn Career.new(seed: Int, choices: [Int]) -> Career { replay(seed, found(seed), choices) }
 
@@ -35,9 +45,9 @@ pub fn replay(seed: Int, founders: Group, choices: [Int]) -> Career {
 
 pub fn Career.next_chapter(self) -> Chapter? { Chapter.all.get(@takes.size) }
 
-// The group as a chapter opens: as the last one left it, but older.
+// The group as a chapter opens: as the last one left it, but older, and with no sound check.
 pub fn Career.group_before(self, chapter: Chapter) -> Group {
-  Group { ..@group_after(Int(chapter)), year: chapter.year }
+  Group { ..@group_after(Int(chapter)).their_way(), year: chapter.year }
 }
 
 // The group after the first `count` decisions.
@@ -63,6 +73,9 @@ pub fn Career.decide(edit self, index: Int) -> Bool {
       )
   }
 
+  // It begins with no sound check.
+  claim if result and @takes.last() is some(made) { made.group.sound_check.is_empty() }
+
   // The right singers walk out, and they're the ones that the hint warned of.
   claim if result and @takes.last() is some(made) { are_walk_outs(made.walked_out, made.group) }
   claim if result and @takes.last() is some(made) {
@@ -82,5 +95,43 @@ pub fn Career.decide(edit self, index: Int) -> Bool {
   choice = scene.choices.get(index) else return false
   walked_out = carry_out(edit group, choice.effects, chapter.occasion)
   @takes.push(Take { chapter, question: scene.question, choice, walked_out, group })
+  true
+}
+
+pub fn Career.favors_left(self) -> Int { most_favors - favors_spent(@takes) }
+
+// Why a singer won't take a backing part in the latest performance.
+pub fn Career.refusal(self, seat: Seat, part: Part) -> Refusal? {
+  group = @group_after(@takes.size)
+  if obstacle(group, seat, part) is some(reason) { return reason }
+  if @can_afford(group.sound_check.naming(part, seat)) { none } else { :no_favor_left }
+}
+
+// The sound check that this one would replace gives its favors back first.
+fn Career.can_afford(self, sound_check: SoundCheck) -> Bool {
+  group = @group_after(@takes.size)
+  favors_in(Group { ..group, sound_check }) <= @favors_left() + favors_in(group)
+}
+
+// Replaces the latest performance's sound check. Returns false if this one isn't allowed.
+pub fn Career.check_sound(edit self, sound_check: SoundCheck) -> Bool {
+  spec earlier = old @takes[..max(old @takes.size - 1, 0)]
+  spec asked = Group { ..(old self).group_after(old @takes.size), sound_check }
+  claim result
+    == (old @takes.size > 0
+      and is_allowed(@song, asked)
+      and favors_spent(earlier) + favors_in(asked) <= 3)
+  claim if not result { identical(self, old self) }
+
+  // Earlier years can't be edited.
+  claim @takes.size == old @takes.size and earlier.is_prefix_of(@takes)
+  claim if result { @group_after(@takes.size) == asked }
+
+  group = Group { ..@group_after(@takes.size), sound_check }
+  if @takes.is_empty() or not is_allowed(@song, group) or not @can_afford(sound_check) {
+    return false
+  }
+
+  @takes[@takes.size - 1].group = group
   true
 }

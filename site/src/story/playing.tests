@@ -1,10 +1,11 @@
 import random
 
 import ../arranging/arrangement { arrange }
+import ../music/part { Part }
 import ../music/phrase { Note }
 import ../music/song { Song }
 import ../music/style { Style }
-import ../people/group { Group }
+import ../people/group { Group, Seat, seats }
 import ./career { Career }
 import ./saved { from_code }
 
@@ -29,4 +30,17 @@ pub fn random_career(seed: Int) -> Career {
 pub fn sound_of(song: Song, group: Group) -> (Style, List<List<Note>>) {
   arrangement = arrange(song, group)
   (arrangement.style, arrangement.lines.flat_map(sung => sung.phrases.map(phrase => phrase.notes)))
+}
+
+pub fn latest(career: Career) -> Group { career.group_after(career.takes.size) }
+
+pub fn seat_of(career: Career, name: Str) -> Seat {
+  seats.first_where(seat => career.founders.name_of(seat) == name)
+    else panic("nobody has that name")
+}
+
+// Names a singer for a part, in the latest performance's sound check.
+pub fn ask(edit career: Career, name: Str, part: Part) {
+  expect career.refusal(seat_of(career, name), part) is none
+  expect career.check_sound(latest(career).sound_check.naming(part, seat_of(career, name)))
 }

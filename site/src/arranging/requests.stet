@@ -1,0 +1,67 @@
+// What the player may ask for in a sound check, and what it costs in favors.
+import ../music/part { Part, backing_parts }
+import ../music/song { Song }
+import ../people/group { Group, Seat, seats }
+import ./arrangement { arrange }
+import ./casting { can_sing, is_willing, leader, named_part }
+import ./front { is_open_key }
+
+pub type Refusal = gone | has_top_line | out_of_reach | no_favor_left
+
+// Why a singer can't be named for a backing part, whatever the player has to spend.
+pub fn obstacle(group: Group, seat: Seat, part: Part) -> Refusal? {
+  if not group.is_present(seat) { return :gone }
+  if leader(group) == seat { return :has_top_line }
+  if can_sing(group, seat, part) { none } else { :out_of_reach }
+}
+
+// Whether a singer has agreed to their part only as a favor.
+pub fn does_favor(group: Group, seat: Seat) -> Bool {
+  // That's so just if they've been named for another's part, and are sulking or the owner's rival.
+  claim result
+    == (named_part(group, seat) is some(part)
+      and seat != group.owner(part)
+      and (group.singers[seat].goodwill <= 1 or group.feeling(seat, group.owner(part)) == :rivals))
+
+  named_part(group, seat) is some(part) and not is_willing(group, seat, part)
+}
+
+// What a group's sound check costs.
+pub fn favors_in(group: Group) -> Int {
+  claim 0 <= result <= 5
+  claim if group.sound_check.is_empty() { result == 0 }
+
+  seats.count(seat => does_favor(group, seat))
+}
+
+// Whatever the player asks for, each singer who's heard on a part against their will is paid for.
+pub proof fn no_unwilling_voice_is_free(song: Song, group: Group) {
+  claim every i, _ in song.lines {
+    every seat: Seat {
+      sung = arrange(song, group).lines[i]
+      if not sung.phrases[seat].notes.is_empty() {
+        sung.casting.parts[seat] is some(part)
+          and (part == :lead or is_willing(group, seat, part) or does_favor(group, seat))
+      }
+    }
+  }
+}
+
+// Whether a group's sound check asks only for what can be given. Its favors are counted elsewhere.
+pub fn is_allowed(song: Song, group: Group) -> Bool {
+  spec has_key = if group.sound_check.tonic is some(tonic) { is_open_key(song, group, tonic) }
+  spec has_singers = every part: Part {
+    if group.sound_check.singer_of(part) is some(seat) {
+      named_part(group, seat) == part and leader(group) != seat
+    }
+  }
+
+  claim result == (has_key and has_singers)
+
+  check = group.sound_check
+  if check.tonic is some(tonic) and not is_open_key(song, group, tonic) { return false }
+  backing_parts.all(part => {
+    seat = check.singer_of(part) else return true
+    obstacle(group, seat, part) is none and check.part_of(seat) == part
+  })
+}
