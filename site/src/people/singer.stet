@@ -25,8 +25,10 @@ pub type Goodwill = Int where 0 <= it <= most_goodwill
 // How far a voice lies from the usual one of its type, in semitones.
 pub type Offset = Int where -1 <= it <= 1
 
+pub const most_strain = 4
+
 // The semitones that overwork has taken off the top of a voice.
-pub type Strain = Int where 0 <= it <= 4
+pub type Strain = Int where 0 <= it <= most_strain
 
 // Each of these picks one of the drawings or colors that there are for it.
 pub data Looks { skin: Int = 0, hair_color: Int = 0, hairdo: Int = 0 }

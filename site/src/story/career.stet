@@ -3,21 +3,24 @@ import ../arranging/requests { Refusal, favors_in, is_allowed, obstacle }
 import ../music/part { Part }
 import ../music/song { Song, compose }
 import ../people/founding { found }
-import ../people/group { Group, Seat }
+import ../people/group { Group, Seat, by_seat }
 import ../people/sound_check { SoundCheck }
 import ./chapters { Chapter }
+import ./consequences { Consequences, consequences_of }
 import ./effect { are_walk_outs, carry_out, is_lead_as_decided }
 import ./scene { Choice, warns_of }
 
 pub const most_favors = 3
 
 // The group as it stood for one performance, with any sound check, and the decision that led there.
+// `consequences` are the sound check's, and haven't yet come.
 pub data Take {
   chapter: Chapter,
   question: Text,
   choice: Choice,
   walked_out: List<Seat>,
   group: Group,
+  consequences: Consequences = Consequences {},
 }
 
 pub type Career {
@@ -28,6 +31,13 @@ pub type Career {
   // No career spends more than three favors, or has a sound check that isn't allowed.
   claim favors_spent(@takes) <= 3
   claim every made in @takes { is_allowed(@song, made.group) }
+  // Sound checks gain each singer one heart at most, and never take their last.
+  claim every seat: Seat { hearts_gained(@takes, seat) <= 1 }
+  claim every made in @takes { made.consequences.fits(made.group) }
+
+fn hearts_gained(takes: [Take], seat: Seat) -> Int {
+  takes.count(made => made.consequences.hearts(seat) > 0)
+}
 
 fn favors_spent(takes: [Take]) -> Int { takes.sum(made => favors_in(made.group)) }
 
@@ -45,9 +55,12 @@ pub fn replay(seed: Int, founders: Group, choices: [Int]) -> Career {
 
 pub fn Career.next_chapter(self) -> Chapter? { Chapter.all.get(@takes.size) }
 
-// The group as a chapter opens: as the last one left it, but older, and with no sound check.
+// The group as a chapter opens: as the last one left it, but older, and with the consequences of
+// its sound check.
 pub fn Career.group_before(self, chapter: Chapter) -> Group {
-  Group { ..@group_after(Int(chapter)).their_way(), year: chapter.year }
+  if chapter == :stairwell { return Group { ..@founders, year: chapter.year } }
+  last = @takes[Int(chapter) - 1]
+  Group { ..last.consequences.befall(last.group), year: chapter.year }
 }
 
 // The group after the first `count` decisions.
@@ -127,11 +140,22 @@ pub fn Career.check_sound(edit self, sound_check: SoundCheck) -> Bool {
   claim @takes.size == old @takes.size and earlier.is_prefix_of(@takes)
   claim if result { @group_after(@takes.size) == asked }
 
+  // The concert has no consequences.
+  claim if result and @takes.size == Chapter.all.size { @takes[10].consequences == Consequences {} }
+
   group = Group { ..@group_after(@takes.size), sound_check }
   if @takes.is_empty() or not is_allowed(@song, group) or not @can_afford(sound_check) {
     return false
   }
 
-  @takes[@takes.size - 1].group = group
+  last = @takes.size - 1
+  has_gained = by_seat(seat => hearts_gained(@takes[..last], seat) > 0)
+  consequences = if @next_chapter() is none {
+    Consequences {}
+  } else {
+    consequences_of(@song, group, has_gained)
+  }
+
+  @takes[last] = Take { ..@takes[last], group, consequences }
   true
 }

@@ -1,7 +1,7 @@
 // What a decision can do to the group.
 import ../music/style { Style }
 import ../people/group { Credit, Feeling, Group, Seat, seats }
-import ../people/singer { Singer, most_goodwill }
+import ../people/singer { Singer, most_goodwill, most_strain }
 
 pub type Effect =
   | give_lead(Seat)
@@ -122,7 +122,7 @@ fn apply(edit group: Group, effect: Effect, occasion: Str) {
     }
     :settle(seat) => group.singers[seat].ambition = none
     :strain(seat, semitones) => {
-      group.singers[seat].strain = (group.singers[seat].strain + semitones).clamp(0, 4)
+      group.singers[seat].strain = (group.singers[seat].strain + semitones).clamp(0, most_strain)
     }
     :leave(seat, why) => group.singers[seat].absence = why
     :rejoin(seat) => group.singers[seat].absence = none

@@ -1,11 +1,13 @@
-import random
+import random { Rng }
 
 import ../arranging/arrangement { arrange }
-import ../music/part { Part }
+import ../arranging/front { Direction, choose_tonic, next_key }
+import ../music/part { Part, backing_parts }
 import ../music/phrase { Note }
 import ../music/song { Song }
 import ../music/style { Style }
 import ../people/group { Group, Seat, seats }
+import ../people/sound_check { SoundCheck }
 import ./career { Career }
 import ./saved { from_code }
 
@@ -15,15 +17,38 @@ pub fn linked_career(code: Str) -> Career {
   Career(saved.seed, saved.choices)
 }
 
-// Plays a whole career, with choices that the seed decides.
-pub fn random_career(seed: Int) -> Career {
+// Plays a whole career, with choices that the seed decides, and if `is_meddling`, sound checks.
+pub fn random_career(seed: Int, is_meddling: Bool = false) -> Career {
   var career = Career(seed, []), rng = random.new(seed)
   while career.next_chapter() is some(chapter) {
     count = chapter.scene_for(career.song, career.group_before(chapter)).choices.size
     expect career.decide(rng.below(count))
+    if is_meddling { meddle(edit career, edit rng) }
   }
 
   career
+}
+
+// Presses things in the latest sound check. A request that's refused has to change nothing.
+fn meddle(edit career: Career, edit rng: Rng) {
+  for _ in 0..rng.below(12) {
+    (seat, part) = (seats[rng.below(5)], backing_parts[rng.below(4)])
+    is_accepted = career.refusal(seat, part) is none
+    expect career.check_sound(latest(career).sound_check.naming(part, seat)) == is_accepted
+  }
+
+  if rng.below(2) == 0 {
+    move_key(edit career, Direction.all[rng.below(2)], rng.below(9))
+  }
+}
+
+// Presses Lower or Higher, as often as that does anything.
+pub fn move_key(edit career: Career, direction: Direction, presses: Int) {
+  for _ in 0..presses {
+    group = latest(career)
+    tonic = next_key(career.song, group, choose_tonic(career.song, group), direction) else return
+    expect career.check_sound(SoundCheck { ..group.sound_check, tonic })
+  }
 }
 
 // The tempo, and the notes that each singer has in each line.
