@@ -156,6 +156,6 @@ pub fn Career.check_sound(edit self, sound_check: SoundCheck) -> Bool {
     consequences_of(@song, group, has_gained)
   }
 
-  @takes[last] = Take { ..@takes[last], group, consequences }
+  (@takes[last].group, @takes[last].consequences) = (group, consequences)
   true
 }

@@ -54,8 +54,8 @@ test "someone who walks out before the tour isn't said to sing it" {
 }
 
 // Each choice that's offered along a career, as the player read it, and what comes of taking it.
-fn every_choice(seed: Int) -> List<(Choice, Take)> {
-  whole = random_career(seed)
+fn every_choice(seed: Int, is_meddling: Bool) -> List<(Choice, Take)> {
+  whole = random_career(seed, is_meddling: is_meddling)
   var career = Career(seed, []), tried = List<(Choice, Take)>()
   for count, chapter in Chapter.all {
     var next = copy career
@@ -67,6 +67,7 @@ fn every_choice(seed: Int) -> List<(Choice, Take)> {
     }
 
     career = next
+    expect career.check_sound(whole.takes[count].group.sound_check)
   }
 
   tried
@@ -78,7 +79,7 @@ fn sentences(text: Str) -> List<Text> {
 
 test "a hint warns of a walk-out just when there is one, and names those who go" {
   set_time_limit(120s)
-  for (choice, made) in every_choice(each(0..500)) {
+  for (choice, made) in every_choice(each(0..500), each(false, true)) {
     singers = made.group.singers
     gone = singers.filter(singer => singer.absence == "walked out after {made.chapter.occasion}")
     warning = sentences(choice.hint).filter(sentence => sentence.contains("walk")).join(" ")
@@ -112,7 +113,7 @@ const parting_words: List<Text> = [
 
 test "neither a hint nor an outcome gives a place to someone who walks out" {
   set_time_limit(120s)
-  for (choice, made) in every_choice(each(0..500)) {
+  for (choice, made) in every_choice(each(0..500), each(false, true)) {
     var text = "{choice.hint} {made.choice.outcome}"
     for seat in seats {
       text =
@@ -125,9 +126,9 @@ test "neither a hint nor an outcome gives a place to someone who walks out" {
 
 test "a choice speaks of an end to showing off just when it ends someone's ambition" {
   set_time_limit(120s)
-  seed = each(0..500)
-  career = random_career(seed)
-  for (choice, made) in every_choice(seed) {
+  (seed, is_meddling) = (each(0..500), each(false, true))
+  career = random_career(seed, is_meddling: is_meddling)
+  for (choice, made) in every_choice(seed, is_meddling) {
     (before, after) = (career.group_before(made.chapter).singers, made.group.singers)
     settles = seats.any(seat => before[seat].is_ambitious() and not after[seat].is_ambitious())
     expect choice.hint.contains("showing off") == settles
@@ -160,7 +161,9 @@ test "whoever a choice gives the tune to sings it" {
   set_time_limit(120s)
   seed = each(0..200)
   song = Career(seed, []).song
-  for (_, made) in every_choice(seed) { expect broken_promises(song, made) == [] }
+  for (_, made) in every_choice(seed, each(false, true)) {
+    expect broken_promises(song, made) == []
+  }
 }
 
 fn broken_promises_until(career: Career, year: Int) -> List<Text> {

@@ -1,7 +1,7 @@
 // What a sound check does to hearts and voices, by the time that the next scene opens.
 import ../arranging/arrangement { Arrangement, arrange }
-import ../arranging/casting { leader }
-import ../arranging/front { is_open_key, next_key, their_tonic }
+import ../arranging/casting { cast, leader }
+import ../arranging/front { choose_tonic, front_of, is_open_key, next_key, their_tonic }
 import ../music/song { Song }
 import ../people/group { Group, Seat, by_seat, seats }
 import ../people/singer { Singer, most_goodwill, most_strain }
@@ -18,8 +18,17 @@ pub data Consequences { reactions: [Reaction?; 5] = [none; 5], overworked: Seat?
 
 pub fn Consequences.hearts(self, seat: Seat) -> Int { @reactions[seat]?.hearts else 0 }
 
-fn is_silent(arrangement: Arrangement, seat: Seat) -> Bool {
-  arrangement.lines.all(sung => sung.phrases[seat].notes.is_empty())
+spec fn is_silent(arrangement: Arrangement, seat: Seat) -> Bool {
+  every sung in arrangement.lines { sung.phrases[seat].notes.is_empty() }
+}
+
+// Who's silent throughout. The casting tells that, and is far quicker to work out than the notes.
+fn silences(song: Song, group: Group) -> [Bool; 5] {
+  claim every seat: Seat { result[seat] == is_silent(arrange(song, group), seat) }
+
+  tonic = choose_tonic(song, group)
+  castings = song.lines.map(line => cast(group, front_of(line, group, tonic)?.seat, line.answer))
+  by_seat(seat => castings.all(casting => casting.parts[seat] is none))
 }
 
 // The lead, if the player has raised the key as far as it goes.
@@ -48,25 +57,25 @@ pub fn consequences_of(song: Song, group: Group, has_gained: [Bool; 5]) -> Conse
 
   claim every seat: Seat {
     singer = group.singers[seat]
-    was_silent = is_silent(arrange(song, group.their_way()), seat)
+    was_quiet = is_silent(arrange(song, group.their_way()), seat)
     is_quiet = is_silent(arrange(song, group), seat)
-    is_pleased = (was_silent and not is_quiet)
+    is_pleased = (was_quiet and not is_quiet)
       or (pushed_lead(song, group) == seat and singer.ambition is not none)
     result.hearts(seat)
-      == if is_quiet and not was_silent {
+      == if is_quiet and not was_quiet {
         if singer.goodwill >= 2 { -1 } else { 0 }
       } else {
         if is_pleased and singer.goodwill < 6 and not has_gained[seat] { 1 } else { 0 }
       }
   }
 
-  (theirs, yours) = (arrange(song, group.their_way()), arrange(song, group))
+  (was_silent, is_now_silent) = (silences(song, group.their_way()), silences(song, group))
   pushed = pushed_lead(song, group)
   Consequences {
     reactions: by_seat(seat => {
       singer = group.singers[seat]
       can_gain = singer.goodwill < most_goodwill and not has_gained[seat]
-      match (is_silent(theirs, seat), is_silent(yours, seat)) {
+      match (was_silent[seat], is_now_silent[seat]) {
         (false, true) => if singer.goodwill > 1 { Reaction.silenced } else { none }
         (true, false) if can_gain => Reaction.given_a_voice
         _ if can_gain and pushed == seat and singer.is_ambitious() => Reaction.shown_off

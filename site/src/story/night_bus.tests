@@ -1,11 +1,13 @@
 // Every choice in 1967 is heard, whatever has come before it.
 import ../arranging/arrangement { arrange }
+import ../music/part { backing_parts }
 import ../music/phrase { Note }
 import ../notes/liner_notes { liner_notes }
 import ../people/founding { found }
-import ../people/group { seats }
+import ../people/group { Group, seats }
 import ./career { Career }
-import ./playing { linked_career, sound_of }
+import ./chapters { Chapter }
+import ./playing { latest, linked_career, move_key, sound_of }
 import ./scene { star_of }
 
 test "an apology between friends can be heard, and so can sleeping through an old feud" {
@@ -51,9 +53,12 @@ fn words_of(phrases: [List<Note>]) -> List<List<Text>> {
   phrases.map(notes => notes.map(note => note.syllable.text))
 }
 
+// The group of 1965, with any sound check over and its consequences come.
+fn before_aging(career: Career) -> Group { Group { ..career.group_before(:bus), year: 1965 } }
+
 // Whether a note that age alone wouldn't have brought is about someone who now sings differently.
 fn is_explained(career: Career) -> Bool {
-  (song, earlier) = (career.song, career.group_after(3))
+  (song, earlier) = (career.song, before_aging(career))
   (aged, decided) = (career.group_before(:bus), career.group_after(4))
   (usual, sung) = (sound_of(song, aged).1, sound_of(song, decided).1)
   usual_notes = liner_notes(song, earlier, aged)
@@ -87,10 +92,14 @@ fn is_told_truly(career: Career) -> Bool {
 fn faults_on_the_bus(seed: Int) -> List<Text> {
   arrivals = next_careers(Career(seed, [])).flat_map(next_careers).flat_map(next_careers)
   expect arrivals.size == 45
+  faults_after(arrivals)
+}
+
+fn faults_after(arrivals: [Career]) -> List<Text> {
   var faults = List<Text>()
   for before in arrivals {
     aged = sound_of(before.song, before.group_before(:bus))
-    var others = [sound_of(before.song, before.group_after(3))].list()
+    var others = [sound_of(before.song, before_aging(before))].list()
     for after in next_careers(before) {
       sound = sound_of(after.song, after.group_after(4))
       path = after.takes.map(made => made.choice.label).join(" / ")
@@ -116,6 +125,55 @@ fn faults_on_the_bus(seed: Int) -> List<Text> {
 test "every choice in 1967 is heard, sounds unlike the others, and is explained by a note" {
   set_time_limit(180s)
   expect faults_on_the_bus(each(0..100)) == []
+}
+
+// A career for each way in which the latest sound check can leave the hearts and the voices, at its
+// lowest price in favors.
+fn sound_checked(career: Career) -> List<Career> {
+  var tried = [career].list()
+  for part in backing_parts {
+    for so_far in copy tried {
+      asked = latest(so_far).sound_check
+      for seat in seats {
+        if asked.part_of(seat) is not none or so_far.refusal(seat, part) is not none { continue }
+        var next = copy so_far
+        expect next.check_sound(asked.naming(part, seat))
+        tried.push(next)
+      }
+    }
+  }
+
+  tried.sort_by(next => next.favors_left())
+  Map.of(tried, next => (next.takes.last()?.consequences, next)).values().flat_map(next => {
+    var raised = copy next
+    move_key(edit raised, :higher, 12)
+    [next, raised]
+  })
+}
+
+// Tries each choice in 1967, after every way of getting there with sound checks from this start.
+fn faults_after_sound_checks(start: Career) -> List<Text> {
+  var arrivals = sound_checked(start)
+  for chapter in Chapter.all[start.takes.size + 1..4] {
+    all = arrivals
+      .flat_map(next_careers)
+      .flat_map(sound_checked)
+      .sorted_by(next => next.favors_left())
+    arrivals = Map
+      .of(all, next => {
+        gains = seats.map(seat => next.takes.any(made => made.consequences.hearts(seat) > 0))
+        ((next.group_before(chapter), if chapter == :bus { [] } else { gains }), next)
+      })
+      .values()
+  }
+
+  faults_after(arrivals)
+}
+
+// In the first the usual third singer is silent, and in the second he'd stop covering the bass.
+test "that's so after any sound checks too" {
+  set_time_limit(180s)
+  expect faults_after_sound_checks(linked_career(each("0-31", "0-41", "3-11", "5-21"))) == []
 }
 
 // A seed for each kind of group: three sets of voices, each of five voices at one of three heights,

@@ -1,4 +1,5 @@
 // The scenes of the good years, from 1962 to 1967.
+import ../arranging/casting { cast }
 import ../music/song { Song }
 import ../people/group { Group, Seat, seats }
 import ./effect { Effect }
@@ -176,8 +177,7 @@ pub fn night_bus(song: Song, group: Group) -> Scene {
     seat => circle.all(member => group.feeling(seat, member) == :civil),
     besides: [hurt],
   )
-  bystander =
-    backer_who(group, seat => feeling_for_star(group, seat) != :rivals, besides: [hurt, witness])
+  bystander = next_rival(group, star, hurt, witness)
   Scene {
     narration: "It's three in the morning, somewhere in Ohio. {stars} told a magazine that the others are \"lovely furniture\", and {hurts} has thrown {group.singers[star].their()} best shoes out of the window.",
     speeches: [
@@ -230,4 +230,15 @@ pub fn night_bus(song: Song, group: Group) -> Scene {
       ),
     ],
   }
+}
+
+// Who else falls out with the star. After a sound check, that can leave them or the witness with
+// nothing to sing, and it's then the witness.
+fn next_rival(group: Group, star: Seat, hurt: Seat, witness: Seat) -> Seat {
+  bystander =
+    backer_who(group, seat => feeling_for_star(group, seat) != :rivals, besides: [hurt, witness])
+  var trial = copy group
+  trial.set_bond(star, bystander, :rivals, "a trial")
+  casting = cast(trial, star, none)
+  if casting.is_backing(bystander) and casting.is_backing(witness) { bystander } else { witness }
 }
