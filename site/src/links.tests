@@ -118,3 +118,40 @@ test "a damaged save isn't blamed on a link" {
   tab.visit(each("/", "/?from=a-friend"))
   expect not shown(tab).2 and notices(tab) == []
 }
+
+test "a link with a sound check plays it, and copies it only with its own year or a later one" {
+  set_time_limit(120s)
+  tab = opened("6-2k68221ma.")
+  expect notices(tab) == [] and tab.texts(css(".singer.seat-0 .job")) == ["middle harmony"]
+  tab.click("1962: The hit single")
+  expect tab.texts(css(".key")) == ["Key of A♭"]
+  tab.click("Copy a link")
+  expect (tab.copied() else "").ends_with("/?career=6-2k68")
+}
+
+// These have a key that's too high, the lead on a harmony, a part out of reach, and two parts for
+// one singer.
+test "a link with a sound check that isn't allowed stops there, sung their way" {
+  set_time_limit(120s)
+  tab = opened("6-2221{each("k68ma", "mc", "hamd", "hama")}{each("", "01")}")
+  expect shown(tab) == ("The Toledo Armory", "Pearl", true) and notices(tab) == [cut_short]
+  expect tab.texts(css(".singer.seat-0 .job")) == ["no regular part"]
+  expect tab.texts(css(".key")) == ["Key of E♭"]
+  tab.click("Copy a link")
+  expect (tab.copied() else "").ends_with("/?career=6-2221")
+  tab.click("On to 1969")
+  tab.click(css(".choice:first-child"))
+  expect tab.address() == "/?career=6-22210" and notices(tab) == []
+  expect tab.stored(:local, "career") == own_save
+}
+
+test "a link stops where it asks for a fourth favor, or for a sound check in the stairwell" {
+  set_time_limit(120s)
+  expect notices(opened("6-2221hamb0ma20")) == []
+  (code, heading) = each(
+    ("6-2221hamb0ma2ma0", "The oldies revue"),
+    ("6-ma2", "Five singers, one song, twenty years"),
+  )
+  tab = opened(code)
+  expect shown(tab).0 == heading and notices(tab) == [cut_short]
+}

@@ -88,3 +88,12 @@ test "a real career can end with one singer, who has the whole tune and no backi
   expect tab.count(css(".roll .melody.seat-2 path")) == 39
   expect tab.count(css(".roll .voice path")) == 39 and tab.count(css(".roll .gap")) == 4
 }
+
+// The sound checks silence one singer after another, until nobody has three hearts.
+test "a real career can end with nobody" {
+  set_time_limit(120s)
+  tab = open_tab("/?career=1-1k73malcbd2k72malebd2k71lcbd2lcbe2k69be0k67be3k66be1k66be1k65ma")
+  tab.click("On to 1982")
+  tab.click(css(".choice:last-child"))
+  expect tab.attribute(css(".stage"), "aria-label") == "An empty stage"
+}

@@ -1,5 +1,5 @@
 // What the player has asked for in one performance: a key, and a singer for any backing part.
-import ../music/part { Part }
+import ../music/part { Part, backing_parts }
 import ./group { Seat }
 
 // Whatever is none is left to the singers.
@@ -23,6 +23,16 @@ pub fn SoundCheck.singer_of(self, part: Part) -> Seat? {
   }
 }
 
+pub fn SoundCheck.set(edit self, part: Part, singer: Seat?) {
+  match part {
+    :lead => panic("the top line is given in a scene")
+    :high => @high = singer
+    :middle => @middle = singer
+    :low => @low = singer
+    :bass => @bass = singer
+  }
+}
+
 // Only a damaged link names one singer for two parts, and this then gives the higher.
 pub fn SoundCheck.part_of(self, seat: Seat) -> Part? {
   claim if result is some(part) { @singer_of(part) == seat }
@@ -39,24 +49,20 @@ pub fn SoundCheck.part_of(self, seat: Seat) -> Part? {
 // Names a singer for a backing part, or with none leaves it to them. That takes back whatever was
 // asked of the part, or of the singer.
 pub fn SoundCheck.naming(self, part: Part, singer: Seat?) -> SoundCheck {
-  claim result.tonic == @tonic and (part == :lead or result.singer_of(part) == singer)
+  claim result.tonic == @tonic and result.singer_of(part) == singer
   claim every other: Part {
     if other != part {
       result.singer_of(other) == if @singer_of(other) == singer { none } else { @singer_of(other) }
     }
   }
 
-  SoundCheck {
-    tonic: @tonic,
-    high: if part == :high { singer } else { unless(singer, @high) },
-    middle: if part == :middle { singer } else { unless(singer, @middle) },
-    low: if part == :low { singer } else { unless(singer, @low) },
-    bass: if part == :bass { singer } else { unless(singer, @bass) },
+  var next = copy self
+  for other in backing_parts {
+    if @singer_of(other) == singer { next.set(other, none) }
   }
-}
 
-fn unless(moved: Seat?, named: Seat?) -> Seat? {
-  if named == moved { none } else { named }
+  next.set(part, singer)
+  next
 }
 
 expect SoundCheck { high: 0, middle: 1, bass: 3 }.naming(:middle, 0)

@@ -36,13 +36,17 @@ var borrowed = career_in_address()
 
 pub live is_borrowed = @borrowed is not none
 pub live current = @borrowed else @own.value
-pub live career = replay(@current.seed, Founders.of(@current.seed), @current.choices)
+pub live career = replay(@current, Founders.of(@current.seed))
+
+// The current career, without whatever couldn't be replayed.
+live played = @current.up_to(@career.takes.size)
+  .with_sound_check(@career.group_after(@career.takes.size).sound_check)
 
 pub type LinkDamage = unreadable | cut_short
 
 // What's wrong with the link in the address. Any change to the career rewrites that, and ends this.
 pub live link_damage: LinkDamage? = if @is_borrowed {
-  if @career.takes.size < @current.choices.size { :cut_short } else { none }
+  if @played != @current { :cut_short } else { none }
 } else {
   if has_link() { :unreadable } else { none }
 }
@@ -66,7 +70,7 @@ pub live group = match @backstage {
 pub live arrangement = arrange(@career.song, @group)
 
 // The code for a link to the performance that's shown.
-pub live code = @current.up_to(@position).code()
+pub live code = @played.up_to(@position).code()
 
 pub fn score() -> Score { score_of(@career.song, @group) }
 
@@ -80,7 +84,7 @@ pub fn hear_take(count: Int) {
 pub fn go_backstage() { show(@career.takes.size, true) }
 
 pub fn decide(index: Int) {
-  var next = @current.up_to(@career.takes.size)
+  var next = copy @played
   next.choices.push(index)
   if keep(next, @current) { hear_take(next.choices.size) }
 }

@@ -1,4 +1,4 @@
-// A group's whole history, which follows from a seed and the choices that the player has made.
+// A group's whole history, which follows from a seed, the player's choices and their sound checks.
 import ../arranging/requests { Refusal, favors_in, is_allowed, obstacle }
 import ../music/part { Part }
 import ../music/song { Song, compose }
@@ -8,6 +8,7 @@ import ../people/sound_check { SoundCheck }
 import ./chapters { Chapter }
 import ./consequences { Consequences, consequences_of }
 import ./effect { are_walk_outs, carry_out, is_lead_as_decided }
+import ./saved { Saved }
 import ./scene { Choice, warns_of }
 
 pub const most_favors = 3
@@ -41,13 +42,17 @@ fn hearts_gained(takes: [Take], seat: Seat) -> Int {
 
 fn favors_spent(takes: [Take]) -> Int { takes.sum(made => favors_in(made.group)) }
 
-pub fn Career.new(seed: Int, choices: [Int]) -> Career { replay(seed, found(seed), choices) }
+pub fn Career.new(seed: Int, choices: [Int]) -> Career {
+  replay(Saved { seed, choices }, found(seed))
+}
 
-// Replays the choices as far as they make sense, since they may have come from a mangled link.
-pub fn replay(seed: Int, founders: Group, choices: [Int]) -> Career {
-  var career = Career { song: compose(seed), founders, takes: [] }
-  for index in choices {
-    if not career.decide(index) { break }
+// Replays the choices and the sound checks as far as they make sense, since they may have come from
+// a mangled link.
+pub fn replay(saved: Saved, founders: Group) -> Career {
+  var career = Career { song: compose(saved.seed), founders, takes: [] }
+  for count in 0..=saved.choices.size {
+    if count > 0 and not career.decide(saved.choices[count - 1]) { break }
+    if saved.sound_checks.get(count) is some(asked) and not career.check_sound(asked) { break }
   }
 
   career

@@ -6,15 +6,16 @@ import ../music/part { Part, backing_parts }
 import ../music/phrase { Note }
 import ../music/song { Song }
 import ../music/style { Style }
+import ../people/founding { found }
 import ../people/group { Group, Seat, seats }
 import ../people/sound_check { SoundCheck }
-import ./career { Career }
+import ./career { Career, replay }
 import ./saved { from_code }
 
 // `code` is what follows "?career=" in a link.
 pub fn linked_career(code: Str) -> Career {
   saved = from_code(code) else panic("that isn't a career's code")
-  Career(saved.seed, saved.choices)
+  replay(saved, found(saved.seed))
 }
 
 // Plays a whole career, with choices that the seed decides, and if `is_meddling`, sound checks.

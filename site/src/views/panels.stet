@@ -29,7 +29,7 @@ pub view Aftermath(shown: Take) {
   live earlier = game.career.group_after(game.position - 1)
 
   <Outcome shown={shown}/>
-  <Reactions earlier={@earlier} later={shown.group}/>
+  <Reactions earlier={game.career.group_before(shown.chapter)} later={shown.group}/>
   for seat in shown.walked_out {
     <p class="walkout">"{shown.group.name_of(seat)} has had enough, and walks out."</p>
   }
