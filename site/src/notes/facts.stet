@@ -1,5 +1,6 @@
 // Lists what there is to say about an arrangement, so that two of them can be compared.
 import ../arranging/arrangement { Arrangement, SungLine }
+import ../arranging/casting { named_part }
 import ../music/part { Part }
 import ../music/style { Style }
 import ../people/group { Credit, Group, Seat, seats }
@@ -15,6 +16,7 @@ pub type Topic =
   | strained(Seat, semitones: Int)
   | aged(semitones: Int)
   | covers(Seat, Part)
+  | kept_on(Seat, Part)
   | empty(Part)
   | idle(Seat)
   | follows(Seat, friend: Seat)
@@ -55,12 +57,14 @@ fn overall_topics(group: Group, arrangement: Arrangement) -> List<Topic> {
   topics
 }
 
-fn topics_of_line(group: Group, sung: SungLine) -> List<Topic> {
+pub fn topics_of_line(group: Group, sung: SungLine) -> List<Topic> {
   var topics = List<Topic>()
   for part in Part.all {
     match sung.casting.singer_of(part) {
       some(seat) => if part != :lead and seat != group.owner(part) {
         topics.push(:covers(seat, part))
+      } else if named_part(group, seat) == part {
+        topics.push(:kept_on(seat, part))
       }
       none => topics.push(:empty(part))
     }

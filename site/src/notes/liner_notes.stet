@@ -1,11 +1,12 @@
 // Explains each way in which one performance differs from an earlier one.
 import ../arranging/arrangement { Arrangement, arrange, sound_alike }
-import ../arranging/casting { can_sing, is_willing }
+import ../arranging/casting { can_sing, is_willing, named_part }
+import ../arranging/requests { does_favor }
 import ../music/part { Part }
 import ../music/pitch { key_name, pitch_name }
 import ../music/song { Song }
 import ../people/group { Group, Seat, seats }
-import ./facts { Fact, Topic, by_reason, changes_between, facts_of }
+import ./facts { Fact, Topic, by_reason, changes_between, facts_of, topics_of_line }
 import ./wording { extent, every_line, listed, named_lines, partial_extent, semitones }
 
 pub table Heading | label: Str {
@@ -18,28 +19,48 @@ pub table Heading | label: Str {
 // `seat` is the singer whom it's mostly about.
 pub data LinerNote { heading: Heading, seat: Seat?, text: Text }
 
-data Version { group: Group, arrangement: Arrangement }
+// `their_way` is what would have been sung with no sound check.
+data Version { group: Group, arrangement: Arrangement, their_way: Arrangement }
+
+fn Version.new(song: Song, group: Group) -> Version {
+  arrangement = arrange(song, group)
+  their_way = if group.sound_check.is_empty() {
+    copy arrangement
+  } else {
+    arrange(song, group.their_way())
+  }
+
+  Version { group, arrangement, their_way }
+}
 
 pub fn liner_notes(song: Song, earlier: Group, later: Group) -> List<LinerNote> {
-  then = Version { group: earlier, arrangement: arrange(song, earlier) }
-  now = Version { group: later, arrangement: arrange(song, later) }
+  (then, now) = (Version(song, earlier), Version(song, later))
   facts = facts_of(later, now.arrangement)
   changes = changes_between(facts_of(earlier, then.arrangement), facts)
-  begun =
-    changes.begun.flat_map(fact => now.explain(fact, then).map(text => note_on(fact.topic, text)))
+
+  // What the player has done is told even if it was so before, since it's no longer the singers'
+  // own.
+  news = facts.filter(fact => changes.begun.has(fact) or now.is_players(fact))
+  begun = news.flat_map(fact => now.explain(fact, then).map(text => note_on(fact.topic, text)))
   ended = changes.ended.flat_map(fact => {
     goes_on = facts.any(other => other.topic == fact.topic)
     now.explain_end(fact, goes_on).map(text => note_on(fact.topic, text))
   })
 
-  (begun + ended).sorted_by(note => Int(note.heading))
+  (lapse_of(earlier) + begun + ended).sorted_by(note => Int(note.heading))
 }
 
-// What's said beside the performance that follows a decision. If the passing years alone would have
-// given the same performance, that comes first.
-pub fn whats_changed(song: Song, earlier: Group, later: Group) -> List<LinerNote> {
+fn lapse_of(earlier: Group) -> List<LinerNote> {
+  if earlier.sound_check.is_empty() { return [] }
+  text = "Your sound check in {earlier.year} held for that performance alone."
+  [LinerNote { heading: :song, seat: none, text }]
+}
+
+// What's said beside the performance that follows a decision. If the group as the scene opened
+// would have given the same performance, sound checks aside, that comes first.
+pub fn whats_changed(song: Song, earlier: Group, opening: Group, later: Group) -> List<LinerNote> {
   notes = liner_notes(song, earlier, later)
-  if not sound_alike(song, Group { ..earlier, year: later.year }, later) { return notes }
+  if not sound_alike(song, opening, later.their_way()) { return notes }
   [LinerNote { heading: :song, seat: none, text: "Your decision leaves the song as it was." }]
     + notes
 }
@@ -52,7 +73,7 @@ fn heading_of(topic: Topic) -> Heading {
   match topic {
     :absent(_) | :leads(_) | :solos(_) | :strained(_, _) => :lineup
     :key(_) | :style(_) | :credit(_) | :aged(_) => :song
-    :covers(_, _) | :idle(_) | :empty(_) => :parts
+    :covers(_, _) | :kept_on(_, _) | :idle(_) | :empty(_) => :parts
     :follows(_, _) | :holds_back(_, _) | :flourishes(_) => :feelings
   }
 }
@@ -61,11 +82,28 @@ fn subject_of(topic: Topic) -> Seat? {
   match topic {
     :absent(seat) | :leads(seat) | :solos(seat) | :idle(seat) | :flourishes(seat) => seat
     :strained(seat, _) | :covers(seat, _) | :follows(seat, _) | :holds_back(seat, _) => seat
+    :kept_on(seat, _) => seat
     :key(_) | :style(_) | :credit(_) | :aged(_) | :empty(_) => none
   }
 }
 
 fn Version.name(self, seat: Seat) -> Text { @group.name_of(seat) }
+
+// Whether this would have been so in this line with no sound check.
+fn Version.is_theirs(self, topic: Topic, line: Int) -> Bool {
+  topics_of_line(@group.their_way(), @their_way.lines[line]).has(topic)
+}
+
+// Whether a key, a part, a gap or a silence is the player's doing, in any line.
+fn Version.is_players(self, fact: Fact) -> Bool {
+  match fact.topic {
+    :key(tonic) => tonic != @their_way.tonic
+    :covers(seat, part) if named_part(@group, seat) == part => true
+    :covers(_, _) | :kept_on(_, _) | :empty(_) | :idle(_) =>
+      fact.lines.any(line => not @is_theirs(fact.topic, line))
+    else => false
+  }
+}
 
 // A fact gets a note for each reason that lies behind it.
 fn Version.explain(self, fact: Fact, then: Version) -> List<Text> {
@@ -81,10 +119,11 @@ fn Version.explain(self, fact: Fact, then: Version) -> List<Text> {
     :strained(seat, lost) => ["Overwork has cost {@name(seat)} {semitones(lost)} at the top."]
     :aged(lost) => ["Age has taken {semitones(lost)} off the top of every voice since 1962."]
     :covers(seat, part) => @explain_cover(seat, part, fact.lines)
-    :empty(part) => @explain_gap(part, fact.lines)
-    :idle(seat) => [
-      "{@name(seat)} stands silent{extent(fact.lines)}, with no open part that {@group.singers[seat].they()} can and will sing.",
+    :kept_on(seat, part) => [
+      "{@name(seat)} keeps the {part.label}{extent(fact.lines)}, as you asked.",
     ]
+    :empty(part) => @explain_gap(part, fact.lines)
+    :idle(seat) => @explain_silence(seat, fact.lines)
     :follows(seat, friend) => [
       "{@name(seat)} moves in close harmony with {@name(friend)}{extent(fact.lines)}. They've been friends since {@group.bond(seat, friend).since}.",
     ]
@@ -127,7 +166,16 @@ fn Version.explain_lead(self, seat: Seat) -> Text {
 
 fn Version.explain_key(self, then: Version) -> Text {
   (from, to) = (then.arrangement.tonic, @arrangement.tonic)
-  if from == to { return "It's in {key_name(to)}." }
+  is_asked = to != @their_way.tonic
+  request = "as you asked. They'd have sung it in {key_name(@their_way.tonic)}."
+  if from == to {
+    return if is_asked {
+      "The tune stays in {key_name(to)}, {request}"
+    } else {
+      "It's in {key_name(to)}."
+    }
+  }
+
   move = "The tune moves {if to < from { "down" } else { "up" }} {semitones((to - from).abs())}"
   keys = if key_name(from) == key_name(to) {
     "still in {key_name(to)}"
@@ -135,6 +183,7 @@ fn Version.explain_key(self, then: Version) -> Text {
     "from {key_name(from)} to {key_name(to)}"
   }
 
+  if is_asked { return "{move}, {keys}, {request}" }
   seat = @arrangement.lines[0].front?.seat else return "{move}, {keys}."
   range = @group.range(seat)
   is_shared = @arrangement.lines.any(sung => sung.front?.seat is some(other) and other != seat)
@@ -142,16 +191,59 @@ fn Version.explain_key(self, then: Version) -> Text {
 }
 
 fn Version.explain_cover(self, seat: Seat, part: Part, lines: [Int]) -> List<Text> {
-  by_reason(lines.map(line => (line, @why_vacant(part, line)))).map((reason, sharing) => {
+  if named_part(@group, seat) == part {
+    price = if does_favor(@group, seat) { " It cost you a favor." } else { "" }
+    return ["{@name(seat)} covers the {part.label}{extent(lines)}, as you asked.{price}"]
+  }
+
+  reasons = lines.map(line => {
+    blame = if @is_theirs(:covers(seat, part), line) {
+      ""
+    } else {
+      ". That follows from your sound check"
+    }
+
+    (line, "{@why_vacant(part, line)}{blame}")
+  })
+
+  by_reason(reasons).map((reason, sharing) => {
     "{@name(seat)} covers the {part.label}{partial_extent(sharing, lines)}, {@qualification(seat, part)}. {reason}."
   })
 }
 
 fn Version.explain_gap(self, part: Part, lines: [Int]) -> List<Text> {
-  reasons = lines.map(line => (line, "{@why_vacant(part, line)}, and {@why_uncovered(part, line)}"))
-  by_reason(reasons).map(
+  by_reason(lines.map(line => (line, @why_empty(part, line)))).map(
     (reason, sharing) => "The {part.label} is empty{partial_extent(sharing, lines)}. {reason}."
   )
+}
+
+fn Version.why_empty(self, part: Part, line: Int) -> Text {
+  usual = @their_way.lines[line].casting.singer_of(part)
+    else return "{@why_vacant(part, line)}, and {@why_uncovered(part, line)}"
+
+  other = @arrangement.lines[line].casting.parts[usual] else panic("an idle singer would fill it")
+  "That's your doing: {@name(usual)} would have sung it, but {@giving(usual)} {@group.singers[usual].them()} the {other.label}"
+}
+
+fn Version.explain_silence(self, seat: Seat, lines: [Int]) -> List<Text> {
+  by_reason(lines.map(line => (line, @why_silent(seat, line)))).map(
+    (reason, sharing) => "{@name(seat)} stands silent{partial_extent(sharing, lines)}{reason}."
+  )
+}
+
+fn Version.why_silent(self, seat: Seat, line: Int) -> Text {
+  they = @group.singers[seat].they()
+  usual = @their_way.lines[line].casting.parts[seat]
+    else return ", with no open part that {they} can and will sing"
+
+  other =
+    @arrangement.lines[line].casting.singer_of(usual) else panic("an idle singer would fill it")
+  ". That's your doing: {they} would have sung the {usual.label}, but {@giving(other)} it to {@name(other)}"
+}
+
+// How a backing singer came by a part that they wouldn't have had.
+fn Version.giving(self, seat: Seat) -> Str {
+  if named_part(@group, seat) is none { "your sound check leaves" } else { "you gave" }
 }
 
 fn Version.qualification(self, seat: Seat, part: Part) -> Text {
@@ -190,7 +282,6 @@ fn Version.why_uncovered(self, part: Part, line: Int) -> Text {
 // One that `goes_on` in other lines has to name those where it has stopped.
 fn Version.explain_end(self, fact: Fact, goes_on: Bool) -> List<Text> {
   if subject_of(fact.topic) is some(seat) and not @group.is_present(seat) { return [] }
-  lines = if goes_on { " in {named_lines(fact.lines)}" } else { "" }
   match fact.topic {
     :absent(seat) => ["{@name(seat)} is back."]
     :leads(seat) => {
@@ -198,9 +289,10 @@ fn Version.explain_end(self, fact: Fact, goes_on: Bool) -> List<Text> {
       ["{@name(seat)} steps back from the top line{place}."]
     }
     :solos(seat) => if @is_leading(seat) { [] } else { ["{@name(seat)} no longer has the bridge."] }
-    :covers(seat, part) => ["{@name(seat)} no longer covers the {part.label}{lines}."]
-    :empty(part) => ["The {part.label} is whole again{lines}."]
-    :idle(seat) => ["{@name(seat)} has a part again{lines}."]
+    :covers(seat, part) =>
+      @explain_recasting("{@name(seat)} no longer covers the {part.label}", fact, goes_on)
+    :empty(part) => @explain_recasting("The {part.label} is whole again", fact, goes_on)
+    :idle(seat) => @explain_recasting("{@name(seat)} has a part again", fact, goes_on)
     :follows(seat, friend) => explain_stop(
       "{@name(seat)} no longer follows {@name(friend)}",
       fact.lines,
@@ -219,8 +311,22 @@ fn Version.explain_end(self, fact: Fact, goes_on: Bool) -> List<Text> {
       goes_on,
       line => @why_modest(seat, line),
     )
-    :key(_) | :style(_) | :credit(_) | :strained(_, _) | :aged(_) => []
+    :key(_) | :style(_) | :credit(_) | :strained(_, _) | :aged(_) | :kept_on(_, _) => []
   }
+}
+
+// The end of a cover, a gap or a silence needs no cause, unless it's the player's doing.
+fn Version.explain_recasting(self, what: Str, fact: Fact, goes_on: Bool) -> List<Text> {
+  causes = every_line.map(line => if @is_theirs(fact.topic, line) {
+    Text(", because of your sound check")
+  } else {
+    ""
+  })
+
+  by_reason(fact.lines.map(line => (line, causes[line]))).map((cause, sharing) => {
+    is_throughout = not goes_on and causes.all(other => other == cause)
+    "{what}{if is_throughout { "" } else { " in {named_lines(sharing)}" }}{cause}."
+  })
 }
 
 fn Version.has_tune(self, seat: Seat, line: Int) -> Bool {

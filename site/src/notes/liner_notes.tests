@@ -164,15 +164,18 @@ const no_change = "Your decision leaves the song as it was."
 test "the notes begin by saying that the song is as it was just when a decision is unheard" {
   set_time_limit(180s)
   var unheard_years = Set<Int>()
+  is_meddling = each(false, true)
   for seed in 0..500 {
-    career = random_career(seed)
+    career = random_career(seed, is_meddling: is_meddling)
     for count, made in career.takes {
       (song, earlier) = (career.song, career.group_after(count))
-      is_unheard = sound_of(song, made.group) == sound_of(song, career.group_before(made.chapter))
+      before = career.group_before(made.chapter)
+      is_unheard = sound_of(song, made.group.their_way()) == sound_of(song, before)
       if is_unheard { unheard_years.add(made.chapter.year) }
       opening: List<Text> = if is_unheard { [no_change] } else { [] }
       rest = liner_notes(song, earlier, made.group).map(note => note.text)
-      expect whats_changed(song, earlier, made.group).map(note => note.text) == opening + rest
+      expect whats_changed(song, earlier, before, made.group).map(note => note.text)
+        == opening + rest
       expect not rest.has(no_change)
 
       // The concert has no "What's changed" to say it in.
@@ -186,6 +189,60 @@ test "the notes begin by saying that the song is as it was just when a decision 
 
 test "a change of tempo alone is heard, and a change of credit alone isn't" {
   (song, group) = (compose(2), without([0, 1, 2, 3, 4]))
-  expect whats_changed(song, group, Group { ..group, style: :ballad })[0].text != no_change
-  expect whats_changed(song, quintet(), Group { ..quintet(), credit: :shared })[0].text == no_change
+  expect whats_changed(song, group, group, Group { ..group, style: :ballad })[0].text != no_change
+  expect whats_changed(song, quintet(), quintet(), Group { ..quintet(), credit: :shared })[0].text
+    == no_change
+}
+
+// What's said beside the performance that a link shows.
+fn beside(code: Str) -> List<Text> {
+  career = linked_career(code)
+  made = career.takes[career.takes.size - 1]
+  (earlier, opening) =
+    (career.group_after(career.takes.size - 1), career.group_before(made.chapter))
+  whats_changed(career.song, earlier, opening, made.group).map(note => note.text)
+}
+
+fn blamed(code: Str) -> List<Text> {
+  beside(code).filter(
+    text => ["you asked", "your doing", "our sound check"].any(words => text.contains(words))
+  )
+}
+
+test "a part, a silence and a cover that follow from a request are told as the player's doing" {
+  expect blamed("13-4ma") == [
+    "Loretta covers the middle harmony, as you asked.",
+    "Vernon covers the low harmony everywhere but the second line, having the range for it. Hollis has moved to the bass part. That follows from your sound check.",
+    "Vernon stands silent in the second line. That's your doing: he would have sung the middle harmony, but you gave it to Loretta.",
+  ]
+  expect blamed("13-4ma0") == ["Your sound check in 1962 held for that performance alone."]
+}
+
+test "a favor is mentioned, though Connie had the same part for nothing in 1965" {
+  expect blamed("6-2221mb")
+    .has("Connie covers the middle harmony, as you asked. It cost you a favor.")
+}
+
+test "a gap is the player's doing only in the lines where their way had none" {
+  expect beside("3-322mc")[..3] == [
+    "Bernice keeps the middle harmony, as you asked.",
+    "The low harmony is empty in the first line, the bridge, the hook and the ending. Sal has moved to the top line, and Eugene won't cover for a rival.",
+    "The low harmony is empty in the second line. That's your doing: Bernice would have sung it, but you gave her the middle harmony.",
+  ]
+}
+
+test "a key that's asked for is told, and compared with the one that was really sung" {
+  expect blamed("6-2k68")
+    == ["The tune moves up 2 semitones, from F♯ to A♭, as you asked. They'd have sung it in E."]
+  expect blamed("6-2221k64") == ["The tune stays in E, as you asked. They'd have sung it in E♭."]
+  expect beside("6-2k680")
+    .has("The tune moves down 5 semitones, from A♭ to E♭, to suit Marlene, whose top note is D5.")
+}
+
+test "a sound check doesn't make an unheard decision heard" {
+  notes = beside("49-0210100ma")
+  expect notes[0] == no_change
+  expect notes.has(
+    "Ruby stands silent. That's your doing: she would have sung the middle harmony, but you gave it to Amos."
+  )
 }

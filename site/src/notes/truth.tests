@@ -35,8 +35,60 @@ fn reading_of(text: Str) -> Reading {
   }
 }
 
-// One line of a performance.
-data Heard { group: Group, sung: SungLine }
+// One line of a performance, and how it would have gone with no sound check.
+data Heard { group: Group, sung: SungLine, unchecked: SungLine }
+
+fn Heard.their_way(self) -> Heard {
+  Heard { ..self, group: @group.their_way(), sung: @unchecked }
+}
+
+fn Heard.was_asked(self, seat: Seat, part: Part) -> Bool {
+  @part(seat) == part
+    and @group.sound_check.singer_of(part) == seat
+    and @group.sound_check.part_of(seat) == part
+}
+
+// Whether a part, a gap or a silence in this line is the player's doing.
+fn Heard.is_players(self, topic: Topic) -> Bool {
+  if topic is :covers(seat, part) and @was_asked(seat, part) { return @has(topic) }
+  topic is :covers(_, _) | :kept_on(_, _) | :empty(_) | :idle(_)
+    and @has(topic)
+    and not @their_way().has(topic)
+}
+
+// Each singer with a part that they wouldn't have had, and the words for how they came by it.
+fn Heard.moves(self) -> List<(Seat, Part, Text)> {
+  seats.filter_map(seat => {
+    part = try @part(seat)
+    if @their_way().part(seat) == part { return none }
+    (seat, part, Text(if @was_asked(seat, part) { "you gave" } else { "your sound check leaves" }))
+  })
+}
+
+// All the notes that would be true of something that's the player's doing.
+fn Heard.true_blame(self, topic: Topic) -> List<Text> {
+  match topic {
+    :kept_on(seat, part) => ["{@name(seat)} keeps the {part.label}, as you asked."]
+    :covers(seat, part) if @was_asked(seat, part) => {
+      is_unwilling =
+        @group.singers[seat].goodwill <= 1 or @group.feeling(seat, @group.owner(part)) == :rivals
+      [
+        "{@name(seat)} covers the {part.label}, as you asked.{if is_unwilling { " It cost you a favor." } else { "" }}",
+      ]
+    }
+    :empty(part) => @moves()
+      .filter(move => @their_way().part(move.0) == part)
+      .map(((seat, other, how)) => {
+        "The {part.label} is empty. That's your doing: {@name(seat)} would have sung it, but {how} {@group.singers[seat].them()} the {other.label}."
+      })
+    :idle(seat) => @moves()
+      .filter(move => @their_way().part(seat) == move.1)
+      .map(((other, part, how)) => {
+        "{@name(seat)} stands silent. That's your doing: {@group.singers[seat].they()} would have sung the {part.label}, but {how} it to {@name(other)}."
+      })
+    else => @true_notes(topic).map(note => "{note} That follows from your sound check.")
+  }
+}
 
 fn Heard.name(self, seat: Seat) -> Text { @group.name_of(seat) }
 
@@ -99,12 +151,13 @@ fn Heard.excuses(self, part: Part) -> List<Text> {
 
 // The same, about something that has stopped.
 fn Heard.true_endings(self, topic: Topic) -> List<Text> {
+  cause = if @their_way().has(topic) { ", because of your sound check" } else { "" }
   match topic {
-    :empty(part) if not @sung.casting.is_vacant(part) => ["The {part.label} is whole again."]
+    :empty(part) if not @sung.casting.is_vacant(part) => ["The {part.label} is whole again{cause}."]
     :covers(seat, part) if @part(seat) != part => [
-      "{@name(seat)} no longer covers the {part.label}.",
+      "{@name(seat)} no longer covers the {part.label}{cause}.",
     ]
-    :idle(seat) if @part(seat) is not none => ["{@name(seat)} has a part again."]
+    :idle(seat) if @part(seat) is not none => ["{@name(seat)} has a part again{cause}."]
     :follows(seat, friend) if @sung.manners[seat] != :following(friend) => @harmony_enders(
       seat, friend,
     ).map(why => "{@name(seat)} no longer follows {@name(friend)}{why}.")
@@ -183,7 +236,7 @@ fn owed_topics(group: Group) -> List<Topic> {
   var topics = Part.all.map(part => Topic.empty(part))
   for seat in group.present() {
     topics += [:idle(seat), :flourishes(seat)]
-    topics += Part.all.map(part => Topic.covers(seat, part))
+    for part in Part.all { topics += [:covers(seat, part), :kept_on(seat, part)] }
     for other in seats { topics += [:follows(seat, other), :holds_back(seat, other)] }
   }
 
@@ -194,6 +247,7 @@ fn Heard.has(self, topic: Topic) -> Bool {
   match topic {
     :empty(part) => not @sung.casting.parts.has(part)
     :covers(seat, part) => @part(seat) == part and part != :lead and seat != @group.owner(part)
+    :kept_on(seat, part) => @was_asked(seat, part) and seat == @group.owner(part)
     :idle(seat) => @group.is_present(seat) and @part(seat) is none
     :follows(seat, friend) => @sung.manners[seat] == :following(friend)
     :holds_back(seat, rival) => @sung.manners[seat] == :holding_back(rival)
@@ -203,7 +257,8 @@ fn Heard.has(self, topic: Topic) -> Bool {
 }
 
 fn performance(song: Song, group: Group) -> List<Heard> {
-  arrange(song, group).lines.map(sung => Heard { group, sung })
+  (yours, theirs) = (arrange(song, group).lines, arrange(song, group.their_way()).lines)
+  whole_song.map(line => Heard { group, sung: yours[line], unchecked: theirs[line] })
 }
 
 // Whether `notes` speak of each of a fact's lines once, name no others, and have no reason twice.
@@ -217,17 +272,24 @@ fn tell_exactly(notes: [Reading], fact: Fact) -> Bool {
 fn faults(song: Song, earlier: Group, later: Group) -> List<Text> {
   (then, now) = (performance(song, earlier), performance(song, later))
 
-  // Something that's heard in a new line is told wherever it's heard now. Something that stops is
-  // told of the lines where it stops. Each comes with what could be said of it, line by line.
+  // Something that's heard in a new line, or is the player's doing, is told wherever it's heard
+  // now. Something that stops is told of the lines where it stops. Each comes with what could be
+  // said of it, line by line.
   var owed = List<(Fact, List<List<Text>>)>()
   for topic in owed_topics(later) {
     heard = whole_song.filter(line => now[line].has(topic))
     stopped = whole_song.filter(line => then[line].has(topic) and not heard.has(line))
-    if heard.any(line => not then[line].has(topic)) {
-      owed.push((Fact { topic, lines: heard }, now.map(line => line.true_notes(topic))))
+    if heard.any(line => not then[line].has(topic) or now[line].is_players(topic)) {
+      truths = now.map(line => if line.is_players(topic) {
+        line.true_blame(topic)
+      } else {
+        line.true_notes(topic)
+      })
+
+      owed.push((Fact { topic, lines: heard }, truths))
     }
 
-    if not stopped.is_empty() {
+    if not stopped.is_empty() and topic is not :kept_on(_, _) {
       owed.push((Fact { topic, lines: stopped }, now.map(line => line.true_endings(topic))))
     }
   }
@@ -270,7 +332,7 @@ fn misplaced_tunes(song: Song, earlier: Group, later: Group) -> List<Text> {
 
 test "every change is told, and each note is true of every line that it speaks of" {
   set_time_limit(120s)
-  career = random_career(each(0..300))
+  career = random_career(each(0..300), is_meddling: each(false, true))
   for count in 1..=11 {
     // The reunion is compared with the record, and the others with the performance before.
     earlier = career.group_after(if count == 11 { 1 } else { count - 1 })

@@ -51,7 +51,7 @@ pub fn Singer.is_present(self) -> Bool { @absence is none }
 
 pub fn Singer.is_ambitious(self) -> Bool { @ambition is not none }
 
-// Someone who's this sore sings their own part and does no favors.
+// Someone who's this sore sings their own part, and another only if a favor is called in.
 pub fn Singer.is_sulking(self) -> Bool { @goodwill <= 1 }
 
 pub fn Singer.young_range(self) -> Range {

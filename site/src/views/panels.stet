@@ -27,15 +27,16 @@ pub view Introduction() {
 
 pub view Aftermath(shown: Take) {
   live earlier = game.career.group_after(game.position - 1)
+  live opening = game.career.group_before(shown.chapter)
 
   <Outcome shown={shown}/>
-  <Reactions earlier={game.career.group_before(shown.chapter)} later={shown.group}/>
+  <Reactions earlier={@opening} later={shown.group}/>
   for seat in shown.walked_out {
     <p class="walkout">"{shown.group.name_of(seat)} has had enough, and walks out."</p>
   }
   <div class="actions"><Onward/><Reconsider/></div>
   <h3>"What's changed"</h3>
-  <NoteList notes={whats_changed(game.career.song, @earlier, shown.group)}/>
+  <NoteList notes={whats_changed(game.career.song, @earlier, @opening, shown.group)}/>
 }
 
 pub view Finale(shown: Take) {
