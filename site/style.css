@@ -3,6 +3,7 @@
 @import "./styles/figures.css";
 @import "./styles/stage.css";
 @import "./styles/performance.css";
+@import "./styles/sound_check.css";
 @import "./styles/backstage.css";
 @import "./styles/cast.css";
 @import "./styles/album.css";

@@ -11,7 +11,7 @@ import ./views/album { Album }
 import ./views/backstage { Decision, ScenePicture }
 import ./views/cast { Cast }
 import ./views/footer { BorrowedNotice, DamageNotice, Footer }
-import ./views/panels { Aftermath, Finale, Introduction }
+import ./views/panels { Aftermath, Finale, Introduction, SoundCheckPanel }
 import ./views/performance { Performance }
 import ./views/timeline { Timeline }
 
@@ -73,6 +73,7 @@ view OnStage() {
     </Performance>
     <section class="panel">
       match game.shown_take {
+        some(shown) if game.is_checking_sound => <SoundCheckPanel shown={shown}/>
         some(shown) if shown.chapter == :wings => <Finale shown={shown}/>
         some(shown) => <Aftermath shown={shown}/>
         none => <Introduction/>

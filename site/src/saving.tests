@@ -12,12 +12,15 @@ fn tab_with(save: Str) -> BrowserTab {
 
 // Each way to write the save: what it starts as, and what's pressed.
 fn ways_to_save() -> List<(Text, List<Text>)> {
+  checked = `{"seed":5,"choices":[2,1],"sound_checks":[[2,{"tonic":60}]]}`
   (begun, fresh) = (`{"seed":5,"choices":[2,1]}`, `{"seed":5,"choices":[]}`)
   [
     (begun, ["On to 1965", css(".choice:first-child")]),
     (begun, ["Decide again"]),
     (begun, ["1962: The hit single", "Decide again", "Go back"]),
     (begun, ["New group, new song", "Start again"]),
+    (begun, ["Sound check", "Higher"]),
+    (checked, ["Sound check", "Clear"]),
     (fresh, ["Begin", css(".choice:first-child")]),
     (fresh, ["New group, new song"]),
   ]
@@ -25,7 +28,7 @@ fn ways_to_save() -> List<(Text, List<Text>)> {
 
 test "a press never saves over what another tab has saved since the page offered it" {
   set_time_limit(180s)
-  (save, presses) = ways_to_save()[each(0..6)]
+  (save, presses) = ways_to_save()[each(0..8)]
   newer = each(`{"seed":5,"choices":[2,1,2,1]}`, `{"seed":9,"choices":[1,2,0,2]}`)
   tab = tab_with(save)
   last = presses[presses.size - 1]
@@ -41,7 +44,7 @@ test "a press never saves over what another tab has saved since the page offered
 
 test "each of those presses is saved if no other tab has been at work" {
   set_time_limit(120s)
-  (save, presses) = ways_to_save()[each(0..6)]
+  (save, presses) = ways_to_save()[each(0..8)]
   tab = tab_with(save)
   for target in presses { tab.click(target) }
   expect tab.stored(:local, "career") != save
@@ -183,4 +186,13 @@ test "a first group that can't be saved isn't lost by going back to a link and f
   tab.back()
   tab.forward()
   expect group_shown(tab) == decided and tab.count(css(".made")) == 1
+}
+
+test "a decision isn't saved over a sound check that another tab has saved unnoticed" {
+  tab = tab_with(`{"seed":5,"choices":[2]}`)
+  tab.click("On to 1963")
+  newer = `{"seed":5,"choices":[2],"sound_checks":[[1,{"tonic":60}]]}`
+  tab.store(:local, "career", newer, is_heard: false)
+  tab.click(css(".choice:first-child"))
+  expect tab.stored(:local, "career") == newer and tab.texts(css(".key")) == ["Key of C"]
 }

@@ -6,6 +6,7 @@ import storage
 import ../arranging/arrangement { arrange }
 import ../people/founding { found }
 import ../people/group { Group }
+import ../people/sound_check { SoundCheck }
 import ../story/career { replay }
 import ../story/chapters { Chapter }
 import ../story/saved { Saved, from_code }
@@ -54,6 +55,7 @@ pub live link_damage: LinkDamage? = if @is_borrowed {
 // A page opens on the latest performance, however far that is.
 var wanted_position: Int = Chapter.all.size
 var wants_backstage = false
+var wants_sound_check = false
 
 // How many decisions lie behind what's shown. None at all gives the group in their stairwell.
 pub live position = min(@wanted_position, @career.takes.size)
@@ -61,6 +63,10 @@ pub live shown_take = @career.takes.get(@position - 1)
 
 // This is the chapter whose scene is shown, or none during a performance.
 pub live backstage = if @wants_backstage { @career.next_chapter() } else { none }
+
+// Only the latest performance can be changed.
+pub live can_check_sound = @backstage is none and 0 < @position == @career.takes.size
+pub live is_checking_sound = @wants_sound_check and @can_check_sound
 
 pub live group = match @backstage {
   some(chapter) => @career.group_before(chapter)
@@ -87,6 +93,24 @@ pub fn decide(index: Int) {
   var next = copy @played
   next.choices.push(index)
   if keep(next, @current) { hear_take(next.choices.size) }
+}
+
+pub fn open_sound_check() {
+  @wants_sound_check = true
+  Window.focus("heading")
+}
+
+pub fn close_sound_check() {
+  @wants_sound_check = false
+  Window.focus("sound-check")
+}
+
+// Replaces the latest performance's sound check. A song that's playing goes on, the new way.
+pub fn check_sound(asked: SoundCheck) {
+  if asked == @group.sound_check { return }
+  if keep(@played.with_sound_check(asked), @current) and player.is_playing {
+    play(from: player.seconds)
+  }
 }
 
 // Takes back all but the first `count` decisions. `seen` is the career that the player was asked
@@ -174,6 +198,7 @@ fn show(count: Int, wants_backstage: Bool) {
   player.stop()
   player.clear_focus()
   (@wanted_position, @wants_backstage) = (count, wants_backstage)
+  @wants_sound_check = false
   Window.focus("heading")
   Window.scroll_to("top")
 }

@@ -9,6 +9,7 @@ import ../state/game
 import ../story/career { Take }
 import ./notes { NoteList }
 import ./album { Cover }
+import ./sound_check { SoundCheckControls, SoundCheckOffer }
 
 pub view Introduction() {
   <p class="kicker">"1962 · A stairwell"</p>
@@ -26,21 +27,33 @@ pub view Introduction() {
 }
 
 pub view Aftermath(shown: Take) {
-  live earlier = game.career.group_after(game.position - 1)
-  live opening = game.career.group_before(shown.chapter)
-
   <Outcome shown={shown}/>
-  <Reactions earlier={@opening} later={shown.group}/>
+  <Reactions earlier={game.career.group_before(shown.chapter)} later={shown.group}/>
   for seat in shown.walked_out {
     <p class="walkout">"{shown.group.name_of(seat)} has had enough, and walks out."</p>
   }
   <div class="actions"><Onward/><Reconsider/></div>
+  if game.can_check_sound { <SoundCheckOffer shown={shown}/> }
+  <WhatsChanged shown={shown}/>
+}
+
+// The concert's notes are in the album.
+pub view SoundCheckPanel(shown: Take) {
+  <SoundCheckControls shown={shown}/>
+  if shown.chapter != :wings { <WhatsChanged shown={shown}/> }
+}
+
+view WhatsChanged(shown: Take) {
+  live earlier = game.career.group_after(game.position - 1)
+  live opening = game.career.group_before(shown.chapter)
+
   <h3>"What's changed"</h3>
   <NoteList notes={whats_changed(game.career.song, @earlier, @opening, shown.group)}/>
 }
 
 pub view Finale(shown: Take) {
   <Outcome shown={shown}/>
+  <SoundCheckOffer shown={shown}/>
   <Cover title={game.career.song.title} concert={shown.group}/>
   <div class="actions">
     <button

@@ -1,0 +1,208 @@
+// The sound check, as the player sees it and keeps it.
+import test_tabs { BrowserTab, css, open_blank_tab, open_tab, wait }
+
+with test_tabs
+
+pub fn checking(code: Str) -> BrowserTab {
+  tab = open_tab("/?career={code}")
+  tab.click("Sound check")
+  tab
+}
+
+// The pause keeps the next press from being taken for the rest of a double click.
+pub fn give(tab: BrowserTab, name: Str, part: Str) {
+  tab.click("Singer for the {part}")
+  tab.click(css("[role=option][data-singer={name}]"))
+  wait(600ms)
+}
+
+fn forecast(tab: BrowserTab) -> List<Text> { tab.texts(css(".forecast h3, .forecast li")) }
+
+fn favors(tab: BrowserTab) -> Text { tab.texts(css(".favors")).join("") }
+
+fn hearts(tab: BrowserTab) -> List<Int> {
+  List.filled_by(5, seat => tab.count(css(".singer.seat-{seat} .full")))
+}
+
+fn key(tab: BrowserTab) -> Text { tab.texts(css(".key")).join("").trim_prefix("Key of ") }
+
+test "each singer's price or refusal is shown before asking, and Clear gives the favor back" {
+  set_time_limit(120s)
+  tab = checking("6-2221")
+  notes = tab.texts(css(".notes li"))
+  expect favors(tab) == "3 favors left" and tab.is_visible("Pearl is silent.")
+  tab.click("Singer for the middle harmony")
+  expect tab.texts(css("[role=option]")) == [
+    "Leave it to them",
+    "Pearl is Marlene's rival Costs a favor",
+    "Connie is Marlene's rival Costs a favor",
+    "Marlene has the top line",
+    "Vernon can't reach it",
+    "Desmond can't reach it",
+  ]
+  expect tab.is_disabled(css("[role=option][data-singer=Marlene]"))
+  tab.click(css("[role=option][data-singer=Pearl]"))
+  expect favors(tab) == "2 favors left" and tab.address() == "/?career=6-2221ma"
+  expect tab.count(css(".roll .hummed.seat-0")) == 5 and tab.count(css(".roll .gap")) == 0
+  expect hearts(tab)[0] == 1 and not tab.is_visible("Pearl is silent.")
+  expect forecast(tab) == ["When 1969 opens", "Pearl will gain a heart, for getting to sing."]
+
+  wait(1s)
+  tab.click("Clear")
+  expect favors(tab) == "3 favors left" and tab.address() == "/?career=6-2221"
+  expect tab.count(css(".roll .seat-0 path")) == 0 and tab.count(css(".roll .gap")) == 1
+  expect forecast(tab) == [] and tab.texts(css(".notes li")) == notes
+}
+
+test "with no favor left, or when someone's gone, the list says so" {
+  set_time_limit(120s)
+  tab = checking("6-2221hamb0ma2")
+  expect favors(tab) == "No favors left"
+  tab.click("Singer for the middle harmony")
+  expect tab.texts(css("[role=option]"))[1..3]
+    == ["Pearl refuses, and you have no favors left", "Connie is gone"]
+  expect tab.is_disabled(css("[role=option][data-singer=Pearl]"))
+}
+
+test "consequences are told beforehand, come with the next scene, and aren't put down to its choice" {
+  set_time_limit(120s)
+  tab = checking("49-0210100")
+  before = hearts(tab)
+  give(tab, "Amos", "middle harmony")
+  told: List<Text> = [
+    "When 1977 opens",
+    "Amos will gain a heart, for getting to sing.",
+    "Ruby will lose a heart, for being left silent.",
+  ]
+  expect forecast(tab) == told and hearts(tab) == before
+  expect tab.texts(css(".notes li"))[0] == "Your decision leaves the song as it was."
+  tab.click("Done")
+  expect forecast(tab) == told
+  tab.click("On to 1977")
+  expect hearts(tab)[0] == 3 and hearts(tab)[2] == 1
+
+  // Nothing is settled until the next decision.
+  tab.click("1974: The county fair")
+  expect hearts(tab) == before and tab.is_visible("Sound check")
+  tab.click("On to 1977")
+  tab.click(css(".choice:nth-child(2)"))
+  expect tab.texts(css(".reactions li")) == ["Ruby −1"]
+  tab.click("1974: The county fair")
+  expect not tab.is_visible("Sound check")
+    and tab.texts(css(".singer.seat-0 .job")) == ["middle harmony"]
+}
+
+test "the key steps as far as Marlene can go, and the last step up costs her a note" {
+  set_time_limit(120s)
+  tab = checking("6-2")
+  for _ in 0..6 { tab.click("Lower") }
+  expect key(tab) == "B♭" and tab.is_disabled("Lower")
+  for _ in 0..6 { tab.click("Higher") }
+  expect tab.address() == "/?career=6-2" and tab.is_disabled("Clear")
+  for _ in 0..3 { tab.click("Higher") }
+  expect key(tab) == "G" and forecast(tab) == []
+  tab.click("Higher")
+  expect key(tab) == "A♭" and tab.is_disabled("Higher")
+  expect forecast(tab) == [
+    "When 1963 opens",
+    "Marlene will lose a semitone to overwork, from so high a key.",
+    "Marlene will gain a heart, for the high notes.",
+  ]
+  expect tab.texts(css(".singer.seat-2 .reach")) == ["F3 to E♭5"]
+  tab.click("1963: Live at the Regal")
+  expect hearts(tab)[2] == 6 and tab.texts(css(".singer.seat-2 .reach")) == ["F3 to D5"]
+}
+
+test "after a change, a song that's playing goes on from where it has got to" {
+  set_time_limit(120s)
+  tab = checking("6-2221")
+  tab.set_frame_rate(4)
+  tab.click("Play from the hook")
+  give(tab, "Pearl", "middle harmony")
+  expect tab.is_visible("Pause") and tab.count(css("[data-singer=Pearl] .pose-arms_folded")) == 1
+  expect tab.attribute("Play from the hook", "aria-current") == "true"
+}
+
+test "a sound check can be done by keyboard alone" {
+  set_time_limit(120s)
+  tab = open_tab("/?career=6-2221")
+  tab.press_in("Sound check", "enter")
+  expect tab.is_focused(css("#heading"))
+  for press in ["tab", "tab", "enter", "enter", "enter", "enter", "enter"] { tab.press(press) }
+  expect tab.is_focused("Higher") and key(tab) == "G"
+  for press in ["tab", "tab", "enter", "down", "enter"] { tab.press(press) }
+  expect tab.is_focused("Singer for the middle harmony") and tab.address() == "/?career=6-2221k67ma"
+  for press in ["tab", "tab", "tab", "enter"] { tab.press(press) }
+  expect tab.is_focused("Sound check")
+}
+
+fn saved_as(save: Str) -> BrowserTab {
+  tab = open_blank_tab()
+  tab.store(:local, "career", save)
+  tab.visit("/")
+  tab
+}
+
+fn recording(tab: BrowserTab) -> List<u8> {
+  tab.click("Download this performance")
+  wait(2s)
+  tab.downloads().last()?.body else panic("nothing was downloaded")
+}
+
+test "the concert's sound check is in the album, a reload, a link and the download" {
+  set_time_limit(240s)
+  tab = saved_as(`{"seed":12,"choices":[3,2,1,1,0,1,2,2,1,0,0]}`)
+  usual = recording(tab)
+  tab.click("Sound check")
+  give(tab, "Inez", "middle harmony")
+  notes = tab.texts(css(".album .notes li"))
+  expect notes.has("Inez covers the middle harmony everywhere but the bridge, as you asked.")
+  expect notes.count(note => note.contains("That's your doing")) == 2 and forecast(tab) == []
+
+  tab.reload()
+  expect tab.texts(css(".album .notes li")) == notes and forecast(tab) == []
+  tab.click("Copy a link")
+  expect (tab.copied() else "").ends_with("/?career=12-32110122100mb")
+  other = open_tab("/?career=12-32110122100mb", browser: "phone")
+  expect other.texts(css(".album .notes li")) == notes
+  expect recording(tab) != usual
+}
+
+test "Decide again drops the sound checks that it takes back, and returns their favors" {
+  set_time_limit(120s)
+  tab = open_tab("/?career=6-2k68221hamb0ma")
+  expect favors(tab) == "No favors left"
+  tab.click("Decide again")
+  expect tab.address() == "/?career=6-2k68221hamb" and hearts(tab)[0] == 2
+  tab.click("1967: The Toledo Armory")
+  expect favors(tab) == "1 favor left"
+  tab.click("Decide again")
+  expect tab.address() == "/?career=6-2k6822" and hearts(tab)[0] == 1
+  tab.click(css(".choice:nth-child(2)"))
+  expect favors(tab) == "3 favors left"
+    and tab.texts(css(".singer.seat-0 .job")) == ["no regular part"]
+}
+
+test "a sound check in a linked career leaves the player's own alone" {
+  own = `{"seed":5,"choices":[2]}`
+  tab = saved_as(own)
+  tab.visit("/?career=6-2")
+  tab.click("Sound check")
+  tab.click("Higher")
+  expect tab.address() == "/?career=6-2k65" and tab.stored(:local, "career") == own
+}
+
+test "a sound check in one tab moves another on" {
+  set_time_limit(120s)
+  first = saved_as(`{"seed":6,"choices":[2,2,2,1]}`)
+  second = open_tab("/")
+  first.click("Sound check")
+  second.click("Sound check")
+  give(first, "Pearl", "high harmony")
+  expect favors(second) == "2 favors left" and second.count(css(".sound-check")) == 0
+}
+
+test "there's no sound check before the hit single" {
+  tab = open_tab("/?career=6-")
+  expect tab.is_visible("Begin") and not tab.is_visible("Sound check")
+}
