@@ -1,4 +1,4 @@
-// Performs a score: five throats and a drummer, mixed to stereo in a hall.
+// Performs a score: a throat for each track and a drummer, mixed to stereo in a hall.
 import ../people/group { Seat }
 import ./drums { Drummer }
 import ./hall { Hall }
@@ -13,6 +13,7 @@ const master_volume = 0.6
 
 pub type Band {
   throats: List<Throat>,
+  seats: List<Seat>,
   pans: List<F64>,
   drummer: Drummer,
   left_hall: Hall,
@@ -29,9 +30,10 @@ pub type Band {
 // `from` is how many seconds into the score to start.
 pub fn Band.new(score: Score, rate: F64, from: F64 = 0.0, focus: Seat? = none) -> Band {
   Band {
-    throats: List.filled_by(score.tracks.size, seat => {
-      Throat(score.tracks[seat].cues, score.tracks[seat].timbre, rate, seat)
+    throats: List.filled_by(score.tracks.size, i => {
+      Throat(score.tracks[i].cues, score.tracks[i].timbre, rate, score.tracks[i].seat)
     }),
+    seats: score.tracks.map(track => track.seat),
     pans: score.tracks.map(track => track.pan),
     drummer: Drummer(score.hits, rate),
     left_hall: Hall(1.0, rate),
@@ -60,14 +62,15 @@ pub fn Band.fill(edit self, edit out: [F32]) {
 fn Band.mix(edit self, frames: Int) {
   @drummer.play(@time, edit @left[..frames])
   for i in 0..frames { @right[i] = @left[i] }
-  for seat in 0..@throats.size {
-    @throats[seat].sing(@time, edit @voice[..frames])
+  for track in 0..@throats.size {
+    @throats[track].sing(@time, edit @voice[..frames])
     volume = match @focus {
-      some(chosen) => if chosen == seat { 1.3 } else { 0.15 }
+      some(chosen) => if chosen == @seats[track] { 1.3 } else { 0.15 }
       none => 1.0
     }
 
-    (to_left, to_right) = ((1.0 - @pans[seat]).sqrt() * volume, (1.0 + @pans[seat]).sqrt() * volume)
+    (to_left, to_right) =
+      ((1.0 - @pans[track]).sqrt() * volume, (1.0 + @pans[track]).sqrt() * volume)
     for i in 0..frames {
       @left[i] += @voice[i] * to_left
       @right[i] += @voice[i] * to_right

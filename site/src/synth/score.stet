@@ -13,16 +13,16 @@ import ./mouth { first_consonant, last_consonant }
 import ./throat { Cue, Timbre }
 
 // `pan` runs from -1 on the left to 1 on the right.
-pub data Track { cues: List<Cue>, timbre: Timbre, pan: F64 }
+pub data Track { seat: Seat, cues: List<Cue>, timbre: Timbre, pan: F64 }
 
-// There's a track for each seat.
+// A performance has a track for each seat.
 pub data Score { tracks: List<Track>, hits: List<Hit>, seconds: F64 }
 
 // A singer starts a syllable early, so that its vowel lands on the beat.
 const anticipation = 0.035
 
 // The hall rings for this long after the last note.
-const ring_seconds = 1.2
+pub const ring_seconds = 1.2
 
 // When a singer makes the sound that's written for this tick of this line.
 spec fn time_of(style: Style, line: Int, tick: Int) -> F64 {
@@ -116,6 +116,7 @@ pub fn score_of(song: Song, group: Group) -> Score {
 
   arrangement = arrange(song, group)
   tracks = seats.map(seat => Track {
+    seat,
     cues: cues_of(arrangement, seat),
     timbre: timbre_of(group, seat),
     pan: F64(group.spot(seat)) * 0.32,
