@@ -2,6 +2,7 @@ import widgets/dialog
 import widgets/toasts
 import widgets/tooltips
 
+import ./arranging/arrangement { arrange }
 import ./drawing/sets { Backdrop }
 import ./drawing/venue { Venue }
 import ./state/game { Founders, SeededFounders }
@@ -56,14 +57,15 @@ view Backstage(chapter: Chapter) {
 }
 
 view OnStage() {
-  live chapter = game.shown_take?.chapter else Chapter.stairwell
+  live chapter = game.earlier_side?.chapter else game.shown_take?.chapter else Chapter.stairwell
+  live group = game.earlier_side?.group else game.group
+  live earlier_arrangement = game.earlier_side.map(side => arrange(game.career.song, side.group))
 
   <div class="act venue-{@chapter.name}" class.place-stairwell={game.position == 0}>
     <Performance
       song={game.career.song}
-      group={game.group}
-      arrangement={game.arrangement}
-      on.play={game.play(from: value)}
+      group={@group}
+      arrangement={@earlier_arrangement else game.arrangement}
     >
       if game.position == 0 {
         <Backdrop chapter={:stairwell}/>

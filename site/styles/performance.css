@@ -1,4 +1,5 @@
 .performance {
+  position: relative;
   overflow: hidden;
   border-radius: 14px;
   background: #1b151b;
@@ -95,7 +96,41 @@ button.play {
   .gap::before { height: 0.7rem; border: 1px dashed }
 }
 
+.compare {
+  display: flex;
+  flex-wrap: wrap;
+  gap: 0.35rem;
+  align-items: center;
+  padding: 0.45rem 1rem;
+  background: #ffffff0d;
+  font-size: 0.8rem;
+
+  p { margin: 0 auto 0 0; color: #cdbfb4 }
+  b { color: #fff6e4 }
+  button { display: block; padding: 0.25rem 0.7rem; border: 1px solid #ffffff4d; border-radius: 2rem; font-size: inherit }
+  button::first-letter { text-transform: uppercase }
+  button:hover { background: #ffffff21 }
+  button[aria-current="true"] { background: #fff6e4; color: #1b151b }
+}
+
+.comparing {
+  position: absolute;
+  inset: 0.6rem 0.6rem auto;
+  display: flex;
+  gap: 0.4rem;
+  justify-content: space-between;
+  margin: 0;
+
+  span { padding: 0.3rem 0.9rem; border-radius: 2rem; background: #1b151bd9; color: #cdbfb4; font-weight: 700 }
+  .heard { background: #ffe3a1; color: #1b151b }
+}
+
 @media (max-width: 560px) {
+  .compare { padding-inline: 0.6rem; font-size: 0.72rem }
+  .compare p { flex-basis: 100% }
+  .compare button { flex: 1 0 auto; padding: 0.45rem 0.4rem }
+  .comparing { inset: 0.3rem 0.3rem auto; font-size: 0.68rem }
+  .comparing span { padding: 0.15rem 0.5rem }
   .transport { grid-template-columns: auto auto; justify-content: space-between; gap: 0.5rem }
   .words { grid-area: 1 / 1 / 2 / 3; font-size: 1.05rem }
   .lines button { padding-inline: 0.3rem; font-size: 0.68rem }

@@ -1,6 +1,6 @@
 // Arranges the song for the group as it is now. Everything that's heard or drawn comes from here.
 import ../music/part { Part, backing_parts }
-import ../music/phrase { Note, Phrase, beat_ticks, is_transposed, line_ticks }
+import ../music/phrase { Note, Phrase, beat_ticks, is_transposed }
 import ../music/song { Line, Song, answer_start, line_names }
 import ../music/style { Style }
 import ../people/group { Group, Seat, by_seat }
@@ -222,10 +222,4 @@ pub fn sound_alike(song: Song, one: Group, other: Group) -> Bool {
 
 fn Arrangement.notes(self) -> List<List<Note>> {
   @lines.flat_map(sung => sung.phrases.map(phrase => phrase.notes))
-}
-
-// What a singer is singing `tick` ticks into the song.
-pub fn Arrangement.note_at(self, seat: Seat, tick: Int) -> Note? {
-  sung = try @lines.get(tick.floor_div(line_ticks))
-  sung.phrases[seat].note_at(tick.floor_mod(line_ticks))
 }

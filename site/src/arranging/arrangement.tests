@@ -1,3 +1,4 @@
+import ../music/phrase { line_ticks }
 import ../music/song { answer_start, compose }
 import ../music/scale { is_in_scale }
 import ../people/group { Feeling, seats }
@@ -6,6 +7,12 @@ import ../people/helpers { quintet, without }
 const hit = compose(2)
 
 fn pitches(phrase: Phrase) -> List<Int> { phrase.notes.map(note => note.pitch) }
+
+// What a singer is singing `tick` ticks into the song.
+fn Arrangement.note_at(self, seat: Seat, tick: Int) -> Note? {
+  sung = try @lines.get(tick.floor_div(line_ticks))
+  sung.phrases[seat].note_at(tick.floor_mod(line_ticks))
+}
 
 fn singing_at(arrangement: Arrangement, tick: Int) -> List<Seat> {
   seats.filter(seat => arrangement.note_at(seat, tick) is not none)

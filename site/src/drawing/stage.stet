@@ -5,11 +5,17 @@ import ../music/song { answer_start }
 import ../people/group { Group, Seat, seats }
 import ./figure { Figure, Pose }
 
-// `tick` is none while nothing's playing.
-pub view Stage(group: Group, arrangement: Arrangement, tick: Int?, children: view()) {
-  live line = ((tick else 0) / line_ticks).clamp(0, arrangement.lines.size - 1)
+// `tick` is none while nothing's playing. If there's an `only_line`, nothing outside it is sung.
+pub view Stage(
+  group: Group,
+  arrangement: Arrangement,
+  tick: Int?,
+  only_line: Int?,
+  children: view(),
+) {
+  live line = only_line else ((tick else 0) / line_ticks).clamp(0, arrangement.lines.size - 1)
   live sung = arrangement.lines[@line]
-  live within = (tick else 0) - @line * line_ticks
+  live within = tick.map(at => at - @line * line_ticks) else -1
 
   <svg
     class="picture stage"
@@ -31,7 +37,7 @@ pub view Stage(group: Group, arrangement: Arrangement, tick: Int?, children: vie
         transform="translate({x_of(group, seat)} 360)"
       >
         if group.is_present(seat) {
-          note = arrangement.note_at(seat, tick else -1)
+          note = @sung.phrases[seat].note_at(@within)
           <Figure
             group={group}
             seat={seat}

@@ -4,12 +4,15 @@ import router
 import storage
 
 import ../arranging/arrangement { arrange }
+import ../music/phrase { line_ticks }
+import ../music/timing { seconds_at }
 import ../people/founding { found }
 import ../people/group { Group }
 import ../people/sound_check { SoundCheck }
-import ../story/career { replay }
+import ../story/career { Take, replay }
 import ../story/chapters { Chapter }
 import ../story/saved { Saved, from_code }
+import ../synth/comparison { Comparison }
 import ../synth/score { Score, score_of }
 import ./player
 
@@ -80,7 +83,66 @@ pub live code = @played.up_to(@position).code()
 
 pub fn score() -> Score { score_of(@career.song, @group) }
 
-pub fn play(from: F64 = 0.0) { player.play(score(), from: from) }
+// One of the two performances that Compare plays.
+pub data Side { label: Text, chapter: Chapter, group: Group }
+
+pub live sides: (Side, Side)? = sides_of(@career.takes[..@position], @is_checking_sound)
+
+// A comparison lasts through a pause, and is over when the player stops.
+var wanted_line: Int? = none
+pub live compared_line = if player.is_playing or player.seconds > 0.0 { @wanted_line } else { none }
+
+pub live comparison: Comparison? = if @compared_line is some(line)
+    and @sides is some((first, second)) {
+  Comparison { line, first: first.group, second: second.group }
+} else {
+  none
+}
+
+pub live is_first_side =
+  @comparison is some(both) and player.seconds < both.changeover(@career.song)
+
+// The side that's on stage in place of the performance that's shown.
+pub live earlier_side = if @is_first_side { @sides.map(both => both.0) } else { none }
+
+fn sides_of(takes: [Take], is_checking_sound: Bool) -> (Side, Side)? {
+  made = try takes.last()
+  if is_checking_sound {
+    return (
+      Side { label: "Their way", chapter: made.chapter, group: made.group.their_way() },
+      Side { label: "Your way", chapter: made.chapter, group: made.group },
+    )
+  }
+
+  (side_of(try takes.get(takes.size - 2)), side_of(made))
+}
+
+fn side_of(made: Take) -> Side {
+  Side {
+    label: "{made.chapter.year}: {made.chapter.venue}",
+    chapter: made.chapter,
+    group: made.group,
+  }
+}
+
+pub fn compare(line: Int) {
+  (first, second) = @sides else return
+  @wanted_line = line
+  player.play(Comparison { line, first: first.group, second: second.group }.score(@career.song))
+}
+
+pub fn play(from: F64 = 0.0) {
+  @wanted_line = none
+  player.play(score(), from: from)
+}
+
+pub fn play_line(line: Int) { play(from: seconds_at(@group.style, line * line_ticks)) }
+
+// Goes on from where the player has got to, in the song or in a comparison.
+pub fn resume() {
+  both = @comparison else return play(from: player.seconds)
+  player.play(both.score(@career.song), from: player.seconds)
+}
 
 pub fn hear_take(count: Int) {
   show(count, false)
@@ -95,22 +157,18 @@ pub fn decide(index: Int) {
   if keep(next, @current) { hear_take(next.choices.size) }
 }
 
-pub fn open_sound_check() {
-  @wants_sound_check = true
-  Window.focus("heading")
-}
-
-pub fn close_sound_check() {
-  @wants_sound_check = false
-  Window.focus("sound-check")
+// A comparison is of other things inside the sound check than outside it, so going in or out ends
+// one.
+pub fn show_sound_check(is_open: Bool) {
+  if @comparison is not none { player.stop() }
+  @wants_sound_check = is_open
+  Window.focus(if is_open { "heading" } else { "sound-check" })
 }
 
 // Replaces the latest performance's sound check. A song that's playing goes on, the new way.
 pub fn check_sound(asked: SoundCheck) {
   if asked == @group.sound_check { return }
-  if keep(@played.with_sound_check(asked), @current) and player.is_playing {
-    play(from: player.seconds)
-  }
+  if keep(@played.with_sound_check(asked), @current) and player.is_playing { resume() }
 }
 
 // Takes back all but the first `count` decisions. `seen` is the career that the player was asked

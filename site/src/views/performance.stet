@@ -7,40 +7,41 @@ import ../drawing/stage { Stage }
 import ../music/phrase { line_ticks }
 import ../music/pitch { key_name }
 import ../music/song { Line, Song, line_names }
-import ../music/timing { seconds_at, tick_at }
+import ../music/timing { tick_at }
 import ../people/group { Group }
+import ../state/game
 import ../state/player
+import ./compare { CompareButtons, CompareLabels }
 
-// The children are the scenery, and `on.play` is sent the second to start from.
-pub view Performance(
-  song: Song,
-  group: Group,
-  arrangement: Arrangement,
-  on.play: F64,
-  children: view(),
-) {
+// The children are the scenery.
+pub view Performance(song: Song, group: Group, arrangement: Arrangement, children: view()) {
+  live seconds = game.comparison?.moment(song, player.seconds) else player.seconds
   live playhead: F64? = if player.is_playing or player.seconds > 0.0 {
-    min(tick_at(group.style, player.seconds), F64(song.ticks()))
+    min(tick_at(group.style, @seconds), F64(song.ticks()))
   } else {
     none
   }
 
   // The nudge keeps a rounding error from landing a jump at the end of the line before.
   live tick = @playhead.map(at => (at + 0.01).floor().to_int_clamped(-1, song.ticks()))
-  live line = max(@tick else 0, 0) / line_ticks
+  live line = game.compared_line else (max(@tick else 0, 0) / line_ticks)
 
   <section class="performance" aria-label="The performance">
     <Stage
       group={group}
       arrangement={arrangement}
       tick={if player.is_playing { @tick } else { none }}
+      only_line={game.compared_line}
     >
       children()
     </Stage>
+    if game.comparison is not none and game.sides is some((first, second)) {
+      <CompareLabels first={first} second={second} is_first={game.is_first_side}/>
+    }
     <div class="transport">
       <button
         class="play"
-        on.click={if player.is_playing { player.pause() } else { on.play(player.seconds) }}
+        on.click={if player.is_playing { player.pause() } else { game.resume() }}
       >
         if player.is_playing {
           <Icon name={icons.pause}/>"Pause"
@@ -66,7 +67,7 @@ pub view Performance(
           class="plain"
           aria-label="Play from the {name}"
           aria-current={@tick is not none and @line == i}
-          on.click={on.play(seconds_at(group.style, i * line_ticks))}
+          on.click={game.play_line(i)}
         >
           {name}
         </button>
@@ -79,6 +80,7 @@ pub view Performance(
       <li class="hummed">"Holding back"</li>
       <li class="gap">"Nobody sings"</li>
     </ul>
+    if game.sides is not none { <CompareButtons/> }
   </section>
 }
 

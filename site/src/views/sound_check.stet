@@ -19,7 +19,7 @@ import ../story/consequences { Consequences, Reaction }
 // The way in, and what the sound check has cost so far.
 pub view SoundCheckOffer(shown: Take) {
   <div class="actions offer">
-    <button id="sound-check" on.click={game.open_sound_check()}>
+    <button id="sound-check" on.click={game.show_sound_check(true)}>
       <Icon name={icons.sliders_horizontal}/>"Sound check"
     </button>
     <FavorsLeft/>
@@ -43,7 +43,7 @@ pub view SoundCheckControls(shown: Take) {
       }
     </div>
     <div class="actions">
-      <button class="primary" on.click={game.close_sound_check()}>"Done"</button>
+      <button class="primary" on.click={game.show_sound_check(false)}>"Done"</button>
       <button
         aria-disabled={shown.group.sound_check.is_empty()}
         on.click={game.check_sound(SoundCheck {})}
