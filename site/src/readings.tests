@@ -101,6 +101,7 @@ test "a hint warns of the walk-out that follows, and the notes give each gap its
     "Teddy won't stand there and smile. Teddy will walk out.",
     "One face sells records, and makes an enemy. Teddy will walk out.",
   ]
+  expect tab.texts(css(".walkout-warning")) == ["Teddy will walk out.", "Teddy will walk out."]
   tab.click(css(".choice:nth-child(2)"))
   expect tab.texts(css(".walkout")) == ["Teddy has had enough, and walks out."]
   expect tab.has_text(css(".narration"), "Teddy doesn't stay to carry it upstairs.")

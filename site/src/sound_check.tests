@@ -206,3 +206,36 @@ test "there's no sound check before the hit single" {
   tab = open_tab("/?career=6-")
   expect tab.is_visible("Begin") and not tab.is_visible("Sound check")
 }
+
+// The second link is damaged, so it has two notices above the stage.
+test "at 1366 by 768 the controls, their costs, Play and the notes are in view together" {
+  set_time_limit(120s)
+  tab = open_blank_tab()
+  tab.resize(1366, 768)
+  tab.visit("/?career={each("49-0210100k67ma", "6-2221k67hamb9", "12-32110122100")}")
+  tab.click("Sound check")
+  for target in [css(".sound-check"), "Play", css(".roll"), css(".compare")] {
+    box = tab.bounding_box(target)
+    expect 0.0 <= box.y and box.y + box.height <= 768.0
+  }
+}
+
+test "the sound check fits a phone, with a list of singers open" {
+  set_time_limit(120s)
+  tab = open_blank_tab()
+  tab.resize(360, 740)
+  tab.visit("/?career={each("6-2221k67hamb", "6-2221hamb0ma2")}")
+  tab.click("Sound check")
+  tab.click("Singer for the middle harmony")
+  box = tab.bounding_box(css(".singers"))
+  expect 0.0 <= box.x and box.x + box.width <= 360.0
+  expect not tab.overflows_horizontally(css("html"))
+    and not tab.overflows_horizontally(css(".singers"))
+}
+
+test "pressing things at random in a sound check breaks nothing" {
+  set_time_limit(180s)
+  tab = checking("6-2221")
+  tab.set_frame_rate(2)
+  tab.run_random_steps(30)
+}

@@ -17,6 +17,7 @@
   grid-template-rows: auto 1fr auto auto;
   max-width: 26rem;
   aspect-ratio: 1;
+  margin-top: 0.8rem;
   padding: 1.6rem;
   background: repeating-conic-gradient(from 5deg at 50% 46%, #7c1c26 0 10deg, #8a2430 0 20deg);
   color: #fff6e4;

@@ -85,6 +85,19 @@ button.choice {
   &:hover { border-color: var(--primary-text) }
 }
 
+.walkout-warning {
+  display: flex;
+  gap: 0.35rem;
+  align-items: center;
+  width: fit-content;
+  margin-top: 0.3rem;
+  padding: 0.15rem 0.55rem;
+  border-radius: 6px;
+  background: #b93a26;
+  color: #fff;
+  font-size: 0.9rem;
+}
+
 @media (max-width: 700px) {
   .speeches { grid-auto-flow: row; gap: 0.4rem }
   .speeches li { justify-self: stretch; max-width: none; margin: 0; padding-block: 0.3rem 0.4rem }

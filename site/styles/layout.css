@@ -42,6 +42,16 @@
 
 .act { display: grid; grid-template-columns: minmax(0, 1fr) 24rem; gap: 2rem; align-items: start }
 
+/* The stage is only as wide as leaves the notes and Compare in the window. It's 2.25 times as wide as it's high. */
+@media (min-width: 961px) {
+  .act:has(.performance) {
+    --rest: 26rem;
+    grid-template-columns: minmax(0, max(34rem, (100dvh - var(--rest)) * 2.25)) minmax(24rem, 1fr);
+  }
+  .page:has(.borrowed) .act { --rest: 29rem }
+  .page:has(.damage) .act { --rest: 33rem }
+}
+
 .panel {
   h2 { margin: 0.1rem 0 0.7rem; font: 700 2rem/1.08 var(--font-heading); outline: none }
   h3 { margin: 1.2rem 0 0.6rem; font: italic 700 1.3rem/1.2 var(--font-heading) }

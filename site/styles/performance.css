@@ -105,7 +105,7 @@ button.play {
   background: #ffffff0d;
   font-size: 0.8rem;
 
-  p { margin: 0 auto 0 0; color: #cdbfb4 }
+  p { flex: 1 1 6rem; margin: 0; color: #cdbfb4; line-height: 1.1 }
   b { color: #fff6e4 }
   button { display: block; padding: 0.25rem 0.7rem; border: 1px solid #ffffff4d; border-radius: 2rem; font-size: inherit }
   button::first-letter { text-transform: uppercase }
@@ -128,9 +128,10 @@ button.play {
 @media (max-width: 560px) {
   .compare { padding-inline: 0.6rem; font-size: 0.72rem }
   .compare p { flex-basis: 100% }
-  .compare button { flex: 1 0 auto; padding: 0.45rem 0.4rem }
+  .compare button { flex: 1 0 auto; padding: 0.45rem 0.4rem; text-align: center }
   .comparing { inset: 0.3rem 0.3rem auto; font-size: 0.68rem }
-  .comparing span { padding: 0.15rem 0.5rem }
+  .comparing span { overflow: hidden; padding: 0.15rem 0.5rem; text-overflow: ellipsis; white-space: nowrap }
+  .comparing .heard { flex: none }
   .transport { grid-template-columns: auto auto; justify-content: space-between; gap: 0.5rem }
   .words { grid-area: 1 / 1 / 2 / 3; font-size: 1.05rem }
   .lines button { padding-inline: 0.3rem; font-size: 0.68rem }

@@ -40,7 +40,7 @@ button.picker {
 
 .singers {
   .portrait { width: 1.6rem; height: 1.6rem }
-  small { font-size: 0.85rem }
+  small { font-size: 0.85rem; white-space: normal }
   .cost { margin-left: auto }
 
   /* A refusal's reason has to stay legible. */

@@ -12,10 +12,15 @@ fn choices_after(code: Str) -> List<Choice> {
   chapter.scene_for(career.song, career.group_before(chapter)).choices
 }
 
+// The hint, with any warning after it.
+fn as_read(choice: Choice) -> Text {
+  if choice.warning is some(warning) { "{choice.hint} {warning}" } else { choice.hint }
+}
+
 test "holding someone to a contract doesn't work if she'll walk out" {
   choices = choices_after("6-2221")
   expect choices[2].label == "Hold Connie to the contract"
-  expect choices.map(choice => choice.hint) == [
+  expect choices.map(choice => as_read(choice)) == [
     "You lose a voice, and keep a friend.",
     "Marlene will never stand in the back.",
     "No contract is strong enough, and Desmond will quit over the lawyers. Connie will walk out.",
@@ -25,7 +30,7 @@ test "holding someone to a contract doesn't work if she'll walk out" {
 test "someone who'll walk out isn't promised the bridge" {
   choice = choices_after("9-12022110")[2]
   expect choice.label == "Spend it on one more year"
-  expect choice.hint == "Odessa gets the year. Pearl will walk out."
+  expect as_read(choice) == "Odessa gets the year. Pearl will walk out."
   expect linked_career("9-120221102").takes[8].choice.outcome
     == "You change the beat, and Pearl goes to look up the buses home. It doesn't turn around."
 }
@@ -33,7 +38,7 @@ test "someone who'll walk out isn't promised the bridge" {
 test "someone who has never shown off isn't said to stop" {
   choice = choices_after("12-32")[0]
   expect choice.label == "Give Inez the bridge"
-  expect choice.hint == "It's only one line, and it would mean the world."
+  expect as_read(choice) == "It's only one line, and it would mean the world."
   expect choice.outcome == "Inez gets nine syllables in close-up, and the whole street sees it."
 }
 
@@ -82,8 +87,8 @@ test "a hint warns of a walk-out just when there is one, and names those who go"
   for (choice, made) in every_choice(each(0..500), each(false, true)) {
     singers = made.group.singers
     gone = singers.filter(singer => singer.absence == "walked out after {made.chapter.occasion}")
-    warning = sentences(choice.hint).filter(sentence => sentence.contains("walk")).join(" ")
-    expect warning.is_empty() == gone.is_empty()
+    warning = sentences(as_read(choice)).filter(sentence => sentence.contains("walk")).join(" ")
+    expect warning.is_empty() == gone.is_empty() and warning == (choice.warning else "")
     expect singers.filter(singer => warning.contains(singer.name)) == gone
   }
 }
@@ -114,7 +119,7 @@ const parting_words: List<Text> = [
 test "neither a hint nor an outcome gives a place to someone who walks out" {
   set_time_limit(120s)
   for (choice, made) in every_choice(each(0..500), each(false, true)) {
-    var text = "{choice.hint} {made.choice.outcome}"
+    var text = "{as_read(choice)} {made.choice.outcome}"
     for seat in seats {
       text =
         text.replace(made.group.name_of(seat), if made.walked_out.has(seat) { "X" } else { "Y" })
@@ -131,7 +136,7 @@ test "a choice speaks of an end to showing off just when it ends someone's ambit
   for (choice, made) in every_choice(seed, is_meddling) {
     (before, after) = (career.group_before(made.chapter).singers, made.group.singers)
     settles = seats.any(seat => before[seat].is_ambitious() and not after[seat].is_ambitious())
-    expect choice.hint.contains("showing off") == settles
+    expect as_read(choice).contains("showing off") == settles
     expect made.choice.outcome.contains("nothing left to prove") == settles
   }
 }

@@ -9,10 +9,11 @@ import ./effect { Effect, carry_out, who_would_walk_out }
 
 pub data Speech { seat: Seat, words: Text, is_unseen: Bool = false }
 
-// `hint` is read before choosing, and `outcome` afterward.
+// `hint` and `warning` are read before choosing, and `outcome` afterward.
 pub data Choice {
   label: Text,
   hint: Text,
+  warning: Text? = none,
   outcome: Text,
   parting: Parting? = none,
   effects: List<Effect>,
@@ -31,8 +32,8 @@ pub spec fn warns_of(offered: Choice, written: Choice, gone: [Seat], group: Grou
 
   offered.label == written.label and offered.effects == written.effects and match gone {
     [] => offered == written
-    [a] => offered.hint == "{words} {group.name_of(a)} will walk out."
-    [a, b] => offered.hint == "{words} {group.name_of(a)} and {group.name_of(b)} will walk out."
+    [a] => offered.hint == words and offered.warning == "{group.name_of(a)} will walk out."
+    [a, b] => offered.hint == words and offered.warning == "{group.name_of(a)} and {group.name_of(b)} will walk out."
     else => false
   }
 }
@@ -49,7 +50,7 @@ pub fn Choice.with_warning(self, group: Group, occasion: Str) -> Choice {
     choice.outcome = parting.outcome else @outcome
   }
 
-  choice.hint.add(" {listed(gone.map(seat => group.name_of(seat)))} will walk out.")
+  choice.warning = "{listed(gone.map(seat => group.name_of(seat)))} will walk out."
   choice
 }
 

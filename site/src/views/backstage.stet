@@ -1,4 +1,6 @@
 // A scene between performances: the picture, what's said, and the player's choices.
+import icons { Icon }
+
 import ../drawing/figure { Figure, Pose }
 import ../drawing/sets { Backdrop }
 import ../people/group { Group }
@@ -47,7 +49,12 @@ pub view Decision(chapter: Chapter, scene: Scene, on.choose: Int) {
     for i, choice in scene.choices key i {
       <button class="plain choice" on.click={on.choose(i)}>
         <b>{choice.label}</b>
-        <small>{choice.hint}</small>
+        <small>
+          {choice.hint}
+          if choice.warning is some(warning) {
+            " "<strong class="walkout-warning"><Icon name={icons.triangle_alert}/>{warning}</strong>
+          }
+        </small>
       </button>
     }
   </div>
