@@ -6,7 +6,7 @@ import ../music/style { Style }
 import ../people/group { Group, Seat, by_seat }
 import ./backing { Setting, leaves_answer_clear }
 import ./casting { Casting, cast, leader }
-import ./front { Front, choose_tonic, front_of }
+import ./front { Front, choose_tonic, front_of, is_open_key }
 import ./manner { Manner, adds_flourish, manner_of }
 
 // Each seat has one phrase, which is empty if that singer has no part. A flourish begins a beat
@@ -98,6 +98,9 @@ pub fn arrange(song: Song, group: Group) -> Arrangement {
   claim every i, line in song.lines { result.lines[i].front?.seat == due_at_front(line, group) }
   claim every i, line in song.lines { follows_casting(result.lines[i], line, group) }
   claim every i, line in song.lines { follows_feelings(result.lines[i], line, group) }
+  claim if group.sound_check.tonic is some(asked) and is_open_key(song, group, asked) {
+    result.tonic == asked
+  }
 
   tonic = choose_tonic(song, group)
   Arrangement {

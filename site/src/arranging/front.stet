@@ -36,7 +36,7 @@ proof fn some_key_suits_both(group: Group, lead: Seat, soloist: Seat) {
 // Whether any leader has the tune's whole octave in this key, and any soloist has the bridge.
 pub spec fn suits_front(song: Song, group: Group, tonic: Int) -> Bool {
   has_tune = if leader(group) is some(seat) {
-    group.range(seat).has(tonic + compass.low) and group.range(seat).has(tonic + compass.high)
+    group.range(seat).low <= tonic + compass.low and tonic + compass.high <= group.range(seat).high
   }
 
   has_tune

@@ -36,12 +36,13 @@ pub fn favors_in(group: Group) -> Int {
 
 // Whatever the player asks for, each singer who's heard on a part against their will is paid for.
 pub proof fn no_unwilling_voice_is_free(song: Song, group: Group) {
-  claim every i, _ in song.lines {
-    every seat: Seat {
-      sung = arrange(song, group).lines[i]
-      if not sung.phrases[seat].notes.is_empty() {
-        sung.casting.parts[seat] is some(part)
-          and (part == :lead or is_willing(group, seat, part) or does_favor(group, seat))
+  claim if arrange(song, group) returns arrangement {
+    every sung in arrangement.lines {
+      every seat: Seat {
+        if not sung.phrases[seat].notes.is_empty() {
+          sung.casting.parts[seat] is some(part)
+            and (part == :lead or is_willing(group, seat, part) or does_favor(group, seat))
+        }
       }
     }
   }

@@ -63,7 +63,15 @@ pub fn Career.next_chapter(self) -> Chapter? { Chapter.all.get(@takes.size) }
 // The group as a chapter opens: as the last one left it, but older, and with the consequences of
 // its sound check.
 pub fn Career.group_before(self, chapter: Chapter) -> Group {
-  if chapter == :stairwell { return Group { ..@founders, year: chapter.year } }
+  claim result.sound_check.is_empty() and result.year == chapter.year
+  claim if @takes.get(Int(chapter) - 1) is some(made) {
+    every seat: Seat {
+      result.singers[seat].goodwill
+        == made.group.singers[seat].goodwill + made.consequences.hearts(seat)
+    }
+  }
+
+  if chapter == :stairwell { return Group { ..@founders.their_way(), year: chapter.year } }
   last = @takes[Int(chapter) - 1]
   Group { ..last.consequences.befall(last.group), year: chapter.year }
 }

@@ -1,5 +1,5 @@
 // What a sound check does to hearts and voices, by the time that the next scene opens.
-import ../arranging/arrangement { Arrangement, arrange }
+import ../arranging/arrangement { Arrangement, arrange, due_at_front }
 import ../arranging/casting { cast, leader }
 import ../arranging/front { choose_tonic, front_of, is_open_key, next_key, their_tonic }
 import ../music/song { Song }
@@ -24,10 +24,24 @@ spec fn is_silent(arrangement: Arrangement, seat: Seat) -> Bool {
 
 // Who's silent throughout. The casting tells that, and is far quicker to work out than the notes.
 fn silences(song: Song, group: Group) -> [Bool; 5] {
-  claim every seat: Seat { result[seat] == is_silent(arrange(song, group), seat) }
+  claim if arrange(song, group) returns arrangement {
+    every seat: Seat { result[seat] == is_silent(arrangement, seat) }
+  }
 
   tonic = choose_tonic(song, group)
   castings = song.lines.map(line => cast(group, front_of(line, group, tonic)?.seat, line.answer))
+  prove every line in song.lines {
+    front_of(line, group, tonic)?.seat == due_at_front(line, group)
+  }
+
+  prove if arrange(song, group) returns arrangement {
+    every i, sung in arrangement.lines {
+      castings[i] == sung.casting and every seat: Seat {
+        sung.phrases[seat].notes.is_empty() == (castings[i].parts[seat] is none)
+      }
+    }
+  }
+
   by_seat(seat => castings.all(casting => casting.parts[seat] is none))
 }
 
@@ -55,19 +69,23 @@ pub fn consequences_of(song: Song, group: Group, has_gained: [Bool; 5]) -> Conse
       none
     }
 
-  claim every seat: Seat {
-    singer = group.singers[seat]
-    was_quiet = is_silent(arrange(song, group.their_way()), seat)
-    is_quiet = is_silent(arrange(song, group), seat)
-    is_pleased = (was_quiet and not is_quiet)
-      or (pushed_lead(song, group) == seat and singer.ambition is not none)
-    result.hearts(seat)
-      == if is_quiet and not was_quiet {
-        if singer.goodwill >= 2 { -1 } else { 0 }
-      } else {
-        if is_pleased and singer.goodwill < 6 and not has_gained[seat] { 1 } else { 0 }
-      }
+  claim if arrange(song, group.their_way()) returns theirs and arrange(song, group) returns yours {
+    every seat: Seat {
+      singer = group.singers[seat]
+      was_quiet = is_silent(theirs, seat)
+      is_quiet = is_silent(yours, seat)
+      is_pleased = (was_quiet and not is_quiet)
+        or (pushed_lead(song, group) == seat and singer.ambition is not none)
+      result.hearts(seat)
+        == if is_quiet and not was_quiet {
+          if singer.goodwill >= 2 { -1 } else { 0 }
+        } else {
+          if is_pleased and singer.goodwill < 6 and not has_gained[seat] { 1 } else { 0 }
+        }
+    }
   }
+
+  claim result.fits(group)
 
   (was_silent, is_now_silent) = (silences(song, group.their_way()), silences(song, group))
   pushed = pushed_lead(song, group)

@@ -52,6 +52,7 @@ pub spec fn is_lead_as_decided(effects: [Effect], before: Group, after: Group) -
 pub fn carry_out(edit group: Group, effects: [Effect], occasion: Str) -> List<Seat> {
   claim are_walk_outs(result, group)
   claim group.year == old group.year and is_lead_as_decided(effects, old group, group)
+  claim group.sound_check == old group.sound_check
 
   // Nobody else is lost, unless the decision sends them off or is the call to the reunion.
   claim every seat: Seat {
@@ -88,7 +89,7 @@ pub fn who_would_walk_out(group: Group, effects: [Effect], occasion: Str) -> Lis
 
 // `occasion` is how the singers will remember this moment, such as "the night bus in 1967".
 fn apply(edit group: Group, effect: Effect, occasion: Str) {
-  claim group.year == old group.year
+  claim group.year == old group.year and group.sound_check == old group.sound_check
   claim group.lead == if effect is :give_lead(seat) { seat } else { old group.lead }
   claim every seat: Seat {
     if group.is_present(seat) != (old group).is_present(seat) {

@@ -33,7 +33,8 @@ pub spec fn warns_of(offered: Choice, written: Choice, gone: [Seat], group: Grou
   offered.label == written.label and offered.effects == written.effects and match gone {
     [] => offered == written
     [a] => offered.hint == words and offered.warning == "{group.name_of(a)} will walk out."
-    [a, b] => offered.hint == words and offered.warning == "{group.name_of(a)} and {group.name_of(b)} will walk out."
+    [a, b] => offered.hint == words
+      and offered.warning == "{group.name_of(a)} and {group.name_of(b)} will walk out."
     else => false
   }
 }
