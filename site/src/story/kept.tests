@@ -1,5 +1,6 @@
-// People keep saves and links, which hold only a seed and some choices. These tests fail if one
-// would come back as another song, group or career. The wording of the scenes is free to change.
+// People keep saves and links, which hold only a seed, some choices and their sound checks. These
+// tests fail if one would come back as another song, group or career. The wording of the scenes is
+// free to change.
 //
 // Each line of golden/links.txt has a link's code, and then the fingerprints of its song, its
 // founders and its career. Add lines, but don't rewrite one: someone may be holding that link.
@@ -115,6 +116,12 @@ test "the first 200 kept links are still sung to the same notes" {
   careers = kept_lines()[..200].map(line => linked_career(code_in(line)))
   sung = careers.map(career => fingerprint(describe_performances(career)))
   expect (fingerprint(sung[..185]), fingerprint(sung[185..])) == ("0b237d40", "53dac1f0")
+}
+
+test "so are the next 20, which have sound checks" {
+  careers = kept_lines()[200..220].map(line => linked_career(code_in(line)))
+  expect fingerprint(careers.map(career => fingerprint(describe_performances(career))))
+    == "db9fab47"
 }
 
 test "a kept link is written the same way when it's copied again" {

@@ -198,3 +198,23 @@
 748444-31121111002 song cd2bf97a group 45819e10 career a41f0b26
 934295-21222012111 song 74b44f90 group 9daf68cd career cb250bd3
 974479-01121200210 song 53433deb group 99d64bb8 career c5a8128a
+1000-31mc2hc1lcbe11k50lc2k43mcld2bd1ld2k40bd2k41 song 6090a03e group 6093e51c career 03a94faa
+1001-1k652k73mdlc2k64mcle1k65hale2ha0k621be10k640k491k53ha song c5a707a8 group f0a62a5f career 7644a453
+1002-4k46hcma2k441k45mc0k53mc0mc0k653ld0ld2k63ld0k57ld1ld song b7cb45db group d485f18c career d3e5ec6d
+1003-4k52mbld0k44ha0k51hbmald2hb1hbmabd1k621k62mblc1mbld2k590k632k57ma song 889289a2 group 7a2f9d69 career f41f0bb4
+1004-1male1k72hcmabe0mcld0k672hcld0lcbe0bd1k64mald1k66ma01 song 06cea1f8 group 7d19379a career 458378e5
+1005-3k58mcle1k57le0le2k532k48malc1ma20mc01lc0mc song 29c8a2d0 group 07d7fd60 career 74d11e7f
+1006-3hcbe0k57mbbe00hamc0k47le2la0la2k462mb1k482mbbe song 68e48bc4 group caa43d01 career f22feeea
+1007-4k43la0k461bd1k522mb2k42hbmc0k4220ma1k412mc song ce548e4a group 1e48eb92 career 6028c171
+1008-1k70mcle2k63mdbe1md2k62mc1ha0labd10ld2k602k590k58ld song 6480fcff group 8b026da3 career a88d9018
+1009-32k52malc1mb0hc2hcla2hc1mb11k46ma11be song f29a9da4 group 895330b4 career b2b2f8f1
+1010-2lebd1k590hble2mb010k63mc1k65lc10k62ld0bd song ffff5a54 group 2af11c4f career ea50a2fa
+1011-21k63mabd0k66labd1hb0k63hb2k55hb0ld10bd0k59hbla2hbld song 101f7279 group b7084517 career 97ceb627
+1012-3k53hbmcle0k57hcmabe2k50mc1mc0lc22k470mcbd00k45lc0k54bd song 16e478eb group 0404fc3f career 87d0f794
+1013-411k52mblc02mb1mb2k65mb0mcbe0k620k67bd3k40 song 3c0f8722 group 0b57486b career 979b885b
+1014-3mabe0k57le02k49hb0k55hbmc0k57mb0ha1hblc10mabe3k46la song c82b6fe0 group 7af8bcac career f80e18e5
+1015-0hbmcle2k59mcbe2k69lcbe12mblc1hbma2ma0mb0k580mb2k57ma song eac04510 group ab973b06 career f9122a25
+1016-4hbld1k52hbmcla00ma1k48malc0hc2hbla0mc1k530mbbd2k56mbbd song fa69894c group ad871ab7 career e731893c
+1017-02k59mcld1hbbd1ld2hc0lcbd0be2mc2mcbe0be2 song db56efa8 group 04d434a9 career c5770bf8
+1018-3hbla1k47hbmale1k57hc0k52hblc0mcbe2k461hb1k470mb0mbbe1mb song 95ddc1bb group 2fa334e5 career ee9c01f2
+1019-4halc1k52hamcld2k4220ld13k60ld2k59bd2k52ld0k51mabd2ma song 331a8b3f group 64f1b683 career 150e8bd6
