@@ -2,7 +2,7 @@
 import ../music/part { Part, backing_parts }
 import ../music/song { Song }
 import ../people/group { Group, Seat, seats }
-import ./arrangement { arrange }
+import ./arrangement { Arrangement, arrange }
 import ./casting { can_sing, is_willing, leader, named_part }
 import ./front { is_open_key }
 
@@ -34,17 +34,25 @@ pub fn favors_in(group: Group) -> Int {
   seats.count(seat => does_favor(group, seat))
 }
 
-// Whatever the player asks for, each singer who's heard on a part against their will is paid for.
+// Whether a singer is heard, in any line, on a backing part that they wouldn't have taken.
+spec fn sings_unwillingly(arrangement: Arrangement, group: Group, seat: Seat) -> Bool {
+  any sung in arrangement.lines {
+    not sung.phrases[seat].notes.is_empty()
+      and not (sung.casting.parts[seat] is some(part)
+        and (part == :lead or is_willing(group, seat, part)))
+  }
+}
+
+// Whatever the player asks for, each singer who's heard against their will costs a favor.
 pub proof fn no_unwilling_voice_is_free(song: Song, group: Group) {
   claim if arrange(song, group) returns arrangement {
-    every sung in arrangement.lines {
-      every seat: Seat {
-        if not sung.phrases[seat].notes.is_empty() {
-          sung.casting.parts[seat] is some(part)
-            and (part == :lead or is_willing(group, seat, part) or does_favor(group, seat))
-        }
-      }
+    every seat: Seat {
+      if sings_unwillingly(arrangement, group, seat) { does_favor(group, seat) }
     }
+  }
+
+  claim if arrange(song, group) returns arrangement {
+    seats.count(seat => sings_unwillingly(arrangement, group, seat)) <= favors_in(group)
   }
 }
 
