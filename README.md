@@ -12,7 +12,7 @@ It's written in Stet, whose pages are experimental. It has only been tried in Ch
     stet run --watch    # serves it at http://127.0.0.1:8080
     stet prove
     stet test           # the page's tests need Chromium
-    slow/night_bus.sh   # a few minutes more, after a change to the scenes or the arranging
+    slow/night_bus.sh   # a quarter of an hour more, after a change to the scenes or the arranging
     stet release        # writes the site to site/dist
 
 ## Playing
@@ -27,6 +27,10 @@ Press **Begin**, read the scene, and choose. Then listen for these:
 | A backing singer is ambitious | A run over each long note |
 | Someone has gone | Another voice on their part, or a gap. Each backing part has one bar to itself, its *answer*, and a lost answer leaves only the drummer |
 | The years pass | Lower keys, slower vibrato, and parts that slip out of reach |
+
+**Sound check**, beside the latest performance, lets you change its key and name a singer for any
+backing part. **Compare**, under the picture of the notes, plays a line twice so that you can hear
+what has changed.
 
 The records along the top replay any earlier year, and **Decide again** goes back to that scene. The
 headphones on a singer's card turn the others down. A career is saved in the browser. You can
@@ -50,7 +54,8 @@ The brief left the details open, so these are the ones that have been settled.
   and then whoever has most of the part's notes.
 - **Goodwill** runs from no hearts to six. At none a singer walks out, though never on a trio. Three
   hearts bring them to the reunion. With one or two they need your last apology, and with none they
-  don't pick up. No career needs to reach a reunion that nobody attends, and none does.
+  don't pick up. No career needs to reach a reunion that nobody attends. Only one whose sound checks
+  have cost hearts can.
 - **Hints.** A hint warns of a walk-out just when its choice causes one, and names whoever walks
   out. Neither it nor the outcome then gives them a place in the performance. A departure that's
   written into the choice needs no "will walk out". Only an ambitious singer is said to show off.
@@ -83,8 +88,8 @@ The brief left the details open, so these are the ones that have been settled.
 ### The sound check
 
 The latest performance has one, from the hit single to the concert. It can be changed or cleared
-until the next decision, and holds for that performance alone. *Their way* is the same performance
-without it.
+until the next decision, and holds for that performance alone. A song that's playing goes on, the new
+way. *Their way* is the same performance without it.
 
 - **Key.** Lower and Higher step through the keys in which the lead has the tune's whole octave, and
   any soloist has the bridge. A stand-in counts as the lead. With no lead, the key stays.
@@ -96,7 +101,8 @@ without it.
 - **Favors.** A career has three. A singer who's unwilling, as a rival or sulking or both, agrees to
   that part for one, and with none left they refuse. Taking back a request returns its favor, in time
   to pay for a request that replaces it.
-- **Consequences** are announced beforehand, and come when the next scene opens. The concert has none.
+- **Consequences** are announced beforehand, and come when the next scene opens. The concert has
+  none.
   - Someone who'd have been silent throughout, and now sings, gains a heart.
   - Someone who'd have sung, and is now silent throughout, loses one, but never their last.
   - If you've raised the key as far as it goes, the lead loses a semitone to overwork, and gains a
@@ -104,18 +110,19 @@ without it.
   - Each singer gains at most one heart from all of a career's sound checks. The limits on hearts and
     overwork stay. What a limit stops isn't announced, and a heart that it stops can be gained later.
 - **Compare** plays one line twice, each after a beat's count-in. In the sound check that's their way
-  and then yours. Outside it, from 1963, it's the previous performance and then this one.
+  and then yours. Outside it, from 1963, it's the previous performance and then this one. Going into
+  the sound check or out of it ends a comparison.
 - **Notes** compare what was really sung. A key, a cover, a gap or a silence is *your doing* where
   their way wouldn't have had it. That's always told, as is each request and its favor, even if the
-  earlier performance had the same.
+  earlier performance had the same. If that one had a sound check, a note says that it's over.
 - **Keeping it.** Saves, links, replays and downloads include sound checks. Decide again drops those
   of the performances that it takes back, with their consequences, and returns their favors. The
   performance before is then the latest, so its sound check can be changed again.
 
 ## What's proved
 
-These hold for every song and every group. A proof says nothing about a call that panics, such as
-one that's stopped by a check in the next section.
+These hold for every song, every group and every sound check. A proof says nothing about a call that
+panics, such as one that's stopped by a check in the next section.
 
 **The score that's played or downloaded.** These stop at the list of notes, timed in seconds, that
 the synthesizer is given. Turning beats into seconds is proved to keep their order. That it gives the
@@ -137,26 +144,44 @@ right tempo and swing is only tested.
 - Nobody has two parts, and no part has two singers. Everyone with a part sings in the line's first
   three bars, and nobody without one sings. Whoever has the answer sings in the fourth, and nobody
   else does, so a lost answer is a bar without voices.
-- A backing part only goes to someone who's there, can reach it and is willing. It's never empty
-  while such a singer stands idle, and the bass and the answer never are while one has a lesser part.
-- A singer who can still reach their own part keeps it, unless they have the tune, or it's an inner
-  harmony and the bass or the line's answer has lost its owner. Even then they aren't moved while
-  someone with no part of their own could be spared, and would do.
-- A friend of a part's owner is never passed over for someone who isn't one, and otherwise the cover
-  has the most of its notes. For the top line, that's among all who'd sing it. For a backing part
-  it's among those who are left idle, and for the bass or the answer, also among those who were
-  asked and are left on an inner harmony.
+- A backing part only goes to someone who's there, can reach it, and is willing or was named for it.
+  It's never empty while a willing singer who can reach it stands idle, and the bass and the answer
+  never are while one has a lesser part that you didn't give them.
+- A singer who can still reach their own part keeps it, unless they have the tune, you've moved them
+  or given it away, or it's an inner harmony and the bass or the line's answer has lost its owner.
+  Even then they aren't borrowed while someone with no part of their own could be spared, and would
+  do.
+- Where the singers choose a cover, a friend of the part's owner is never passed over for someone who
+  isn't one, and otherwise the cover has the most of its notes. For the top line, that's among all
+  who'd sing it. For a backing part it's among those who are left idle, and for the bass or the
+  answer, also among those who were asked and are left on an inner harmony.
 - A backing singer is told to hold back just when a rival has the tune or the answer. The lead's
   friends are told to harmonize unless they're holding back, and nobody is told to follow someone who
   isn't a friend. An ambitious backing singer is told to add a flourish in the long note unless
   they're holding back, and nobody else is. The notes that come of this are only tested.
+
+**The sound check.**
+
+- One is accepted just when its key suits the lead and any soloist, each singer whom it names is
+  there, can reach the part, hasn't the top line and is named once, and the favors suffice. It
+  changes no earlier performance, and the next begins with none. Which reason a refusal gives is
+  only tested.
+- The song is in the key that you asked for. A step goes to the nearest such key, and there's no step
+  only if there's no such key. Your choice has their part in every line where they haven't the tune.
+- Each singer who's heard on a backing part against their will costs a favor, and only a named singer
+  who's sulking or the owner's rival does. No career spends more than three.
+- The consequences that are worked out for a sound check are those in the rules above. The concert
+  has none. No career's sound checks gain a singer more than one heart, or take their last, and the
+  next scene opens with just those changes in hearts. That a career passes each sound check to that
+  rule with the right singers marked as having gained already, and that the overwork reaches the
+  next scene, are only tested.
 
 **The story.**
 
 - After any decision, those who walk out have no hearts, and they leave at least a trio. Anyone else
   with no hearts stays only if the group is down to three or fewer. Nobody goes in any other way,
   unless the choice sends them off or is the call to the reunion.
-- A hint ends with a warning that names just those who then walk out. If nobody will, the choice is
+- A hint comes with a warning that names just those who then walk out. If nobody will, the choice is
   offered as it's written. That no hint is written with a warning of its own is only tested.
 - Each performance is for the singers' ranges in its scene's year. If the choice's effects name a
   lead, the top line is given to a singer whom they name, and otherwise it isn't given to anyone
@@ -184,12 +209,15 @@ The proofs above rely on these. The page panics where one fails, and no test has
   each other's words, that rivals hum and that the ambitious add runs. So is which part is filled
   first, when one singer could cover either of two.
 - That each performance differs from the last in its notes or tempo, if only through age, and that
-  no two choices in a scene sound alike. The test tries every choice along 120 careers.
+  no two choices in a scene sound alike. The test tries every choice along 120 careers that have no
+  sound checks.
 - That every choice in 1967 is heard, changes the words that someone sings, and has a note on a
   singer who now sings differently. `story/night_bus.tests` tries all 135 ways through that scene
   for 100 groups, and `slow/night_bus.sh` does for all 2,187 kinds of group, with one song each.
+  After sound checks, the test tries every way on from four starts, and the script for 60 kinds.
 - That the notes own up to just the unheard decisions, and that the concert's, which has no such
-  notes, is never one. `notes/liner_notes.tests` tries 500 careers.
+  notes, is never one. `notes/liner_notes.tests` tries 500 careers, with sound checks and
+  without, as do the tests below that go along careers.
 - That whoever a label gives the top line or the bridge then sings it. `story/chapters.tests` knows
   those labels by their words, and tries 200 careers, and every career of three groups up to 1977.
 - What each choice does to hearts and feelings, and that the last apology is offered to just those
@@ -201,8 +229,9 @@ The proofs above rely on these. The page panics where one fails, and no test has
 - The rest of the hints, and the outcomes. `story/chapters.tests` takes every choice along 500
   careers. What's said by name of a singer who walks out has to be on a list that was read by hand.
 - That a kept save or link still gives the same song, group and career. `story/kept.tests` holds 200
-  whole careers to their fingerprints, and opens three in the page, both ways. Two more fingerprints
-  have every note that's sung along them. The scenes' wording and the voices' timbre are left out.
+  whole careers to their fingerprints, and 20 with sound checks. It opens three in the page, both
+  ways. Three more fingerprints have every note that's sung along them. The scenes' wording and the
+  voices' timbre are left out.
 - Turning the score into sound, and its consonants and balance. Tests measure the samples, for
   pitch, the silence of a gap, and loudness at rates from 8 to 192 kHz, and how much of the whole
   sound comes from a run, a harmony or a hum. They also measure that vibrato slows and widens with
@@ -212,9 +241,12 @@ The proofs above rely on these. The page panics where one fails, and no test has
   and each way to a first group over each kind of save. `links.tests` damages a link in fifty ways.
   `miming.tests` has a browser with no audio. A page without https comes to the same miming by
   another way, which has been tried in Chromium, but by no test.
-- A reunion that nobody attends, in `reunion.tests`. No player can reach it today, since someone
-  always ends with three hearts. That was found by playing every career of all 2,187 kinds of
-  founding group, once and outside the gate. So the test starts the singers with one heart each.
+- The sound check's controls, and that they fit a window of 1366 by 768 and a phone, in
+  `sound_check.tests`. Compare is cut from two proved scores, and the cutting is only tested, in
+  `synth/comparison.tests` and `compare.tests`.
+- A reunion that nobody attends, in `reunion.tests`. Without sound checks someone always ends with
+  three hearts. That was found by playing every career of all 2,187 kinds of founding group, once and
+  outside the gate. One test reaches it by sound checks, and the others start with one heart each.
 
 ## The code
 
@@ -223,22 +255,23 @@ It's all in site/src. Only state/, views/, drawing/ and app.stet have vars or vi
 | Folder | Has |
 |-|-|
 | music/ | Ranges, phrases, and the composer |
-| people/ | The singers, and what lies between them |
-| arranging/ | Casting, the key, and each singer's notes. Start at `arrangement.stet` |
-| story/ | The scenes, and a career as a seed and a list of choices |
+| people/ | The singers, what lies between them, and what a sound check asks of them |
+| arranging/ | Casting, the key, what may be asked for, and each singer's notes. Start at `arrangement.stet` |
+| story/ | The scenes, a career as a seed with its choices and sound checks, and their consequences |
 | notes/ | The liner notes |
 | synth/ | The voices, the drummer and the hall, as plain functions on samples |
 | state/, views/, drawing/ | The page |
 
-A save or a link holds only the seed and the choices. So changing the composer, the founding of a
-group, or the order or the effects of a scene's choices changes the careers that people have kept,
-and `story/kept.tests` then fails. So can a change to the arranging, since the notes decide whether a
-choice in 1967 draws in a third singer.
+A save or a link holds only the seed, the choices and the sound checks. `story/saved.stet` says how
+a link spells them. So changing the composer, the founding of a group, or the order or the effects
+of a scene's choices changes the careers that people have kept, and `story/kept.tests` then fails.
+So can a change to the arranging, since the notes decide whether a choice in 1967 draws in a third
+singer, and what comes of a sound check.
 
 The page gets its founders, and learns whether there's audio, through the ports `Founders` and
 `Speakers`. They're there so that a page test can answer differently.
 
-The page uses Stet's look, icons, dialog, toasts, tooltips and `sound`. It leaves out widgets/tabs
-for the row of years, since arrow keys would start a performance at each step. It leaves out
-extra/undo, since going back is just dropping choices from a list, and extra/data_table, since
-nothing here has columns.
+The page uses Stet's look, icons, dialog, menus, toasts, tooltips and `sound`. It leaves out
+widgets/tabs for the row of years, since arrow keys would start a performance at each step. It
+leaves out extra/undo, since going back is just dropping choices from a list, and extra/data_table,
+since nothing here has columns.

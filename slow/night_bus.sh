@@ -1,6 +1,6 @@
 #!/bin/sh
 # Tries every choice in 1967, in every career of every kind of group, and for 60 kinds after every
-# run of sound checks too. It takes about ten minutes.
+# run of sound checks too. It takes about a quarter of an hour.
 set -eu
 cd "$(dirname "$0")/.."
 report=$(stet eval site/src/story/night_bus.tests --for 30m <<'END'
