@@ -214,7 +214,7 @@ The proofs above rely on these. The page panics where one fails, and no test has
 - That every choice in 1967 is heard, changes the words that someone sings, and has a note on a
   singer who now sings differently. `story/night_bus.tests` tries all 135 ways through that scene
   for 100 groups, and `slow/night_bus.sh` does for all 2,187 kinds of group, with one song each.
-  After sound checks, the test tries every way on from four starts, and the script for 60 kinds.
+  After sound checks, the test tries every way on from five starts, and the script for 60 kinds.
 - That the notes own up to just the unheard decisions, and that the concert's, which has no such
   notes, is never one. `notes/liner_notes.tests` tries 500 careers, with sound checks and
   without, as do the tests below that go along careers.

@@ -62,11 +62,14 @@ fn is_explained(career: Career) -> Bool {
   (aged, decided) = (career.group_before(:bus), career.group_after(4))
   (usual, sung) = (sound_of(song, aged).1, sound_of(song, decided).1)
   usual_notes = liner_notes(song, earlier, aged)
-  liner_notes(song, earlier, decided).any(note => {
-    seat = note.seat else return false
-    not usual_notes.has(note)
+  is_checked = career.takes.any(made => not made.group.sound_check.is_empty())
+  liner_notes(song, earlier, decided).any(note => seats.any(seat => {
+    // After a sound check, the only news can be a gap, whose note names the singer who won't cover.
+    is_refuser = is_checked and note.text.contains("{decided.name_of(seat)} is too sore")
+    (note.seat == seat or is_refuser)
+      and not usual_notes.has(note)
       and any line in 0..5 { usual[5 * line + seat] != sung[5 * line + seat] }
-  })
+  }))
 }
 
 // Whether those whom the outcome draws in, or says have room to show off, are heard to behave so.
@@ -170,10 +173,13 @@ fn faults_after_sound_checks(start: Career) -> List<Text> {
   faults_after(arrivals)
 }
 
-// In the first the usual third singer is silent, and in the second he'd stop covering the bass.
+// In the first the usual third singer is silent, and in the second he'd stop covering the bass. In
+// the last the only change is a gap.
 test "that's so after any sound checks too" {
   set_time_limit(180s)
-  expect faults_after_sound_checks(linked_career(each("0-31", "0-41", "3-11", "5-21"))) == []
+  expect faults_after_sound_checks(
+    linked_career(each("0-31", "0-41", "3-11", "5-21", "29163-0k691"))
+  ) == []
 }
 
 // A seed for each kind of group: three sets of voices, each of five voices at one of three heights,
