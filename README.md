@@ -29,8 +29,8 @@ Press **Begin**, read the scene, and choose. Then listen for these:
 | The years pass | Lower keys, slower vibrato, and parts that slip out of reach |
 
 **Sound check**, beside the latest performance, lets you change its key and name a singer for any
-backing part. **Compare**, under the picture of the notes, plays a line twice so that you can hear
-what has changed.
+backing part. **Same as last time**, inside it, asks again for what you asked before. **Compare**,
+under the picture of the notes, plays a line twice so that you can hear what has changed.
 
 The records along the top replay any earlier year, and **Decide again** goes back to that scene. The
 headphones on a singer's card turn the others down. A career is saved in the browser. You can
@@ -118,6 +118,24 @@ way. *Their way* is the same performance without it.
 - **Keeping it.** Saves, links, replays and downloads include sound checks. Decide again drops those
   of the performances that it takes back, with their consequences, and returns their favors. The
   performance before is then the latest, so its sound check can be changed again.
+
+### Same as last time
+
+*Last time* is the most recent earlier performance that had a sound check. It's named by the button,
+and without one there's no button. Nothing is repeated unless you press it.
+
+- **A press** replaces this performance's sound check with last time's key and singers, and leaves to
+  them whatever you left to them then. The favors that it frees help to pay for it. The result is an
+  ordinary sound check, and a second press changes nothing.
+- **The key** is the same pitch, so the key of that name in another octave won't do. If it's their
+  own key now, it's left to them.
+- **Costs** show by the button for as long as a press would change anything. They're the favors that
+  the new sound check takes in all, each heart that it loses, and any overwork.
+- **What can't be had now** is left to them, and the rest is still repeated. That's a key that Lower
+  and Higher couldn't reach, or a singer who'd be refused. No other key or singer is asked for in its
+  place. If the favors won't cover everyone, they go to the higher parts first. Each thing that's
+  left out is named by the button with its reason, before the press and after. If that's everything,
+  a press does what Clear does.
 
 ## What's proved
 
