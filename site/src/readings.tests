@@ -109,7 +109,7 @@ test "a hint warns of the walk-out that follows, and the notes give each gap its
   tab.visit("/?career=19-00000")
   expect tab.texts(css(".notes li")).filter(note => note.starts_with("The middle harmony")) == [
     "The middle harmony is empty in the second line. Faye has moved to the low harmony, and Ruby and Bernice are needed elsewhere.",
-    "The middle harmony is empty in the bridge. Faye has moved to the top line, and Ruby is too sore to do you a favor.",
+    "The middle harmony is empty in the bridge. Faye has moved to the top line, and Ruby is too sore to volunteer.",
   ]
 }
 

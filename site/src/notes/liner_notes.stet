@@ -275,7 +275,7 @@ fn Version.why_uncovered(self, part: Part, line: Int) -> Text {
   }
 
   if @group.feeling(refuser, owner) == :rivals { return "{@name(refuser)} won't cover for a rival" }
-  "{@name(refuser)} is too sore to do you a favor"
+  "{@name(refuser)} is too sore to volunteer"
 }
 
 // Some facts end only by being replaced, or because their singer has gone, which has its own note.

@@ -30,7 +30,7 @@ test "an empty part says why nobody took it" {
   group.singers[3].goodwill = 1
   expect texts(quintet(), group) == [
     "Bo left in 1969.",
-    "The bass part is empty. Bo is gone, and Barry is too sore to do you a favor.",
+    "The bass part is empty. Bo is gone, and Barry is too sore to volunteer.",
   ]
 
   group.set_bond(3, 4, :rivals, "the bus")
@@ -70,7 +70,7 @@ fn shown_at(code: Str, words: Str) -> List<Text> {
 test "each reason for a gap is given with its own lines" {
   expect shown_at("19-00000", "middle harmony is empty") == [
     "The middle harmony is empty in the second line. Faye has moved to the low harmony, and Ruby and Bernice are needed elsewhere.",
-    "The middle harmony is empty in the bridge. Faye has moved to the top line, and Ruby is too sore to do you a favor.",
+    "The middle harmony is empty in the bridge. Faye has moved to the top line, and Ruby is too sore to volunteer.",
   ]
   expect shown_at("4-12000111011", "high harmony is empty") == [
     "The high harmony is empty in the first line. Odessa has moved to the middle harmony, and nobody else has the notes.",
@@ -245,4 +245,12 @@ test "a sound check doesn't make an unheard decision heard" {
   expect notes.has(
     "Ruby stands silent. That's your doing: she would have sung the middle harmony, but you gave it to Amos."
   )
+}
+
+test "Eugene is too sore to volunteer, but takes the part for a favor" {
+  expect beside("3-322").has(
+    "The middle harmony is empty in the second line. Bernice has moved to the low harmony, and Eugene is too sore to volunteer."
+  )
+  expect beside("3-322ma")
+    .has("Eugene covers the middle harmony, as you asked. It cost you a favor.")
 }

@@ -145,7 +145,7 @@ fn Heard.excuses(self, part: Part) -> List<Text> {
   true_ones([(able.all(seat => @part(seat) is not none), "{busy} needed elsewhere")])
     + able.filter(seat => @part(seat) != :lead).flat_map(seat => true_ones([
       (@group.feeling(seat, owner) == :rivals, "{@name(seat)} won't cover for a rival"),
-      (@group.singers[seat].goodwill <= 1, "{@name(seat)} is too sore to do you a favor"),
+      (@group.singers[seat].goodwill <= 1, "{@name(seat)} is too sore to volunteer"),
     ]))
 }
 
