@@ -134,7 +134,7 @@ pub fn Career.refusal(self, seat: Seat, part: Part) -> Refusal? {
 }
 
 // The sound check that this one would replace gives its favors back first.
-fn Career.can_afford(self, sound_check: SoundCheck) -> Bool {
+pub fn Career.can_afford(self, sound_check: SoundCheck) -> Bool {
   group = @group_after(@takes.size)
   favors_in(Group { ..group, sound_check }) <= @favors_left() + favors_in(group)
 }

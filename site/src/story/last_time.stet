@@ -1,0 +1,32 @@
+// Asks again for an earlier performance's sound check, as far as the group can still give it.
+import ../arranging/front { is_open_key, their_tonic }
+import ../arranging/requests { obstacle }
+import ../music/part { backing_parts }
+import ../people/sound_check { SoundCheck }
+import ./career { Career, Take }
+
+// The most recent performance that had a sound check, apart from the latest.
+pub fn last_time(career: Career) -> Take? {
+  earlier = career.takes[..max(career.takes.size - 1, 0)]
+  earlier.last_where(made => not made.group.sound_check.is_empty())
+}
+
+// As much of `wanted` as the latest performance can have, in place of its own sound check. The rest
+// is left to the singers, and so is a key that they'd choose anyway.
+pub fn repeated(career: Career, wanted: SoundCheck) -> SoundCheck {
+  (song, group) = (career.song, career.group_after(career.takes.size))
+  var granted = SoundCheck {}
+  if wanted.tonic is some(tonic)
+      and tonic != their_tonic(song, group)
+      and is_open_key(song, group, tonic) {
+    granted.tonic = tonic
+  }
+
+  for part in backing_parts {
+    seat = wanted.singer_of(part) else continue
+    next = granted.naming(part, seat)
+    if obstacle(group, seat, part) is none and career.can_afford(next) { granted = next }
+  }
+
+  granted
+}
