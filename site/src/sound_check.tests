@@ -16,15 +16,15 @@ pub fn give(tab: BrowserTab, name: Str, part: Str) {
   wait(600ms)
 }
 
-fn forecast(tab: BrowserTab) -> List<Text> { tab.texts(css(".forecast h3, .forecast li")) }
+pub fn forecast(tab: BrowserTab) -> List<Text> { tab.texts(css(".forecast h3, .forecast li")) }
 
-fn favors(tab: BrowserTab) -> Text { tab.texts(css(".favors")).join("") }
+pub fn favors(tab: BrowserTab) -> Text { tab.texts(css(".favors")).join("") }
 
 fn hearts(tab: BrowserTab) -> List<Int> {
   List.filled_by(5, seat => tab.count(css(".singer.seat-{seat} .full")))
 }
 
-fn key(tab: BrowserTab) -> Text { tab.texts(css(".key")).join("").trim_prefix("Key of ") }
+pub fn key(tab: BrowserTab) -> Text { tab.texts(css(".key")).join("").trim_prefix("Key of ") }
 
 test "each singer's price or refusal is shown before asking, and Clear gives the favor back" {
   set_time_limit(120s)
@@ -136,7 +136,7 @@ test "a sound check can be done by keyboard alone" {
   expect tab.is_focused("Sound check")
 }
 
-fn saved_as(save: Str) -> BrowserTab {
+pub fn saved_as(save: Str) -> BrowserTab {
   tab = open_blank_tab()
   tab.store(:local, "career", save)
   tab.visit("/")

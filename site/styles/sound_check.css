@@ -11,6 +11,8 @@
   button[aria-disabled="true"] { opacity: 0.5; cursor: default }
 }
 
+.last-time { flex: 1 1 6rem; margin: 0; font-size: 0.85rem; line-height: 1.15; color: var(--faint-ink) }
+
 .controls {
   display: grid;
   grid-template-columns: auto minmax(0, 1fr);

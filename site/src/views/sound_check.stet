@@ -15,6 +15,7 @@ import ../state/game
 import ../story/career { Take }
 import ../story/chapters { Chapter }
 import ../story/consequences { Consequences, Reaction }
+import ../story/last_time { last_time, repeated }
 
 // The way in, and what the sound check has cost so far.
 pub view SoundCheckOffer(shown: Take) {
@@ -50,6 +51,7 @@ pub view SoundCheckControls(shown: Take) {
       >
         "Clear"
       </button>
+      if last_time(game.career) is some(earlier) { <SameAsLastTime earlier={earlier}/> }
       <p class="idle" role="status">
         if not @idle.is_empty() {
           "{listed(@idle.map(seat => shown.group.name_of(seat)))} {if @idle.size == 1 { "is" } else { "are" }} silent."
@@ -58,6 +60,15 @@ pub view SoundCheckControls(shown: Take) {
     </div>
     <Forecast shown={shown}/>
   </section>
+}
+
+view SameAsLastTime(earlier: Take) {
+  live granted = repeated(game.career, earlier.group.sound_check)
+
+  <button aria-describedby="last-time" on.click={game.check_sound(@granted)}>
+    "Same as last time"
+  </button>
+  <p id="last-time" class="last-time">"{earlier.chapter.year}: {earlier.chapter.venue}"</p>
 }
 
 view FavorsLeft() {

@@ -1,0 +1,118 @@
+// Same as last time, as the player sees it and keeps it.
+import json
+import test_tabs { BrowserTab, css, wait }
+
+import ./sound_check { checking, favors, forecast, give, key, saved_as }
+import ./story/saved { from_code }
+
+with test_tabs
+
+const button = "Same as last time"
+
+// The pause keeps the next press from being taken for the rest of a double click.
+fn repeat(tab: BrowserTab) {
+  tab.click(button)
+  wait(600ms)
+}
+
+fn save_for(code: Str) -> Text {
+  json.encode(from_code(code) else panic("that code is whole"))
+}
+
+fn named(tab: BrowserTab) -> List<Text> { tab.texts(css("#last-time")) }
+
+fn lineup(tab: BrowserTab) -> List<Text> { tab.texts(css(".picker .named, .picker .theirs")) }
+
+test "one press brings back the key and the singers, which a reload keeps and Clear takes back" {
+  set_time_limit(120s)
+  tab = checking("13-4k48mabd0")
+  expect key(tab) == "D" and tab.is_visible("Loretta is silent.")
+  expect named(tab) == ["1962: The hit single"] and tab.address() == "/?career=13-4k48mabd0"
+  repeat(tab)
+  expect key(tab) == "C" and forecast(tab) == []
+  expect lineup(tab) == ["Up to them: Odessa", "Loretta", "Up to them: Vernon", "Hollis"]
+  expect tab.address() == "/?career=13-4k48mabd0k48mabd"
+
+  tab.reload()
+  tab.click("Sound check")
+  expect key(tab) == "C" and lineup(tab)[1] == "Loretta"
+  wait(600ms)
+  tab.click("Clear")
+  expect key(tab) == "D" and tab.is_visible(button) and tab.address() == "/?career=13-4k48mabd0"
+}
+
+test "there's no button without an earlier sound check" {
+  tab = checking(each("6-2221", "6-2k62"))
+  expect tab.is_visible("Clear") and not tab.is_visible(button) and named(tab) == []
+}
+
+test "a press replaces what's been asked, at the same pitch, and a second changes nothing" {
+  set_time_limit(120s)
+  tab = checking("6-2k62221k65ha")
+  expect key(tab) == "F" and favors(tab) == "2 favors left"
+  expect named(tab) == ["1962: The hit single"]
+  for _ in 0..2 {
+    repeat(tab)
+    expect tab.texts(css(".key-steps p")) == ["D from E♭"] and favors(tab) == "3 favors left"
+    expect lineup(tab)[0] == "Up to them: Connie" and tab.is_visible("Pearl is silent.")
+    expect tab.address() == "/?career=6-2k62221k62"
+  }
+}
+
+test "a part that was free may take a favor now, and their own key is left to them" {
+  set_time_limit(120s)
+  tab = checking("6-22k63ma21")
+  expect named(tab) == ["1963: Live at the Regal"]
+  repeat(tab)
+  expect lineup(tab)[1] == "Pearl" and favors(tab) == "2 favors left"
+  expect forecast(tab) == ["When 1969 opens", "Pearl will gain a heart, for getting to sing."]
+  expect tab.texts(css(".notes li")).any(note => note.contains("to E♭, to suit Marlene"))
+  expect tab.address() == "/?career=6-22k63ma21ma"
+}
+
+test "a sound check that's been taken back is no longer last time" {
+  set_time_limit(120s)
+  tab = checking("6-2k6222k651")
+  expect named(tab) == ["1965: The Sunday night broadcast"]
+  repeat(tab)
+  expect key(tab) == "F"
+  tab.click("1965: The Sunday night broadcast")
+  tab.click("Decide again")
+  tab.click("Go back")
+  wait(600ms)
+  tab.click(css(".choice:nth-child(3)"))
+  wait(600ms)
+  tab.click("Sound check")
+  expect key(tab) == "E" and named(tab) == ["1962: The hit single"]
+  repeat(tab)
+  expect key(tab) == "D" and tab.address() == "/?career=6-2k6222k62"
+}
+
+test "a key that was harmless may be overwork now, just as if it had been stepped to" {
+  set_time_limit(120s)
+  (tab, by_hand) = (checking("6-2k67221"), checking("6-2k67221"))
+  repeat(tab)
+  for _ in 0..4 { by_hand.click("Higher") }
+  expect key(tab) == "G"
+  expect forecast(tab).has("Marlene will lose a semitone to overwork, from so high a key.")
+  expect tab.address() == by_hand.address() and tab.screen() == by_hand.screen()
+}
+
+test "the result is saved, and can be changed and compared" {
+  set_time_limit(120s)
+  tab = saved_as(save_for("6-2k62221"))
+  tab.click("Sound check")
+  repeat(tab)
+  give(tab, "Pearl", "middle harmony")
+  expect tab.stored(:local, "career") == save_for("6-2k62221k62ma")
+  tab.click("Compare the hook")
+  expect tab.texts(css(".comparing .heard")) == ["Their way"] and key(tab) == "E♭"
+}
+
+test "the button follows Clear on the keyboard, and keeps the focus" {
+  set_time_limit(120s)
+  tab = checking("6-22k63ma21")
+  tab.press_in("Clear", "tab")
+  tab.press(each("enter", "space"))
+  expect tab.is_focused(button) and tab.address() == "/?career=6-22k63ma21ma"
+}
