@@ -21,12 +21,14 @@ fn save_for(code: Str) -> Text {
 
 fn named(tab: BrowserTab) -> List<Text> { tab.texts(css("#last-time")) }
 
+fn costs(tab: BrowserTab) -> List<Text> { tab.texts(css(".repeat .cost")) }
+
 fn lineup(tab: BrowserTab) -> List<Text> { tab.texts(css(".picker .named, .picker .theirs")) }
 
 test "one press brings back the key and the singers, which a reload keeps and Clear takes back" {
   set_time_limit(120s)
   tab = checking("13-4k48mabd0")
-  expect key(tab) == "D" and tab.is_visible("Loretta is silent.")
+  expect key(tab) == "D" and tab.is_visible("Loretta is silent.") and costs(tab) == []
   expect named(tab) == ["1962: The hit single"] and tab.address() == "/?career=13-4k48mabd0"
   repeat(tab)
   expect key(tab) == "C" and forecast(tab) == []
@@ -50,7 +52,7 @@ test "a press replaces what's been asked, at the same pitch, and a second change
   set_time_limit(120s)
   tab = checking("6-2k62221k65ha")
   expect key(tab) == "F" and favors(tab) == "2 favors left"
-  expect named(tab) == ["1962: The hit single"]
+  expect named(tab) == ["1962: The hit single"] and costs(tab) == []
   for _ in 0..2 {
     repeat(tab)
     expect tab.texts(css(".key-steps p")) == ["D from E♭"] and favors(tab) == "3 favors left"
@@ -62,9 +64,9 @@ test "a press replaces what's been asked, at the same pitch, and a second change
 test "a part that was free may take a favor now, and their own key is left to them" {
   set_time_limit(120s)
   tab = checking("6-22k63ma21")
-  expect named(tab) == ["1963: Live at the Regal"]
+  expect named(tab) == ["1963: Live at the Regal"] and costs(tab) == ["Costs a favor"]
   repeat(tab)
-  expect lineup(tab)[1] == "Pearl" and favors(tab) == "2 favors left"
+  expect lineup(tab)[1] == "Pearl" and favors(tab) == "2 favors left" and costs(tab) == []
   expect forecast(tab) == ["When 1969 opens", "Pearl will gain a heart, for getting to sing."]
   expect tab.texts(css(".notes li")).any(note => note.contains("to E♭, to suit Marlene"))
   expect tab.address() == "/?career=6-22k63ma21ma"
@@ -91,11 +93,33 @@ test "a sound check that's been taken back is no longer last time" {
 test "a key that was harmless may be overwork now, just as if it had been stepped to" {
   set_time_limit(120s)
   (tab, by_hand) = (checking("6-2k67221"), checking("6-2k67221"))
+  expect costs(tab) == ["Costs Marlene a semitone"]
   repeat(tab)
   for _ in 0..4 { by_hand.click("Higher") }
   expect key(tab) == "G"
   expect forecast(tab).has("Marlene will lose a semitone to overwork, from so high a key.")
   expect tab.address() == by_hand.address() and tab.screen() == by_hand.screen()
+}
+
+test "each cost that's shown is what a press then takes" {
+  set_time_limit(120s)
+  tab = checking("2079-02lc2k70mble2")
+  expect costs(tab) == ["Costs a favor", "Costs Pearl a semitone", "Costs Amos a heart"]
+  expect favors(tab) == "3 favors left" and forecast(tab) == []
+  repeat(tab)
+  expect favors(tab) == "2 favors left"
+    and tab.texts(css(".forecast .loss")) == [
+      "Pearl will lose a semitone to overwork, from so high a key.",
+      "Amos will lose a heart, for being left silent.",
+    ]
+}
+
+test "two favors are counted together, though one has been asked for already" {
+  set_time_limit(120s)
+  tab = checking("658-0mblc11mb")
+  expect favors(tab) == "2 favors left" and costs(tab) == ["Costs 2 favors"]
+  repeat(tab)
+  expect favors(tab) == "1 favor left"
 }
 
 test "the result is saved, and can be changed and compared" {

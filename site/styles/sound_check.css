@@ -11,7 +11,30 @@
   button[aria-disabled="true"] { opacity: 0.5; cursor: default }
 }
 
-.last-time { flex: 1 1 6rem; margin: 0; font-size: 0.85rem; line-height: 1.15; color: var(--faint-ink) }
+/* What a press would do stays under its own button, so that it isn't taken for the price of Done. */
+.repeat {
+  display: grid;
+  flex: 1 1 17rem;
+  grid-template-columns: auto minmax(0, 1fr);
+  gap: 0.3rem 0.5rem;
+  align-items: center;
+  font-size: 0.85rem;
+  line-height: 1.2;
+
+  p { margin: 0; color: var(--faint-ink) }
+  ul { display: flex; flex-wrap: wrap; grid-column: 1 / -1; gap: 0.25rem; margin: 0; padding: 0; list-style: none }
+  ul:not(:has(li)) { display: none }
+  li { margin: 0 }
+  .cost { display: flex; gap: 0.3rem; align-items: center; min-height: 1.4rem }
+  .loss { background: var(--loss-paper); color: var(--loss) }
+}
+
+.sound-check .actions:has(.repeat) {
+  align-items: start;
+  row-gap: 0.3rem;
+
+  .idle { flex-basis: 100% }
+}
 
 .controls {
   display: grid;

@@ -30,3 +30,10 @@ pub fn repeated(career: Career, wanted: SoundCheck) -> SoundCheck {
 
   granted
 }
+
+// The latest performance as it would be with a sound check that `repeated` has given.
+pub fn foreseen(career: Career, granted: SoundCheck) -> Take {
+  var after = copy career
+  if not after.check_sound(granted) { panic("only what's allowed is repeated") }
+  after.takes[after.takes.size - 1]
+}

@@ -4,7 +4,7 @@ import widgets/menus
 
 import ../arranging/casting { is_willing }
 import ../arranging/front { Direction, next_key, their_tonic }
-import ../arranging/requests { Refusal, does_favor }
+import ../arranging/requests { Refusal, does_favor, favors_in }
 import ../drawing/head { Portrait }
 import ../music/part { Part, backing_parts }
 import ../music/pitch { key_name }
@@ -15,7 +15,7 @@ import ../state/game
 import ../story/career { Take }
 import ../story/chapters { Chapter }
 import ../story/consequences { Consequences, Reaction }
-import ../story/last_time { last_time, repeated }
+import ../story/last_time { foreseen, last_time, repeated }
 
 // The way in, and what the sound check has cost so far.
 pub view SoundCheckOffer(shown: Take) {
@@ -51,7 +51,7 @@ pub view SoundCheckControls(shown: Take) {
       >
         "Clear"
       </button>
-      if last_time(game.career) is some(earlier) { <SameAsLastTime earlier={earlier}/> }
+      if last_time(game.career) is some(earlier) { <SameAsLastTime earlier={earlier} group={shown.group}/> }
       <p class="idle" role="status">
         if not @idle.is_empty() {
           "{listed(@idle.map(seat => shown.group.name_of(seat)))} {if @idle.size == 1 { "is" } else { "are" }} silent."
@@ -62,13 +62,36 @@ pub view SoundCheckControls(shown: Take) {
   </section>
 }
 
-view SameAsLastTime(earlier: Take) {
+view SameAsLastTime(earlier: Take, group: Group) {
   live granted = repeated(game.career, earlier.group.sound_check)
 
-  <button aria-describedby="last-time" on.click={game.check_sound(@granted)}>
-    "Same as last time"
-  </button>
-  <p id="last-time" class="last-time">"{earlier.chapter.year}: {earlier.chapter.venue}"</p>
+  <div class="repeat">
+    <button aria-describedby="last-time repeat-terms" on.click={game.check_sound(@granted)}>
+      "Same as last time"
+    </button>
+    <p id="last-time">"{earlier.chapter.year}: {earlier.chapter.venue}"</p>
+    <ul id="repeat-terms">
+      if @granted != group.sound_check { <Costs outcome={foreseen(game.career, @granted)}/> }
+    </ul>
+  </div>
+}
+
+// What a sound check would take, in favors, hearts and voices.
+view Costs(outcome: Take) {
+  live favors = favors_in(outcome.group)
+
+  if @favors > 0 {
+    <li class="cost">"Costs {if @favors == 1 { "a favor" } else { "{@favors} favors" }}"</li>
+  }
+  for seat in seats {
+    name = outcome.group.name_of(seat)
+    if outcome.consequences.overworked == seat {
+      <li class="cost loss"><Icon name={icons.triangle_alert}/>"Costs {name} a semitone"</li>
+    }
+    if outcome.consequences.hearts(seat) < 0 {
+      <li class="cost loss"><Icon name={icons.heart_crack}/>"Costs {name} a heart"</li>
+    }
+  }
 }
 
 view FavorsLeft() {
