@@ -1,6 +1,6 @@
 // Same as last time, as the player sees it and keeps it.
 import json
-import test_tabs { BrowserTab, css, wait }
+import test_tabs { BrowserTab, css, open_blank_tab, wait }
 
 import ./sound_check { checking, favors, forecast, give, key, saved_as }
 import ./story/saved { from_code }
@@ -22,6 +22,8 @@ fn save_for(code: Str) -> Text {
 fn named(tab: BrowserTab) -> List<Text> { tab.texts(css("#last-time")) }
 
 fn costs(tab: BrowserTab) -> List<Text> { tab.texts(css(".repeat .cost")) }
+
+fn omitted(tab: BrowserTab) -> List<Text> { tab.texts(css(".repeat .omission")) }
 
 fn lineup(tab: BrowserTab) -> List<Text> { tab.texts(css(".picker .named, .picker .theirs")) }
 
@@ -66,7 +68,10 @@ test "a part that was free may take a favor now, and their own key is left to th
   tab = checking("6-22k63ma21")
   expect named(tab) == ["1963: Live at the Regal"] and costs(tab) == ["Costs a favor"]
   repeat(tab)
-  expect lineup(tab)[1] == "Pearl" and favors(tab) == "2 favors left" and costs(tab) == []
+  expect omitted(tab) == []
+    and lineup(tab)[1] == "Pearl"
+    and favors(tab) == "2 favors left"
+    and costs(tab) == []
   expect forecast(tab) == ["When 1969 opens", "Pearl will gain a heart, for getting to sing."]
   expect tab.texts(css(".notes li")).any(note => note.contains("to E♭, to suit Marlene"))
   expect tab.address() == "/?career=6-22k63ma21ma"
@@ -122,6 +127,31 @@ test "two favors are counted together, though one has been asked for already" {
   expect favors(tab) == "1 favor left"
 }
 
+test "what can't be repeated is named before the press and after, and the rest is repeated" {
+  set_time_limit(120s)
+  tab = checking("6-2k68ma2k60")
+  told: List<Text> = ["Can't repeat the key: that A♭ is too high for Marlene."]
+  expect omitted(tab) == told
+  repeat(tab)
+  expect omitted(tab) == told and key(tab) == "E♭" and tab.address() == "/?career=6-2k68ma2ma"
+}
+
+test "each thing that can't be repeated has its reason" {
+  set_time_limit(120s)
+  expect omitted(checking("3805-2hb1k59mblabe111")) == [
+    "Can't repeat the key: that B is too low for Faye.",
+    "Can't repeat the middle harmony: Faye has the top line.",
+    "Can't repeat the low harmony: Clyde is gone.",
+    "Can't repeat the bass part: Walter is gone.",
+  ]
+  expect omitted(checking("1419-0bd1k70mb2k70hblebd2"))
+    == ["Can't repeat the low harmony: Walter can't reach it."]
+  expect omitted(checking("54-1lc1lc112k720k6200k59lc2"))
+    == ["Can't repeat the key: Vernon can't sing the bridge in B."]
+  expect omitted(checking("7032-0hc1k521hcmb2"))
+    == ["Can't repeat the middle harmony: you haven't enough favors for Odessa."]
+}
+
 test "the result is saved, and can be changed and compared" {
   set_time_limit(120s)
   tab = saved_as(save_for("6-2k62221"))
@@ -139,4 +169,35 @@ test "the button follows Clear on the keyboard, and keeps the focus" {
   tab.press_in("Clear", "tab")
   tab.press(each("enter", "space"))
   expect tab.is_focused(button) and tab.address() == "/?career=6-22k63ma21ma"
+}
+
+// A career of the player's own has the narrowest panel, and a damaged link has the lowest.
+test "at 1366 by 768 the controls fit, with the most that's told by the button" {
+  set_time_limit(120s)
+  code = each(
+    "5638-2mdle2hbld2k65hbmdle0k67labd",
+    "5657-3k53hamb1k56hbbe02ma1k73halcbe00k67halc0k66lcbe",
+    "1578-0k70mbbd2k60mcle2k69hclebd1022k64",
+  )
+  tab = open_blank_tab()
+  tab.resize(1366, 768)
+  tab.store(:local, "career", save_for(code))
+  tab.visit(each("/", "/?career={code}9"))
+  tab.click("Sound check")
+  box = tab.bounding_box(css(".sound-check"))
+  expect 0.0 <= box.y and box.y + box.height <= 768.0
+  expect tab.bounding_box(button).y == tab.bounding_box("Clear").y
+}
+
+test "the button and its costs fit a phone, and it can be tapped" {
+  set_time_limit(120s)
+  tab = open_blank_tab()
+  tab.resize(360, 740)
+  tab.add_touch_screen()
+  tab.visit("/?career=1419-0bd1k70mb2k70hblebd2")
+  tab.tap("Sound check")
+  expect costs(tab).size == 3 and not tab.overflows_horizontally(css("html"))
+  wait(600ms)
+  tab.tap(button)
+  expect tab.address() == "/?career=1419-0bd1k70mb2k70hblebd2k70hbbd"
 }

@@ -18,15 +18,14 @@
   grid-template-columns: auto minmax(0, 1fr);
   gap: 0.3rem 0.5rem;
   align-items: center;
-  font-size: 0.85rem;
-  line-height: 1.2;
 
-  p { margin: 0; color: var(--faint-ink) }
+  p, li { margin: 0; line-height: 1.15 }
+  p { font-size: 0.85rem; color: var(--faint-ink) }
   ul { display: flex; flex-wrap: wrap; grid-column: 1 / -1; gap: 0.25rem; margin: 0; padding: 0; list-style: none }
   ul:not(:has(li)) { display: none }
-  li { margin: 0 }
   .cost { display: flex; gap: 0.3rem; align-items: center; min-height: 1.4rem }
   .loss { background: var(--loss-paper); color: var(--loss) }
+  .omission { flex-basis: 100%; padding-left: 0.4rem; border-left: 3px solid var(--primary-text); font-size: 0.82rem }
 }
 
 .sound-check .actions:has(.repeat) {

@@ -1,6 +1,6 @@
 // What the player may ask for in a sound check, and what it costs in favors.
 import ../music/part { Part, backing_parts }
-import ../music/song { Song }
+import ../music/song { Song, compass }
 import ../people/group { Group, Seat, seats }
 import ./arrangement { Arrangement, arrange }
 import ./casting { can_sing, is_willing, leader, named_part }
@@ -13,6 +13,21 @@ pub fn obstacle(group: Group, seat: Seat, part: Part) -> Refusal? {
   if not group.is_present(seat) { return :gone }
   if leader(group) == seat { return :has_top_line }
   if can_sing(group, seat, part) { none } else { :out_of_reach }
+}
+
+pub type KeyRefusal =
+  | no_lead
+  | too_high(lead: Seat)
+  | too_low(lead: Seat)
+  | no_bridge(soloist: Seat)
+
+// Why a key can't be asked for.
+pub fn key_obstacle(song: Song, group: Group, tonic: Int) -> KeyRefusal? {
+  if is_open_key(song, group, tonic) { return none }
+  lead = leader(group) else return :no_lead
+  if tonic > group.range(lead).high - compass.high { return :too_high(lead) }
+  if tonic < group.range(lead).low - compass.low { return :too_low(lead) }
+  :no_bridge(group.soloist else panic("the lead has the tune, so it's the soloist who can't"))
 }
 
 // Whether a singer has agreed to their part only as a favor.

@@ -1,7 +1,8 @@
 // Asks again for an earlier performance's sound check, as far as the group can still give it.
 import ../arranging/front { is_open_key, their_tonic }
-import ../arranging/requests { obstacle }
-import ../music/part { backing_parts }
+import ../arranging/requests { KeyRefusal, Refusal, key_obstacle, obstacle }
+import ../music/part { Part, backing_parts }
+import ../people/group { Seat }
 import ../people/sound_check { SoundCheck }
 import ./career { Career, Take }
 
@@ -29,6 +30,31 @@ pub fn repeated(career: Career, wanted: SoundCheck) -> SoundCheck {
   }
 
   granted
+}
+
+// Something that was asked for last time, and can't be had now.
+pub type Omission =
+  | key(tonic: Int, reason: KeyRefusal)
+  | singer(seat: Seat, part: Part, reason: Refusal)
+
+// What `repeated` leaves out, from the key down to the bass.
+pub fn omissions(career: Career, wanted: SoundCheck) -> List<Omission> {
+  (song, group) = (career.song, career.group_after(career.takes.size))
+  var left_out = List<Omission>()
+  if wanted.tonic is some(tonic)
+      and tonic != their_tonic(song, group)
+      and key_obstacle(song, group, tonic) is some(reason) {
+    left_out.push(:key(tonic, reason))
+  }
+
+  granted = repeated(career, wanted)
+  for part in backing_parts {
+    if wanted.singer_of(part) is some(seat) and granted.singer_of(part) is none {
+      left_out.push(:singer(seat, part, obstacle(group, seat, part) else :no_favor_left))
+    }
+  }
+
+  left_out
 }
 
 // The latest performance as it would be with a sound check that `repeated` has given.

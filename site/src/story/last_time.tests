@@ -41,7 +41,18 @@ test "a singer who's gone, has the top line or can't reach the part is left out"
 }
 
 test "the last favor goes to the higher part, even if it had been spent on the lower" {
-  expect pressed_at(each("6-2221hamb0", "6-2221hamb0ma")) == SoundCheck { high: 0 }
+  career = linked_career(each("7032-0hc1k521hcmb2", "7032-0hc1k521hcmb2mb"))
+  expect pressed(career) == SoundCheck { high: 2 }
+  expect omissions(career, SoundCheck { high: 2, middle: 1 })
+    == [:singer(1, :middle, :no_favor_left)]
+}
+
+test "with no lead there's no key to ask for, though their own isn't missed" {
+  career = linked_career("1-1k73malcbd2k72malebd2k71lcbd2lcbe2k69be0k67be3k66be1k66be1k65ma5")
+  expect latest(career).present() == [] and pressed(career) == SoundCheck {}
+  theirs = their_tonic(career.song, latest(career))
+  expect omissions(career, SoundCheck { tonic: theirs }) == []
+  expect omissions(career, SoundCheck { tonic: theirs + 1 }) == [:key(theirs + 1, :no_lead)]
 }
 
 // Does by hand what the button saves the player from: Clear, each step of the key, and each part.

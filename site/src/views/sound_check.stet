@@ -15,7 +15,7 @@ import ../state/game
 import ../story/career { Take }
 import ../story/chapters { Chapter }
 import ../story/consequences { Consequences, Reaction }
-import ../story/last_time { foreseen, last_time, repeated }
+import ../story/last_time { Omission, foreseen, last_time, omissions, repeated }
 
 // The way in, and what the sound check has cost so far.
 pub view SoundCheckOffer(shown: Take) {
@@ -51,7 +51,9 @@ pub view SoundCheckControls(shown: Take) {
       >
         "Clear"
       </button>
-      if last_time(game.career) is some(earlier) { <SameAsLastTime earlier={earlier} group={shown.group}/> }
+      if last_time(game.career) is some(earlier) {
+        <SameAsLastTime earlier={earlier} group={shown.group}/>
+      }
       <p class="idle" role="status">
         if not @idle.is_empty() {
           "{listed(@idle.map(seat => shown.group.name_of(seat)))} {if @idle.size == 1 { "is" } else { "are" }} silent."
@@ -72,8 +74,30 @@ view SameAsLastTime(earlier: Take, group: Group) {
     <p id="last-time">"{earlier.chapter.year}: {earlier.chapter.venue}"</p>
     <ul id="repeat-terms">
       if @granted != group.sound_check { <Costs outcome={foreseen(game.career, @granted)}/> }
+      for i, omission in omissions(game.career, earlier.group.sound_check) key i {
+        <li class="omission">{omission_words(group, omission)}</li>
+      }
     </ul>
   </div>
+}
+
+fn omission_words(group: Group, omission: Omission) -> Text {
+  match omission {
+    :key(tonic, reason) => {
+      why = match reason {
+        :no_lead => "nobody has the top line"
+        :too_high(lead) => "that {key_name(tonic)} is too high for {group.name_of(lead)}"
+        :too_low(lead) => "that {key_name(tonic)} is too low for {group.name_of(lead)}"
+        :no_bridge(soloist) => "{group.name_of(soloist)} can't sing the bridge in {key_name(tonic)}"
+      }
+
+      "Can't repeat the key: {why}."
+    }
+    :singer(seat, part, :no_favor_left) =>
+      "Can't repeat the {part.label}: you haven't enough favors for {group.name_of(seat)}."
+    :singer(seat, part, reason) =>
+      "Can't repeat the {part.label}: {group.name_of(seat)} {refusal_words(reason)}."
+  }
 }
 
 // What a sound check would take, in favors, hearts and voices.
