@@ -23,6 +23,8 @@ pub type KeyRefusal =
 
 // Why a key can't be asked for.
 pub fn key_obstacle(song: Song, group: Group, tonic: Int) -> KeyRefusal? {
+  claim (result is none) == is_open_key(song, group, tonic)
+
   if is_open_key(song, group, tonic) { return none }
   lead = leader(group) else return :no_lead
   if tonic > group.range(lead).high - compass.high { return :too_high(lead) }

@@ -133,10 +133,16 @@ pub fn Career.refusal(self, seat: Seat, part: Part) -> Refusal? {
   if @can_afford(group.sound_check.naming(part, seat)) { none } else { :no_favor_left }
 }
 
-// The sound check that this one would replace gives its favors back first.
-pub fn Career.can_afford(self, sound_check: SoundCheck) -> Bool {
-  group = @group_after(@takes.size)
-  favors_in(Group { ..group, sound_check }) <= @favors_left() + favors_in(group)
+// What a new sound check may spend. The one that it would replace gives its favors back first.
+pub fn Career.favors_to_spend(self) -> Int {
+  claim if @takes.size > 0 { result == 3 - favors_spent(@takes[..@takes.size - 1]) }
+  claim result >= 0
+
+  @favors_left() + favors_in(@group_after(@takes.size))
+}
+
+fn Career.can_afford(self, sound_check: SoundCheck) -> Bool {
+  favors_in(Group { ..@group_after(@takes.size), sound_check }) <= @favors_to_spend()
 }
 
 // Replaces the latest performance's sound check. Returns false if this one isn't allowed.
