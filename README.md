@@ -194,6 +194,19 @@ right tempo and swing is only tested.
   rule with the right singers marked as having gained already, and that the overwork reaches the
   next scene, are only tested.
 
+**Same as last time.** That the button is wired to these rules is only tested.
+
+- Last time is the most recent performance with a sound check, before the latest.
+- What it asks for is always accepted as a sound check, so all of the above holds of it. A second
+  press asks for just the same.
+- It asks for last time's pitch just when that can be asked for and isn't their own key, and never
+  for another.
+- It names nobody but last time's singer for each part. It leaves one out only if they're gone, have
+  the top line, can't reach the part, or are unwilling when every favor is spent. That the higher
+  parts get the favors is only tested.
+- The list of what can't be repeated has just the parts that are left out, and has the key just when
+  the song would be in another. The reasons and the costs that are shown are only tested.
+
 **The story.**
 
 - After any decision, those who walk out have no hearts, and they leave at least a trio. Anyone else
@@ -262,6 +275,9 @@ The proofs above rely on these. The page panics where one fails, and no test has
 - The sound check's controls, and that they fit a window of 1366 by 768 and a phone, in
   `sound_check.tests`. Compare is cut from two proved scores, and the cutting is only tested, in
   `synth/comparison.tests` and `compare.tests`.
+- Same as last time's button, what's told by it, and that it fits both windows, in
+  `last_time.tests`. `story/last_time.tests` checks, along generated careers, that a press gives the
+  same career as clearing the sound check and setting it up by hand.
 - A reunion that nobody attends, in `reunion.tests`. Without sound checks someone always ends with
   three hearts. That was found by playing every career of all 2,187 kinds of founding group, once and
   outside the gate. One test reaches it by sound checks, and the others start with one heart each.

@@ -16,6 +16,7 @@ pub fn last_time(career: Career) -> Take? {
     made => made.group.sound_check != SoundCheck {}
   )
   claim result == checked.last()
+  claim if result is some(made) { names_each_once(made.group.sound_check) }
 
   earlier = career.takes[..max(career.takes.size - 1, 0)]
   earlier.last_where(made => not made.group.sound_check.is_empty())
@@ -183,7 +184,7 @@ pub fn foreseen(career: Career, granted: SoundCheck) -> Take {
   after.takes[after.takes.size - 1]
 }
 
-// A press is always accepted, leaves the earlier performances alone, and needs no second.
+// A press is always accepted, and a second would ask for just the same.
 pub proof fn one_press_is_enough(career: Career, wanted: SoundCheck) {
   require career.takes.size > 0
 
