@@ -142,9 +142,13 @@ and without one there's no button. Nothing is repeated unless you press it.
 These hold for every song, every group and every sound check. A proof says nothing about a call that
 panics, such as one that's stopped by a check in the next section.
 
-**The score that's played or downloaded.** These stop at the list of notes, timed in seconds, that
-the synthesizer is given. Turning beats into seconds is proved to keep their order. That it gives the
-right tempo and swing is only tested.
+The proofs are of the rules, and three things around them are only tested: that the page's controls
+and words follow those rules, that a save or a link gives back the same career, and that who's gone,
+the feelings, the promised bridge and overwork carry over from one year to the next.
+
+**A whole performance, played or downloaded.** These stop at the score, which is the list of notes
+that the synthesizer is given. Its tempo and swing, the sound itself, and the lines that Compare cuts
+from it are only tested.
 
 - Nobody has a note outside their range for that year, and nobody who has left has any notes. That
   range is the one given above. It always has an octave in it, and age only ever lowers its top.
@@ -156,45 +160,47 @@ right tempo and swing is only tested.
 
 **The arrangement.**
 
-- Whoever has a line's melody sings nothing else in that line, and keeps its words. A promised
-  soloist who's there gets the bridge, and no other line unless they're the lead. The lead is your
-  choice if they're there, and the melody goes unsung only if nobody who's there is able and willing.
+- The soloist, if they're there, has the melody in the bridge, and the lead has it everywhere else.
+  Whoever has it keeps its words, and sings nothing else in that line.
+- The lead is your choice if they're there. The melody goes unsung only if nobody who's there is able
+  and willing.
 - Nobody has two parts, and no part has two singers. Everyone with a part sings in the line's first
   three bars, and nobody without one sings. Whoever has the answer sings in the fourth, and nobody
   else does, so a lost answer is a bar without voices.
 - A backing part only goes to someone who's there, can reach it, and is willing or was named for it.
-  It's never empty while a willing singer who can reach it stands idle, and the bass and the answer
-  never are while one has a lesser part that you didn't give them.
+- A backing part is never empty while someone who can and will sing it stands idle. Nor is the bass
+  or the answer while such a singer has some other harmony that you didn't give them, unless that
+  harmony is the answer.
 - A singer who can still reach their own part keeps it, unless they have the tune, you've moved them
-  or given it away, or it's an inner harmony and the bass or the line's answer has lost its owner.
-  Even then they aren't borrowed while someone with no part of their own could be spared, and would
-  do.
-- Where the singers choose a cover, a friend of the part's owner is never passed over for someone who
-  isn't one, and otherwise the cover has the most of its notes. For the top line, that's among all
-  who'd sing it. For a backing part it's among those who are left idle, and for the bass or the
-  answer, also among those who were asked and are left on an inner harmony.
-- A backing singer is told to hold back just when a rival has the tune or the answer. The lead's
-  friends are told to harmonize unless they're holding back, and nobody is told to follow someone who
-  isn't a friend. An ambitious backing singer is told to add a flourish in the long note unless
-  they're holding back, and nobody else is. The notes that come of this are only tested.
+  or given it away, or they're borrowed. They're borrowed only from an inner harmony, only for a bass
+  or an answer that has lost its owner, and never while someone with no part of their own could be
+  spared, and would do.
+- When the singers choose a cover, a friend of the part's owner comes first, and then whoever has
+  most of its notes. For the top line, that's among all who'd sing it. For a backing part, it's among
+  those who are left idle, and for the bass or the answer, also those who could have been borrowed
+  in the cover's place.
+- A backing singer is told to hold back just when a rival has the tune or the answer. Otherwise
+  they're told to harmonize if a friend has the tune, and to add a run just if they're ambitious.
+  Nobody is told to follow someone who isn't a friend. The notes that they then sing are only
+  tested, and so is that two friends in the back harmonize with each other.
 
 **The sound check.**
 
-- One is accepted just when its key suits the lead and any soloist, each singer whom it names is
-  there, can reach the part, hasn't the top line and is named once, and the favors suffice. It
-  changes no earlier performance, and the next begins with none. Which reason a refusal gives is
-  only tested.
-- The song is in the key that you asked for. A step goes to the nearest such key, and there's no step
-  only if there's no such key. Your choice has their part in every line where they haven't the tune.
+- One is accepted just when its key suits the lead and any soloist, the favors suffice, and each
+  singer whom it names is there, can reach the part, hasn't the top line and is named once. Which
+  singers the menu refuses, and why, is only tested.
+- It changes no earlier performance, and the next one begins with no sound check.
+- The song is in the key that you asked for. Lower and Higher skip no key that suits the lead and any
+  soloist, and stop only when there's none left.
+- A singer whom you name has that part in every line where they haven't the tune.
 - Each singer who's heard on a backing part against their will costs a favor, and only a named singer
   who's sulking or the owner's rival does. No career spends more than three.
-- The consequences that are worked out for a sound check are those in the rules above. The concert
-  has none. No career's sound checks gain a singer more than one heart, or take their last, and the
-  next scene opens with just those changes in hearts. That a career passes each sound check to that
-  rule with the right singers marked as having gained already, and that the overwork reaches the
-  next scene, are only tested.
+- The rule that works out a sound check's consequences is the one given above. They never take a
+  singer's last heart, the concert has none, and the next scene opens with just the announced changes
+  in hearts. That each sound check in a career gets those consequences is only tested, and so is the
+  limit of one gained heart for each singer in a career.
 
-**Same as last time.** That the button is wired to these rules is only tested.
+**Same as last time.**
 
 - Last time is the most recent performance with a sound check, before the latest.
 - What it asks for is always accepted as a sound check, so all of the above holds of it. A second
@@ -202,29 +208,32 @@ right tempo and swing is only tested.
 - It asks for last time's pitch just when that can be asked for and isn't their own key, and never
   for another.
 - It names nobody but last time's singer for each part. It leaves one out only if they're gone, have
-  the top line, can't reach the part, or are unwilling when every favor is spent. That the higher
-  parts get the favors is only tested.
+  the top line, can't reach the part, or are unwilling and it has run out of favors. That it has all
+  of your remaining favors to spend, and spends them on the higher parts first, is only tested.
 - The list of what can't be repeated has just the parts that are left out, and has the key just when
   the song would be in another. The reasons and the costs that are shown are only tested.
 
 **The story.**
 
 - After any decision, those who walk out have no hearts, and they leave at least a trio. Anyone else
-  with no hearts stays only if the group is down to three or fewer. Nobody goes in any other way,
-  unless the choice sends them off or is the call to the reunion.
-- A hint comes with a warning that names just those who then walk out. If nobody will, the choice is
-  offered as it's written. That no hint is written with a warning of its own is only tested.
-- Each performance is for the singers' ranges in its scene's year. If the choice's effects name a
-  lead, the top line is given to a singer whom they name, and otherwise it isn't given to anyone
-  new. That the label names the same singer is only tested.
-- When you call, just those with three hearts or more come.
+  with no hearts stays only if the group is down to three or fewer. A decision loses nobody else,
+  unless it sends them off or is the call to the reunion.
+- A hint's warning names just those who then walk out, and no warning is added if nobody will. That
+  the rest of the hint doesn't speak of a walk-out is only tested.
+- Each performance is for the singers' ranges in its scene's year.
+- The top line gets a new owner only by a choice that gives it, and goes to a singer whom that choice
+  gives it to. That this is the singer on the choice's label is only tested, and so is that a choice
+  which promises someone the bridge makes them the soloist.
+- The call to the reunion brings just those with three hearts or more. That every choice in the
+  phone scene makes that call, after any apology, is only tested.
 
-**The liner notes.**
+**The liner notes.** Only two steps on the way to them are proved. That the notes are true, and tell
+of every change, is only tested.
 
-- Given the lists of facts about two performances, the comparison behind the liner notes reports
-  each fact that's new in any line, and each line in which one has stopped, and no others.
-- Given a reason for each of a fact's lines, sorting the lines by reason loses none, and puts none
-  under another's reason. Finding the reasons is only tested.
+- Once the facts about two performances have been listed, comparing the lists finds all that's new
+  in any line, all that has stopped in any line, and nothing else.
+- Once a reason has been found for each line, grouping the lines by reason loses none, and puts none
+  under the wrong reason.
 
 ## What's checked as it runs
 
