@@ -50,3 +50,76 @@ Each of these follows the README, but could hurt a player.
 - Double clicks and taps at four window sizes, the keyboard, Back and Forward, two tabs, blocked
   storage, the largest seed, and damaged links.
 - Not tried: listening by ear, or any browser but Chromium.
+
+## 2027-01-09, a second look, at 9fd4bef
+
+Five bugs, none of which loses a career. This review looked where the first didn't: at dark mode, a
+bad connection, leaving the page, the downloaded sound, and what a choice does that its words don't
+tell. Each bug was seen in Chromium, in the site that `stet release` builds.
+
+### Bugs
+
+1. **In dark mode, you can't read the singer that you're about to pick, or the button under the
+   pointer.**
+   - Input: with the browser set to dark, open `6-222`. Press **Sound check**, open **Middle
+     harmony**, and press the down arrow.
+   - Right answer: the highlighted row reads "Pearl is Marlene's rival", as legibly as the others.
+     The page has a dark look of its own, and the ticket asks that the controls work by keyboard.
+   - What it did: the words are near-white on near-white, with a contrast of 1.05 to 1. That row is
+     as bad in all eleven performances, from 1.00 (in 1974) to 1.50. Under the pointer, the same
+     happens to **Sound check**, **Lower**, **Higher**, **Clear**, **Same as last time**, **Hear
+     them first** and **Hear them in 1962**. Light mode is fine.
+2. **If the connection is down as the first song starts, there's no sound until a reload.**
+   - Input: open the page for the first time, and press **Begin**. Cut the connection, choose a
+     lead, and restore the connection two seconds later. Wait 90 seconds, and make the next decision.
+   - Right answer: 1963 is heard, since the connection is back. The README says that sound needs
+     only https or localhost.
+   - What it did: it was silent, and said "This browser can't play the sound here, so they're
+     miming." So were further plays of a linked career. Nothing suggests a reload, which cures it,
+     and the message tells the player that their browser is at fault. Losing the connection after
+     the first song does no harm.
+3. **After leaving the page in mid-song and coming Back, the picture runs ahead of the sound, and
+   the song is cut short.**
+   - Input: open `6-2k622`, and press **Play**. After three seconds go to another page in the same
+     tab, and 15 seconds later press Back.
+   - Right answer: the words, the singers and the playhead show what's being heard, and the song
+     lasts its 35 seconds or is paused.
+   - What it did: the sound went on from the first line, while the page showed the bridge. It
+     stopped in mid-phrase after 20 seconds of sound, so the hook and the ending were never heard.
+     Playing again is fine.
+4. **A soloist loses the bridge to someone who walks out, by a choice that never mentions it.**
+   - Input: open `3-31011102`, where Eugene has the bridge. Go on to 1979, and choose **Spend it on
+     one more year**. Its whole hint is "Bernice gets the year. Odessa will walk out."
+   - Right answer: Eugene keeps the bridge that he was promised, or the player is told that it's
+     being given away. Neither the hint nor the outcome gives it to anyone.
+   - What it did: the lead sings the bridge, and the note says only "Eugene no longer has the
+     bridge." It happened in 40 of 1,500 random careers.
+5. **A stand-in can drop the top line with nobody to take it, and nothing says why.**
+   - Input: open `3-12002021`, where Vernon is covering the top line. Go on to 1979, and choose
+     **Sign it all over to Eugene**. Its hint says "Vernon finishes the tour for nothing."
+   - Right answer: by the README, a stand-in "has it until a singer with a better right wants it".
+     If the rule that a sulking singer won't cover is meant to come first, the README has to say so,
+     and the notes should give that as the cause.
+   - What it did: Vernon goes back to the bass, and nobody sings the tune. The notes say "Vernon
+     steps back from the top line" and "Odessa is gone, and Bernice won't cover for a rival", and
+     never that he's sore. They also say "The tune moves up 16 semitones", of a tune that isn't
+     sung. It's rare: six of all the ways through four groups emptied the top line in 1979.
+
+### For the owner to decide
+
+1. **High-contrast mode hides where you are.** With forced colors on a light background, the name of
+   the line that's playing and the playhead all but vanish, and the current year is dark on dark.
+   Compare's two labels look alike, so they don't show which side is being heard.
+
+### What was tried
+
+- Every career of four groups up to 1979, without sound checks, and 2,200 random ones to the end,
+  700 of them with sound checks. These were searched for effects that a choice doesn't tell of, or
+  that come to nothing. Three careers' hints, outcomes and notes were read by hand.
+- Eight downloads, measured against the drawn notes. All 257 notes of the tune and the answers that
+  last a beat or more were at the right pitch and time. Nothing clipped, and each file's size was
+  right.
+- Eight window sizes from 320 to 2,560 wide, in the sound check, a menu, a scene and the album. No
+  control ran off the side. The controls' names for a screen reader were right.
+- A processor slowed six times, where a change of key took 0.2 seconds and the song went on.
+- Not tried: listening by ear, a real screen reader or phone, or any browser but Chromium.
