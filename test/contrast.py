@@ -1,9 +1,10 @@
 #!/usr/bin/env python3
 """Whatever can be pressed can be read, in light mode and in dark."""
+import itertools
 import pathlib
 import sys
 
-from support.chromium import fresh_browser
+from support.chromium import CONTROLS, fresh_browser
 
 LEAST_CONTRAST = 4.5
 
@@ -31,11 +32,78 @@ def picking_a_singer(tab):
         yield f"the highlighted row stands out by only {highlight:.2f}"
 
 
+STATES = {
+    "at rest": [],
+    "under the pointer": ["hover"],
+    "pressed": ["hover", "active", "focus"],
+    "pressed by a key": ["active", "focus", "focus-visible"],
+    "highlighted by the pointer": ["hover", "focus"],
+    "highlighted by a key": ["focus", "focus-visible"],
+}
+
+ENABLED = f":is({CONTROLS}):not(:disabled, [aria-disabled=true])"
+
+
+def every_control(tab, screen):
+    """Puts all that can be pressed into each state at once, whatever it is."""
+    page = tab.send("DOM.getDocument", depth=0)["root"]["nodeId"]
+    controls = tab.send("DOM.querySelectorAll", nodeId=page, selector=ENABLED)["nodeIds"]
+
+    def force(classes):
+        for control in controls:
+            tab.send("CSS.forcePseudoState", nodeId=control, forcedPseudoClasses=classes)
+
+    for state, classes in STATES.items():
+        force(classes)
+        words = tab.run(f"[...document.querySelectorAll('{ENABLED}')].flatMap(colors.words)")
+        assert words, f"{screen} has nothing to press"
+        yield from (f"{fault} {state}, in {screen}" for fault in too_faint(words))
+
+    force([])
+
+
+def every_year(tab):
+    # This career has a walk-out to warn of, favors to ask for, and a sound check to repeat.
+    steps = ["2k62", "2", "2", "1ha", "0", "0", "0", "0", "0", "0", "0"]
+    for count in range(len(steps) + 1):
+        code = "6-" + "".join(steps[:count])
+        tab.visit(f"/?career={code}")
+        yield from every_control(tab, code)
+        if count > 0:
+            tab.click("Sound check")
+            tab.click("Singer for the middle harmony")
+            tab.wait_for("document.querySelector('[role=option]')")
+            yield from every_control(tab, f"the sound check of {code}")
+            tab.press("Escape")
+        if count < len(steps):
+            tab.click(".timeline button:enabled:not(.made)")
+            tab.wait_for("document.querySelector('.choice')")
+            yield from every_control(tab, f"the scene after {code}")
+
+
+def passing_moments(tab):
+    tab.visit("/")
+    tab.run("""localStorage.career = '{"seed":6,"choices":[2,2,2]}'""")
+    tab.visit("/")
+    for press, sign in [
+        ("Compare the hook", ".compare [aria-current=true]"),
+        ("Play from the bridge", ".lines [aria-current=true]"),
+        ("Copy a link", ".toast"),
+        ("New group, new song", "dialog[open]"),
+    ]:
+        tab.click(press)
+        tab.wait_for(f"document.querySelector('{sign}')")
+        yield from every_control(tab, f"6-222 after {press}")
+
+
 faults = []
 for scheme in "light", "dark":
     with fresh_browser() as tab:
         tab.before_each_page((pathlib.Path(__file__).parent / "support/colors.js").read_text())
         tab.set_scheme(scheme)
-        faults += [f"In {scheme} mode, {fault}." for fault in picking_a_singer(tab)]
+        tab.send("DOM.enable")
+        tab.send("CSS.enable")
+        found = itertools.chain(picking_a_singer(tab), every_year(tab), passing_moments(tab))
+        faults += [f"In {scheme} mode, {fault}." for fault in found]
 
 sys.exit("\n".join(faults) or 0)

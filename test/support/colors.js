@@ -14,9 +14,13 @@ window.colors = (() => {
   function paint([element, ...inner], ink, under) {
     if (!element) return over(ink, under)
     const style = getComputedStyle(element)
-    if (style.backgroundImage != "none" || style.filter != "none" || style.mixBlendMode != "normal") {
-      throw Error(`can't tell the colors in ${element.cloneNode().outerHTML}: ${style.backgroundImage} ${style.filter}`)
+
+    // A select's only picture is its arrow, which is beside the words.
+    const hasPicture = style.backgroundImage != "none" && element.role != "combobox"
+    if (hasPicture || style.filter != "none" || style.mixBlendMode != "normal") {
+      throw Error(`can't tell the colors in ${element.cloneNode().outerHTML}`)
     }
+
     const painted = paint(inner, ink, over(style.backgroundColor, under))
     return painted.map((value, i) => under[i] + (value - under[i]) * style.opacity)
   }
