@@ -11,7 +11,7 @@ It's written in Stet, whose pages are experimental. It has only been tried in Ch
 
     stet run --watch    # serves it at http://127.0.0.1:8080
     stet prove
-    stet test           # the page's tests need Chromium
+    stet test --scripts # the page's tests need Chromium, and the scripts in test/ Python too
     slow/night_bus.sh   # a quarter of an hour more, after a change to the scenes or the arranging
     stet release        # writes the site to site/dist
 
@@ -84,6 +84,8 @@ The brief left the details open, so these are the ones that have been settled.
   cause, and if several hold, a departure or a change of heart comes first. What stops in only some
   lines is told as stopping in those. A gap or a cover whose reason alone changes gets no new note,
   unless it's your doing.
+- **Legibility.** The words of every enabled button and menu row have a contrast of at least 4.5 to
+  1: at rest, under the pointer, pressed and highlighted, in every year, light or dark.
 
 ### The sound check
 
@@ -287,6 +289,8 @@ The proofs above rely on these. The page panics where one fails, and no test has
 - Same as last time's button, what's told by it, and that it fits both windows, in
   `last_time.tests`. `story/last_time.tests` checks, along generated careers, that a press gives the
   same career as clearing the sound check and setting it up by hand.
+- The contrast of whatever can be pressed. `test/contrast.py` works it out from Chromium's styles,
+  for each control in each state, on every screen of one career, light and dark.
 - A reunion that nobody attends, in `reunion.tests`. Without sound checks someone always ends with
   three hearts. That was found by playing every career of all 2,187 kinds of founding group, once and
   outside the gate. One test reaches it by sound checks, and the others start with one heart each.

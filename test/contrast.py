@@ -95,6 +95,11 @@ def passing_moments(tab):
         tab.wait_for(f"document.querySelector('{sign}')")
         yield from every_control(tab, f"6-222 after {press}")
 
+    # A real recording could be over before it was measured.
+    tab.press("Escape")
+    tab.run(f"{tab.element('Download this performance')}.ariaBusy = true")
+    yield from every_control(tab, "6-222 while recording")
+
 
 faults = []
 for scheme in "light", "dark":

@@ -1,14 +1,14 @@
-.place-stairwell { --wall: #2b5457; --floor: #182f33; --accent: #ffe1a0 }
-.place-office { --wall: #5d4a2c; --floor: #2e2418; --accent: #f5cf6a }
-.place-dressing_room { --wall: #6e3b4a; --floor: #351c26; --accent: #fff0c4 }
-.place-bus { --wall: #3d5468; --floor: #1b2833; --accent: #f6ecc9 }
-.place-alley { --wall: #552f30; --floor: #201a22; --accent: #ffd98a }
-.place-clinic { --wall: #4f7f78; --floor: #2c4a48; --accent: #e6f4ee }
-.place-diner { --wall: #2c5a62; --floor: #1c2a33; --accent: #ffc9a8 }
-.place-studio { --wall: #4b2c5e; --floor: #251531; --accent: #ffb8d6 }
-.place-lounge { --wall: #5a3b22; --floor: #2f2a16; --accent: #ffd27a }
-.place-kitchen { --wall: #1b151b; --floor: #2a2226; --accent: #e9dcc6 }
-.place-wings { --wall: #282030; --floor: #17121b; --accent: #ffe1a0 }
+.place-stairwell { --wall: #2b5457; --floor: #182f33; --glow: #ffe1a0 }
+.place-office { --wall: #5d4a2c; --floor: #2e2418; --glow: #f5cf6a }
+.place-dressing_room { --wall: #6e3b4a; --floor: #351c26; --glow: #fff0c4 }
+.place-bus { --wall: #3d5468; --floor: #1b2833; --glow: #f6ecc9 }
+.place-alley { --wall: #552f30; --floor: #201a22; --glow: #ffd98a }
+.place-clinic { --wall: #4f7f78; --floor: #2c4a48; --glow: #e6f4ee }
+.place-diner { --wall: #2c5a62; --floor: #1c2a33; --glow: #ffc9a8 }
+.place-studio { --wall: #4b2c5e; --floor: #251531; --glow: #ffb8d6 }
+.place-lounge { --wall: #5a3b22; --floor: #2f2a16; --glow: #ffd27a }
+.place-kitchen { --wall: #1b151b; --floor: #2a2226; --glow: #e9dcc6 }
+.place-wings { --wall: #282030; --floor: #17121b; --glow: #ffe1a0 }
 
 .picture {
   .dark { fill: color-mix(in srgb, var(--floor) 80%, #000) }
@@ -17,7 +17,7 @@
   .wood { fill: #96623a }
   .paper { fill: #f3e9d4 }
   .red { fill: #b8372e }
-  .beam { fill: var(--accent); opacity: 0.09 }
+  .beam { fill: var(--glow); opacity: 0.09 }
   .room { fill: color-mix(in srgb, var(--singer) 30%, #1b151b) }
   .chart { fill: #2b1d1a; font-family: var(--font-heading); text-anchor: middle }
   .tire { fill: #8a8488; stroke: #0e0b0e; stroke-width: 14 }
@@ -25,10 +25,10 @@
   .cord { fill: none; stroke: #b9a58c; stroke-width: 2.5; opacity: 0.55 }
   .rain { stroke: #bcd4ec; stroke-width: 1.5; opacity: 0.4 }
   .x-ray { fill: none; stroke: #cfe2f5; stroke-width: 7; stroke-linecap: round; opacity: 0.7 }
-  .bulbs { fill: none; stroke: var(--accent); stroke-width: 13; stroke-linecap: round; stroke-dasharray: 0 36.1 }
+  .bulbs { fill: none; stroke: var(--glow); stroke-width: 13; stroke-linecap: round; stroke-dasharray: 0 36.1 }
   .handset { fill: none; stroke: #1c1418; stroke-width: 10; stroke-linecap: round }
   .neon {
-    fill: var(--accent);
+    fill: var(--glow);
     font: italic 700 34px var(--font-heading);
     text-anchor: middle;
     filter: drop-shadow(0 0 8px #ff6a4d);

@@ -66,6 +66,7 @@ button.picker {
   .portrait { width: 1.6rem; height: 1.6rem }
   small { font-size: 0.85rem; white-space: normal }
   .cost { margin-left: auto }
+  [role="option"]:focus { outline: 2px solid var(--primary-text); outline-offset: -2px }
 
   /* A refusal's reason has to stay legible. */
   [role="option"]:is(:disabled, [aria-disabled="true"]) { opacity: 1; color: var(--faint-ink) }
