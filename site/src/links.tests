@@ -155,3 +155,40 @@ test "a link stops where it asks for a fourth favor, or for a sound check in the
   tab = opened(code)
   expect shown(tab).0 == heading and notices(tab) == [cut_short]
 }
+
+const copied = "Copied. Anyone who opens it will hear this performance."
+
+fn code_in(link: Str) -> Text { link.cut('=').1 else "" }
+
+// Returns the message, which it dismisses.
+fn copy_link(tab: BrowserTab) -> Text {
+  tab.click("Copy a link")
+  message = tab.texts(css(".toast")).join("").trim_suffix("×").trim()
+  tab.click(css(".toast button"))
+  message
+}
+
+test "a link from an earlier year says how many decisions it leaves out" {
+  set_time_limit(120s)
+  tab = opened("6-20000000000")
+  tab.set_frame_rate(2)
+  expect copy_link(tab) == copied and code_in(tab.copied() else "") == "6-20000000000"
+  tab.click("Hear them in 1962")
+  expect copy_link(tab) == "{copied} It leaves out 10 later decisions."
+  expect code_in(tab.copied() else "") == "6-2"
+
+  tab.visit("/?career=6-222")
+  tab.click("1963: Live at the Regal")
+  expect copy_link(tab) == "{copied} It leaves out 1 later decision."
+  expect code_in(tab.copied() else "") == "6-22"
+}
+
+test "starting again says which link keeps the group" {
+  tab = open_blank_tab()
+  tab.store(:local, "career", `{"seed":6,"choices":[2,2,2]}`)
+  tab.visit("/")
+  tab.click("New group, new song")
+  expect tab.is_visible(
+    "The Night Owls will be forgotten, unless you've copied a link to their latest performance."
+  )
+}
