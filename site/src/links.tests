@@ -1,6 +1,8 @@
 // A link opens what was sent, or else says that it couldn't.
 import test_tabs { BrowserTab, css, open_blank_tab }
 
+import ./story/playing { linked_career }
+
 with test_tabs
 
 const unreadable = "That link couldn't be read, so this is your own group."
@@ -63,7 +65,7 @@ test "wherever a link is damaged, the page plays just what it spells, or else ha
   code = "{whole[..at]}{stray}{whole[at..]}"
   tab = opened(code)
   tab.click("Copy a link")
-  played = (tab.copied() else "").cut('=').1 else ""
+  played = code_copied(tab)
   meant = if at == whole.size and stray is "." | "?!" | ",;:" { whole } else { code }
   expect notices(tab)
     == if not shown(tab).2 {
@@ -158,7 +160,7 @@ test "a link stops where it asks for a fourth favor, or for a sound check in the
 
 const copied = "Copied. Anyone who opens it will hear this performance."
 
-fn code_in(link: Str) -> Text { link.cut('=').1 else "" }
+fn code_copied(tab: BrowserTab) -> Text { (tab.copied() else "").cut('=').1 else "" }
 
 // Returns the message, which it dismisses.
 fn copy_link(tab: BrowserTab) -> Text {
@@ -172,15 +174,15 @@ test "a link from an earlier year says how many decisions it leaves out" {
   set_time_limit(120s)
   tab = opened("6-20000000000")
   tab.set_frame_rate(2)
-  expect copy_link(tab) == copied and code_in(tab.copied() else "") == "6-20000000000"
+  expect copy_link(tab) == copied and code_copied(tab) == "6-20000000000"
   tab.click("Hear them in 1962")
   expect copy_link(tab) == "{copied} It leaves out 10 later decisions."
-  expect code_in(tab.copied() else "") == "6-2"
+  expect code_copied(tab) == "6-2"
 
   tab.visit("/?career=6-222")
   tab.click("1963: Live at the Regal")
   expect copy_link(tab) == "{copied} It leaves out 1 later decision."
-  expect code_in(tab.copied() else "") == "6-22"
+  expect code_copied(tab) == "6-22"
 }
 
 test "starting again says which link keeps the group" {
@@ -191,4 +193,26 @@ test "starting again says which link keeps the group" {
   expect tab.is_visible(
     "The Night Owls will be forgotten, unless you've copied a link to their latest performance."
   )
+}
+
+fn decisions(tab: BrowserTab) -> Int { tab.count(css(".timeline .made")) }
+
+// These are the player's own career, a whole one with sound checks, and one whose link is damaged.
+test "from any year, a link loses just the decisions that it's said to" {
+  set_time_limit(180s)
+  tab = open_blank_tab()
+  tab.store(:local, "career", `{"seed":5,"choices":[2,1,2,1]}`)
+  tab.visit(each("/", "/?career=6-2k62221ha0000000", "/?career=6-22291"))
+  tab.set_frame_rate(2)
+  expect decisions(tab) >= 3
+  for year in 1..=decisions(tab) {
+    tab.click(css(".timeline button:nth-child({year})"))
+    message = copy_link(tab)
+    lost = decisions(tab) - linked_career(code_copied(tab)).takes.size
+    expect message == match lost {
+      0 => copied
+      1 => "{copied} It leaves out 1 later decision."
+      else => "{copied} It leaves out {lost} later decisions."
+    }
+  }
 }
