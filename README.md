@@ -78,6 +78,9 @@ The brief left the details open, so these are the ones that have been settled.
   stops at that performance, sung their way. Either notice goes when the player makes a decision,
   takes one back, changes a sound check or leaves that career, and it's back if they return to the
   damaged link. A link that ends in a quotation mark is unreadable.
+- **Copying a link.** It holds the career up to the performance that's shown. If that leaves out
+  later decisions, the message says how many, even if the browser won't copy it. So starting again
+  says that the group is forgotten "unless you've copied a link to their latest performance".
 - **Notes.** A note is true of every line that it names, or of the whole song if it names none. A
   gap or a cover gets one note for each reason, with the lines that share it. A harmony, a hum or a
   run that stops gets the cause that holds in the lines where it was heard. A note gives one
@@ -280,7 +283,8 @@ The proofs above rely on these. The page panics where one fails, and no test has
   the years and with overwork. Nobody has yet judged the voices by ear.
 - All that the page shows and saves. `readings.tests` checks one career against figures that were
   worked out by hand. `saving.tests` tries each press that saves against another tab's newer save,
-  and each way to a first group over each kind of save. `links.tests` damages a link in fifty ways.
+  and each way to a first group over each kind of save. `links.tests` damages a link in fifty ways,
+  and checks what a copied one leaves out. `test/refused_copy.py` has a browser that won't copy.
   `miming.tests` has a browser with no audio. A page without https comes to the same miming by
   another way, which has been tried in Chromium, but by no test.
 - The sound check's controls, and that they fit a window of 1366 by 768 and a phone, in

@@ -218,7 +218,9 @@ test "an answer to a stale question takes nothing back" {
 test "agreeing to forget one group doesn't erase another that was saved meanwhile" {
   tab = with_saved(`{"seed":5,"choices":[2,1]}`)
   tab.click("New group, new song")
-  expect tab.is_visible("The Larkspurs will be forgotten, unless you've copied a link to them.")
+  expect tab.is_visible(
+    "The Larkspurs will be forgotten, unless you've copied a link to their latest performance."
+  )
   tab.store(:local, "career", `{"seed":9,"choices":[1,2,0,2,2]}`)
   tab.click("Start again")
   expect tab.stored(:local, "career") == `{"seed":9,"choices":[1,2,0,2,2]}`

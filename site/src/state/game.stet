@@ -62,6 +62,7 @@ var wants_sound_check = false
 
 // How many decisions lie behind what's shown. None at all gives the group in their stairwell.
 pub live position = min(@wanted_position, @career.takes.size)
+pub live later_decisions = @career.takes.size - @position
 pub live shown_take = @career.takes.get(@position - 1)
 
 // This is the chapter whose scene is shown, or none during a performance.

@@ -28,10 +28,15 @@ action copy_link() {
   skip if running
 
   link = "{window.location.origin}{window.location.pathname}?career={game.code}"
+  left_out = match game.later_decisions {
+    0 => ""
+    count => " It leaves out {count.with_noun("later decision")}."
+  }
+
   if await Clipboard.write(link) {
-    toasts.show("Copied. Anyone who opens it will hear this performance.", kind: :success)
+    toasts.show("Copied. Anyone who opens it will hear this performance.{left_out}", kind: :success)
   } else {
-    toasts.show("This browser wouldn't copy the link. It's {link}", duration: 0s)
+    toasts.show("This browser wouldn't copy the link. It's {link}{left_out}", duration: 0s)
   }
 }
 
@@ -60,7 +65,7 @@ action start_over() {
 
   seen = copy game.current
   if not game.career.takes.is_empty() {
-    detail = "{game.group.name} will be forgotten, unless you've copied a link to them."
+    detail = "{game.group.name} will be forgotten, unless you've copied a link to their latest performance."
     if not await dialog.confirm(
       "Start again with a new group?",
       detail: detail,

@@ -115,7 +115,7 @@ action reconsider() {
   skip if running
 
   (seen, earlier) = (copy game.current, game.position - 1)
-  later = game.career.takes.size - game.position
+  later = game.later_decisions
   if later > 0 {
     detail = "You'll lose the {later.with_noun("decision", "decisions")} that you made after it."
     if not await dialog.confirm(
