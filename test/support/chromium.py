@@ -16,12 +16,12 @@ KEY_CODES = {"ArrowDown": 40, "Escape": 27}
 
 
 class Host(http.server.ThreadingHTTPServer):
-    """Serves the site. While `is_down`, it hangs up on every request."""
-
-    is_down = False
+    """Serves the site. A request waits for `may_answer`, and is then hung up on if `is_down`."""
 
     def __init__(self):
         super().__init__(("127.0.0.1", 0), Request)
+        self.is_down, self.may_answer = False, threading.Event()
+        self.may_answer.set()
         threading.Thread(target=self.serve_forever, daemon=True).start()
 
 
@@ -30,6 +30,7 @@ class Request(http.server.SimpleHTTPRequestHandler):
         super().__init__(*arguments, directory=os.environ["SITE"])
 
     def do_GET(self):
+        self.server.may_answer.wait()
         if not self.server.is_down:
             super().do_GET()
 
