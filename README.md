@@ -87,6 +87,10 @@ The brief left the details open, so these are the ones that have been settled.
   cause, and if several hold, a departure or a change of heart comes first. What stops in only some
   lines is told as stopping in those. A gap or a cover whose reason alone changes gets no new note,
   unless it's your doing.
+- **Silence.** The sound is loaded when the first song starts. If that fails, the singers mime, and
+  the page says that it couldn't be loaded and what to do. Each play tries again, and the message
+  goes once they're heard. Only a browser with no audio, or a page without https, is told that it
+  can't play the sound.
 - **Legibility.** The words of every enabled button and menu row have a contrast of at least 4.5 to
   1: at rest, under the pointer, pressed and highlighted, in every year, light or dark.
 
@@ -285,8 +289,8 @@ The proofs above rely on these. The page panics where one fails, and no test has
   worked out by hand. `saving.tests` tries each press that saves against another tab's newer save,
   and each way to a first group over each kind of save. `links.tests` damages a link in fifty ways,
   and checks what a copied one leaves out. `test/refused_copy.py` has a browser that won't copy.
-  `miming.tests` has a browser with no audio. A page without https comes to the same miming by
-  another way, which has been tried in Chromium, but by no test.
+  `miming.tests` has a browser with no audio. `test/silence.py` listens to Chromium through
+  outages, and without https, and checks the reason that's given for each silence.
 - The sound check's controls, and that they fit a window of 1366 by 768 and a phone, in
   `sound_check.tests`. Compare is cut from two proved scores, and the cutting is only tested, in
   `synth/comparison.tests` and `compare.tests`.

@@ -105,7 +105,7 @@ for presses in [
     ["Compare the bridge"],
     ["1962: The hit single"],
     ["Sound check", "Higher"],
-    ["On to 1967", ".choice"],
+    ["On to 1965", ".choice"],
 ]:
     playing_again(presses)
 

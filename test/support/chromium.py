@@ -32,7 +32,9 @@ class Request(http.server.SimpleHTTPRequestHandler):
     def do_GET(self):
         self.server.may_answer.wait()
         if not self.server.is_down:
-            super().do_GET()
+            # The browser may have stopped waiting.
+            with contextlib.suppress(ConnectionError):
+                super().do_GET()
 
     def log_message(self, *_):
         pass

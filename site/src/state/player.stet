@@ -25,17 +25,32 @@ pub var seconds = 0.0
 // The singer whom the listener has picked out.
 pub var focus: Seat? = none
 
-// Whether the latest performance had to go ahead without sound.
-pub var is_silent = false
+pub type Silence = unsupported | not_loaded
+
+// Why the latest performance had to go ahead without sound, if it did.
+pub var silence: Silence? = none
 
 // A browser allows sound only after a click or a key press, so this is made on the first one.
 var audio: AudioContext? = none
 
+// A context that has failed to load the band never tries again, and it may fail after its song has
+// been stopped. So each performance gets a new one, until one has been heard.
+var has_been_heard = false
+
 pub fn play(score: Score, from: F64 = 0.0) {
-  if @audio is none and Speakers.exist() { @audio = AudioContext(latency_hint: :playback) }
+  if not @has_been_heard and Speakers.exist() {
+    if @audio is some(spent) { close(spent) }
+    @audio = AudioContext(latency_hint: :playback)
+  }
 
   (@is_playing, @seconds) = (true, from)
   perform(score)
+}
+
+action close(context: AudioContext) {
+  overlap if running
+
+  await context.close()
 }
 
 pub fn pause() {
@@ -57,27 +72,29 @@ pub fn clear_focus() { @focus = none }
 action perform(score: Score) {
   restart if running
 
-  if not await perform_aloud(score) {
-    @is_silent = true
+  if await perform_aloud(score) is some(reason) {
+    @silence = reason
     await keep_time(score.seconds, 0.0, () => {})
   }
 
   (@is_playing, @seconds) = (false, 0.0)
 }
 
-// Returns false if this browser can't. The band lives on the audio thread until the action ends.
-fn perform_aloud(score: Score) -> Bool {
-  context = @audio else return false
-  await context.resume() catch _ { return false }
+// Returns the reason if it can't. The band lives on the audio thread until the action ends, and
+// without https there's no such thread.
+fn perform_aloud(score: Score) -> Silence? {
+  context = @audio else return :unsupported
+  if not context.supports("audioWorklet") { return :unsupported }
+  await context.resume() catch _ { return :unsupported }
   (rate, from, first_focus) = (context.sample_rate, @seconds, @focus)
   var (node, band) = await sound.keep(
     context,
     () => Band(score, rate, from: from, focus: first_focus),
     Band.fill,
     channels: 2,
-  ) else return false
+  ) else return :not_loaded
   node.connect(context.destination)
-  @is_silent = false
+  (@silence, @has_been_heard) = (none, true)
 
   var heard_focus = first_focus
   await keep_time(score.seconds, context.base_latency, () => {
@@ -86,7 +103,7 @@ fn perform_aloud(score: Score) -> Bool {
     heard_focus = wanted
   })
 
-  true
+  none
 }
 
 // Moves `seconds` along until `end`, starting `delay` late, since sound takes a while to come out.

@@ -10,7 +10,7 @@ import ../music/song { Line, Song, line_names }
 import ../music/timing { tick_at }
 import ../people/group { Group }
 import ../state/game
-import ../state/player
+import ../state/player { Silence }
 import ./compare { CompareButtons, CompareLabels }
 
 // The children are the scenery.
@@ -56,10 +56,8 @@ pub view Performance(song: Song, group: Group, arrangement: Arrangement, childre
       />
       <p class="key">"Key of {key_name(arrangement.tonic)}"</p>
     </div>
-    if player.is_silent {
-      <p class="silent" role="status">
-        "This browser can't play the sound here, so they're miming."
-      </p>
+    if player.silence is some(reason) {
+      <p class="silent" role="status">{silence_words(reason)}</p>
     }
     <div class="lines">
       for i, name in line_names key i {
@@ -82,6 +80,11 @@ pub view Performance(song: Song, group: Group, arrangement: Arrangement, childre
     </ul>
     if game.sides is not none { <CompareButtons/> }
   </section>
+}
+
+table silence_words(reason: Silence) -> Str {
+  :unsupported => "This browser can't play the sound here, so they're miming."
+  :not_loaded  => "The sound couldn't be loaded, so they're miming. Check your connection, and then play it again."
 }
 
 view Words(line: Line, tick: Int, is_sung: Bool) {
