@@ -330,6 +330,30 @@ fn misplaced_tunes(song: Song, earlier: Group, later: Group) -> List<Text> {
   misplaced
 }
 
+// A soloist who's still there, and has lost the bridge, is owed a note. That has to give the cause,
+// unless another soloist is heard in their place.
+fn unexplained_bridge(song: Song, earlier: Group, later: Group) -> List<Text> {
+  then = arrange(song, earlier).lines.map(sung => sung.front?.seat)
+  now = arrange(song, later).lines.map(sung => sung.front?.seat)
+  seat = then[2] else return []
+  if then[0] == seat or now[2] == seat or not later.is_present(seat) { return [] }
+
+  // The note on a new lead says that it's everywhere but the bridge.
+  if now[0] == seat { return [] }
+  causes = true_ones([
+    (now[2] != now[0], ""),
+    (later.soloist is none, " It's no longer promised to anyone."),
+  ])
+    + seats.filter(other => later.soloist == other).flat_map(other => true_ones([
+      (not later.is_present(other), " It was offered to {later.name_of(other)}, who's gone."),
+      (now[0] == other, " It was offered to {later.name_of(other)}, who has the top line."),
+    ]))
+
+  loss = "{later.name_of(seat)} no longer has the bridge."
+  notes = liner_notes(song, earlier, later).map(note => note.text)
+  if causes.any(cause => notes.has("{loss}{cause}")) { [] } else { [loss] }
+}
+
 test "every change is told, and each note is true of every line that it speaks of" {
   set_time_limit(120s)
   career = random_career(each(0..300), is_meddling: each(false, true))
@@ -338,6 +362,7 @@ test "every change is told, and each note is true of every line that it speaks o
     earlier = career.group_after(if count == 11 { 1 } else { count - 1 })
     expect faults(career.song, earlier, career.group_after(count)) == []
     expect misplaced_tunes(career.song, earlier, career.group_after(count)) == []
+    expect unexplained_bridge(career.song, earlier, career.group_after(count)) == []
   }
 }
 
@@ -358,4 +383,5 @@ test "that's so between any two groups, however unlikely" (
   later: Group,
 ) {
   expect faults(compose(seed), in_plain_words(earlier), in_plain_words(later)) == []
+  expect unexplained_bridge(compose(seed), earlier, later) == []
 }

@@ -141,6 +141,31 @@ test "a choice speaks of an end to showing off just when it ends someone's ambit
   }
 }
 
+test "a hint says who loses the bridge just when a soloist stays and is no longer heard in it" {
+  set_time_limit(180s)
+  is_meddling = each(false, true)
+  var years = Set<Int>()
+  for seed in 0..500 {
+    career = random_career(seed, is_meddling: is_meddling)
+    for (choice, made) in every_choice(seed, is_meddling) {
+      before = arrange(career.song, career.group_before(made.chapter)).lines
+      after = arrange(career.song, made.group).lines
+      losers = made.group.present().filter(seat => {
+        before[2].front?.seat == seat
+          and before[0].front?.seat != seat
+          and after[2].front?.seat != seat
+      })
+
+      told = losers.map(seat => Text("{made.group.name_of(seat)} loses the bridge."))
+      expect sentences(as_read(choice)).filter(said => said.contains("loses the")) == told
+      expect told.all(said => choice.hint.ends_with(" {said}"))
+      if not told.is_empty() { years.add(made.chapter.year) }
+    }
+  }
+
+  expect years.keys().sorted() == [1972, 1979, 1982]
+}
+
 // The words by which a label gives X the tune, and the line of the song in which to hear that.
 const promises: List<(Text, Int)> = [
   ("X, the ", 0), ("Keep the camera on X", 0), ("Offer X the top line", 0), ("X sings", 0),
