@@ -59,6 +59,10 @@ The brief left the details open, so these are the ones that have been settled.
 - **Hints.** A hint warns of a walk-out just when its choice causes one, and names whoever walks
   out. Neither it nor the outcome then gives them a place in the performance. A departure that's
   written into the choice needs no "will walk out". Only an ambitious singer is said to show off.
+- **Losing the bridge.** A hint says "Eugene loses the bridge." just when a soloist who wasn't the
+  lead is still there after that choice, and no longer sings it. A stand-in counts as the lead. It
+  comes last in the hint, before any warning of a walk-out. Unless another soloist takes the bridge
+  over, the liner note gives the cause: it was offered to someone who's gone, or has the top line.
 - **Stand-ins.** Someone who's covering the top line has it until a singer with a better right wants
   it. If you say that they keep the lead, and they'd have lost it, it becomes their own.
 - **Unheard decisions.** A decision is *unheard* if its performance has the notes and the tempo that
@@ -229,6 +233,9 @@ from it are only tested.
   unless it sends them off or is the call to the reunion.
 - A hint's warning names just those who then walk out, and no warning is added if nobody will. That
   the rest of the hint doesn't speak of a walk-out is only tested.
+- A hint ends by saying who loses the bridge just when a soloist who wasn't the lead sang it as the
+  scene opened, is still there, and no longer does. That no hint says so in its own written words is
+  only tested.
 - Each performance is for the singers' ranges in its scene's year.
 - The top line gets a new owner only by a choice that gives it, and goes to a singer whom that choice
   gives it to. That this is the singer on the choice's label is only tested, and so is that a choice
@@ -274,7 +281,8 @@ The proofs above rely on these. The page panics where one fails, and no test has
 - Gathering the liner notes' facts, and putting them into words. Along 300 careers,
   `notes/truth.tests` checks each note on the parts, the feelings or who has the tune against every
   line that it speaks of, and that each change in the parts or the feelings has its note. It does
-  the same for the parts and the feelings of generated groups.
+  the same for the parts and the feelings of generated groups. In both, it checks the cause that's
+  given for a lost bridge.
 - The rest of the hints, and the outcomes. `story/chapters.tests` takes every choice along 500
   careers. What's said by name of a singer who walks out has to be on a list that was read by hand.
 - That a kept save or link still gives the same song, group and career. `story/kept.tests` holds 200

@@ -6,7 +6,7 @@ import ../music/style { Style }
 import ../people/group { Group, Seat, by_seat }
 import ./backing { Setting, leaves_answer_clear }
 import ./casting { Casting, cast, leader }
-import ./front { Front, choose_tonic, front_of, is_open_key }
+import ./front { Front, choose_tonic, front_of, is_open_key, ousted_soloist }
 import ./manner { Manner, adds_flourish, manner_of }
 
 // Each seat has one phrase, which is empty if that singer has no part. A flourish begins a beat
@@ -107,6 +107,21 @@ pub fn arrange(song: Song, group: Group) -> Arrangement {
     tonic,
     style: group.style,
     lines: song.lines.map(line => arrange_line(line, group, tonic, front_of(line, group, tonic))),
+  }
+}
+
+// Whoever's said to lose the bridge is just who's heard to.
+pub proof fn the_ousted_soloist_is_heard_to_go(song: Song, before: Group, after: Group, seat: Seat) {
+  claim if arrange(song, before) returns then and arrange(song, after) returns now {
+    every i, line in song.lines {
+      if line.section == :bridge {
+        (ousted_soloist(before, after) == seat)
+          == (then.lines[i].front?.seat == seat
+            and leader(before) != seat
+            and after.is_present(seat)
+            and now.lines[i].front?.seat != seat)
+      }
+    }
   }
 }
 

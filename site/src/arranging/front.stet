@@ -141,3 +141,12 @@ pub fn front_of(line: Line, group: Group, tonic: Int) -> Front? {
   if group.soloist == leader(group) { return usual }
   if soloist_for(line, group, tonic) is some(solo) { solo } else { usual }
 }
+
+// The soloist who had the bridge and wasn't the leader, if they're still there and now don't sing it.
+pub fn ousted_soloist(before: Group, after: Group) -> Seat? {
+  seat = try before.soloist
+  if not before.is_present(seat) or leader(before) == seat { return none }
+  has_soloist = after.soloist is some(soloist) and after.is_present(soloist)
+  singer = if has_soloist { after.soloist } else { leader(after) }
+  if after.is_present(seat) and singer != seat { seat } else { none }
+}

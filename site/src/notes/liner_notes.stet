@@ -288,7 +288,11 @@ fn Version.explain_end(self, fact: Fact, goes_on: Bool) -> List<Text> {
       place = extent(every_line.filter(line => not @has_tune(seat, line)))
       ["{@name(seat)} steps back from the top line{place}."]
     }
-    :solos(seat) => if @is_leading(seat) { [] } else { ["{@name(seat)} no longer has the bridge."] }
+    :solos(seat) => if @is_leading(seat) {
+      []
+    } else {
+      ["{@name(seat)} no longer has the bridge.{@why_no_solo()}"]
+    }
     :covers(seat, part) =>
       @explain_recasting("{@name(seat)} no longer covers the {part.label}", fact, goes_on)
     :empty(part) => @explain_recasting("The {part.label} is whole again", fact, goes_on)
@@ -313,6 +317,14 @@ fn Version.explain_end(self, fact: Fact, goes_on: Bool) -> List<Text> {
     )
     :key(_) | :style(_) | :credit(_) | :strained(_, _) | :aged(_) | :kept_on(_, _) => []
   }
+}
+
+// Another soloist needs no mention here, having a note of their own.
+fn Version.why_no_solo(self) -> Text {
+  other = @group.soloist else return " It's no longer promised to anyone."
+  offer = " It was offered to {@name(other)}"
+  if not @group.is_present(other) { return "{offer}, who's gone." }
+  if @is_leading(other) { "{offer}, who has the top line." } else { "" }
 }
 
 // The end of a cover, a gap or a silence needs no cause, unless it's the player's doing.

@@ -130,6 +130,15 @@ test "a note on the lead leaves out a bridge that goes the other way" {
     .has("Sue takes up the top line for Mae everywhere but the bridge, having the range for it.")
 }
 
+test "a bridge that no other soloist takes over is lost for a cause" {
+  earlier = Group { ..quintet(), soloist: 2 }
+  expect texts(earlier, Group { ..earlier, soloist: 3 }).has("Ada no longer has the bridge.")
+  expect texts(earlier, Group { ..without([3]), soloist: 3 })
+    .has("Ada no longer has the bridge. It was offered to Barry, who's gone.")
+  expect texts(earlier, Group { ..earlier, soloist: 0 })
+    .has("Ada no longer has the bridge. It was offered to Mae, who has the top line.")
+}
+
 fn duties(song: Song, group: Group, seat: Seat) -> List<(Part?, Bool, Bool)> {
   arrange(song, group).lines.map(sung => {
     (

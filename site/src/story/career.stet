@@ -1,4 +1,5 @@
 // A group's whole history, which follows from a seed, the player's choices and their sound checks.
+import ../arranging/front { ousted_soloist }
 import ../arranging/requests { Refusal, favors_in, is_allowed, obstacle }
 import ../music/part { Part }
 import ../music/song { Song, compose }
@@ -102,7 +103,7 @@ pub fn Career.decide(edit self, index: Int) -> Bool {
   // It begins with no sound check.
   claim if result and @takes.last() is some(made) { made.group.sound_check.is_empty() }
 
-  // The right singers walk out, and they're the ones that the hint warned of.
+  // The right singers walk out, and the hint warned of them, and of any soloist who lost the bridge.
   claim if result and @takes.last() is some(made) { are_walk_outs(made.walked_out, made.group) }
   claim if result and @takes.last() is some(made) {
     before = (old self).group_before(made.chapter)
@@ -111,6 +112,7 @@ pub fn Career.decide(edit self, index: Int) -> Bool {
         made.choice,
         made.chapter.script_for(@song, before).choices[index],
         made.walked_out,
+        ousted_soloist(before, made.group),
         before,
       )
   }

@@ -6,7 +6,7 @@ import ./effect { who_would_walk_out }
 import ./fall
 import ./reunion
 import ./rise
-import ./scene { Scene, warns_of }
+import ./scene { Scene, warns_of, who_would_lose_bridge }
 
 // A chapter is named for the place where its scene happens. `occasion` is what the singers call it
 // afterward, and `venue` is where the song is sung next.
@@ -32,6 +32,7 @@ pub fn Chapter.scene_for(self, song: Song, group: Group) -> Scene {
       result.choices[i],
       written,
       who_would_walk_out(group, written.effects, @occasion),
+      who_would_lose_bridge(group, written.effects, @occasion),
       group,
     )
   }

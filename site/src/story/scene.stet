@@ -2,6 +2,7 @@
 // it.
 import ../arranging/arrangement { sound_alike }
 import ../arranging/casting { cast, leader }
+import ../arranging/front { ousted_soloist }
 import ../music/song { Song }
 import ../notes/wording { listed }
 import ../people/group { Feeling, Group, Seat }
@@ -22,37 +23,66 @@ pub data Choice {
 // What to say instead if the choice makes `seat` walk out, where its usual words have them staying.
 pub data Parting { seat: Seat, hint: Text? = none, outcome: Text? = none }
 
-// Whether `offered` is the choice that was `written`, with a warning of just these walk-outs.
-pub spec fn warns_of(offered: Choice, written: Choice, gone: [Seat], group: Group) -> Bool {
+// Whether `offered` is the choice that was `written`, with a warning of just these walk-outs, and a
+// hint that ends by naming any `ousted` soloist.
+pub spec fn warns_of(
+  offered: Choice,
+  written: Choice,
+  gone: [Seat],
+  ousted: Seat?,
+  group: Group,
+) -> Bool {
   words = if written.parting is some(parting) and gone.has(parting.seat) {
     parting.hint else written.hint
   } else {
     written.hint
   }
 
-  offered.label == written.label and offered.effects == written.effects and match gone {
-    [] => offered == written
-    [a] => offered.hint == words and offered.warning == "{group.name_of(a)} will walk out."
-    [a, b] => offered.hint == words
-      and offered.warning == "{group.name_of(a)} and {group.name_of(b)} will walk out."
+  has_hint = match ousted {
+    some(seat) => offered.hint == "{words} {group.name_of(seat)} loses the bridge."
+    none => offered.hint == words
+  }
+
+  offered.label == written.label and offered.effects == written.effects and has_hint and match gone {
+    [] => offered == Choice { ..written, hint: offered.hint }
+    [a] => offered.warning == "{group.name_of(a)} will walk out."
+    [a, b] => offered.warning == "{group.name_of(a)} and {group.name_of(b)} will walk out."
     else => false
   }
 }
 
-// Words the choice for whoever would walk out.
+// Words the choice for whoever would walk out, or lose the bridge.
 pub fn Choice.with_warning(self, group: Group, occasion: Str) -> Choice {
-  claim warns_of(result, self, who_would_walk_out(group, @effects, occasion), group)
+  claim warns_of(
+    result,
+    self,
+    who_would_walk_out(group, @effects, occasion),
+    who_would_lose_bridge(group, @effects, occasion),
+    group,
+  )
 
   var choice = copy self
   gone = who_would_walk_out(group, @effects, occasion)
-  if gone.is_empty() { return choice }
   if @parting is some(parting) and gone.has(parting.seat) {
     choice.hint = parting.hint else @hint
     choice.outcome = parting.outcome else @outcome
   }
 
-  choice.warning = "{listed(gone.map(seat => group.name_of(seat)))} will walk out."
+  if who_would_lose_bridge(group, @effects, occasion) is some(seat) {
+    choice.hint = "{choice.hint} {group.name_of(seat)} loses the bridge."
+  }
+
+  if not gone.is_empty() {
+    choice.warning = "{listed(gone.map(seat => group.name_of(seat)))} will walk out."
+  }
+
   choice
+}
+
+pub fn who_would_lose_bridge(group: Group, effects: [Effect], occasion: Str) -> Seat? {
+  var trial = copy group
+  _ = carry_out(edit trial, effects, occasion)
+  ousted_soloist(group, trial)
 }
 
 // If the singers are already as this choice would leave them, nobody would hear it. It then has one
