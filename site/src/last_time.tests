@@ -152,6 +152,32 @@ test "each thing that can't be repeated has its reason" {
     == ["Can't repeat the middle harmony: you haven't enough favors for Odessa."]
 }
 
+test "a key that's refused by the name of the present one says which octave is in reach" {
+  set_time_limit(120s)
+  tab = checking("86-220k57hbla21")
+  told = "Can't repeat the key: that A is too low for Marlene. The A that's in reach is an octave higher."
+  expect key(tab) == "A" and omitted(tab)[0] == told
+  tab.click("Higher")
+  expect key(tab) == "B♭" and omitted(tab)[0] == told
+}
+
+test "another octave is told of only if it's in reach, and a press never takes it" {
+  set_time_limit(120s)
+  (code, why) = each(
+    ("262-122ld1k71la1", "that B is too high for Amos. The B that's in reach is an octave lower."),
+    (
+      "525-1k7312221",
+      "that D♭ is too high for Desmond. The D♭ that's in reach is two octaves lower.",
+    ),
+    ("108-0k711", "that B is too high for Bernice."),
+  )
+  tab = checking(code)
+  before = key(tab)
+  expect omitted(tab)[0] == "Can't repeat the key: {why}"
+  repeat(tab)
+  expect key(tab) == before and omitted(tab)[0] == "Can't repeat the key: {why}"
+}
+
 test "the result is saved, and can be changed and compared" {
   set_time_limit(120s)
   tab = saved_as(save_for("6-2k62221"))
