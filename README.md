@@ -141,7 +141,9 @@ and without one there's no button. Nothing is repeated unless you press it.
   them whatever you left to them then. The favors that it frees help to pay for it. The result is an
   ordinary sound check, and a second press changes nothing.
 - **The key** is the same pitch, so the key of that name in another octave won't do. If it's their
-  own key now, it's left to them.
+  own key now, it's left to them. If it's too low or too high, and a key of that name is the present
+  one or can be reached by Lower or Higher, the reason adds "The A that's in reach is an octave
+  higher." That may be lower, or two octaves, and is measured from last time's.
 - **Costs** show by the button for as long as a press would change anything. They're the favors that
   the new sound check takes in all, each heart that it loses, and any overwork.
 - **What can't be had now** is left to them, and the rest is still repeated. That's a key that Lower
@@ -225,6 +227,9 @@ from it are only tested.
   of your remaining favors to spend, and spends them on the higher parts first, is only tested.
 - The list of what can't be repeated has just the parts that are left out, and has the key just when
   the song would be in another. The reasons and the costs that are shown are only tested.
+- A key in that list comes with the key of its name in another octave just when that can be asked
+  for. That one is higher only if last time's is too low, and lower only if it's too high. The words
+  for how far it is are only tested.
 
 **The story.**
 
@@ -304,7 +309,8 @@ The proofs above rely on these. The page panics where one fails, and no test has
   `synth/comparison.tests` and `compare.tests`.
 - Same as last time's button, what's told by it, and that it fits both windows, in
   `last_time.tests`. `story/last_time.tests` checks, along generated careers, that a press gives the
-  same career as clearing the sound check and setting it up by hand.
+  same career as clearing the sound check and setting it up by hand. `views/sound_check.tests` reads
+  what's said of every key that could be refused, along 20 careers.
 - The contrast of whatever can be pressed. `test/contrast.py` works it out from Chromium's styles,
   for each control in each state, on every screen of one career, light and dark.
 - A reunion that nobody attends, in `reunion.tests`. Without sound checks someone always ends with

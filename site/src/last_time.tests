@@ -139,7 +139,7 @@ test "what can't be repeated is named before the press and after, and the rest i
 test "each thing that can't be repeated has its reason" {
   set_time_limit(120s)
   expect omitted(checking("3805-2hb1k59mblabe111")) == [
-    "Can't repeat the key: that B is too low for Faye.",
+    "Can't repeat the key: that B is too low for Faye. The B that's in reach is an octave higher.",
     "Can't repeat the middle harmony: Faye has the top line.",
     "Can't repeat the low harmony: Clyde is gone.",
     "Can't repeat the bass part: Walter is gone.",
@@ -204,6 +204,7 @@ test "at 1366 by 768 the controls fit, with the most that's told by the button" 
     "5638-2mdle2hbld2k65hbmdle0k67labd",
     "5657-3k53hamb1k56hbbe02ma1k73halcbe00k67halc0k66lcbe",
     "1578-0k70mbbd2k60mcle2k69hclebd1022k64",
+    "636-2k64hbmale0hbla00k65mabd11k62bd",
   )
   tab = open_blank_tab()
   tab.resize(1366, 768)

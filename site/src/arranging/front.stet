@@ -87,6 +87,18 @@ pub fn next_key(song: Song, group: Group, from: Int, direction: Direction) -> In
   nearest
 }
 
+// The key with this one's name that the player may ask for, in whatever octave that is.
+pub fn open_namesake(song: Song, group: Group, tonic: Int) -> Int? {
+  claim every other: Int {
+    (result == other) == (is_open_key(song, group, other) and (other - tonic) % 12 == 0)
+  }
+
+  // A voice has fewer than twelve keys, so only one of them can have this name.
+  lowest = tonics_for(group.range(try leader(group))).low
+  namesake = lowest + (tonic.floor_mod(octave) - lowest).floor_mod(octave)
+  if is_open_key(song, group, namesake) { namesake } else { none }
+}
+
 pub fn choose_tonic(song: Song, group: Group) -> Int {
   claim suits_front(song, group, result)
   claim if group.sound_check.tonic is some(asked) and is_open_key(song, group, asked) {

@@ -1,6 +1,6 @@
 // Asks again for an earlier performance's sound check, as far as the group can still give it.
 import ../arranging/casting { can_sing, is_willing, leader }
-import ../arranging/front { choose_tonic, is_open_key, their_tonic }
+import ../arranging/front { choose_tonic, is_open_key, open_namesake, their_tonic }
 import ../arranging/requests {
   KeyRefusal, Refusal, does_favor, favors_in, is_allowed, key_obstacle, obstacle,
 }
@@ -140,9 +140,10 @@ proof fn a_request_costs_its_own_favor(
   }
 }
 
-// Something that was asked for last time, and can't be had now.
+// Something that was asked for last time, and can't be had now. `namesake` is the key of that name
+// that can, in another octave.
 pub type Omission =
-  | key(tonic: Int, reason: KeyRefusal)
+  | key(tonic: Int, reason: KeyRefusal, namesake: Int?)
   | singer(seat: Seat, part: Part, reason: Refusal)
 
 // What `repeated` leaves out, from the key down to the bass.
@@ -157,14 +158,29 @@ pub fn omissions(career: Career, wanted: SoundCheck) -> List<Omission> {
   spec heard =
     choose_tonic(career.song, Group { ..career.group_after(career.takes.size), sound_check: given })
   claim (wanted.tonic is some(tonic) and tonic != heard)
-    == any omission in result { omission is :key(_, _) }
+    == any omission in result { omission is :key(_, _, _) }
+
+  // A key's name is never refused without telling of the octave in which it can be had.
+  claim every omission in result {
+    if omission is :key(tonic, reason, namesake) {
+      wanted.tonic == tonic
+        and namesake == open_namesake(career.song, career.group_after(career.takes.size), tonic)
+        and if namesake is some(other) {
+          if other > tonic {
+            reason is :too_low(_)
+          } else {
+            other < tonic and reason is :too_high(_)
+          }
+        }
+    }
+  }
 
   (song, group) = (career.song, career.group_after(career.takes.size))
   var left_out = List<Omission>()
   if wanted.tonic is some(tonic)
       and tonic != their_tonic(song, group)
       and key_obstacle(song, group, tonic) is some(reason) {
-    left_out.push(:key(tonic, reason))
+    left_out.push(:key(tonic, reason, open_namesake(song, group, tonic)))
   }
 
   granted = repeated(career, wanted)

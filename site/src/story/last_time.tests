@@ -52,7 +52,7 @@ test "with no lead there's no key to ask for, though their own isn't missed" {
   expect latest(career).present() == [] and pressed(career) == SoundCheck {}
   theirs = their_tonic(career.song, latest(career))
   expect omissions(career, SoundCheck { tonic: theirs }) == []
-  expect omissions(career, SoundCheck { tonic: theirs + 1 }) == [:key(theirs + 1, :no_lead)]
+  expect omissions(career, SoundCheck { tonic: theirs + 1 }) == [:key(theirs + 1, :no_lead, none)]
 }
 
 // Does by hand what the button saves the player from: Clear, each step of the key, and each part.

@@ -7,7 +7,7 @@ import ../arranging/front { Direction, next_key, their_tonic }
 import ../arranging/requests { Refusal, does_favor, favors_in }
 import ../drawing/head { Portrait }
 import ../music/part { Part, backing_parts }
-import ../music/pitch { key_name }
+import ../music/pitch { key_name, octave }
 import ../notes/wording { listed }
 import ../people/group { Group, Seat, seats }
 import ../people/sound_check { SoundCheck }
@@ -83,7 +83,7 @@ view SameAsLastTime(earlier: Take, group: Group) {
 
 fn omission_words(group: Group, omission: Omission) -> Text {
   match omission {
-    :key(tonic, reason) => {
+    :key(tonic, reason, namesake) => {
       why = match reason {
         :no_lead => "nobody has the top line"
         :too_high(lead) => "that {key_name(tonic)} is too high for {group.name_of(lead)}"
@@ -91,13 +91,25 @@ fn omission_words(group: Group, omission: Omission) -> Text {
         :no_bridge(soloist) => "{group.name_of(soloist)} can't sing the bridge in {key_name(tonic)}"
       }
 
-      "Can't repeat the key: {why}."
+      refusal = "Can't repeat the key: {why}."
+      other = namesake else return refusal
+      "{refusal} The {key_name(tonic)} that's in reach is {octaves_away(tonic, other)}."
     }
     :singer(seat, part, :no_favor_left) =>
       "Can't repeat the {part.label}: you haven't enough favors for {group.name_of(seat)}."
     :singer(seat, part, reason) =>
       "Can't repeat the {part.label}: {group.name_of(seat)} {refusal_words(reason)}."
   }
+}
+
+fn octaves_away(from: Int, to: Int) -> Text {
+  distance = match (to - from).abs() / octave {
+    1 => "an octave"
+    2 => "two octaves"
+    count => "{count} octaves"
+  }
+
+  "{distance} {if to > from { "higher" } else { "lower" }}"
 }
 
 // What a sound check would take, in favors, hearts and voices.
