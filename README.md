@@ -64,7 +64,9 @@ The brief left the details open, so these are the ones that have been settled.
   comes last in the hint, before any warning of a walk-out. Unless another soloist takes the bridge
   over, the liner note gives the cause: it was offered to someone who's gone, or has the top line.
 - **Stand-ins.** Someone who's covering the top line has it until a singer with a better right wants
-  it. If you say that they keep the lead, and they'd have lost it, it becomes their own.
+  it, or they're no longer willing. So one who starts sulking gives it up, even if nobody takes it,
+  unless they're ambitious. If you say that they keep the lead, and they'd have lost it, it becomes
+  their own.
 - **Unheard decisions.** A decision is *unheard* if its performance has the notes and the tempo that
   the group would have given as its scene opened, with no sound check on either side. No choice in
   1967 is. Where the lead's apology would be, a third singer becomes the lead's friend too, and where

@@ -2,7 +2,7 @@ import ../arranging/arrangement { arrange }
 import ../music/song { Song }
 import ../people/group { seats }
 import ./career { Career, Take }
-import ./playing { linked_career, random_career }
+import ./playing { linked_career, random_career, seat_of }
 import ./scene { Choice }
 
 // The choices that are offered after the performance that a link shows.
@@ -50,6 +50,15 @@ test "a stand-in who's told that he keeps the lead does keep it" {
   expect arrange(career.song, made.group).lines[0].front
       .map(front => made.group.name_of(front.seat))
     == "Clyde"
+}
+
+test "a stand-in who starts sulking gives up the top line, though nobody takes it" {
+  career = linked_career("3-120020210")
+  (before, after) = (career.group_after(8), career.group_after(9))
+  vernon = seat_of(career, "Vernon")
+  expect before.lead != vernon and arrange(career.song, before).lines[0].front?.seat == vernon
+  expect after.is_present(vernon) and after.singers[vernon].is_sulking()
+  expect arrange(career.song, after).lines[0].front is none
 }
 
 test "someone who walks out before the tour isn't said to sing it" {
