@@ -339,6 +339,8 @@ of a scene's choices changes the careers that people have kept, and `story/kept.
 So can a change to the arranging, since the notes decide whether a choice in 1967 draws in a third
 singer, and what comes of a sound check.
 
+The scripts in test/ drive the built site in Chromium, for what a page test can't see or fake.
+
 The page gets its founders, and learns whether there's audio, through the ports `Founders` and
 `Speakers`. They're there so that a page test can answer differently.
 

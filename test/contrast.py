@@ -88,7 +88,6 @@ def passing_moments(tab):
     for press, sign in [
         ("Compare the hook", ".compare [aria-current=true]"),
         ("Play from the bridge", ".lines [aria-current=true]"),
-        ("Copy a link", ".toast"),
         ("New group, new song", "dialog[open]"),
     ]:
         tab.click(press)
@@ -99,6 +98,11 @@ def passing_moments(tab):
     tab.press("Escape")
     tab.run(f"{tab.element('Download this performance')}.ariaBusy = true")
     yield from every_control(tab, "6-222 while recording")
+
+    # A toast stays for as long as the pointer is on it.
+    tab.click("Copy a link")
+    tab.hover(".toast")
+    yield from every_control(tab, "6-222 after Copy a link")
 
 
 faults = []
