@@ -45,64 +45,54 @@ ENABLED = f":is({CONTROLS}):not(:disabled, [aria-disabled=true])"
 
 
 def every_control(tab, screen):
-    """Puts all that can be pressed into each state at once, whatever it is."""
+    """Puts all that can be pressed into each state at once, whatever it is. That can open a tooltip,
+    so the next screen has to be loaded afresh."""
     page = tab.send("DOM.getDocument", depth=0)["root"]["nodeId"]
     controls = tab.send("DOM.querySelectorAll", nodeId=page, selector=ENABLED)["nodeIds"]
-
-    def force(classes):
+    for state, classes in STATES.items():
         for control in controls:
             tab.send("CSS.forcePseudoState", nodeId=control, forcedPseudoClasses=classes)
-
-    for state, classes in STATES.items():
-        force(classes)
         words = tab.run(f"[...document.querySelectorAll('{ENABLED}')].flatMap(colors.words)")
         assert words, f"{screen} has nothing to press"
         yield from (f"{fault} {state}, in {screen}" for fault in too_faint(words))
 
-    force([])
+
+def screen_after(tab, address, presses, sign):
+    tab.visit(address)
+    for press in presses:
+        tab.click(press)
+    tab.element(sign)
+    yield from every_control(tab, ", then ".join([address, *presses]))
 
 
 def every_year(tab):
     # This career has a walk-out to warn of, favors to ask for, and a sound check to repeat.
     steps = ["2k62", "2", "2", "1ha", "0", "0", "0", "0", "0", "0", "0"]
     for count in range(len(steps) + 1):
-        code = "6-" + "".join(steps[:count])
-        tab.visit(f"/?career={code}")
-        yield from every_control(tab, code)
+        address = "/?career=6-" + "".join(steps[:count])
+        yield from screen_after(tab, address, [], ".performance")
         if count > 0:
-            tab.click("Sound check")
-            tab.click("Singer for the middle harmony")
-            tab.wait_for("document.querySelector('[role=option]')")
-            yield from every_control(tab, f"the sound check of {code}")
-            tab.press("Escape")
+            yield from screen_after(tab, address, ["Sound check", "Singer for the middle harmony"], "[role=option]")
         if count < len(steps):
-            tab.click(".timeline button:enabled:not(.made)")
-            tab.wait_for("document.querySelector('.choice')")
-            yield from every_control(tab, f"the scene after {code}")
+            yield from screen_after(tab, address, [".timeline button:enabled:not(.made)"], ".choice")
 
 
 def passing_moments(tab):
-    tab.visit("/")
     tab.run("""localStorage.career = '{"seed":6,"choices":[2,2,2]}'""")
-    tab.visit("/")
-    for press, sign in [
-        ("Compare the hook", ".compare [aria-current=true]"),
-        ("Play from the bridge", ".lines [aria-current=true]"),
-        ("New group, new song", "dialog[open]"),
-    ]:
-        tab.click(press)
-        tab.wait_for(f"document.querySelector('{sign}')")
-        yield from every_control(tab, f"6-222 after {press}")
+    yield from screen_after(tab, "/", ["Compare the hook"], ".compare [aria-current=true]")
+    yield from screen_after(tab, "/", ["Play from the bridge"], ".lines [aria-current=true]")
+    yield from screen_after(tab, "/", ["New group, new song"], "dialog[open]")
 
     # A real recording could be over before it was measured.
-    tab.press("Escape")
+    tab.visit("/")
     tab.run(f"{tab.element('Download this performance')}.ariaBusy = true")
-    yield from every_control(tab, "6-222 while recording")
+    yield from every_control(tab, "a recording")
 
     # A toast stays for as long as the pointer is on it.
+    tab.visit("/")
     tab.click("Copy a link")
     tab.hover(".toast")
-    yield from every_control(tab, "6-222 after Copy a link")
+    yield from every_control(tab, "a toast")
 
 
 faults = []

@@ -12,7 +12,7 @@ import threading
 import time
 
 CONTROLS = "button, a[href], [role=option], [role=menuitem]"
-KEY_CODES = {"ArrowDown": 40, "Escape": 27}
+KEY_CODES = {"ArrowDown": 40}
 
 
 class Host(http.server.ThreadingHTTPServer):
