@@ -111,7 +111,12 @@ pub fn arrange(song: Song, group: Group) -> Arrangement {
 }
 
 // Whoever's said to lose the bridge is just who's heard to.
-pub proof fn the_ousted_soloist_is_heard_to_go(song: Song, before: Group, after: Group, seat: Seat) {
+pub proof fn the_ousted_soloist_is_heard_to_go(
+  song: Song,
+  before: Group,
+  after: Group,
+  seat: Seat,
+) {
   claim if arrange(song, before) returns then and arrange(song, after) returns now {
     every i, line in song.lines {
       if line.section == :bridge {

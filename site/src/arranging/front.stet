@@ -154,7 +154,8 @@ pub fn front_of(line: Line, group: Group, tonic: Int) -> Front? {
   if soloist_for(line, group, tonic) is some(solo) { solo } else { usual }
 }
 
-// The soloist who had the bridge and wasn't the leader, if they're still there and now don't sing it.
+// The soloist who had the bridge and wasn't the leader, if they're still there and now don't sing
+// it.
 pub fn ousted_soloist(before: Group, after: Group) -> Seat? {
   seat = try before.soloist
   if not before.is_present(seat) or leader(before) == seat { return none }

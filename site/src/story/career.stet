@@ -103,7 +103,8 @@ pub fn Career.decide(edit self, index: Int) -> Bool {
   // It begins with no sound check.
   claim if result and @takes.last() is some(made) { made.group.sound_check.is_empty() }
 
-  // The right singers walk out, and the hint warned of them, and of any soloist who lost the bridge.
+  // The right singers walk out, and the hint warned of them, and of any soloist who lost the
+  // bridge.
   claim if result and @takes.last() is some(made) { are_walk_outs(made.walked_out, made.group) }
   claim if result and @takes.last() is some(made) {
     before = (old self).group_before(made.chapter)

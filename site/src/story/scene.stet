@@ -43,12 +43,15 @@ pub spec fn warns_of(
     none => offered.hint == words
   }
 
-  offered.label == written.label and offered.effects == written.effects and has_hint and match gone {
-    [] => offered == Choice { ..written, hint: offered.hint }
-    [a] => offered.warning == "{group.name_of(a)} will walk out."
-    [a, b] => offered.warning == "{group.name_of(a)} and {group.name_of(b)} will walk out."
-    else => false
-  }
+  offered.label == written.label
+    and offered.effects == written.effects
+    and has_hint
+    and match gone {
+      [] => offered == Choice { ..written, hint: offered.hint }
+      [a] => offered.warning == "{group.name_of(a)} will walk out."
+      [a, b] => offered.warning == "{group.name_of(a)} and {group.name_of(b)} will walk out."
+      else => false
+    }
 }
 
 // Words the choice for whoever would walk out, or lose the bridge.
