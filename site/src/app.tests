@@ -1,4 +1,8 @@
-import test_tabs { BrowserTab, css, open_tab, wait }
+import test_tabs { css, open_tab, wait }
+
+import ./helpers {
+  choose, decisions, heading, is_heading_focused, open_link, open_saved, put_save, save_in,
+}
 
 with test_tabs
 
@@ -24,8 +28,8 @@ test "the song plays, pauses, carries on and ends" {
 test "a choice leads to a performance, and can be taken back" {
   tab = open_tab("/")
   tab.click("Begin")
-  expect tab.is_visible("Who sings the top line?") and tab.is_focused(css("#heading"))
-  tab.click(css(".choice:nth-child(5)"))
+  expect tab.is_visible("Who sings the top line?") and is_heading_focused(tab)
+  choose(tab, 5)
   expect tab.is_visible("The hit single") and tab.is_visible("Pause")
   tab.click("Decide again")
   expect tab.is_visible("Who sings the top line?") and tab.is_disabled("1963: Live at the Regal")
@@ -40,17 +44,6 @@ test "listening closely to a singer dims the others' notes, until it's pressed a
   expect tab.count(css(".voice.dimmed")) == 0
 }
 
-fn heading(tab: BrowserTab) -> Text { tab.texts(css("#heading")).join("") }
-
-fn choose(tab: BrowserTab, number: Int) { tab.click(css(".choice:nth-child({number})")) }
-
-fn with_saved(json: Str) -> BrowserTab {
-  tab = open_tab("/")
-  tab.store(:local, "career", json)
-  tab.reload()
-  tab
-}
-
 test "a reload comes back to the latest performance, without playing it" {
   tab = open_tab("/")
   tab.click("Begin")
@@ -62,7 +55,7 @@ test "a reload comes back to the latest performance, without playing it" {
 }
 
 test "a link plays someone else's career, and leaves the player's own alone" {
-  tab = with_saved(`{"seed":1,"choices":[0]}`)
+  tab = open_saved(`{"seed":1,"choices":[0]}`)
   tab.visit("/?career=5-21")
   expect heading(tab) == "Live at the Regal" and not tab.is_visible("New group, new song")
   tab.click("On to 1965")
@@ -75,43 +68,43 @@ test "a link plays someone else's career, and leaves the player's own alone" {
 }
 
 test "the copied link is to the performance that's shown" {
-  tab = with_saved(`{"seed":5,"choices":[2,1,2]}`)
+  tab = open_saved(`{"seed":5,"choices":[2,1,2]}`)
   tab.click("1963: Live at the Regal")
   tab.click("Copy a link")
   expect (tab.copied() else "").ends_with("/?career=5-21")
 }
 
 test "a mangled link or save is played as far as it makes sense" {
-  tab = with_saved(`{"seed":5,"choices":[2,9,9]}`)
+  tab = open_saved(`{"seed":5,"choices":[2,9,9]}`)
   tab.click("On to 1963")
   choose(tab, 1)
   expect heading(tab) == "Live at the Regal"
   tab.visit("/?career=nonsense")
   expect heading(tab) == "Live at the Regal"
-  tab.store(:local, "career", "\{")
+  put_save(tab, "\{")
   tab.reload()
   expect tab.is_visible("Begin")
 }
 
 test "going back past later decisions asks first, and so does a new group" {
-  tab = with_saved(`{"seed":5,"choices":[2,1,2]}`)
+  tab = open_saved(`{"seed":5,"choices":[2,1,2]}`)
   tab.click("1962: The hit single")
   tab.click("Decide again")
   expect tab.is_visible("You'll lose the 2 decisions that you made after it.")
   tab.press("escape")
-  expect tab.count(css(".made")) == 3
+  expect decisions(tab) == 3
   tab.click("1963: Live at the Regal")
   tab.click("Decide again")
   tab.click("Go back")
-  expect heading(tab) == "The small print" and tab.count(css(".made")) == 1
+  expect heading(tab) == "The small print" and decisions(tab) == 1
   tab.click("New group, new song")
   tab.click("Start again")
-  expect tab.is_visible("Begin") and tab.count(css(".made")) == 0
+  expect tab.is_visible("Begin") and decisions(tab) == 0
 }
 
 test "a decision in one tab moves another on, so a scene can't be decided twice" {
   set_time_limit(120s)
-  first = with_saved(`{"seed":5,"choices":[2]}`)
+  first = open_saved(`{"seed":5,"choices":[2]}`)
   second = open_tab("/")
   first.click("On to 1963")
   second.click("On to 1963")
@@ -121,7 +114,7 @@ test "a decision in one tab moves another on, so a scene can't be decided twice"
 
 test "the reunion has a cover, liner notes since the record, and a way back to each year" {
   set_time_limit(120s)
-  tab = open_tab("/?career=5-21212010000")
+  tab = open_link("5-21212010000")
   expect heading(tab) == "The reunion concert"
   expect tab.attribute(css(".stage"), "aria-label") == "On stage: Gloria, Marlene, Hollis"
   expect tab.count(css(".cover .missing")) == 2
@@ -146,7 +139,7 @@ test "the reunion has a cover, liner notes since the record, and a way back to e
 
 test "a download is named for the performance that was showing when it began" {
   set_time_limit(120s)
-  tab = open_tab("/?career=5-21")
+  tab = open_link("5-21")
   tab.click("Download this performance")
   tab.click("On to 1965")
   wait(2s)
@@ -165,12 +158,12 @@ test "a double click on Begin doesn't also take the choice that appears under it
 
 test "a whole career can be played, with a drawn scene before each performance" {
   set_time_limit(180s)
-  tab = with_saved(`{"seed":8}`)
+  tab = open_saved(`{"seed":8}`)
   for decided in 0..11 {
     tab.click(css(".panel button.primary"))
     expect tab.count(css(".backstage .figure")) > 0 and tab.count(css(".performance")) == 0
     choose(tab, 1)
-    expect tab.count(css(".made")) == decided + 1 and tab.count(css(".notes li")) > 0
+    expect decisions(tab) == decided + 1 and tab.count(css(".notes li")) > 0
     expect tab.is_visible("Pause")
   }
 
@@ -180,7 +173,7 @@ test "a whole career can be played, with a drawn scene before each performance" 
 }
 
 test "going backstage stops the song, and the next performance starts from the top" {
-  tab = open_tab("/?career=5-2")
+  tab = open_link("5-2")
   tab.click("Play from the hook")
   tab.click("On to 1963")
   tab.click("1962: The hit single")
@@ -190,7 +183,7 @@ test "going backstage stops the song, and the next performance starts from the t
 
 test "every kind of screen fits a phone" {
   set_time_limit(120s)
-  tab = open_tab("/?career=5-21212010000")
+  tab = open_link("5-21212010000")
   tab.resize(360, 740)
   expect not tab.overflows_horizontally(css("html"))
   tab.visit("/?career=5-212120100")
@@ -201,34 +194,34 @@ test "every kind of screen fits a phone" {
 
 test "pressing things at random breaks nothing" {
   set_time_limit(180s)
-  tab = with_saved(`{"seed":5,"choices":[2,1,2,1]}`)
+  tab = open_saved(`{"seed":5,"choices":[2,1,2,1]}`)
   tab.set_frame_rate(2)
   tab.run_random_steps(40)
 }
 
 test "an answer to a stale question takes nothing back" {
-  tab = with_saved(`{"seed":5,"choices":[2,1]}`)
+  tab = open_saved(`{"seed":5,"choices":[2,1]}`)
   tab.click("1962: The hit single")
   tab.click("Decide again")
-  tab.store(:local, "career", `{"seed":5,"choices":[2,1,2]}`)
+  put_save(tab, `{"seed":5,"choices":[2,1,2]}`)
   tab.click("Go back")
-  expect tab.count(css(".made")) == 3
+  expect decisions(tab) == 3
 }
 
 test "agreeing to forget one group doesn't erase another that was saved meanwhile" {
-  tab = with_saved(`{"seed":5,"choices":[2,1]}`)
+  tab = open_saved(`{"seed":5,"choices":[2,1]}`)
   tab.click("New group, new song")
   expect tab.is_visible(
     "The Larkspurs will be forgotten, unless you've copied a link to their latest performance."
   )
-  tab.store(:local, "career", `{"seed":9,"choices":[1,2,0,2,2]}`)
+  put_save(tab, `{"seed":9,"choices":[1,2,0,2,2]}`)
   tab.click("Start again")
-  expect tab.stored(:local, "career") == `{"seed":9,"choices":[1,2,0,2,2]}`
+  expect save_in(tab) == `{"seed":9,"choices":[1,2,0,2,2]}`
   expect heading(tab) == "The second show"
 }
 
 test "Back returns to what was decided in a linked career, after going to the player's own" {
-  tab = with_saved(`{"seed":1,"choices":[0]}`)
+  tab = open_saved(`{"seed":1,"choices":[0]}`)
   tab.visit("/?career=5-21")
   tab.click("On to 1965")
   choose(tab, 3)

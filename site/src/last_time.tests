@@ -1,22 +1,18 @@
 // Same as last time, as the player sees it and keeps it.
-import json
-import test_tabs { BrowserTab, css, open_blank_tab, wait }
+import test_tabs { BrowserTab, css, open_blank_tab }
 
-import ./sound_check { checking, favors, forecast, give, key, saved_as }
-import ./story/saved { from_code }
+import ./helpers {
+  choose, favors, forecast, give, key, lineup, open_saved, open_sound_check, put_save, save_for,
+  save_in, wait_out_double_click,
+}
 
 with test_tabs
 
 const button = "Same as last time"
 
-// The pause keeps the next press from being taken for the rest of a double click.
 fn repeat(tab: BrowserTab) {
   tab.click(button)
-  wait(600ms)
-}
-
-fn save_for(code: Str) -> Text {
-  json.encode(from_code(code) else panic("that code is whole"))
+  wait_out_double_click()
 }
 
 fn named(tab: BrowserTab) -> List<Text> { tab.texts(css("#last-time")) }
@@ -25,11 +21,9 @@ fn costs(tab: BrowserTab) -> List<Text> { tab.texts(css(".repeat .cost")) }
 
 fn omitted(tab: BrowserTab) -> List<Text> { tab.texts(css(".repeat .omission")) }
 
-fn lineup(tab: BrowserTab) -> List<Text> { tab.texts(css(".picker .named, .picker .theirs")) }
-
 test "one press brings back the key and the singers, which a reload keeps and Clear takes back" {
   set_time_limit(120s)
-  tab = checking("13-4k48mabd0")
+  tab = open_sound_check("13-4k48mabd0")
   expect key(tab) == "D" and tab.is_visible("Loretta is silent.") and costs(tab) == []
   expect named(tab) == ["1962: The hit single"] and tab.address() == "/?career=13-4k48mabd0"
   repeat(tab)
@@ -40,19 +34,19 @@ test "one press brings back the key and the singers, which a reload keeps and Cl
   tab.reload()
   tab.click("Sound check")
   expect key(tab) == "C" and lineup(tab)[1] == "Loretta"
-  wait(600ms)
+  wait_out_double_click()
   tab.click("Clear")
   expect key(tab) == "D" and tab.is_visible(button) and tab.address() == "/?career=13-4k48mabd0"
 }
 
 test "there's no button without an earlier sound check" {
-  tab = checking(each("6-2221", "6-2k62"))
+  tab = open_sound_check(each("6-2221", "6-2k62"))
   expect tab.is_visible("Clear") and not tab.is_visible(button) and named(tab) == []
 }
 
 test "a press replaces what's been asked, at the same pitch, and a second changes nothing" {
   set_time_limit(120s)
-  tab = checking("6-2k62221k65ha")
+  tab = open_sound_check("6-2k62221k65ha")
   expect key(tab) == "F" and favors(tab) == "2 favors left"
   expect named(tab) == ["1962: The hit single"] and costs(tab) == []
   for _ in 0..2 {
@@ -65,7 +59,7 @@ test "a press replaces what's been asked, at the same pitch, and a second change
 
 test "a part that was free may take a favor now, and their own key is left to them" {
   set_time_limit(120s)
-  tab = checking("6-22k63ma21")
+  tab = open_sound_check("6-22k63ma21")
   expect named(tab) == ["1963: Live at the Regal"] and costs(tab) == ["Costs a favor"]
   repeat(tab)
   expect omitted(tab) == []
@@ -79,16 +73,16 @@ test "a part that was free may take a favor now, and their own key is left to th
 
 test "a sound check that's been taken back is no longer last time" {
   set_time_limit(120s)
-  tab = checking("6-2k6222k651")
+  tab = open_sound_check("6-2k6222k651")
   expect named(tab) == ["1965: The Sunday night broadcast"]
   repeat(tab)
   expect key(tab) == "F"
   tab.click("1965: The Sunday night broadcast")
   tab.click("Decide again")
   tab.click("Go back")
-  wait(600ms)
-  tab.click(css(".choice:nth-child(3)"))
-  wait(600ms)
+  wait_out_double_click()
+  choose(tab, 3)
+  wait_out_double_click()
   tab.click("Sound check")
   expect key(tab) == "E" and named(tab) == ["1962: The hit single"]
   repeat(tab)
@@ -97,7 +91,7 @@ test "a sound check that's been taken back is no longer last time" {
 
 test "a key that was harmless may be overwork now, just as if it had been stepped to" {
   set_time_limit(120s)
-  (tab, by_hand) = (checking("6-2k67221"), checking("6-2k67221"))
+  (tab, by_hand) = (open_sound_check("6-2k67221"), open_sound_check("6-2k67221"))
   expect costs(tab) == ["Costs Marlene a semitone"]
   repeat(tab)
   for _ in 0..4 { by_hand.click("Higher") }
@@ -108,7 +102,7 @@ test "a key that was harmless may be overwork now, just as if it had been steppe
 
 test "each cost that's shown is what a press then takes" {
   set_time_limit(120s)
-  tab = checking("2079-02lc2k70mble2")
+  tab = open_sound_check("2079-02lc2k70mble2")
   expect costs(tab) == ["Costs a favor", "Costs Pearl a semitone", "Costs Amos a heart"]
   expect favors(tab) == "3 favors left" and forecast(tab) == []
   repeat(tab)
@@ -121,7 +115,7 @@ test "each cost that's shown is what a press then takes" {
 
 test "two favors are counted together, though one has been asked for already" {
   set_time_limit(120s)
-  tab = checking("658-0mblc11mb")
+  tab = open_sound_check("658-0mblc11mb")
   expect favors(tab) == "2 favors left" and costs(tab) == ["Costs 2 favors"]
   repeat(tab)
   expect favors(tab) == "1 favor left"
@@ -129,7 +123,7 @@ test "two favors are counted together, though one has been asked for already" {
 
 test "what can't be repeated is named before the press and after, and the rest is repeated" {
   set_time_limit(120s)
-  tab = checking("6-2k68ma2k60")
+  tab = open_sound_check("6-2k68ma2k60")
   told: List<Text> = ["Can't repeat the key: that A♭ is too high for Marlene."]
   expect omitted(tab) == told
   repeat(tab)
@@ -138,23 +132,23 @@ test "what can't be repeated is named before the press and after, and the rest i
 
 test "each thing that can't be repeated has its reason" {
   set_time_limit(120s)
-  expect omitted(checking("3805-2hb1k59mblabe111")) == [
+  expect omitted(open_sound_check("3805-2hb1k59mblabe111")) == [
     "Can't repeat the key: that B is too low for Faye. The B that's in reach is an octave higher.",
     "Can't repeat the middle harmony: Faye has the top line.",
     "Can't repeat the low harmony: Clyde is gone.",
     "Can't repeat the bass part: Walter is gone.",
   ]
-  expect omitted(checking("1419-0bd1k70mb2k70hblebd2"))
+  expect omitted(open_sound_check("1419-0bd1k70mb2k70hblebd2"))
     == ["Can't repeat the low harmony: Walter can't reach it."]
-  expect omitted(checking("54-1lc1lc112k720k6200k59lc2"))
+  expect omitted(open_sound_check("54-1lc1lc112k720k6200k59lc2"))
     == ["Can't repeat the key: Vernon can't sing the bridge in B."]
-  expect omitted(checking("7032-0hc1k521hcmb2"))
+  expect omitted(open_sound_check("7032-0hc1k521hcmb2"))
     == ["Can't repeat the middle harmony: you haven't enough favors for Odessa."]
 }
 
 test "a key that's refused by the name of the present one says which octave is in reach" {
   set_time_limit(120s)
-  tab = checking("86-220k57hbla21")
+  tab = open_sound_check("86-220k57hbla21")
   told = "Can't repeat the key: that A is too low for Marlene. The A that's in reach is an octave higher."
   expect key(tab) == "A" and omitted(tab)[0] == told
   tab.click("Higher")
@@ -171,7 +165,7 @@ test "another octave is told of only if it's in reach, and a press never takes i
     ),
     ("108-0k711", "that B is too high for Bernice."),
   )
-  tab = checking(code)
+  tab = open_sound_check(code)
   before = key(tab)
   expect omitted(tab)[0] == "Can't repeat the key: {why}"
   repeat(tab)
@@ -180,18 +174,18 @@ test "another octave is told of only if it's in reach, and a press never takes i
 
 test "the result is saved, and can be changed and compared" {
   set_time_limit(120s)
-  tab = saved_as(save_for("6-2k62221"))
+  tab = open_saved(save_for("6-2k62221"))
   tab.click("Sound check")
   repeat(tab)
   give(tab, "Pearl", "middle harmony")
-  expect tab.stored(:local, "career") == save_for("6-2k62221k62ma")
+  expect save_in(tab) == save_for("6-2k62221k62ma")
   tab.click("Compare the hook")
   expect tab.texts(css(".comparing .heard")) == ["Their way"] and key(tab) == "E♭"
 }
 
 test "the button follows Clear on the keyboard, and keeps the focus" {
   set_time_limit(120s)
-  tab = checking("6-22k63ma21")
+  tab = open_sound_check("6-22k63ma21")
   tab.press_in("Clear", "tab")
   tab.press(each("enter", "space"))
   expect tab.is_focused(button) and tab.address() == "/?career=6-22k63ma21ma"
@@ -208,7 +202,7 @@ test "at 1366 by 768 the controls fit, with the most that's told by the button" 
   )
   tab = open_blank_tab()
   tab.resize(1366, 768)
-  tab.store(:local, "career", save_for(code))
+  put_save(tab, save_for(code))
   tab.visit(each("/", "/?career={code}9"))
   tab.click("Sound check")
   box = tab.bounding_box(css(".sound-check"))
@@ -224,7 +218,7 @@ test "the button and its costs fit a phone, and it can be tapped" {
   tab.visit("/?career=1419-0bd1k70mb2k70hblebd2")
   tab.tap("Sound check")
   expect costs(tab).size == 3 and not tab.overflows_horizontally(css("html"))
-  wait(600ms)
+  wait_out_double_click()
   tab.tap(button)
   expect tab.address() == "/?career=1419-0bd1k70mb2k70hblebd2k70hbbd"
 }

@@ -1,6 +1,7 @@
 // A link opens what was sent, or else says that it couldn't.
-import test_tabs { BrowserTab, css, open_blank_tab }
+import test_tabs { BrowserTab, css }
 
+import ./helpers { choose, decisions, heading, key, open_saved, save_in }
 import ./story/playing { linked_career }
 
 with test_tabs
@@ -10,12 +11,8 @@ const cut_short = "Part of that link couldn't be read, so the career stops here.
 
 const own_save = `{"seed":5,"choices":[2]}`
 
-fn opened(code: Str) -> BrowserTab {
-  tab = open_blank_tab()
-  tab.store(:local, "career", own_save)
-  tab.visit("/?career={code}")
-  tab
-}
+// Follows a link, as someone who has a career of their own.
+fn opened(code: Str) -> BrowserTab { open_saved(own_save, address: "/?career={code}") }
 
 fn notices(tab: BrowserTab) -> List<Text> {
   all: List<Text> = [unreadable, cut_short]
@@ -24,11 +21,7 @@ fn notices(tab: BrowserTab) -> List<Text> {
 
 // The heading, the first lead, and whether the career is said to have come from a link.
 fn shown(tab: BrowserTab) -> (Text, Text, Bool) {
-  (
-    tab.texts(css("#heading")).join(""),
-    tab.texts(css(".singer.seat-0 h3")).join(""),
-    tab.is_visible("Go to my own group"),
-  )
+  (heading(tab), tab.texts(css(".singer.seat-0 h3")).join(""), tab.is_visible("Go to my own group"))
 }
 
 test "a link at the end of a sentence opens the career that was sent" {
@@ -45,7 +38,7 @@ test "a link with no choices opens in the stairwell" {
 test "a link that can't be read opens the listener's own career, and says so" {
   tab = opened(each("6-22x1", ""))
   expect shown(tab) == ("The hit single", "Teddy", false) and notices(tab) == [unreadable]
-  expect tab.stored(:local, "career") == own_save
+  expect save_in(tab) == own_save
 }
 
 test "a link with a choice that isn't offered stops there, and says so until the next decision" {
@@ -53,9 +46,9 @@ test "a link with a choice that isn't offered stops there, and says so until the
   expect shown(tab) == ("Live at the Regal", "Pearl", true) and notices(tab) == [cut_short]
   tab.click("On to 1965")
   expect notices(tab) == [cut_short]
-  tab.click(css(".choice:first-child"))
+  choose(tab, 1)
   expect tab.address() == "/?career=6-220" and notices(tab) == []
-  expect tab.stored(:local, "career") == own_save
+  expect save_in(tab) == own_save
 }
 
 test "wherever a link is damaged, the page plays just what it spells, or else has a notice" {
@@ -77,7 +70,7 @@ test "wherever a link is damaged, the page plays just what it spells, or else ha
     }
 
   expect meant != whole or played == whole
-  expect tab.stored(:local, "career") == own_save
+  expect save_in(tab) == own_save
 }
 
 test "a twelfth choice is damage, and eleven aren't" {
@@ -94,7 +87,7 @@ test "a notice stays while the player listens, and a reload after a decision doe
   tab.click("1962: The hit single")
   tab.click("On to 1963")
   expect notices(tab) == [notice]
-  tab.click(css(".choice:first-child"))
+  choose(tab, 1)
   expect shown(tab).0 == "Live at the Regal" and notices(tab) == []
   tab.reload()
   expect shown(tab).0 == "Live at the Regal" and notices(tab) == []
@@ -115,9 +108,7 @@ test "a notice goes when its career is left, and Back to the link brings both ag
 }
 
 test "a damaged save isn't blamed on a link" {
-  tab = open_blank_tab()
-  tab.store(:local, "career", each(`{"seed":5,"choices":[2,9]}`, "\{"))
-  tab.visit(each("/", "/?from=a-friend"))
+  tab = open_saved(each(`{"seed":5,"choices":[2,9]}`, "\{"), address: each("/", "/?from=a-friend"))
   expect not shown(tab).2 and notices(tab) == []
 }
 
@@ -126,7 +117,7 @@ test "a link with a sound check plays it, and copies it only with its own year o
   tab = opened("6-2k68221ma.")
   expect notices(tab) == [] and tab.texts(css(".singer.seat-0 .job")) == ["middle harmony"]
   tab.click("1962: The hit single")
-  expect tab.texts(css(".key")) == ["Key of A♭"]
+  expect key(tab) == "A♭"
   tab.click("Copy a link")
   expect (tab.copied() else "").ends_with("/?career=6-2k68")
 }
@@ -138,24 +129,24 @@ test "a link with a sound check that isn't allowed stops there, sung their way" 
   tab = opened("6-2221{each("k68ma", "mc", "hamd", "hama")}{each("", "01")}")
   expect shown(tab) == ("The Toledo Armory", "Pearl", true) and notices(tab) == [cut_short]
   expect tab.texts(css(".singer.seat-0 .job")) == ["no regular part"]
-  expect tab.texts(css(".key")) == ["Key of E♭"]
+  expect key(tab) == "E♭"
   tab.click("Copy a link")
   expect (tab.copied() else "").ends_with("/?career=6-2221")
   tab.click("On to 1969")
-  tab.click(css(".choice:first-child"))
+  choose(tab, 1)
   expect tab.address() == "/?career=6-22210" and notices(tab) == []
-  expect tab.stored(:local, "career") == own_save
+  expect save_in(tab) == own_save
 }
 
 test "a link stops where it asks for a fourth favor, or for a sound check in the stairwell" {
   set_time_limit(120s)
   expect notices(opened("6-2221hamb0ma20")) == []
-  (code, heading) = each(
+  (code, reached) = each(
     ("6-2221hamb0ma2ma0", "The oldies revue"),
     ("6-ma2", "Five singers, one song, twenty years"),
   )
   tab = opened(code)
-  expect shown(tab).0 == heading and notices(tab) == [cut_short]
+  expect shown(tab).0 == reached and notices(tab) == [cut_short]
 }
 
 const copied = "Copied. Anyone who opens it will hear this performance."
@@ -186,23 +177,20 @@ test "a link from an earlier year says how many decisions it leaves out" {
 }
 
 test "starting again says which link keeps the group" {
-  tab = open_blank_tab()
-  tab.store(:local, "career", `{"seed":6,"choices":[2,2,2]}`)
-  tab.visit("/")
+  tab = open_saved(`{"seed":6,"choices":[2,2,2]}`)
   tab.click("New group, new song")
   expect tab.is_visible(
     "The Night Owls will be forgotten, unless you've copied a link to their latest performance."
   )
 }
 
-fn decisions(tab: BrowserTab) -> Int { tab.count(css(".timeline .made")) }
-
 // These are the player's own career, a whole one with sound checks, and one whose link is damaged.
 test "from any year, a link loses just the decisions that it's said to" {
   set_time_limit(180s)
-  tab = open_blank_tab()
-  tab.store(:local, "career", `{"seed":5,"choices":[2,1,2,1]}`)
-  tab.visit(each("/", "/?career=6-2k62221ha0000000", "/?career=6-22291"))
+  tab = open_saved(
+    `{"seed":5,"choices":[2,1,2,1]}`,
+    address: each("/", "/?career=6-2k62221ha0000000", "/?career=6-22291"),
+  )
   tab.set_frame_rate(2)
   expect decisions(tab) >= 3
   for year in 1..=decisions(tab) {

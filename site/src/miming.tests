@@ -1,6 +1,7 @@
 // What the page does where there's no sound.
-import test_tabs { css, open_tab, wait }
+import test_tabs { css, wait }
 
+import ./helpers { choose, open_link }
 import ./state/player { Speakers }
 
 with test_tabs
@@ -16,7 +17,7 @@ NoSpeakers is Speakers {
 test "with no sound the singers mime the whole song, and the page says so"
     with Speakers = NoSpeakers {} {
   set_time_limit(120s)
-  tab = open_tab("/?career=5-212")
+  tab = open_link("5-212")
   tab.set_frame_rate(5)
   expect not tab.is_visible(notice)
   tab.click("Play from the second line")
@@ -42,9 +43,9 @@ test "with no sound the singers mime the whole song, and the page says so"
 
 test "with no sound a career goes on, and can still be downloaded" with Speakers = NoSpeakers {} {
   set_time_limit(120s)
-  tab = open_tab("/?career=5-2")
+  tab = open_link("5-2")
   tab.click("On to 1963")
-  tab.click(css(".choice:nth-child(2)"))
+  choose(tab, 2)
   expect tab.is_visible("Live at the Regal") and tab.is_visible(notice)
   tab.click("Pause")
   tab.click("Download this performance")
@@ -53,7 +54,7 @@ test "with no sound a career goes on, and can still be downloaded" with Speakers
 }
 
 test "with sound, nobody's said to be miming" {
-  tab = open_tab("/?career=5-212")
+  tab = open_link("5-212")
   tab.set_frame_rate(5)
   tab.click("Play")
   wait(2s)

@@ -3,7 +3,9 @@
 // Seed 5 has Teddy (a tenor), Gloria (soprano), Marlene (alto), Hollis (baritone) and Eugene
 // (bass). Marlene is given the top line, the credit and the camera. Teddy walks out in 1965, and
 // Eugene in 1967. Gloria quits in 1969, and Marlene sings through her illness in 1972.
-import test_tabs { BrowserTab, css, open_tab, wait }
+import test_tabs { BrowserTab, css, wait }
+
+import ./helpers { choose, hearts, hints, open_link, peak }
 
 with test_tabs
 
@@ -13,7 +15,7 @@ fn singing(tab: BrowserTab) -> List<Text> {
 }
 
 test "the cards give each singer's part, range, goodwill and grudges" {
-  tab = open_tab("/?career=5-212")
+  tab = open_link("5-212")
   expect tab.texts(css(".singer h3")) == ["Gloria", "Teddy", "Marlene", "Hollis", "Eugene"]
   expect tab.texts(css(".job")) == [
     "high harmony",
@@ -23,14 +25,14 @@ test "the cards give each singer's part, range, goodwill and grudges" {
     "bass part",
   ]
   expect tab.texts(css(".reach")) == ["A3 to G5", "B2 to A4", "E3 to D5", "G2 to F4", "E♭2 to D♭4"]
-  expect [0, 1, 2, 3, 4].map(seat => tab.count(css(".singer.seat-{seat} .full"))) == [0, 4, 6, 3, 2]
+  expect hearts(tab) == [0, 4, 6, 3, 2]
   expect tab.texts(css(".singer.seat-2 li")) == ["Close to Gloria", "Can't stand Teddy and Eugene"]
   expect tab.texts(css(".singer.seat-4 li"))
     == ["Can't stand Marlene", "Hasn't forgiven the credit in 1963"]
 }
 
 test "ten years and ninety dates take six semitones off Marlene, and off the key" {
-  tab = open_tab("/?career=5-212120")
+  tab = open_link("5-212120")
   expect tab.texts(css(".singer.seat-2 .reach")) == ["E♭3 to A♭4"]
   expect tab.attribute(css(".singer.seat-2 .now"), "width") == "17"
   expect tab.attribute(css(".singer.seat-2 .young"), "width") == "22"
@@ -38,7 +40,7 @@ test "ten years and ninety dates take six semitones off Marlene, and off the key
 }
 
 test "a scene shows the singers at its own date, before anything is decided" {
-  tab = open_tab("/?career=5-21212")
+  tab = open_link("5-21212")
   expect tab.texts(css(".singer.seat-2 .reach")) == ["E3 to D♭5"]
   tab.click("On to 1972")
   expect tab.texts(css(".singer.seat-2 .reach")) == ["E♭3 to C5"]
@@ -46,7 +48,7 @@ test "a scene shows the singers at its own date, before anything is decided" {
 }
 
 test "the picture of the notes has the tune in the lead's color, and a box for each lost answer" {
-  tab = open_tab("/?career=5-212")
+  tab = open_link("5-212")
   expect tab.texts(css(".key")) == ["Key of E♭"]
   expect tab.count(css(".roll .melody.seat-2 path")) == 39 and tab.count(css(".roll .melody")) == 5
 
@@ -64,7 +66,7 @@ test "the picture of the notes has the tune in the lead's color, and a box for e
 
 test "mouths, poses and words follow the music" {
   set_time_limit(120s)
-  tab = open_tab("/?career=5-212")
+  tab = open_link("5-212")
   tab.set_frame_rate(5)
   tab.click("Play from the second line")
 
@@ -84,7 +86,7 @@ test "mouths, poses and words follow the music" {
 }
 
 test "the notes beside a performance compare it with the one before" {
-  tab = open_tab("/?career=5-21")
+  tab = open_link("5-21")
   expect tab.texts(css(".notes li")) == [
     "The label credits the song to Marlene.",
     "Eugene only hums behind Marlene. They've been rivals since the contract in 1963.",
@@ -92,17 +94,17 @@ test "the notes beside a performance compare it with the one before" {
 }
 
 test "a hint warns of the walk-out that follows, and the notes give each gap its own reason" {
-  tab = open_tab("/?career=5-21")
+  tab = open_link("5-21")
   tab.click("On to 1965")
 
   // Teddy has two hearts left, and either of the last two choices costs him both.
-  expect tab.texts(css(".choice small")) == [
+  expect hints(tab) == [
     "It might be enough to stop the showing off.",
     "Teddy won't stand there and smile. Teddy will walk out.",
     "One face sells records, and makes an enemy. Teddy will walk out.",
   ]
   expect tab.texts(css(".walkout-warning")) == ["Teddy will walk out.", "Teddy will walk out."]
-  tab.click(css(".choice:nth-child(2)"))
+  choose(tab, 2)
   expect tab.texts(css(".walkout")) == ["Teddy has had enough, and walks out."]
   expect tab.has_text(css(".narration"), "Teddy doesn't stay to carry it upstairs.")
 
@@ -113,15 +115,9 @@ test "a hint warns of the walk-out that follows, and the notes give each gap its
   ]
 }
 
-// The largest sample of a downloaded performance, between two times in tenths of a second.
-pub fn peak(wav: [u8], from: Int, to: Int) -> Int {
-  samples = List.filled_by((to - from) * 6400, i => wav.le16(44 + from * 12800 + 2 * i) else 0)
-  samples.map(sample => Int(i16.wrap(sample)).abs()).max() else 0
-}
-
 test "the gap that's drawn and lit is the gap that's heard" {
   set_time_limit(180s)
-  tab = open_tab("/?career=5-21212")
+  tab = open_link("5-21212")
   tab.set_frame_rate(5)
   tab.click("Download this performance")
   wait(1s)
@@ -139,14 +135,14 @@ test "the gap that's drawn and lit is the gap that's heard" {
 }
 
 test "a new lead changes places with the first, and colors that year's record" {
-  tab = open_tab("/?career=5-21212010")
+  tab = open_link("5-21212010")
   expect tab.attribute(css("[data-singer=Hollis]"), "transform") == "translate(450 360)"
   expect tab.attribute(css("[data-singer=Teddy]"), "transform") == "translate(608 360)"
   expect tab.count(css(".made.seat-2")) == 7 and tab.count(css(".made.seat-3")) == 1
 }
 
 test "the reunion's notes start from the hit single, on which Marlene had the top line" {
-  tab = open_tab("/?career=5-21212010000")
+  tab = open_link("5-21212010000")
 
   // Gloria has the tune except in the bridge, where she's back on the high harmony.
   expect tab.texts(css(".album .notes li")).filter(note => note.contains("no longer follows")) == [
@@ -162,7 +158,7 @@ test "the reunion's notes start from the hit single, on which Marlene had the to
 }
 
 test "a decision that can't be heard is owned up to, ahead of the other notes" {
-  tab = open_tab("/?career=49-0210100")
+  tab = open_link("49-0210100")
   expect tab.texts(css(".notes li")) == [
     "Your decision leaves the song as it was.",
     "Amos is back.",
@@ -173,7 +169,7 @@ test "a decision that can't be heard is owned up to, ahead of the other notes" {
 }
 
 test "a decision that can be heard has only its own notes" {
-  tab = open_tab("/?career=6-2221")
+  tab = open_link("6-2221")
   expect tab.texts(css(".key")) == ["Key of E♭"]
   expect tab.texts(css(".notes li")) == [
     "The tune moves down a semitone, from E to E♭, to suit Marlene, whose top note is D5.",
@@ -189,7 +185,7 @@ test "a decision that can be heard has only its own notes" {
 
 test "the album's notes never speak of an unheard decision, though its year still does" {
   set_time_limit(120s)
-  tab = open_tab("/?career=49-02101000000")
+  tab = open_link("49-02101000000")
   expect tab.count(css(".album .notes li")) > 0
   expect not tab.has_text(css("main"), "Your decision leaves the song as it was.")
   tab.click("1974: The county fair")

@@ -1,9 +1,9 @@
 // The reunion, when few come or none.
-import test_tabs { css, open_tab, wait }
+import test_tabs { css, wait }
 
+import ./helpers { choices, choose, choose_last, heading, open_link, peak }
 import ./people/founding { found }
 import ./people/group { Group }
-import ./readings { peak }
 import ./state/game { Founders }
 
 with test_tabs
@@ -21,23 +21,23 @@ SoreFounders is Founders {
 
 test "everyone can say no, and the curtain still goes up" with Founders = SoreFounders {} {
   set_time_limit(120s)
-  tab = open_tab("/?career=5-222220221")
+  tab = open_link("5-222220221")
   tab.click("On to 1982")
   expect tab.texts(css(".speeches span")).filter(words => words.ends_with("? No.")).size == 5
-  tab.click(css(".choice:last-child"))
+  choose_last(tab)
   expect tab.attribute(css(".stage"), "aria-label") == "An empty stage"
 
   tab.click("On to the concert")
   expect tab.is_visible("Nobody came.") and tab.count(css(".backstage .figure")) == 0
-  expect tab.texts(css(".choice b")) == ["Raise the curtain anyway"]
-  tab.click(css(".choice"))
-  expect tab.texts(css("#heading")) == ["The reunion concert"] and tab.is_visible("Pause")
+  expect choices(tab) == ["Raise the curtain anyway"]
+  choose(tab, 1)
+  expect heading(tab) == "The reunion concert" and tab.is_visible("Pause")
   expect tab.address() == "/?career=5-22222022150"
 }
 
 test "a reunion that nobody attends has only gaps, and says why" with Founders = SoreFounders {} {
   set_time_limit(120s)
-  tab = open_tab("/?career=5-22222022150")
+  tab = open_link("5-22222022150")
   expect tab.count(css(".stage .figure")) == 0 and tab.count(css(".stage .microphone")) == 5
   expect tab.count(css(".cover .missing")) == 5 and tab.count(css(".singer button")) == 0
   expect tab.texts(css(".job")) == List.filled(5, "said no to the reunion")
@@ -61,7 +61,7 @@ test "a reunion that nobody attends has only gaps, and says why" with Founders =
 
 test "on an empty stage the drummer plays to the end, alone" with Founders = SoreFounders {} {
   set_time_limit(180s)
-  tab = open_tab("/?career=5-22222022150")
+  tab = open_link("5-22222022150")
   tab.set_frame_rate(2)
   tab.click("Download this performance")
   wait(2s)
@@ -79,10 +79,11 @@ test "on an empty stage the drummer plays to the end, alone" with Founders = Sor
 
 test "a real career can end with one singer, who has the whole tune and no backing" {
   set_time_limit(120s)
-  tab = open_tab("/?career=5-2221212023")
+  tab = open_link("5-2221212023")
   tab.click("On to the concert")
   expect tab.texts(css(".speeches span")) == ["Just me, then. Well, I know how it goes."]
-  tab.click(css(".choice"))
+  expect choices(tab).size == 1
+  choose(tab, 1)
   expect tab.attribute(css(".stage"), "aria-label") == "On stage: Marlene"
   expect tab.has_text(css(".album"), "You called five numbers, and only Marlene came.")
   expect tab.count(css(".roll .melody.seat-2 path")) == 39
@@ -92,8 +93,8 @@ test "a real career can end with one singer, who has the whole tune and no backi
 // The sound checks silence one singer after another, until nobody has three hearts.
 test "a real career can end with nobody" {
   set_time_limit(120s)
-  tab = open_tab("/?career=1-1k73malcbd2k72malebd2k71lcbd2lcbe2k69be0k67be3k66be1k66be1k65ma")
+  tab = open_link("1-1k73malcbd2k72malebd2k71lcbd2lcbe2k69be0k67be3k66be1k66be1k65ma")
   tab.click("On to 1982")
-  tab.click(css(".choice:last-child"))
+  choose_last(tab)
   expect tab.attribute(css(".stage"), "aria-label") == "An empty stage"
 }

@@ -1,27 +1,24 @@
 // Nothing that the player has decided is lost, unless they were shown it and let it go.
 import test_tabs { BrowserTab, css, open_blank_tab, open_tab }
 
-with test_tabs
-
-fn tab_with(save: Str) -> BrowserTab {
-  tab = open_blank_tab()
-  tab.store(:local, "career", save)
-  tab.visit("/")
-  tab
+import ./helpers {
+  choice, choose, decisions, heading, key, open_link, open_saved, put_save, save_in,
 }
+
+with test_tabs
 
 // Each way to write the save: what it starts as, and what's pressed.
 fn ways_to_save() -> List<(Text, List<Text>)> {
   checked = `{"seed":5,"choices":[2,1],"sound_checks":[[2,{"tonic":60}]]}`
   (begun, fresh) = (`{"seed":5,"choices":[2,1]}`, `{"seed":5,"choices":[]}`)
   [
-    (begun, ["On to 1965", css(".choice:first-child")]),
+    (begun, ["On to 1965", choice(1)]),
     (begun, ["Decide again"]),
     (begun, ["1962: The hit single", "Decide again", "Go back"]),
     (begun, ["New group, new song", "Start again"]),
     (begun, ["Sound check", "Higher"]),
     (checked, ["Sound check", "Clear"]),
-    (fresh, ["Begin", css(".choice:first-child")]),
+    (fresh, ["Begin", choice(1)]),
     (fresh, ["New group, new song"]),
   ]
 }
@@ -30,32 +27,32 @@ test "a press never saves over what another tab has saved since the page offered
   set_time_limit(180s)
   (save, presses) = ways_to_save()[each(0..8)]
   newer = each(`{"seed":5,"choices":[2,1,2,1]}`, `{"seed":9,"choices":[1,2,0,2]}`)
-  tab = tab_with(save)
+  tab = open_saved(save)
   last = presses[presses.size - 1]
   for target in presses[..presses.size - 1] { tab.click(target) }
 
   // News of the save moves the page on, so only a question that's open can be answered after it.
   is_asking = tab.count(css("dialog[open]")) == 1
-  tab.store(:local, "career", newer, is_heard: is_asking and each(true, false))
+  put_save(tab, newer, is_heard: is_asking and each(true, false))
   tab.click(last)
-  expect tab.stored(:local, "career") == newer
-  expect tab.texts(css("#heading")) == ["The Toledo Armory"] and tab.is_visible("Play")
+  expect save_in(tab) == newer
+  expect heading(tab) == "The Toledo Armory" and tab.is_visible("Play")
 }
 
 test "each of those presses is saved if no other tab has been at work" {
   set_time_limit(120s)
   (save, presses) = ways_to_save()[each(0..8)]
-  tab = tab_with(save)
+  tab = open_saved(save)
   for target in presses { tab.click(target) }
-  expect tab.stored(:local, "career") != save
-  shown = (tab.count(css(".made")), tab.texts(css(".singer h3")))
+  expect save_in(tab) != save
+  shown = (decisions(tab), tab.texts(css(".singer h3")))
   tab.reload()
-  expect (tab.count(css(".made")), tab.texts(css(".singer h3"))) == shown
+  expect (decisions(tab), tab.texts(css(".singer h3"))) == shown
 }
 
 test "a career goes on when the browser can't save it, and is saved once it can" {
   set_time_limit(120s)
-  tab = tab_with(`{"seed":5,"choices":[2]}`)
+  tab = open_saved(`{"seed":5,"choices":[2]}`)
   tab.set_storage_full(true)
   for year in [1963, 1965, 1967] {
     if year == 1967 {
@@ -64,15 +61,15 @@ test "a career goes on when the browser can't save it, and is saved once it can"
     }
 
     tab.click("On to {year}")
-    tab.click(css(".choice:first-child"))
+    choose(tab, 1)
   }
 
-  expect tab.stored(:local, "career") == `{"seed":5,"choices":[2,0,0,0]}`
+  expect save_in(tab) == `{"seed":5,"choices":[2,0,0,0]}`
 }
 
 test "no control loses a linked career for good, apart from Decide again" {
   set_time_limit(180s)
-  tab = tab_with(`{"seed":1,"choices":[0]}`)
+  tab = open_saved(`{"seed":1,"choices":[0]}`)
   tab.set_frame_rate(2)
   link = "/?career=5-21"
 
@@ -88,10 +85,10 @@ test "no control loses a linked career for good, apart from Decide again" {
     if tab.is_focused("Decide again") { continue }
     tab.press("enter")
     if tab.address() != link { tab.back() }
-    expect tab.address() == link and tab.count(css(".made")) == 2
+    expect tab.address() == link and decisions(tab) == 2
   }
 
-  expect tab.stored(:local, "career") == `{"seed":1,"choices":[0]}`
+  expect save_in(tab) == `{"seed":1,"choices":[0]}`
 }
 
 // The group's name and song, and who's in it.
@@ -111,13 +108,13 @@ test "a first group is still there after a reload, and in a second tab" {
 // ways.
 fn arrival(save: Text?, way: Int) -> BrowserTab {
   tab = open_blank_tab()
-  if save is some(text) { tab.store(:local, "career", text) }
+  if save is some(text) { put_save(tab, text) }
   match way {
     0 => tab.visit("/")
     1 => tab.visit("/?career=6-22x1")
     else => {
       tab.visit(if way == 2 { "/?career=6-2221" } else { "/?career=6-2291" })
-      expect tab.stored(:local, "career") == save
+      expect save_in(tab) == save
       tab.click("Go to my own group")
     }
   }
@@ -139,23 +136,23 @@ test "however the player comes to their own group, it's kept, and no save is rep
   met = group_shown(tab)
   tab.reload()
   expect group_shown(tab) == met and group_shown(open_tab("/")) == met
-  expect save is none or tab.stored(:local, "career") == save
+  expect save is none or save_in(tab) == save
 }
 
 test "a first group isn't saved over what another tab has saved unnoticed" {
   set_time_limit(120s)
   newer = each(`{"seed":9,"choices":[1,2,0,2]}`, "\{")
-  tab = open_tab("/?career=6-2221")
-  tab.store(:local, "career", newer, is_heard: false)
+  tab = open_link("6-2221")
+  put_save(tab, newer, is_heard: false)
   tab.click("Go to my own group")
-  expect tab.stored(:local, "career") == newer
+  expect save_in(tab) == newer
   met = group_shown(tab)
   tab.reload()
   expect group_shown(tab) == met
 }
 
 test "two tabs that began on links come to the same first group" {
-  (first, second) = (open_tab("/?career=6-2221"), open_tab("/?career=5-2"))
+  (first, second) = (open_link("6-2221"), open_link("5-2"))
   first.click("Go to my own group")
   met = group_shown(first)
   second.click("Go to my own group")
@@ -163,12 +160,12 @@ test "two tabs that began on links come to the same first group" {
 }
 
 test "the group that's shown over an unreadable save is the one that a decision saves" {
-  tab = tab_with("\{")
+  tab = open_saved("\{")
   names = tab.texts(css(".singer h3"))
   tab.click("Begin")
-  tab.click(css(".choice:first-child"))
+  choose(tab, 1)
   tab.reload()
-  expect tab.texts(css(".singer h3")) == names and tab.count(css(".made")) == 1
+  expect tab.texts(css(".singer h3")) == names and decisions(tab) == 1
 }
 
 test "new players get different groups" {
@@ -177,22 +174,22 @@ test "new players get different groups" {
 
 test "a first group that can't be saved isn't lost by going back to a link and forward again" {
   set_time_limit(120s)
-  tab = open_tab("/?career=6-2221")
+  tab = open_link("6-2221")
   tab.set_storage_full(true)
   tab.click("Go to my own group")
   tab.click("Begin")
-  tab.click(css(".choice:first-child"))
+  choose(tab, 1)
   decided = group_shown(tab)
   tab.back()
   tab.forward()
-  expect group_shown(tab) == decided and tab.count(css(".made")) == 1
+  expect group_shown(tab) == decided and decisions(tab) == 1
 }
 
 test "a decision isn't saved over a sound check that another tab has saved unnoticed" {
-  tab = tab_with(`{"seed":5,"choices":[2]}`)
+  tab = open_saved(`{"seed":5,"choices":[2]}`)
   tab.click("On to 1963")
   newer = `{"seed":5,"choices":[2],"sound_checks":[[1,{"tonic":60}]]}`
-  tab.store(:local, "career", newer, is_heard: false)
-  tab.click(css(".choice:first-child"))
-  expect tab.stored(:local, "career") == newer and tab.texts(css(".key")) == ["Key of C"]
+  put_save(tab, newer, is_heard: false)
+  choose(tab, 1)
+  expect save_in(tab) == newer and key(tab) == "C"
 }

@@ -1,34 +1,16 @@
 // The sound check, as the player sees it and keeps it.
 import test_tabs { BrowserTab, css, open_blank_tab, open_tab, wait }
 
+import ./helpers {
+  choose, favors, forecast, give, hearts, is_heading_focused, key, open_link, open_saved,
+  open_sound_check, option, save_in,
+}
+
 with test_tabs
-
-pub fn checking(code: Str) -> BrowserTab {
-  tab = open_tab("/?career={code}")
-  tab.click("Sound check")
-  tab
-}
-
-// The pause keeps the next press from being taken for the rest of a double click.
-pub fn give(tab: BrowserTab, name: Str, part: Str) {
-  tab.click("Singer for the {part}")
-  tab.click(css("[role=option][data-singer={name}]"))
-  wait(600ms)
-}
-
-pub fn forecast(tab: BrowserTab) -> List<Text> { tab.texts(css(".forecast h3, .forecast li")) }
-
-pub fn favors(tab: BrowserTab) -> Text { tab.texts(css(".favors")).join("") }
-
-fn hearts(tab: BrowserTab) -> List<Int> {
-  List.filled_by(5, seat => tab.count(css(".singer.seat-{seat} .full")))
-}
-
-pub fn key(tab: BrowserTab) -> Text { tab.texts(css(".key")).join("").trim_prefix("Key of ") }
 
 test "each singer's price or refusal is shown before asking, and Clear gives the favor back" {
   set_time_limit(120s)
-  tab = checking("6-2221")
+  tab = open_sound_check("6-2221")
   notes = tab.texts(css(".notes li"))
   expect favors(tab) == "3 favors left" and tab.is_visible("Pearl is silent.")
   tab.click("Singer for the middle harmony")
@@ -40,8 +22,8 @@ test "each singer's price or refusal is shown before asking, and Clear gives the
     "Vernon can't reach it",
     "Desmond can't reach it",
   ]
-  expect tab.is_disabled(css("[role=option][data-singer=Marlene]"))
-  tab.click(css("[role=option][data-singer=Pearl]"))
+  expect tab.is_disabled(option("Marlene"))
+  tab.click(option("Pearl"))
   expect favors(tab) == "2 favors left" and tab.address() == "/?career=6-2221ma"
   expect tab.count(css(".roll .hummed.seat-0")) == 5 and tab.count(css(".roll .gap")) == 0
   expect hearts(tab)[0] == 1 and not tab.is_visible("Pearl is silent.")
@@ -56,17 +38,17 @@ test "each singer's price or refusal is shown before asking, and Clear gives the
 
 test "with no favor left, or when someone's gone, the list says so" {
   set_time_limit(120s)
-  tab = checking("6-2221hamb0ma2")
+  tab = open_sound_check("6-2221hamb0ma2")
   expect favors(tab) == "No favors left"
   tab.click("Singer for the middle harmony")
   expect tab.texts(css("[role=option]"))[1..3]
     == ["Pearl refuses, and you have no favors left", "Connie is gone"]
-  expect tab.is_disabled(css("[role=option][data-singer=Pearl]"))
+  expect tab.is_disabled(option("Pearl"))
 }
 
 test "consequences are told beforehand, come with the next scene, and aren't put down to its choice" {
   set_time_limit(120s)
-  tab = checking("49-0210100")
+  tab = open_sound_check("49-0210100")
   before = hearts(tab)
   give(tab, "Amos", "middle harmony")
   told: List<Text> = [
@@ -85,7 +67,7 @@ test "consequences are told beforehand, come with the next scene, and aren't put
   tab.click("1974: The county fair")
   expect hearts(tab) == before and tab.is_visible("Sound check")
   tab.click("On to 1977")
-  tab.click(css(".choice:nth-child(2)"))
+  choose(tab, 2)
   expect tab.texts(css(".reactions li")) == ["Ruby −1"]
   tab.click("1974: The county fair")
   expect not tab.is_visible("Sound check")
@@ -94,7 +76,7 @@ test "consequences are told beforehand, come with the next scene, and aren't put
 
 test "the key steps as far as Marlene can go, and the last step up costs her a note" {
   set_time_limit(120s)
-  tab = checking("6-2")
+  tab = open_sound_check("6-2")
   for _ in 0..6 { tab.click("Lower") }
   expect key(tab) == "B♭" and tab.is_disabled("Lower")
   for _ in 0..6 { tab.click("Higher") }
@@ -115,7 +97,7 @@ test "the key steps as far as Marlene can go, and the last step up costs her a n
 
 test "after a change, a song that's playing goes on from where it has got to" {
   set_time_limit(120s)
-  tab = checking("6-2221")
+  tab = open_sound_check("6-2221")
   tab.set_frame_rate(4)
   tab.click("Play from the hook")
   give(tab, "Pearl", "middle harmony")
@@ -125,22 +107,15 @@ test "after a change, a song that's playing goes on from where it has got to" {
 
 test "a sound check can be done by keyboard alone" {
   set_time_limit(120s)
-  tab = open_tab("/?career=6-2221")
+  tab = open_link("6-2221")
   tab.press_in("Sound check", "enter")
-  expect tab.is_focused(css("#heading"))
+  expect is_heading_focused(tab)
   for press in ["tab", "tab", "enter", "enter", "enter", "enter", "enter"] { tab.press(press) }
   expect tab.is_focused("Higher") and key(tab) == "G"
   for press in ["tab", "tab", "enter", "down", "enter"] { tab.press(press) }
   expect tab.is_focused("Singer for the middle harmony") and tab.address() == "/?career=6-2221k67ma"
   for press in ["tab", "tab", "tab", "enter"] { tab.press(press) }
   expect tab.is_focused("Sound check")
-}
-
-pub fn saved_as(save: Str) -> BrowserTab {
-  tab = open_blank_tab()
-  tab.store(:local, "career", save)
-  tab.visit("/")
-  tab
 }
 
 fn recording(tab: BrowserTab) -> List<u8> {
@@ -151,7 +126,7 @@ fn recording(tab: BrowserTab) -> List<u8> {
 
 test "the concert's sound check is in the album, a reload, a link and the download" {
   set_time_limit(240s)
-  tab = saved_as(`{"seed":12,"choices":[3,2,1,1,0,1,2,2,1,0,0]}`)
+  tab = open_saved(`{"seed":12,"choices":[3,2,1,1,0,1,2,2,1,0,0]}`)
   usual = recording(tab)
   tab.click("Sound check")
   give(tab, "Inez", "middle harmony")
@@ -170,7 +145,7 @@ test "the concert's sound check is in the album, a reload, a link and the downlo
 
 test "Decide again drops the sound checks that it takes back, and returns their favors" {
   set_time_limit(120s)
-  tab = open_tab("/?career=6-2k68221hamb0ma")
+  tab = open_link("6-2k68221hamb0ma")
   expect favors(tab) == "No favors left"
   tab.click("Decide again")
   expect tab.address() == "/?career=6-2k68221hamb" and hearts(tab)[0] == 2
@@ -178,23 +153,23 @@ test "Decide again drops the sound checks that it takes back, and returns their 
   expect favors(tab) == "1 favor left"
   tab.click("Decide again")
   expect tab.address() == "/?career=6-2k6822" and hearts(tab)[0] == 1
-  tab.click(css(".choice:nth-child(2)"))
+  choose(tab, 2)
   expect favors(tab) == "3 favors left"
     and tab.texts(css(".singer.seat-0 .job")) == ["no regular part"]
 }
 
 test "a sound check in a linked career leaves the player's own alone" {
   own = `{"seed":5,"choices":[2]}`
-  tab = saved_as(own)
+  tab = open_saved(own)
   tab.visit("/?career=6-2")
   tab.click("Sound check")
   tab.click("Higher")
-  expect tab.address() == "/?career=6-2k65" and tab.stored(:local, "career") == own
+  expect tab.address() == "/?career=6-2k65" and save_in(tab) == own
 }
 
 test "a sound check in one tab moves another on" {
   set_time_limit(120s)
-  first = saved_as(`{"seed":6,"choices":[2,2,2,1]}`)
+  first = open_saved(`{"seed":6,"choices":[2,2,2,1]}`)
   second = open_tab("/")
   first.click("Sound check")
   second.click("Sound check")
@@ -203,7 +178,7 @@ test "a sound check in one tab moves another on" {
 }
 
 test "there's no sound check before the hit single" {
-  tab = open_tab("/?career=6-")
+  tab = open_link("6-")
   expect tab.is_visible("Begin") and not tab.is_visible("Sound check")
 }
 
@@ -235,7 +210,7 @@ test "the sound check fits a phone, with a list of singers open" {
 
 test "pressing things at random in a sound check breaks nothing" {
   set_time_limit(180s)
-  tab = checking("6-2221")
+  tab = open_sound_check("6-2221")
   tab.set_frame_rate(2)
   tab.run_random_steps(30)
 }

@@ -5,9 +5,10 @@
 // Each line of golden/links.txt has a link's code, and then the fingerprints of its song, its
 // founders and its career. Add lines, but don't rewrite one: someone may be holding that link.
 import crc { crc32 }
-import test_tabs { css, open_blank_tab }
+import test_tabs { css }
 
 import ../arranging/arrangement { arrange }
+import ../helpers { open_link, open_saved }
 import ../music/lyrics
 import ../music/phrase { Note }
 import ../music/song { Song }
@@ -178,12 +179,10 @@ test "the page gives the same career, from a save and from a link" with test_tab
   code = code_in(kept_lines()[each(0, 100, 199)])
   (career, (seed, digits)) = (linked_career(code), code.cut('-'))
   choices = (digits else "").bytes.map(digit => "{Char(digit)}").join(",")
-  tab = open_blank_tab()
-  if each(true, false) {
-    tab.store(:local, "career", "\{\"seed\":{seed},\"choices\":[{choices}]}")
-    tab.visit("/")
+  tab = if each(true, false) {
+    open_saved("\{\"seed\":{seed},\"choices\":[{choices}]}")
   } else {
-    tab.visit("/?career={code}")
+    open_link(code)
   }
 
   expect tab.texts(css(".cover-group, .cover-title")) == [career.founders.name, career.song.title]
