@@ -1,8 +1,7 @@
+// Playing through the page: its scenes, its song and its album.
 import test_tabs { css, open_tab, wait }
 
-import ./helpers {
-  choose, decisions, heading, is_heading_focused, open_link, open_saved, put_save, save_in,
-}
+import ./helpers { choose, decisions, heading, is_heading_focused, open_link, open_saved }
 
 with test_tabs
 
@@ -42,74 +41,6 @@ test "listening closely to a singer dims the others' notes, until it's pressed a
   expect tab.count(css(".voice.dimmed")) == 20 and tab.count(css(".voice.seat-1.dimmed")) == 0
   tab.click(headphones)
   expect tab.count(css(".voice.dimmed")) == 0
-}
-
-test "a reload comes back to the latest performance, without playing it" {
-  tab = open_tab("/")
-  tab.click("Begin")
-  choose(tab, 2)
-  notes = tab.texts(css(".notes li"))
-  tab.reload()
-  expect heading(tab) == "The hit single" and tab.is_visible("Play")
-  expect tab.texts(css(".notes li")) == notes
-}
-
-test "a link plays someone else's career, and leaves the player's own alone" {
-  tab = open_saved(`{"seed":1,"choices":[0]}`)
-  tab.visit("/?career=5-21")
-  expect heading(tab) == "Live at the Regal" and not tab.is_visible("New group, new song")
-  tab.click("On to 1965")
-  choose(tab, 3)
-  expect tab.address() == "/?career=5-212"
-  tab.click("Go to my own group")
-  expect heading(tab) == "The hit single" and tab.is_visible("New group, new song")
-  tab.reload()
-  expect heading(tab) == "The hit single"
-}
-
-test "the copied link is to the performance that's shown" {
-  tab = open_saved(`{"seed":5,"choices":[2,1,2]}`)
-  tab.click("1963: Live at the Regal")
-  tab.click("Copy a link")
-  expect (tab.copied() else "").ends_with("/?career=5-21")
-}
-
-test "a mangled link or save is played as far as it makes sense" {
-  tab = open_saved(`{"seed":5,"choices":[2,9,9]}`)
-  tab.click("On to 1963")
-  choose(tab, 1)
-  expect heading(tab) == "Live at the Regal"
-  tab.visit("/?career=nonsense")
-  expect heading(tab) == "Live at the Regal"
-  put_save(tab, "\{")
-  tab.reload()
-  expect tab.is_visible("Begin")
-}
-
-test "going back past later decisions asks first, and so does a new group" {
-  tab = open_saved(`{"seed":5,"choices":[2,1,2]}`)
-  tab.click("1962: The hit single")
-  tab.click("Decide again")
-  expect tab.is_visible("You'll lose the 2 decisions that you made after it.")
-  tab.press("escape")
-  expect decisions(tab) == 3
-  tab.click("1963: Live at the Regal")
-  tab.click("Decide again")
-  tab.click("Go back")
-  expect heading(tab) == "The small print" and decisions(tab) == 1
-  tab.click("New group, new song")
-  tab.click("Start again")
-  expect tab.is_visible("Begin") and decisions(tab) == 0
-}
-
-test "a decision in one tab moves another on, so a scene can't be decided twice" {
-  set_time_limit(120s)
-  first = open_saved(`{"seed":5,"choices":[2]}`)
-  second = open_tab("/")
-  first.click("On to 1963")
-  second.click("On to 1963")
-  choose(first, 1)
-  expect heading(second) == "Live at the Regal" and second.is_visible("Play")
 }
 
 test "the reunion has a cover, liner notes since the record, and a way back to each year" {
@@ -197,39 +128,4 @@ test "pressing things at random breaks nothing" {
   tab = open_saved(`{"seed":5,"choices":[2,1,2,1]}`)
   tab.set_frame_rate(2)
   tab.run_random_steps(40)
-}
-
-test "an answer to a stale question takes nothing back" {
-  tab = open_saved(`{"seed":5,"choices":[2,1]}`)
-  tab.click("1962: The hit single")
-  tab.click("Decide again")
-  put_save(tab, `{"seed":5,"choices":[2,1,2]}`)
-  tab.click("Go back")
-  expect decisions(tab) == 3
-}
-
-test "agreeing to forget one group doesn't erase another that was saved meanwhile" {
-  tab = open_saved(`{"seed":5,"choices":[2,1]}`)
-  tab.click("New group, new song")
-  expect tab.is_visible(
-    "The Larkspurs will be forgotten, unless you've copied a link to their latest performance."
-  )
-  put_save(tab, `{"seed":9,"choices":[1,2,0,2,2]}`)
-  tab.click("Start again")
-  expect save_in(tab) == `{"seed":9,"choices":[1,2,0,2,2]}`
-  expect heading(tab) == "The second show"
-}
-
-test "Back returns to what was decided in a linked career, after going to the player's own" {
-  tab = open_saved(`{"seed":1,"choices":[0]}`)
-  tab.visit("/?career=5-21")
-  tab.click("On to 1965")
-  choose(tab, 3)
-  tab.click("Go to my own group")
-  tab.click("Play")
-  tab.back()
-  expect tab.address() == "/?career=5-212"
-  expect heading(tab) == "The Sunday night broadcast" and tab.is_visible("Play")
-  tab.forward()
-  expect heading(tab) == "The hit single" and tab.is_visible("New group, new song")
 }

@@ -176,14 +176,6 @@ test "a link from an earlier year says how many decisions it leaves out" {
   expect code_copied(tab) == "6-22"
 }
 
-test "starting again says which link keeps the group" {
-  tab = open_saved(`{"seed":6,"choices":[2,2,2]}`)
-  tab.click("New group, new song")
-  expect tab.is_visible(
-    "The Night Owls will be forgotten, unless you've copied a link to their latest performance."
-  )
-}
-
 // These are the player's own career, a whole one with sound checks, and one whose link is damaged.
 test "from any year, a link loses just the decisions that it's said to" {
   set_time_limit(180s)
@@ -203,4 +195,38 @@ test "from any year, a link loses just the decisions that it's said to" {
       else => "{copied} It leaves out {lost} later decisions."
     }
   }
+}
+
+test "a link plays someone else's career, and leaves the player's own alone" {
+  tab = open_saved(`{"seed":1,"choices":[0]}`)
+  tab.visit("/?career=5-21")
+  expect heading(tab) == "Live at the Regal" and not tab.is_visible("New group, new song")
+  tab.click("On to 1965")
+  choose(tab, 3)
+  expect tab.address() == "/?career=5-212"
+  tab.click("Go to my own group")
+  expect heading(tab) == "The hit single" and tab.is_visible("New group, new song")
+  tab.reload()
+  expect heading(tab) == "The hit single"
+}
+
+test "Back returns to what was decided in a linked career, after going to the player's own" {
+  tab = open_saved(`{"seed":1,"choices":[0]}`)
+  tab.visit("/?career=5-21")
+  tab.click("On to 1965")
+  choose(tab, 3)
+  tab.click("Go to my own group")
+  tab.click("Play")
+  tab.back()
+  expect tab.address() == "/?career=5-212"
+  expect heading(tab) == "The Sunday night broadcast" and tab.is_visible("Play")
+  tab.forward()
+  expect heading(tab) == "The hit single" and tab.is_visible("New group, new song")
+}
+
+test "the copied link is to the performance that's shown" {
+  tab = open_saved(`{"seed":5,"choices":[2,1,2]}`)
+  tab.click("1963: Live at the Regal")
+  tab.click("Copy a link")
+  expect (tab.copied() else "").ends_with("/?career=5-21")
 }

@@ -193,3 +193,80 @@ test "a decision isn't saved over a sound check that another tab has saved unnot
   choose(tab, 1)
   expect save_in(tab) == newer and key(tab) == "C"
 }
+
+test "a reload comes back to the latest performance, without playing it" {
+  tab = open_tab("/")
+  tab.click("Begin")
+  choose(tab, 2)
+  notes = tab.texts(css(".notes li"))
+  tab.reload()
+  expect heading(tab) == "The hit single" and tab.is_visible("Play")
+  expect tab.texts(css(".notes li")) == notes
+}
+
+test "a mangled link or save is played as far as it makes sense" {
+  tab = open_saved(`{"seed":5,"choices":[2,9,9]}`)
+  tab.click("On to 1963")
+  choose(tab, 1)
+  expect heading(tab) == "Live at the Regal"
+  tab.visit("/?career=nonsense")
+  expect heading(tab) == "Live at the Regal"
+  put_save(tab, "\{")
+  tab.reload()
+  expect tab.is_visible("Begin")
+}
+
+test "going back past later decisions asks first, and so does a new group" {
+  tab = open_saved(`{"seed":5,"choices":[2,1,2]}`)
+  tab.click("1962: The hit single")
+  tab.click("Decide again")
+  expect tab.is_visible("You'll lose the 2 decisions that you made after it.")
+  tab.press("escape")
+  expect decisions(tab) == 3
+  tab.click("1963: Live at the Regal")
+  tab.click("Decide again")
+  tab.click("Go back")
+  expect heading(tab) == "The small print" and decisions(tab) == 1
+  tab.click("New group, new song")
+  tab.click("Start again")
+  expect tab.is_visible("Begin") and decisions(tab) == 0
+}
+
+test "starting again says which link keeps the group" {
+  tab = open_saved(`{"seed":6,"choices":[2,2,2]}`)
+  tab.click("New group, new song")
+  expect tab.is_visible(
+    "The Night Owls will be forgotten, unless you've copied a link to their latest performance."
+  )
+}
+
+test "a decision in one tab moves another on, so a scene can't be decided twice" {
+  set_time_limit(120s)
+  first = open_saved(`{"seed":5,"choices":[2]}`)
+  second = open_tab("/")
+  first.click("On to 1963")
+  second.click("On to 1963")
+  choose(first, 1)
+  expect heading(second) == "Live at the Regal" and second.is_visible("Play")
+}
+
+test "an answer to a stale question takes nothing back" {
+  tab = open_saved(`{"seed":5,"choices":[2,1]}`)
+  tab.click("1962: The hit single")
+  tab.click("Decide again")
+  put_save(tab, `{"seed":5,"choices":[2,1,2]}`)
+  tab.click("Go back")
+  expect decisions(tab) == 3
+}
+
+test "agreeing to forget one group doesn't erase another that was saved meanwhile" {
+  tab = open_saved(`{"seed":5,"choices":[2,1]}`)
+  tab.click("New group, new song")
+  expect tab.is_visible(
+    "The Larkspurs will be forgotten, unless you've copied a link to their latest performance."
+  )
+  put_save(tab, `{"seed":9,"choices":[1,2,0,2,2]}`)
+  tab.click("Start again")
+  expect save_in(tab) == `{"seed":9,"choices":[1,2,0,2,2]}`
+  expect heading(tab) == "The second show"
+}
