@@ -26,3 +26,20 @@ test "only the choice that takes the bridge from its soloist speaks of it" {
   expect hints(tab)[1].ends_with(". Marlene loses the bridge.")
   expect hints(tab).map(hint => hint.contains("bridge")) == [false, true, false]
 }
+
+test "a soloist with no other part has only the bridge" {
+  expect open_link("8-2002").texts(css("[aria-label=Desmond] .job")) == ["only the bridge"]
+}
+
+test "a bridge that's offered to someone who has the top line is said to be lost, and why" {
+  set_time_limit(120s)
+  tab = open_link("8-200202110")
+  tab.click("On to 1982")
+  apology = choices(tab).find("Apologize to Gloria") else panic("that apology isn't offered")
+  expect hints(tab)[apology]
+    == "Face to face, and with the promise of a solo, it will be enough. Desmond loses the bridge."
+
+  choose(tab, apology + 1)
+  expect tab.texts(css(".notes li"))
+    .has("Desmond no longer has the bridge. It was offered to Gloria, who has the top line.")
+}

@@ -146,6 +146,12 @@ test "each thing that can't be repeated has its reason" {
     == ["Can't repeat the middle harmony: you haven't enough favors for Odessa."]
 }
 
+test "with nobody on the top line, the key can be neither repeated nor stepped" {
+  tab = open_sound_check("3-12002021k480")
+  expect omitted(tab) == ["Can't repeat the key: nobody has the top line."]
+  expect key(tab) == "D" and tab.is_disabled("Lower") and tab.is_disabled("Higher")
+}
+
 test "a key that's refused by the name of the present one says which octave is in reach" {
   set_time_limit(120s)
   tab = open_sound_check("86-220k57hbla21")

@@ -191,3 +191,18 @@ test "the album's notes never speak of an unheard decision, though its year stil
   tab.click("1974: The county fair")
   expect tab.has_text(css("main"), "Your decision leaves the song as it was.")
 }
+
+// A singer's hearts, and the word that their card has for that many.
+fn goodwill_of(tab: BrowserTab, name: Str) -> (Int, Text) {
+  goodwill = "[aria-label={name}] .goodwill"
+  (tab.count(css("{goodwill} .full")), tab.texts(css(goodwill)).join(""))
+}
+
+test "the cards have a word for each number of hearts" {
+  tab = open_link("4-1200")
+  expect ["Odessa", "Sal", "Eugene", "Desmond", "Loretta"].map(name => goodwill_of(tab, name))
+    == [(1, "sulking"), (2, "hurt"), (4, "content"), (5, "devoted"), (6, "devoted")]
+  tab.visit("/?career=5-212")
+  expect goodwill_of(tab, "Teddy") == (0, "done with you")
+  expect goodwill_of(tab, "Hollis") == (3, "wary")
+}

@@ -1,7 +1,9 @@
 // The reunion, when few come or none.
 import test_tabs { css, wait }
 
-import ./helpers { choices, choose, choose_last, heading, open_link, peak }
+import ./helpers {
+  choices, choose, choose_last, heading, hints, open_link, peak, wait_out_double_click,
+}
 import ./people/founding { found }
 import ./people/group { Group }
 import ./state/game { Founders }
@@ -97,4 +99,39 @@ test "a real career can end with nobody" {
   tab.click("On to 1982")
   choose_last(tab)
   expect tab.attribute(css(".stage"), "aria-label") == "An empty stage"
+}
+
+test "those who don't pick up aren't drawn, and can't be apologized to" {
+  set_time_limit(120s)
+  tab = open_link("7-212101022")
+  tab.click("On to 1982")
+  replies = tab.texts(css(".speeches span"))
+  unanswered = ["Bernice", "Loretta"].map(name => {
+    replies[tab.texts(css(".speeches b")).find(name) else panic("that singer wasn't called")]
+  })
+
+  expect unanswered == List.filled(2, "(It rings and rings.)")
+  expect replies.size == 5 and tab.count(css(".backstage .figure")) == 3
+  expect tab.texts(css(".panel h3")) == ["That's everyone who's coming."]
+  expect choices(tab) == ["Book the rehearsal room"]
+}
+
+test "all five can come, and their concert can be heard again after the record" {
+  set_time_limit(120s)
+  tab = open_link("8-2002021100")
+  tab.set_frame_rate(2)
+  tab.click("On to the concert")
+  expect choices(tab)[0] == "Desmond, the tenor" and choices(tab)[2] == "Gloria, the alto"
+  usual = "Has known the words for twenty years."
+  expect hints(tab) == ["Had it first, in the stairwell.", usual, "Had it last.", usual, usual]
+  choose(tab, 3)
+  expect tab.has_text(css(".album"), "You called five numbers, and all five came.")
+  wait_out_double_click()
+  tab.click("Hear them in 1962")
+  expect heading(tab) == "The hit single"
+  tab.click("Pause")
+  tab.click("Hear the reunion")
+  wait(2s)
+  expect heading(tab) == "The reunion concert"
+  expect tab.is_visible("Pause") and tab.count(css(".mouth")) > 0
 }

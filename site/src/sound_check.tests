@@ -2,7 +2,7 @@
 import test_tabs { BrowserTab, css, open_blank_tab, open_tab, wait }
 
 import ./helpers {
-  choose, favors, forecast, give, hearts, is_heading_focused, key, open_link, open_saved,
+  choose, favors, forecast, give, hearts, is_heading_focused, key, lineup, open_link, open_saved,
   open_sound_check, option, save_in,
 }
 
@@ -44,6 +44,18 @@ test "with no favor left, or when someone's gone, the list says so" {
   expect tab.texts(css("[role=option]"))[1..3]
     == ["Pearl refuses, and you have no favors left", "Connie is gone"]
   expect tab.is_disabled(option("Pearl"))
+}
+
+test "a part that's left to them names whoever has it in turn, and a sulking singer has a price" {
+  set_time_limit(120s)
+  tab = open_sound_check("3-322")
+  expect lineup(tab)[1..3] == ["Up to them: Bernice or nobody", "Up to them: nobody or Bernice"]
+  tab.click("Singer for the middle harmony")
+  expect tab.texts(option("Eugene")) == ["Eugene is sulking Costs a favor"]
+}
+
+test "two silent singers are named together" {
+  expect open_sound_check("196-121212000").is_visible("Bernice and Nico are silent.")
 }
 
 test "consequences are told beforehand, come with the next scene, and aren't put down to its choice" {
@@ -93,6 +105,18 @@ test "the key steps as far as Marlene can go, and the last step up costs her a n
   expect tab.texts(css(".singer.seat-2 .reach")) == ["F3 to E♭5"]
   tab.click("1963: Live at the Regal")
   expect hearts(tab)[2] == 6 and tab.texts(css(".singer.seat-2 .reach")) == ["F3 to D5"]
+}
+
+test "the rehearsal's consequences come before the concert" {
+  set_time_limit(120s)
+  tab = open_sound_check("33-4011212110")
+  for _ in 0..4 { tab.click("Higher") }
+  expect key(tab) == "E" and tab.address() == "/?career=33-4011212110k64"
+  expect forecast(tab) == [
+    "Before the concert",
+    "Faye will lose a semitone to overwork, from so high a key.",
+    "Faye will gain a heart, for the high notes.",
+  ]
 }
 
 test "after a change, a song that's playing goes on from where it has got to" {
