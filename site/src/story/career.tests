@@ -1,17 +1,14 @@
-import ./playing { random_career, sound_of }
+import ./playing { last_take, latest, next_careers, random_career, random_stages, sound_of }
 
 // Returns the labels of the choices that sound like the take before, or like an earlier choice.
 fn repeated_choices(seed: Int) -> List<Text> {
-  whole = random_career(seed)
   var repeated = List<Text>()
-  for count, chapter in Chapter.all {
-    before = Career { ..whole, takes: whole.takes[..count].list() }
-    var sounds = [sound_of(whole.song, before.group_after(count))].list()
-    for index, choice in chapter.scene_for(before.song, before.group_before(chapter)).choices {
-      var after = copy before
-      _ = after.decide(index)
-      sound = sound_of(whole.song, after.group_after(count + 1))
-      if sounds.has(sound) { repeated.push("{chapter.name} {index}: {choice.label}") }
+  for before in random_stages(seed) {
+    var sounds = [sound_of(before.song, latest(before))].list()
+    for after in next_careers(before) {
+      made = last_take(after)
+      sound = sound_of(after.song, made.group)
+      if sounds.has(sound) { repeated.push("{made.chapter.name}: {made.choice.label}") }
       sounds.push(sound)
     }
   }

@@ -2,15 +2,10 @@ import ../arranging/arrangement { arrange }
 import ../music/song { Song }
 import ../people/group { seats }
 import ./career { Career, Take }
-import ./playing { linked_career, random_career, seat_of }
-import ./scene { Choice }
-
-// The choices that are offered after the performance that a link shows.
-fn choices_after(code: Str) -> List<Choice> {
-  career = linked_career(code)
-  chapter = career.next_chapter() else panic("that career is over")
-  chapter.scene_for(career.song, career.group_before(chapter)).choices
+import ./playing {
+  last_take, linked_career, next_careers, next_choices, random_career, random_stages, seat_of,
 }
+import ./scene { Choice }
 
 // The hint, with any warning after it.
 fn as_read(choice: Choice) -> Text {
@@ -18,7 +13,7 @@ fn as_read(choice: Choice) -> Text {
 }
 
 test "holding someone to a contract doesn't work if she'll walk out" {
-  choices = choices_after("6-2221")
+  choices = next_choices(linked_career("6-2221"))
   expect choices[2].label == "Hold Connie to the contract"
   expect choices.map(choice => as_read(choice)) == [
     "You lose a voice, and keep a friend.",
@@ -28,7 +23,7 @@ test "holding someone to a contract doesn't work if she'll walk out" {
 }
 
 test "someone who'll walk out isn't promised the bridge" {
-  choice = choices_after("9-12022110")[2]
+  choice = next_choices(linked_career("9-12022110"))[2]
   expect choice.label == "Spend it on one more year"
   expect as_read(choice) == "Odessa gets the year. Pearl will walk out."
   expect linked_career("9-120221102").takes[8].choice.outcome
@@ -36,7 +31,7 @@ test "someone who'll walk out isn't promised the bridge" {
 }
 
 test "someone who has never shown off isn't said to stop" {
-  choice = choices_after("12-32")[0]
+  choice = next_choices(linked_career("12-32"))[0]
   expect choice.label == "Give Inez the bridge"
   expect as_read(choice) == "It's only one line, and it would mean the world."
   expect choice.outcome == "Inez gets nine syllables in close-up, and the whole street sees it."
@@ -67,24 +62,9 @@ test "someone who walks out before the tour isn't said to sing it" {
   expect made.choice.label == "Tell Teddy to sing through it"
 }
 
-// Each choice that's offered along a career, as the player read it, and what comes of taking it.
-fn every_choice(seed: Int, is_meddling: Bool) -> List<(Choice, Take)> {
-  whole = random_career(seed, is_meddling: is_meddling)
-  var career = Career(seed, []), tried = List<(Choice, Take)>()
-  for count, chapter in Chapter.all {
-    var next = copy career
-    for index, choice in chapter.scene_for(career.song, career.group_before(chapter)).choices {
-      var after = copy career
-      expect after.decide(index)
-      tried.push((choice, after.takes[count]))
-      if choice.label == whole.takes[count].choice.label { next = after }
-    }
-
-    career = next
-    expect career.check_sound(whole.takes[count].group.sound_check)
-  }
-
-  tried
+// What comes of taking each choice that's offered along a career.
+fn every_choice(seed: Int, is_meddling: Bool) -> List<Take> {
+  random_stages(seed, is_meddling: is_meddling).flat_map(next_careers).map(last_take)
 }
 
 fn sentences(text: Str) -> List<Text> {
@@ -93,11 +73,12 @@ fn sentences(text: Str) -> List<Text> {
 
 test "a hint warns of a walk-out just when there is one, and names those who go" {
   set_time_limit(120s)
-  for (choice, made) in every_choice(each(0..500), each(false, true)) {
+  for made in every_choice(each(0..500), each(false, true)) {
     singers = made.group.singers
     gone = singers.filter(singer => singer.absence == "walked out after {made.chapter.occasion}")
-    warning = sentences(as_read(choice)).filter(sentence => sentence.contains("walk")).join(" ")
-    expect warning.is_empty() == gone.is_empty() and warning == (choice.warning else "")
+    warning =
+      sentences(as_read(made.choice)).filter(sentence => sentence.contains("walk")).join(" ")
+    expect warning.is_empty() == gone.is_empty() and warning == (made.choice.warning else "")
     expect singers.filter(singer => warning.contains(singer.name)) == gone
   }
 }
@@ -127,8 +108,8 @@ const parting_words: List<Text> = [
 
 test "neither a hint nor an outcome gives a place to someone who walks out" {
   set_time_limit(120s)
-  for (choice, made) in every_choice(each(0..500), each(false, true)) {
-    var text = "{as_read(choice)} {made.choice.outcome}"
+  for made in every_choice(each(0..500), each(false, true)) {
+    var text = "{as_read(made.choice)} {made.choice.outcome}"
     for seat in seats {
       text =
         text.replace(made.group.name_of(seat), if made.walked_out.has(seat) { "X" } else { "Y" })
@@ -142,10 +123,10 @@ test "a choice speaks of an end to showing off just when it ends someone's ambit
   set_time_limit(120s)
   (seed, is_meddling) = (each(0..500), each(false, true))
   career = random_career(seed, is_meddling: is_meddling)
-  for (choice, made) in every_choice(seed, is_meddling) {
+  for made in every_choice(seed, is_meddling) {
     (before, after) = (career.group_before(made.chapter).singers, made.group.singers)
     settles = seats.any(seat => before[seat].is_ambitious() and not after[seat].is_ambitious())
-    expect as_read(choice).contains("showing off") == settles
+    expect as_read(made.choice).contains("showing off") == settles
     expect made.choice.outcome.contains("nothing left to prove") == settles
   }
 }
@@ -156,7 +137,7 @@ test "a hint says who loses the bridge just when a soloist stays and is no longe
   var years = Set<Int>()
   for seed in 0..500 {
     career = random_career(seed, is_meddling: is_meddling)
-    for (choice, made) in every_choice(seed, is_meddling) {
+    for made in every_choice(seed, is_meddling) {
       before = arrange(career.song, career.group_before(made.chapter)).lines
       after = arrange(career.song, made.group).lines
       losers = made.group.present().filter(seat => {
@@ -166,8 +147,8 @@ test "a hint says who loses the bridge just when a soloist stays and is no longe
       })
 
       told = losers.map(seat => Text("{made.group.name_of(seat)} loses the bridge."))
-      expect sentences(as_read(choice)).filter(said => said.contains("loses the")) == told
-      expect told.all(said => choice.hint.ends_with(" {said}"))
+      expect sentences(as_read(made.choice)).filter(said => said.contains("loses the")) == told
+      expect told.all(said => made.choice.hint.ends_with(" {said}"))
       if not told.is_empty() { years.add(made.chapter.year) }
     }
   }
@@ -200,17 +181,13 @@ test "whoever a choice gives the tune to sings it" {
   set_time_limit(120s)
   seed = each(0..200)
   song = Career(seed, []).song
-  for (_, made) in every_choice(seed, each(false, true)) {
-    expect broken_promises(song, made) == []
-  }
+  for made in every_choice(seed, each(false, true)) { expect broken_promises(song, made) == [] }
 }
 
 fn broken_promises_until(career: Career, year: Int) -> List<Text> {
   var broken = List<Text>()
-  for index in 0..10 {
-    var after = copy career
-    if not after.decide(index) { break }
-    made = after.takes[career.takes.size]
+  for after in next_careers(career) {
+    made = last_take(after)
     broken += broken_promises(career.song, made)
     if made.chapter.year < year { broken += broken_promises_until(after, year) }
   }

@@ -1,5 +1,5 @@
 import ../arranging/front { Direction }
-import ./playing { latest, linked_career, move_key, random_career }
+import ./playing { latest, linked_career, move_key, random_stages }
 
 fn year_of_last_time(code: Str) -> Int? { last_time(linked_career(code))?.chapter.year }
 
@@ -80,12 +80,7 @@ test "in any career, a press does what could be done by hand, and a second does 
   seed: u16,
 ) {
   set_time_limit(120s)
-  whole = random_career(seed, is_meddling: true)
-  var career = Career(seed, [])
-  for made in whole.takes {
-    scene = made.chapter.scene_for(career.song, career.group_before(made.chapter))
-    expect career.decide(scene.choices.find(made.choice) else panic("that choice was made"))
-    expect career.check_sound(made.group.sound_check)
+  for career in random_stages(seed, is_meddling: true)[1..] {
     earlier = last_time(career) else continue
 
     var by_hand = copy career, by_button = copy career

@@ -7,7 +7,7 @@ import ../people/founding { found }
 import ../people/group { Group, seats }
 import ./career { Career }
 import ./chapters { Chapter }
-import ./playing { latest, linked_career, move_key, sound_of }
+import ./playing { latest, linked_career, move_key, next_careers, sound_of }
 import ./scene { star_of }
 
 test "an apology between friends can be heard, and so can sleeping through an old feud" {
@@ -37,16 +37,6 @@ test "an old feud that's slept through spreads to a third singer" {
   expect notes_on("0-1112").has(
     "Teddy only hums behind Faye everywhere but the bridge. They've been rivals since the night bus in 1967."
   )
-}
-
-// Each career that's one decision further on.
-fn next_careers(career: Career) -> List<Career> {
-  var careers = List<Career>()
-  loop {
-    var after = copy career
-    if not after.decide(careers.size) { return careers }
-    careers.push(after)
-  }
 }
 
 fn words_of(phrases: [List<Note>]) -> List<List<Text>> {

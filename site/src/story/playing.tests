@@ -1,3 +1,4 @@
+// What the tests share for playing careers without a page.
 import random { Rng }
 
 import ../arranging/arrangement { arrange }
@@ -9,8 +10,9 @@ import ../music/style { Style }
 import ../people/founding { found }
 import ../people/group { Group, Seat, seats }
 import ../people/sound_check { SoundCheck }
-import ./career { Career, replay }
+import ./career { Career, Take, replay }
 import ./saved { from_code }
+import ./scene { Choice }
 
 // `code` is what follows "?career=" in a link.
 pub fn linked_career(code: Str) -> Career {
@@ -21,13 +23,46 @@ pub fn linked_career(code: Str) -> Career {
 // Plays a whole career, with choices that the seed decides, and if `is_meddling`, sound checks.
 pub fn random_career(seed: Int, is_meddling: Bool = false) -> Career {
   var career = Career(seed, []), rng = random.new(seed)
-  while career.next_chapter() is some(chapter) {
-    count = chapter.scene_for(career.song, career.group_before(chapter)).choices.size
-    expect career.decide(rng.below(count))
+  while career.next_chapter() is not none {
+    expect career.decide(rng.below(next_choices(career).size))
     if is_meddling { meddle(edit career, edit rng) }
   }
 
   career
+}
+
+// The choices that the next scene offers.
+pub fn next_choices(career: Career) -> List<Choice> {
+  chapter = career.next_chapter() else return []
+  chapter.scene_for(career.song, career.group_before(chapter)).choices
+}
+
+// The career that each of those choices leads to.
+pub fn next_careers(career: Career) -> List<Career> {
+  var careers = List<Career>()
+  for index, choice in next_choices(career) {
+    var after = copy career
+    expect after.decide(index) and last_take(after).choice == choice
+    careers.push(after)
+  }
+
+  careers
+}
+
+// A random career as it stood in the stairwell, and then at each of its performances.
+pub fn random_stages(seed: Int, is_meddling: Bool = false) -> List<Career> {
+  var career = Career(seed, []), stages = [career].list()
+  for made in random_career(seed, is_meddling: is_meddling).takes {
+    expect career.decide(next_choices(career).find(made.choice) else panic("that choice was made"))
+    expect career.check_sound(made.group.sound_check)
+    stages.push(career)
+  }
+
+  stages
+}
+
+pub fn last_take(career: Career) -> Take {
+  career.takes.last() else panic("nothing's been decided")
 }
 
 // Presses things in the latest sound check. A request that's refused has to change nothing.

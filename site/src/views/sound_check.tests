@@ -1,6 +1,6 @@
 import ../arranging/front { choose_tonic }
 import ../story/career { Career }
-import ../story/playing { latest, move_key, random_career }
+import ../story/playing { latest, move_key, random_stages }
 
 // The present key, and each that Lower or Higher would step to.
 fn keys_in_reach(career: Career) -> List<Int> {
@@ -26,19 +26,13 @@ table distance_words(semitones: Int) -> Str {
 
 test "whatever last time's key was, its refusal tells of just the key of that name that's in reach" {
   set_time_limit(120s)
-  seed = each(0..20)
-  whole = random_career(seed, is_meddling: true)
-  var career = Career(seed, [])
-  for made in whole.takes {
-    scene = made.chapter.scene_for(career.song, career.group_before(made.chapter))
-    expect career.decide(scene.choices.find(made.choice) else panic("that choice was made"))
-    expect career.check_sound(made.group.sound_check)
+  for career in random_stages(each(0..20), is_meddling: true)[1..] {
     keys = keys_in_reach(career)
 
     // These go from the lowest key of any bass to the highest of any soprano.
     for tonic in 40..=74 {
       omission = omissions(career, SoundCheck { tonic }).first() else continue
-      (reason, addition) = omission_words(made.group, omission).cut_text(". ")
+      (reason, addition) = omission_words(latest(career), omission).cut_text(". ")
       namesake = keys.first_where(other => key_name(other) == key_name(tonic))
       if namesake is some(other) and not reason.contains("nobody has the top line") {
         expect addition
