@@ -52,7 +52,7 @@ pub fn is_open_key(song: Song, group: Group, tonic: Int) -> Bool {
   claim result == (leader(group) is not none and suits_front(song, group, tonic))
 
   seat = leader(group) else return false
-  has_soloist = group.soloist is some(soloist) and group.is_present(soloist)
+  has_soloist = group.present_soloist() is not none
   tonics_for(group.range(seat)).has(tonic) and song.lines.all(line => {
     not has_soloist or line.section != :bridge or soloist_for(line, group, tonic) is not none
   })
@@ -138,8 +138,8 @@ fn soloist_for(line: Line, group: Group, tonic: Int) -> Front? {
       and group.is_present(seat)
       and reaches_bridge(group.range(seat), tonic))
 
-  seat = try group.soloist
-  if line.section != :bridge or not group.is_present(seat) { return none }
+  if line.section != :bridge { return none }
+  seat = try group.present_soloist()
   for octaves in [0, 1, -1, 2, -2] {
     own_tonic = tonic + octaves * octave
     if line.melody.fits(group.range(seat), own_tonic) { return Front { seat, tonic: own_tonic } }
@@ -157,9 +157,8 @@ pub fn front_of(line: Line, group: Group, tonic: Int) -> Front? {
 // The soloist who had the bridge and wasn't the leader, if they're still there and now don't sing
 // it.
 pub fn ousted_soloist(before: Group, after: Group) -> Seat? {
-  seat = try before.soloist
-  if not before.is_present(seat) or leader(before) == seat { return none }
-  has_soloist = after.soloist is some(soloist) and after.is_present(soloist)
-  singer = if has_soloist { after.soloist } else { leader(after) }
+  seat = try before.present_soloist()
+  if leader(before) == seat { return none }
+  singer = after.present_soloist() else leader(after)
   if after.is_present(seat) and singer != seat { seat } else { none }
 }

@@ -19,7 +19,7 @@ fn steps(song: Song, group: Group, direction: Direction) -> Text {
 
 fn keys_at(code: Str) -> (Text, Text, Text) {
   career = linked_career(code)
-  (song, group) = (career.song, career.group_after(career.takes.size))
+  (song, group) = (career.song, career.latest())
   (steps(song, group, :lower), key_name(their_tonic(song, group)), steps(song, group, :higher))
 }
 

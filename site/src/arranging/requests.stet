@@ -4,7 +4,7 @@ import ../music/song { Song, compass }
 import ../people/group { Group, Seat, seats }
 import ./arrangement { Arrangement, arrange }
 import ./casting { can_sing, is_willing, leader, named_part }
-import ./front { is_open_key }
+import ./front { is_open_key, their_tonic }
 
 pub type Refusal = gone | has_top_line | out_of_reach | no_favor_left
 
@@ -13,6 +13,12 @@ pub fn obstacle(group: Group, seat: Seat, part: Part) -> Refusal? {
   if not group.is_present(seat) { return :gone }
   if leader(group) == seat { return :has_top_line }
   if can_sing(group, seat, part) { none } else { :out_of_reach }
+}
+
+// What a sound check has to ask for, to get the key that's wanted. Their own is left to them.
+pub fn key_to_ask(song: Song, group: Group, wanted: Int?) -> Int? {
+  tonic = try wanted
+  if tonic == their_tonic(song, group) { none } else { tonic }
 }
 
 pub type KeyRefusal =

@@ -33,7 +33,14 @@ pub data Group {
   sound_check: SoundCheck = SoundCheck {},
 }
 
-pub fn Group.their_way(self) -> Group { Group { ..self, sound_check: SoundCheck {} } }
+pub fn Group.with_sound_check(self, sound_check: SoundCheck) -> Group {
+  // Other claims lean on this function, so this one pins it down.
+  claim identical(result, Group { ..self, sound_check })
+
+  Group { ..self, sound_check }
+}
+
+pub fn Group.their_way(self) -> Group { @with_sound_check(SoundCheck {}) }
 
 fn pair_index(a: Seat, b: Seat) -> Int { min(a, b) * 5 + max(a, b) }
 
@@ -74,6 +81,12 @@ pub fn Group.is_present(self, seat: Seat) -> Bool {
 }
 
 pub fn Group.present(self) -> List<Seat> { seats.filter(seat => @is_present(seat)) }
+
+// Whoever has been promised the bridge, unless they've gone.
+pub fn Group.present_soloist(self) -> Seat? {
+  seat = try @soloist
+  if @is_present(seat) { seat } else { none }
+}
 
 // Whose part this is. The top line is the player's to give, and the others stay with their seats.
 pub fn Group.owner(self, part: Part) -> Seat {

@@ -43,8 +43,7 @@ pub live current = @borrowed else @own.value
 pub live career = replay(@current, Founders.of(@current.seed))
 
 // The current career, without whatever couldn't be replayed.
-live played = @current.up_to(@career.takes.size)
-  .with_sound_check(@career.group_after(@career.takes.size).sound_check)
+live played = @current.up_to(@career.takes.size).with_sound_check(@career.latest().sound_check)
 
 pub type LinkDamage = unreadable | cut_short
 

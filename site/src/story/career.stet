@@ -82,6 +82,15 @@ pub fn Career.group_after(self, count: Int) -> Group {
   if count == 0 { @founders } else { @takes[count - 1].group }
 }
 
+// The group at the latest performance, which is the only one whose sound check can be changed.
+// Before the first, it's the founders.
+pub fn Career.latest(self) -> read Group {
+  // Other claims lean on this function, so this one pins it down.
+  claim identical(result, @group_after(@takes.size))
+
+  if @takes.is_empty() { @founders } else { @takes[@takes.size - 1].group }
+}
+
 // Returns false if there's no such choice.
 pub fn Career.decide(edit self, index: Int) -> Bool {
   claim if not result { identical(self, old self) }
@@ -93,11 +102,7 @@ pub fn Career.decide(edit self, index: Int) -> Bool {
   claim if result and @takes.last() is some(made) {
     made.chapter == Chapter.all[old @takes.size]
       and made.group.year == made.chapter.year
-      and is_lead_as_decided(
-        made.choice.effects,
-        (old self).group_after(old @takes.size),
-        made.group,
-      )
+      and is_lead_as_decided(made.choice.effects, (old self).latest(), made.group)
   }
 
   // It begins with no sound check.
@@ -131,7 +136,7 @@ pub fn Career.favors_left(self) -> Int { most_favors - favors_spent(@takes) }
 
 // Why a singer won't take a backing part in the latest performance.
 pub fn Career.refusal(self, seat: Seat, part: Part) -> Refusal? {
-  group = @group_after(@takes.size)
+  group = @latest()
   if obstacle(group, seat, part) is some(reason) { return reason }
   if @can_afford(group.sound_check.naming(part, seat)) { none } else { :no_favor_left }
 }
@@ -141,17 +146,17 @@ pub fn Career.favors_to_spend(self) -> Int {
   claim if @takes.size > 0 { result == 3 - favors_spent(@takes[..@takes.size - 1]) }
   claim result >= 0
 
-  @favors_left() + favors_in(@group_after(@takes.size))
+  @favors_left() + favors_in(@latest())
 }
 
 fn Career.can_afford(self, sound_check: SoundCheck) -> Bool {
-  favors_in(Group { ..@group_after(@takes.size), sound_check }) <= @favors_to_spend()
+  favors_in(@latest().with_sound_check(sound_check)) <= @favors_to_spend()
 }
 
 // Replaces the latest performance's sound check. Returns false if this one isn't allowed.
 pub fn Career.check_sound(edit self, sound_check: SoundCheck) -> Bool {
   spec earlier = old @takes[..max(old @takes.size - 1, 0)]
-  spec asked = Group { ..(old self).group_after(old @takes.size), sound_check }
+  spec asked = Group { ..(old self).latest(), sound_check }
   claim result
     == (old @takes.size > 0
       and is_allowed(@song, asked)
@@ -160,12 +165,12 @@ pub fn Career.check_sound(edit self, sound_check: SoundCheck) -> Bool {
 
   // Earlier years can't be edited.
   claim @takes.size == old @takes.size and earlier.is_prefix_of(@takes)
-  claim if result { @group_after(@takes.size) == asked }
+  claim if result { @latest() == asked }
 
   // The concert has no consequences.
   claim if result and @takes.size == Chapter.all.size { @takes[10].consequences == Consequences {} }
 
-  group = Group { ..@group_after(@takes.size), sound_check }
+  group = @latest().with_sound_check(sound_check)
   if @takes.is_empty() or not is_allowed(@song, group) or not @can_afford(sound_check) {
     return false
   }

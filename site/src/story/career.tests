@@ -1,10 +1,10 @@
-import ./playing { last_take, latest, next_careers, random_career, random_stages, sound_of }
+import ./playing { last_take, next_careers, random_career, random_stages, sound_of }
 
 // Returns the labels of the choices that sound like the take before, or like an earlier choice.
 fn repeated_choices(seed: Int) -> List<Text> {
   var repeated = List<Text>()
   for before in random_stages(seed) {
-    var sounds = [sound_of(before.song, latest(before))].list()
+    var sounds = [sound_of(before.song, before.latest())].list()
     for after in next_careers(before) {
       made = last_take(after)
       sound = sound_of(after.song, made.group)

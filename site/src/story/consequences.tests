@@ -5,7 +5,7 @@ import ../people/helpers { quintet }
 import ../people/sound_check { SoundCheck }
 import ./career { Career }
 import ./chapters { Chapter }
-import ./playing { ask, latest, linked_career, move_key, random_career, seat_of }
+import ./playing { ask, linked_career, move_key, random_career, seat_of }
 
 fn opening(career: Career) -> Group {
   career.group_before(career.next_chapter() else panic("that career is over"))
@@ -14,7 +14,7 @@ fn opening(career: Career) -> Group {
 // A singer's hearts at the latest performance, and then as the next scene opens.
 fn hearts_of(career: Career, name: Str) -> (Int, Int) {
   seat = seat_of(career, name)
-  (latest(career).singers[seat].goodwill, opening(career).singers[seat].goodwill)
+  (career.latest().singers[seat].goodwill, opening(career).singers[seat].goodwill)
 }
 
 test "Loretta gains a heart for a part, and Vernon loses none for one silent line" {
@@ -50,7 +50,7 @@ test "only the very highest key wears Marlene's voice and gains her a heart" {
   expect opening(career) == opening(linked_career("6-2"))
   move_key(edit career, :higher, 1)
   expect hearts_of(career, "Marlene") == (5, 6)
-  expect [latest(career), opening(career)].map(group => pitch_name(group.range(2).high))
+  expect [career.latest(), opening(career)].map(group => pitch_name(group.range(2).high))
     == ["E♭5", "D5"]
 
   // Sharing the credit costs her the heart again.

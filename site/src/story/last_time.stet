@@ -2,7 +2,7 @@
 import ../arranging/casting { can_sing, is_willing, leader }
 import ../arranging/front { choose_tonic, is_open_key, open_namesake, their_tonic }
 import ../arranging/requests {
-  KeyRefusal, Refusal, does_favor, favors_in, is_allowed, key_obstacle, obstacle,
+  KeyRefusal, Refusal, does_favor, favors_in, is_allowed, key_obstacle, key_to_ask, obstacle,
 }
 import ../music/part { Part, backing_parts }
 import ../music/song { Song }
@@ -30,14 +30,14 @@ spec fn names_each_once(sound_check: SoundCheck) -> Bool {
 
 // As much of `wanted` as the latest performance can have, in place of its own sound check.
 pub fn repeated(career: Career, wanted: SoundCheck) -> SoundCheck {
-  group = career.group_after(career.takes.size).their_way()
+  group = career.latest().their_way()
   as_far_as_allowed(career.song, group, wanted, career.favors_to_spend())
 }
 
 // Whatever can't be had is left to the singers, and so is a key that they'd choose anyway.
 fn as_far_as_allowed(song: Song, group: Group, wanted: SoundCheck, favors: Int) -> SoundCheck {
   proved require favors >= 0
-  spec asked = Group { ..group, sound_check: result }
+  spec asked = group.with_sound_check(result)
 
   // Whatever has happened since, the player could have set this up by hand.
   claim is_allowed(song, asked) and favors_in(asked) <= favors
@@ -53,14 +53,12 @@ fn as_far_as_allowed(song: Song, group: Group, wanted: SoundCheck, favors: Int) 
   }
 
   var granted = SoundCheck {}
-  if wanted.tonic is some(tonic)
-      and tonic != their_tonic(song, group)
-      and is_open_key(song, group, tonic) {
+  if key_to_ask(song, group, wanted.tonic) is some(tonic) and is_open_key(song, group, tonic) {
     granted.tonic = tonic
   }
 
   for done, part in backing_parts {
-    invariant favors_in(Group { ..group, sound_check: granted }) <= favors
+    invariant favors_in(group.with_sound_check(granted)) <= favors
     invariant every other: Part {
       if granted.singer_of(other) is some(seat) {
         Int(other) <= done
@@ -74,7 +72,7 @@ fn as_far_as_allowed(song: Song, group: Group, wanted: SoundCheck, favors: Int) 
     invariant if names_each_once(wanted) {
       every other: Part {
         if Int(other) <= done {
-          is_repeated_or_refused(Group { ..group, sound_check: granted }, wanted, favors, other)
+          is_repeated_or_refused(group.with_sound_check(granted), wanted, favors, other)
         }
       }
     }
@@ -82,8 +80,7 @@ fn as_far_as_allowed(song: Song, group: Group, wanted: SoundCheck, favors: Int) 
     seat = wanted.singer_of(part) else continue
     next = granted.naming(part, seat)
     proof a_request_costs_its_own_favor(group, granted, next, part, seat)
-    if obstacle(group, seat, part) is none
-        and favors_in(Group { ..group, sound_check: next }) <= favors {
+    if obstacle(group, seat, part) is none and favors_in(group.with_sound_check(next)) <= favors {
       granted = next
     }
   }
@@ -116,8 +113,8 @@ proof fn a_request_costs_its_own_favor(
       after.singer_of(other) == if other == part { seat } else { before.singer_of(other) }
     }
 
-  spec without = Group { ..group, sound_check: before }
-  spec named = Group { ..group, sound_check: after }
+  spec without = group.with_sound_check(before)
+  spec named = group.with_sound_check(after)
   claim if is_added {
     favors_in(named) == favors_in(without) + (if is_willing(group, seat, part) { 0 } else { 1 })
   }
@@ -155,8 +152,7 @@ pub fn omissions(career: Career, wanted: SoundCheck) -> List<Omission> {
       == any omission in result { omission is :singer(_, missing, _) and missing == part }
   }
 
-  spec heard =
-    choose_tonic(career.song, Group { ..career.group_after(career.takes.size), sound_check: given })
+  spec heard = choose_tonic(career.song, career.latest().with_sound_check(given))
   claim (wanted.tonic is some(tonic) and tonic != heard)
     == any omission in result { omission is :key(_, _, _) }
 
@@ -164,7 +160,7 @@ pub fn omissions(career: Career, wanted: SoundCheck) -> List<Omission> {
   claim every omission in result {
     if omission is :key(tonic, reason, namesake) {
       wanted.tonic == tonic
-        and namesake == open_namesake(career.song, career.group_after(career.takes.size), tonic)
+        and namesake == open_namesake(career.song, career.latest(), tonic)
         and if namesake is some(other) {
           if other > tonic {
             reason is :too_low(_)
@@ -175,10 +171,9 @@ pub fn omissions(career: Career, wanted: SoundCheck) -> List<Omission> {
     }
   }
 
-  (song, group) = (career.song, career.group_after(career.takes.size))
+  (song, group) = (career.song, career.latest())
   var left_out = List<Omission>()
-  if wanted.tonic is some(tonic)
-      and tonic != their_tonic(song, group)
+  if key_to_ask(song, group, wanted.tonic) is some(tonic)
       and key_obstacle(song, group, tonic) is some(reason) {
     left_out.push(:key(tonic, reason, open_namesake(song, group, tonic)))
   }

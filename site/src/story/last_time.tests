@@ -1,5 +1,5 @@
 import ../arranging/front { Direction }
-import ./playing { latest, linked_career, move_key, random_stages }
+import ./playing { linked_career, move_key, random_stages }
 
 fn year_of_last_time(code: Str) -> Int? { last_time(linked_career(code))?.chapter.year }
 
@@ -36,7 +36,7 @@ test "a singer who's gone, has the top line or can't reach the part is left out"
 
   // By 1967 this bass has only eight semitones of the low harmony.
   career = linked_career("1419-0bd1k70mb2k70hblebd2")
-  expect latest(career).range(4).high == 58
+  expect career.latest().range(4).high == 58
   expect pressed(career) == SoundCheck { tonic: 70, high: 1, bass: 3 }
 }
 
@@ -49,8 +49,8 @@ test "the last favor goes to the higher part, even if it had been spent on the l
 
 test "with no lead there's no key to ask for, though their own isn't missed" {
   career = linked_career("1-1k73malcbd2k72malebd2k71lcbd2lcbe2k69be0k67be3k66be1k66be1k65ma5")
-  expect latest(career).present() == [] and pressed(career) == SoundCheck {}
-  theirs = their_tonic(career.song, latest(career))
+  expect career.latest().present() == [] and pressed(career) == SoundCheck {}
+  theirs = their_tonic(career.song, career.latest())
   expect omissions(career, SoundCheck { tonic: theirs }) == []
   expect omissions(career, SoundCheck { tonic: theirs + 1 }) == [:key(theirs + 1, :no_lead, none)]
 }
@@ -62,7 +62,7 @@ fn set_up_by_hand(edit career: Career, wanted: SoundCheck) {
     var stepping = copy career
     for _ in 0..12 {
       move_key(edit stepping, direction, 1)
-      tonic = latest(stepping).sound_check.tonic
+      tonic = stepping.latest().sound_check.tonic
       if tonic is not none and tonic == wanted.tonic {
         expect career.check_sound(SoundCheck { tonic })
       }
@@ -71,7 +71,7 @@ fn set_up_by_hand(edit career: Career, wanted: SoundCheck) {
 
   for part in backing_parts {
     if wanted.singer_of(part) is some(seat) and career.refusal(seat, part) is none {
-      expect career.check_sound(latest(career).sound_check.naming(part, seat))
+      expect career.check_sound(career.latest().sound_check.naming(part, seat))
     }
   }
 }

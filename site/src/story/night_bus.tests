@@ -7,7 +7,7 @@ import ../people/founding { found }
 import ../people/group { Group, seats }
 import ./career { Career }
 import ./chapters { Chapter }
-import ./playing { latest, linked_career, move_key, next_careers, sound_of }
+import ./playing { linked_career, move_key, next_careers, sound_of }
 import ./scene { star_of }
 
 test "an apology between friends can be heard, and so can sleeping through an old feud" {
@@ -126,7 +126,7 @@ fn sound_checked(career: Career) -> List<Career> {
   var tried = [career].list()
   for part in backing_parts {
     for so_far in copy tried {
-      asked = latest(so_far).sound_check
+      asked = so_far.latest().sound_check
       for seat in seats {
         if asked.part_of(seat) is not none or so_far.refusal(seat, part) is not none { continue }
         var next = copy so_far

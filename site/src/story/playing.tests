@@ -70,7 +70,7 @@ fn meddle(edit career: Career, edit rng: Rng) {
   for _ in 0..rng.below(12) {
     (seat, part) = (seats[rng.below(5)], backing_parts[rng.below(4)])
     is_accepted = career.refusal(seat, part) is none
-    expect career.check_sound(latest(career).sound_check.naming(part, seat)) == is_accepted
+    expect career.check_sound(career.latest().sound_check.naming(part, seat)) == is_accepted
   }
 
   if rng.below(2) == 0 {
@@ -81,7 +81,7 @@ fn meddle(edit career: Career, edit rng: Rng) {
 // Presses Lower or Higher, as often as that does anything.
 pub fn move_key(edit career: Career, direction: Direction, presses: Int) {
   for _ in 0..presses {
-    group = latest(career)
+    group = career.latest()
     tonic = next_key(career.song, group, choose_tonic(career.song, group), direction) else return
     expect career.check_sound(SoundCheck { ..group.sound_check, tonic })
   }
@@ -93,8 +93,6 @@ pub fn sound_of(song: Song, group: Group) -> (Style, List<List<Note>>) {
   (arrangement.style, arrangement.lines.flat_map(sung => sung.phrases.map(phrase => phrase.notes)))
 }
 
-pub fn latest(career: Career) -> Group { career.group_after(career.takes.size) }
-
 pub fn seat_of(career: Career, name: Str) -> Seat {
   seats.first_where(seat => career.founders.name_of(seat) == name)
     else panic("nobody has that name")
@@ -103,5 +101,5 @@ pub fn seat_of(career: Career, name: Str) -> Seat {
 // Names a singer for a part, in the latest performance's sound check.
 pub fn ask(edit career: Career, name: Str, part: Part) {
   expect career.refusal(seat_of(career, name), part) is none
-  expect career.check_sound(latest(career).sound_check.naming(part, seat_of(career, name)))
+  expect career.check_sound(career.latest().sound_check.naming(part, seat_of(career, name)))
 }

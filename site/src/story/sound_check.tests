@@ -5,11 +5,11 @@ import ../music/part { Part }
 import ../people/group { seats }
 import ../people/sound_check { SoundCheck }
 import ./career { Career }
-import ./playing { ask, latest, linked_career, seat_of }
+import ./playing { ask, linked_career, seat_of }
 
 // Who has each part in each line, from the top line down.
 fn lineups(career: Career) -> List<Text> {
-  group = latest(career)
+  group = career.latest()
   arrange(career.song, group).lines.map(sung => {
     Part.all
       .map(part => sung.casting.singer_of(part).map(seat => group.name_of(seat)) else "-")
@@ -31,7 +31,7 @@ test "Loretta is given the middle harmony, and then Hollis the bass" {
   expect lineups(career) == [full, "Amos Odessa Loretta Hollis -", full, full, full]
   ask(edit career, "Hollis", :bass)
   expect lineups(career) == throughout(full) and career.favors_left() == 3
-  expect career.decide(0) and latest(career).sound_check.is_empty()
+  expect career.decide(0) and career.latest().sound_check.is_empty()
 }
 
 test "Pearl hums behind her rival for a favor, which clearing gives back" {
@@ -43,7 +43,8 @@ test "Pearl hums behind her rival for a favor, which clearing gives back" {
   ask(edit career, "Pearl", :middle)
   expect career.favors_left() == 2
   expect lineups(career) == throughout("Marlene Connie Pearl Vernon Desmond")
-  expect arrange(career.song, latest(career)).lines.all(sung => sung.manners[0] == :holding_back(2))
+  expect arrange(career.song, career.latest()).lines
+    .all(sung => sung.manners[0] == :holding_back(2))
   expect career.check_sound(SoundCheck {})
   expect career == linked_career("6-2221") and career.favors_left() == 3
 }
@@ -57,7 +58,7 @@ test "moving Pearl to Connie's new part takes back both requests" {
   expect lineups(career) == throughout("Marlene Pearl Connie Vernon Desmond")
   expect career.favors_left() == 1
   ask(edit career, "Pearl", :middle)
-  expect latest(career).sound_check == SoundCheck { middle: 0 } and career.favors_left() == 2
+  expect career.latest().sound_check == SoundCheck { middle: 0 } and career.favors_left() == 2
 }
 
 test "Bernice isn't borrowed once she's been given her own part" {
@@ -65,7 +66,7 @@ test "Bernice isn't borrowed once she's been given her own part" {
   expect lineups(career)[1] == "Sal Odessa - Bernice Vernon"
   ask(edit career, "Bernice", :middle)
   expect lineups(career) == throughout("Sal Odessa Bernice - Vernon")
-  expect arrange(career.song, latest(career)).lines[1].phrases
+  expect arrange(career.song, career.latest()).lines[1].phrases
     .all(phrase => phrase.notes.all(note => note.end <= 48))
 }
 

@@ -2,7 +2,7 @@ import ../arranging/arrangement { arrange }
 import ../music/song { compose }
 import ../music/timing { tick_at }
 import ../people/group { Seat, seats }
-import ../story/playing { latest, linked_career }
+import ../story/playing { linked_career }
 import ./band { Band }
 import ./listening { loudness }
 
@@ -34,7 +34,7 @@ test "each half has just that line's notes, at their own tempo, and the halves d
 
 test "the first line's answer is a gap their way, and is heard your way, in Pearl's voice" {
   career = linked_career("6-2221ma")
-  comparison = Comparison { line: 0, first: latest(career).their_way(), second: latest(career) }
+  comparison = Comparison { line: 0, first: career.latest().their_way(), second: career.latest() }
 
   // A half is 17 beats at 132 a minute, and the answer starts after 13.
   expect (comparison.changeover(career.song) - 7.727).abs() < 0.001

@@ -4,7 +4,7 @@ import widgets/menus
 
 import ../arranging/casting { is_willing }
 import ../arranging/front { Direction, next_key, their_tonic }
-import ../arranging/requests { Refusal, does_favor, favors_in }
+import ../arranging/requests { Refusal, does_favor, favors_in, key_to_ask }
 import ../drawing/head { Portrait }
 import ../music/part { Part, backing_parts }
 import ../music/pitch { key_name, octave }
@@ -157,12 +157,9 @@ view KeyStep(group: Group, direction: Direction, children: view()) {
   live next = next_key(game.career.song, group, game.arrangement.tonic, direction)
 
   fn step() {
-    tonic = @next else return
-    is_theirs = tonic == their_tonic(game.career.song, group)
-    game.check_sound(SoundCheck {
-      ..group.sound_check,
-      tonic: if is_theirs { none } else { tonic },
-    })
+    if @next is none { return }
+    tonic = key_to_ask(game.career.song, group, @next)
+    game.check_sound(SoundCheck { ..group.sound_check, tonic })
   }
 
   <button aria-disabled={@next is none} on.click={step()}>children()</button>

@@ -1,15 +1,15 @@
 import ../arranging/front { choose_tonic }
 import ../story/career { Career }
-import ../story/playing { latest, move_key, random_stages }
+import ../story/playing { move_key, random_stages }
 
 // The present key, and each that Lower or Higher would step to.
 fn keys_in_reach(career: Career) -> List<Int> {
-  var keys = [choose_tonic(career.song, latest(career))].list()
+  var keys = [choose_tonic(career.song, career.latest())].list()
   for direction in Direction.all {
     var stepping = copy career
     for _ in 0..12 {
       move_key(edit stepping, direction, 1)
-      keys.push(choose_tonic(career.song, latest(stepping)))
+      keys.push(choose_tonic(career.song, stepping.latest()))
     }
   }
 
@@ -32,7 +32,7 @@ test "whatever last time's key was, its refusal tells of just the key of that na
     // These go from the lowest key of any bass to the highest of any soprano.
     for tonic in 40..=74 {
       omission = omissions(career, SoundCheck { tonic }).first() else continue
-      (reason, addition) = omission_words(latest(career), omission).cut_text(". ")
+      (reason, addition) = omission_words(career.latest(), omission).cut_text(". ")
       namesake = keys.first_where(other => key_name(other) == key_name(tonic))
       if namesake is some(other) and not reason.contains("nobody has the top line") {
         expect addition
