@@ -10,7 +10,7 @@ import ./chapters { Chapter }
 import ./consequences { Consequences, consequences_of }
 import ./effect { are_walk_outs, carry_out, is_lead_as_decided }
 import ./saved { Saved }
-import ./scene { Choice, warns_of }
+import ./scene { Choice, foretells }
 
 pub const most_favors = 3
 
@@ -114,7 +114,7 @@ pub fn Career.decide(edit self, index: Int) -> Bool {
   claim if result and @takes.last() is some(made) {
     before = (old self).group_before(made.chapter)
     made.choice == made.chapter.scene_for(@song, before).choices[index]
-      and warns_of(
+      and foretells(
         made.choice,
         made.chapter.script_for(@song, before).choices[index],
         made.walked_out,

@@ -1,12 +1,13 @@
 // The twenty years, in order. Each chapter is a scene, and then a performance.
+import ../arranging/front { ousted_soloist }
 import ../music/song { Song }
 import ../people/group { Group }
 import ../people/singer { Year }
-import ./effect { who_would_walk_out }
+import ./effect { try_out }
 import ./fall
 import ./reunion
 import ./rise
-import ./scene { Scene, warns_of, who_would_lose_bridge }
+import ./scene { Scene, foretells }
 
 // A chapter is named for the place where its scene happens. `occasion` is what the singers call it
 // afterward, and `venue` is where the song is sung next.
@@ -28,30 +29,31 @@ pub fn Chapter.scene_for(self, song: Song, group: Group) -> Scene {
   spec script = @script_for(song, group).choices
   claim result.choices.size == script.size
   claim every i, written in script {
-    warns_of(
+    trial = try_out(group, written.effects, @occasion)
+    foretells(
       result.choices[i],
       written,
-      who_would_walk_out(group, written.effects, @occasion),
-      who_would_lose_bridge(group, written.effects, @occasion),
+      trial.walked_out,
+      ousted_soloist(group, trial.after),
       group,
     )
   }
 
   scene = @script_for(song, group)
-  Scene { ..scene, choices: scene.choices.map(choice => choice.with_warning(group, @occasion)) }
+  Scene { ..scene, choices: scene.choices.map(choice => choice.as_offered(group, @occasion)) }
 }
 
-// The scene as it's written, before any warnings are added.
+// The scene as it's written, before its choices are worded for what they'd really do.
 pub fn Chapter.script_for(self, song: Song, group: Group) -> Scene {
   match self {
     :stairwell => rise.stairwell(group)
     :office => rise.small_print(group)
     :dressing_room => rise.television(group)
-    :bus => rise.night_bus(song, group)
+    :bus => rise.night_bus(song, group, @occasion)
     :alley => fall.solo_offer(group)
     :clinic => fall.doctors_orders(group)
     :diner => fall.pie_and_coffee(group)
-    :studio => fall.remake(group)
+    :studio => fall.remake(group, @occasion)
     :lounge => fall.last_check(group)
     :kitchen => reunion.phone_calls(group)
     :wings => reunion.last_night(group)

@@ -79,12 +79,16 @@ pub fn carry_out(edit group: Group, effects: [Effect], occasion: Str) -> List<Se
   walk_outs(edit group, occasion)
 }
 
-// Tries a decision on a copy of the group.
-pub fn who_would_walk_out(group: Group, effects: [Effect], occasion: Str) -> List<Seat> {
-  claim result.size <= 2
+// The group as a decision would leave it, and who would walk out over it.
+pub data Trial { after: Group, walked_out: List<Seat> }
 
-  var trial = copy group
-  carry_out(edit trial, effects, occasion)
+// Tries a decision on a copy of the group.
+pub fn try_out(group: Group, effects: [Effect], occasion: Str) -> Trial {
+  claim result.walked_out.size <= 2
+
+  var after = copy group
+  walked_out = carry_out(edit after, effects, occasion)
+  Trial { after, walked_out }
 }
 
 // `occasion` is how the singers will remember this moment, such as "the night bus in 1967".

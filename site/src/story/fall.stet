@@ -2,7 +2,7 @@
 import ../arranging/casting { leader }
 import ../music/style { Style }
 import ../people/group { Group, Seat, seats }
-import ./effect { Effect, carry_out }
+import ./effect { Effect, try_out }
 import ./scene {
   Choice, Parting, Scene, backer_who, feeling_for_star, hungriest, says, sorest, star_of,
 }
@@ -169,13 +169,17 @@ fn last_resort(group: Group) -> Style {
 
 // A stand-in has the top line only until someone with a better right wants it. If `effects` would
 // bring that about, they're given it outright. Doing so every time would change kept careers.
-fn keeping_lead(group: Group, star: Seat, take effects: List<Effect>) -> List<Effect> {
-  var trial = copy group
-  _ = carry_out(edit trial, effects, "a trial")
-  if leader(trial) == star { effects } else { effects + [:give_lead(star)] }
+fn keeping_lead(
+  group: Group,
+  star: Seat,
+  occasion: Str,
+  take effects: List<Effect>,
+) -> List<Effect> {
+  trial = try_out(group, effects, occasion)
+  if leader(trial.after) == star { effects } else { effects + [:give_lead(star)] }
 }
 
-pub fn remake(group: Group) -> Scene {
+pub fn remake(group: Group, occasion: Str) -> Scene {
   (star, fresh) = (star_of(group), hungriest(group))
   (stars, freshs) = (group.name_of(star), group.name_of(fresh))
   Scene {
@@ -211,7 +215,11 @@ pub fn remake(group: Group) -> Scene {
           hint: "{freshs} didn't buy those boots to stand at the back.",
           outcome: "{stars} sings it with tremendous dignity. {freshs} leaves in the boots.",
         },
-        effects: keeping_lead(group, star, [:restyle(:disco), :annoy(fresh), :spur(fresh)]),
+        effects: keeping_lead(group, star, occasion, [
+          :restyle(:disco),
+          :annoy(fresh),
+          :spur(fresh),
+        ]),
       },
       Choice {
         label: "No. Cut it your own way",

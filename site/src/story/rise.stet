@@ -163,7 +163,7 @@ pub fn television(group: Group) -> Scene {
   }
 }
 
-pub fn night_bus(song: Song, group: Group) -> Scene {
+pub fn night_bus(song: Song, group: Group, occasion: Str) -> Scene {
   star = star_of(group)
   hurt = backer_who(group, seat => feeling_for_star(group, seat) == :rivals)
   witness = backer_who(group, seat => feeling_for_star(group, seat) == :civil, besides: [hurt])
@@ -177,7 +177,7 @@ pub fn night_bus(song: Song, group: Group) -> Scene {
     seat => circle.all(member => group.feeling(seat, member) == :civil),
     besides: [hurt],
   )
-  bystander = next_rival(group, star, hurt, witness)
+  bystander = next_rival(group, star, hurt, witness, occasion)
   Scene {
     narration: "It's three in the morning, somewhere in Ohio. {stars} told a magazine that the others are \"lovely furniture\", and {hurts} has thrown {group.singers[star].their()} best shoes out of the window.",
     speeches: [
@@ -199,6 +199,7 @@ pub fn night_bus(song: Song, group: Group) -> Scene {
       }.made_heard(
         song,
         group,
+        occasion,
         :bond(star, outsider, :friends),
         "{group.name_of(outsider)} thinks so too, and {stars} makes room under the blanket.",
       ),
@@ -225,6 +226,7 @@ pub fn night_bus(song: Song, group: Group) -> Scene {
       }.made_heard(
         song,
         group,
+        occasion,
         :bond(star, bystander, :rivals),
         "By dawn {group.name_of(bystander)} has read the magazine too, and isn't speaking to {stars} either.",
       ),
@@ -234,11 +236,11 @@ pub fn night_bus(song: Song, group: Group) -> Scene {
 
 // Who else falls out with the star. After a sound check, that can leave them or the witness with
 // nothing to sing, and it's then the witness.
-fn next_rival(group: Group, star: Seat, hurt: Seat, witness: Seat) -> Seat {
+fn next_rival(group: Group, star: Seat, hurt: Seat, witness: Seat, occasion: Str) -> Seat {
   bystander =
     backer_who(group, seat => feeling_for_star(group, seat) != :rivals, besides: [hurt, witness])
-  var trial = copy group
-  trial.set_bond(star, bystander, :rivals, "a trial")
-  casting = cast(trial, star, none)
+  var feuding = copy group
+  feuding.set_bond(star, bystander, :rivals, occasion)
+  casting = cast(feuding, star, none)
   if casting.is_backing(bystander) and casting.is_backing(witness) { bystander } else { witness }
 }

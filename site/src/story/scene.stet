@@ -6,7 +6,7 @@ import ../arranging/front { ousted_soloist }
 import ../music/song { Song }
 import ../notes/wording { listed }
 import ../people/group { Feeling, Group, Seat }
-import ./effect { Effect, carry_out, who_would_walk_out }
+import ./effect { Effect, try_out }
 
 pub data Speech { seat: Seat, words: Text, is_unseen: Bool = false }
 
@@ -25,7 +25,7 @@ pub data Parting { seat: Seat, hint: Text? = none, outcome: Text? = none }
 
 // Whether `offered` is the choice that was `written`, with a warning of just these walk-outs, and a
 // hint that ends by naming any `ousted` soloist.
-pub spec fn warns_of(
+pub spec fn foretells(
   offered: Choice,
   written: Choice,
   gone: [Seat],
@@ -54,46 +54,40 @@ pub spec fn warns_of(
     }
 }
 
-// Words the choice for whoever would walk out, or lose the bridge.
-pub fn Choice.with_warning(self, group: Group, occasion: Str) -> Choice {
-  claim warns_of(
-    result,
-    self,
-    who_would_walk_out(group, @effects, occasion),
-    who_would_lose_bridge(group, @effects, occasion),
-    group,
-  )
+// The choice as the player reads it, with its words fitted to what it would really do: who would
+// walk out, and who would lose the bridge.
+pub fn Choice.as_offered(self, group: Group, occasion: Str) -> Choice {
+  spec tried = try_out(group, @effects, occasion)
+  claim foretells(result, self, tried.walked_out, ousted_soloist(group, tried.after), group)
 
-  var choice = copy self
-  gone = who_would_walk_out(group, @effects, occasion)
-  if @parting is some(parting) and gone.has(parting.seat) {
-    choice.hint = parting.hint else @hint
-    choice.outcome = parting.outcome else @outcome
+  trial = try_out(group, @effects, occasion)
+  (words, outcome) = if @parting is some(parting) and trial.walked_out.has(parting.seat) {
+    (parting.hint else @hint, parting.outcome else @outcome)
+  } else {
+    (@hint, @outcome)
   }
 
-  if who_would_lose_bridge(group, @effects, occasion) is some(seat) {
-    choice.hint = "{choice.hint} {group.name_of(seat)} loses the bridge."
+  hint = match ousted_soloist(group, trial.after) {
+    some(seat) => "{words} {group.name_of(seat)} loses the bridge."
+    none => words
   }
 
-  if not gone.is_empty() {
-    choice.warning = "{listed(gone.map(seat => group.name_of(seat)))} will walk out."
-  }
-
-  choice
-}
-
-pub fn who_would_lose_bridge(group: Group, effects: [Effect], occasion: Str) -> Seat? {
-  var trial = copy group
-  _ = carry_out(edit trial, effects, occasion)
-  ousted_soloist(group, trial)
+  leavers = trial.walked_out.map(seat => group.name_of(seat))
+  warning = if leavers.is_empty() { @warning } else { "{listed(leavers)} will walk out." }
+  Choice { ..self, hint, warning, outcome }
 }
 
 // If the singers are already as this choice would leave them, nobody would hear it. It then has one
 // more effect, which `sequel` tells of. Adding that every time would change kept careers.
-pub fn Choice.made_heard(self, song: Song, group: Group, effect: Effect, sequel: Str) -> Choice {
-  var trial = copy group
-  _ = carry_out(edit trial, @effects, "a trial")
-  if not sound_alike(song, group, trial) { return self }
+pub fn Choice.made_heard(
+  self,
+  song: Song,
+  group: Group,
+  occasion: Str,
+  effect: Effect,
+  sequel: Str,
+) -> Choice {
+  if not sound_alike(song, group, try_out(group, @effects, occasion).after) { return self }
   Choice { ..self, outcome: "{@outcome} {sequel}", effects: @effects + [effect] }
 }
 
