@@ -5,8 +5,13 @@ import widgets/tooltips
 import ./arranging/arrangement { arrange }
 import ./drawing/sets { Backdrop }
 import ./drawing/venue { Venue }
+import ./state/comparing
+import ./state/decisions
 import ./state/game { Founders, SeededFounders }
+import ./state/link
+import ./state/playback
 import ./state/player { BrowserSpeakers, Speakers }
+import ./state/screen
 import ./story/chapters { Chapter }
 import ./views/album { Album }
 import ./views/backstage { Decision, ScenePicture }
@@ -25,17 +30,21 @@ view Page() {
       <h1>"Who Sings the " <em>"Top Line"</em></h1>
       <Timeline/>
     </header>
-    if game.is_borrowed { <BorrowedNotice/> }
+    if link.is_open { <BorrowedNotice/> }
     if game.link_damage is some(damage) { <DamageNotice damage={damage}/> }
     <main>
-      if game.backstage is some(chapter) {
+      if screen.backstage is some(chapter) {
         <Backstage chapter={chapter}/>
       } else {
         <OnStage/>
       }
-      <Cast group={game.group} arrangement={game.arrangement} can_listen={game.backstage is none}/>
-      if game.position == Chapter.all.size {
-        <Album career={game.career} concert={game.group} on.hear={game.hear_take(value)}/>
+      <Cast
+        group={screen.group}
+        arrangement={screen.arrangement}
+        can_listen={screen.backstage is none}
+      />
+      if screen.position == Chapter.all.size {
+        <Album career={game.career} concert={screen.group} on.hear={playback.hear_take(value)}/>
       }
     </main>
     <Footer/>
@@ -46,36 +55,38 @@ view Page() {
 }
 
 view Backstage(chapter: Chapter) {
-  live scene = chapter.scene_for(game.career.song, game.group)
+  live scene = chapter.scene_for(game.career.song, screen.group)
 
   <div class="act place-{chapter.name}">
-    <ScenePicture chapter={chapter} group={game.group} speeches={@scene.speeches}/>
+    <ScenePicture chapter={chapter} group={screen.group} speeches={@scene.speeches}/>
     <section class="panel">
-      <Decision chapter={chapter} scene={@scene} on.choose={game.decide(value)}/>
+      <Decision chapter={chapter} scene={@scene} on.choose={decisions.decide(value)}/>
     </section>
   </div>
 }
 
 view OnStage() {
-  live chapter = game.earlier_side?.chapter else game.shown_take?.chapter else Chapter.stairwell
-  live group = game.earlier_side?.group else game.group
-  live earlier_arrangement = game.earlier_side.map(side => arrange(game.career.song, side.group))
+  live chapter =
+    comparing.earlier_side?.chapter else screen.shown_take?.chapter else Chapter.stairwell
+  live group = comparing.earlier_side?.group else screen.group
+  live earlier_arrangement =
+    comparing.earlier_side.map(side => arrange(game.career.song, side.group))
 
-  <div class="act venue-{@chapter.name}" class.place-stairwell={game.position == 0}>
+  <div class="act venue-{@chapter.name}" class.place-stairwell={screen.position == 0}>
     <Performance
       song={game.career.song}
       group={@group}
-      arrangement={@earlier_arrangement else game.arrangement}
+      arrangement={@earlier_arrangement else screen.arrangement}
     >
-      if game.position == 0 {
+      if screen.position == 0 {
         <Backdrop chapter={:stairwell}/>
       } else {
-        <Venue chapter={@chapter} sign={game.group.name}/>
+        <Venue chapter={@chapter} sign={screen.group.name}/>
       }
     </Performance>
     <section class="panel">
-      match game.shown_take {
-        some(shown) if game.is_checking_sound => <SoundCheckPanel shown={shown}/>
+      match screen.shown_take {
+        some(shown) if screen.is_checking_sound => <SoundCheckPanel shown={shown}/>
         some(shown) if shown.chapter == :wings => <Finale shown={shown}/>
         some(shown) => <Aftermath shown={shown}/>
         none => <Introduction/>

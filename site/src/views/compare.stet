@@ -1,19 +1,20 @@
 // Hearing one line twice: the buttons that start it, and the labels on the stage.
 import ../music/song { line_names }
-import ../state/game { Side }
+import ../state/comparing { Side }
+import ../state/screen
 
 pub view CompareButtons() {
   <div class="compare" role="group" aria-label="Compare">
     <p>
       <b>"Compare"</b>
-      if game.is_checking_sound { " their way with yours" } else { " with the one before" }
+      if screen.is_checking_sound { " their way with yours" } else { " with the one before" }
     </p>
     for i, name in line_names key i {
       <button
         class="plain"
         aria-label="Compare the {name}"
-        aria-current={game.compared_line == i}
-        on.click={game.compare(i)}
+        aria-current={comparing.line == i}
+        on.click={comparing.play(i)}
       >
         {name}
       </button>

@@ -4,14 +4,18 @@ import icons { Icon }
 import widgets/dialog
 import widgets/toasts
 
+import ../state/decisions
 import ../state/game { LinkDamage }
+import ../state/link
+import ../state/playback
+import ../state/screen
 import ../synth/band { Band }
 import ../synth/wav
 
 pub view BorrowedNotice() {
   <p class="borrowed">
     "This career came from a link. Nothing that you decide here touches your own."
-    <button class="link" on.click={game.return_to_own()}>"Go to my own group"</button>
+    <button class="link" on.click={screen.return_to_own()}>"Go to my own group"</button>
   </p>
 }
 
@@ -27,8 +31,8 @@ pub view DamageNotice(damage: LinkDamage) {
 action copy_link() {
   skip if running
 
-  link = "{window.location.origin}{window.location.pathname}?career={game.code}"
-  left_out = match game.later_decisions {
+  link = "{window.location.origin}{window.location.pathname}?career={screen.code}"
+  left_out = match screen.later_decisions {
     0 => ""
     count => " It leaves out {count.with_noun("later decision")}."
   }
@@ -46,8 +50,8 @@ const recording_rate = 32000
 action download() {
   skip if running
 
-  name = "{game.group.name} - {game.career.song.title} ({game.group.year}).wav"
-  score = game.score()
+  name = "{screen.group.name} - {game.career.song.title} ({screen.group.year}).wav"
+  score = playback.score()
   pieces = (score.seconds * 4.0).ceil().to_int_clamped(1, 1000)
   var band = Band(score, F64(recording_rate)), samples = List.filled(recording_rate / 2, F32(0.0))
   var bytes = wav.header(u32(pieces * recording_rate / 4), recording_rate)
@@ -65,7 +69,7 @@ action start_over() {
 
   seen = copy game.current
   if not game.career.takes.is_empty() {
-    detail = "{game.group.name} will be forgotten, unless you've copied a link to their latest performance."
+    detail = "{screen.group.name} will be forgotten, unless you've copied a link to their latest performance."
     if not await dialog.confirm(
       "Start again with a new group?",
       detail: detail,
@@ -76,19 +80,19 @@ action start_over() {
     }
   }
 
-  game.start_over(seen)
+  decisions.start_over(seen)
 }
 
 pub view Footer() {
   <footer class="actions">
-    if game.backstage is none {
+    if screen.backstage is none {
       <button class="ghost" on.click={copy_link()}><Icon name={icons.link}/>"Copy a link"</button>
       <button class="ghost" aria-busy={download.running} on.click={download()}>
         <Icon name={icons.download}/>
         if download.running { "Recording…" } else { "Download this performance" }
       </button>
     }
-    if not game.is_borrowed {
+    if not link.is_open {
       <button class="ghost" on.click={start_over()}>
         <Icon name={icons.shuffle}/>"New group, new song"
       </button>

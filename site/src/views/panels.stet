@@ -5,7 +5,10 @@ import widgets/dialog
 import ../drawing/head { Portrait }
 import ../notes/liner_notes { whats_changed }
 import ../people/group { Group, seats }
+import ../state/decisions
 import ../state/game
+import ../state/playback
+import ../state/screen
 import ../story/career { Take }
 import ./notes { NoteList }
 import ./album { Cover }
@@ -15,14 +18,14 @@ pub view Introduction() {
   <p class="kicker">"1962 · A stairwell"</p>
   <h2 id="heading" tabindex="-1">"Five singers, one song, twenty years"</h2>
   <p class="narration">
-    "You manage {game.group.name}, and “{game.career.song.title}” is the only hit they'll ever have. You decide who gets the lead, the credit and the apology."
+    "You manage {screen.group.name}, and “{game.career.song.title}” is the only hit they'll ever have. You decide who gets the lead, the credit and the apology."
   </p>
   <p class="narration">
     "After each decision they sing it again, and you'll hear what you did. Friends close up in harmony, rivals only hum, and the ambitious show off. In 1982, you'll find out who still picks up the phone."
   </p>
   <div class="actions">
     <Onward/>
-    <button on.click={game.play()}><Icon name={icons.volume_2}/>"Hear them first"</button>
+    <button on.click={playback.play()}><Icon name={icons.volume_2}/>"Hear them first"</button>
   </div>
 }
 
@@ -33,7 +36,7 @@ pub view Aftermath(shown: Take) {
     <p class="walkout">"{shown.group.name_of(seat)} has had enough, and walks out."</p>
   }
   <div class="actions"><Onward/><Reconsider/></div>
-  if game.can_check_sound { <SoundCheckOffer shown={shown}/> }
+  if screen.can_check_sound { <SoundCheckOffer shown={shown}/> }
   <WhatsChanged shown={shown}/>
 }
 
@@ -44,7 +47,7 @@ pub view SoundCheckPanel(shown: Take) {
 }
 
 view WhatsChanged(shown: Take) {
-  live earlier = game.career.group_after(game.position - 1)
+  live earlier = game.career.group_after(screen.position - 1)
   live opening = game.career.group_before(shown.chapter)
 
   <h3>"What's changed"</h3>
@@ -65,7 +68,7 @@ pub view Finale(shown: Take) {
     >
       "Read the liner notes"<Icon name={icons.arrow_down}/>
     </button>
-    <button on.click={game.hear_take(1)}>"Hear them in 1962"</button>
+    <button on.click={playback.hear_take(1)}>"Hear them in 1962"</button>
     <Reconsider/>
   </div>
 }
@@ -94,7 +97,7 @@ view Reactions(earlier: Group, later: Group) {
 
 view Onward() {
   match game.career.next_chapter() {
-    some(chapter) => <button class="primary" on.click={game.go_backstage()}>
+    some(chapter) => <button class="primary" on.click={screen.go_backstage()}>
       if game.career.takes.is_empty() {
         "Begin"
       } else if chapter == :wings {
@@ -104,7 +107,7 @@ view Onward() {
       }
       <Icon name={icons.arrow_right}/>
     </button>
-    none => <button class="primary" on.click={game.hear_take(game.career.takes.size)}>
+    none => <button class="primary" on.click={playback.hear_take(game.career.takes.size)}>
       "Hear the reunion"
     </button>
   }
@@ -114,8 +117,8 @@ view Onward() {
 action reconsider() {
   skip if running
 
-  (seen, earlier) = (copy game.current, game.position - 1)
-  later = game.later_decisions
+  (seen, earlier) = (copy game.current, screen.position - 1)
+  later = screen.later_decisions
   if later > 0 {
     detail = "You'll lose the {later.with_noun("decision", "decisions")} that you made after it."
     if not await dialog.confirm(
@@ -128,7 +131,7 @@ action reconsider() {
     }
   }
 
-  game.reconsider(seen, earlier)
+  decisions.reconsider(seen, earlier)
 }
 
 view Reconsider() {

@@ -9,13 +9,14 @@ import ../music/pitch { key_name }
 import ../music/song { Line, Song, line_names }
 import ../music/timing { tick_at }
 import ../people/group { Group }
-import ../state/game
+import ../state/comparing
+import ../state/playback
 import ../state/player { Silence }
 import ./compare { CompareButtons, CompareLabels }
 
 // The children are the scenery.
 pub view Performance(song: Song, group: Group, arrangement: Arrangement, children: view()) {
-  live seconds = game.comparison?.moment(song, player.seconds) else player.seconds
+  live seconds = comparing.comparison?.moment(song, player.seconds) else player.seconds
   live playhead: F64? = if player.is_playing or player.seconds > 0.0 {
     min(tick_at(group.style, @seconds), F64(song.ticks()))
   } else {
@@ -24,24 +25,24 @@ pub view Performance(song: Song, group: Group, arrangement: Arrangement, childre
 
   // The nudge keeps a rounding error from landing a jump at the end of the line before.
   live tick = @playhead.map(at => (at + 0.01).floor().to_int_clamped(-1, song.ticks()))
-  live line = game.compared_line else (max(@tick else 0, 0) / line_ticks)
+  live line = comparing.line else (max(@tick else 0, 0) / line_ticks)
 
   <section class="performance" aria-label="The performance">
     <Stage
       group={group}
       arrangement={arrangement}
       tick={if player.is_playing { @tick } else { none }}
-      only_line={game.compared_line}
+      only_line={comparing.line}
     >
       children()
     </Stage>
-    if game.comparison is not none and game.sides is some((first, second)) {
-      <CompareLabels first={first} second={second} is_first={game.is_first_side}/>
+    if comparing.comparison is not none and comparing.sides is some((first, second)) {
+      <CompareLabels first={first} second={second} is_first={comparing.is_first_side}/>
     }
     <div class="transport">
       <button
         class="play"
-        on.click={if player.is_playing { player.pause() } else { game.resume() }}
+        on.click={if player.is_playing { player.pause() } else { playback.resume() }}
       >
         if player.is_playing {
           <Icon name={icons.pause}/>"Pause"
@@ -65,7 +66,7 @@ pub view Performance(song: Song, group: Group, arrangement: Arrangement, childre
           class="plain"
           aria-label="Play from the {name}"
           aria-current={@tick is not none and @line == i}
-          on.click={game.play_line(i)}
+          on.click={playback.play_line(i)}
         >
           {name}
         </button>
@@ -78,7 +79,7 @@ pub view Performance(song: Song, group: Group, arrangement: Arrangement, childre
       <li class="hummed">"Holding back"</li>
       <li class="gap">"Nobody sings"</li>
     </ul>
-    if game.sides is not none { <CompareButtons/> }
+    if comparing.sides is not none { <CompareButtons/> }
   </section>
 }
 

@@ -11,7 +11,9 @@ import ../music/pitch { key_name, octave }
 import ../notes/wording { listed }
 import ../people/group { Group, Seat, seats }
 import ../people/sound_check { SoundCheck }
+import ../state/decisions
 import ../state/game
+import ../state/screen
 import ../story/career { Take }
 import ../story/chapters { Chapter }
 import ../story/consequences { Consequences, Reaction }
@@ -20,7 +22,7 @@ import ../story/last_time { Omission, foreseen, last_time, omissions, repeated }
 // The way in, and what the sound check has cost so far.
 pub view SoundCheckOffer(shown: Take) {
   <div class="actions offer">
-    <button id="sound-check" on.click={game.show_sound_check(true)}>
+    <button id="sound-check" on.click={decisions.begin_sound_check()}>
       <Icon name={icons.sliders_horizontal}/>"Sound check"
     </button>
     <FavorsLeft/>
@@ -30,7 +32,7 @@ pub view SoundCheckOffer(shown: Take) {
 
 pub view SoundCheckControls(shown: Take) {
   live idle = shown.group.present()
-    .filter(seat => game.arrangement.lines.all(sung => sung.casting.parts[seat] is none))
+    .filter(seat => screen.arrangement.lines.all(sung => sung.casting.parts[seat] is none))
 
   <section class="sound-check" aria-label="The sound check">
     <p class="kicker">"{shown.chapter.year} · {shown.chapter.venue}"</p>
@@ -44,10 +46,10 @@ pub view SoundCheckControls(shown: Take) {
       }
     </div>
     <div class="actions">
-      <button class="primary" on.click={game.show_sound_check(false)}>"Done"</button>
+      <button class="primary" on.click={decisions.end_sound_check()}>"Done"</button>
       <button
         aria-disabled={shown.group.sound_check.is_empty()}
-        on.click={game.check_sound(SoundCheck {})}
+        on.click={decisions.check_sound(SoundCheck {})}
       >
         "Clear"
       </button>
@@ -68,7 +70,7 @@ view SameAsLastTime(earlier: Take, group: Group) {
   live granted = repeated(game.career, earlier.group.sound_check)
 
   <div class="repeat">
-    <button aria-describedby="last-time repeat-terms" on.click={game.check_sound(@granted)}>
+    <button aria-describedby="last-time repeat-terms" on.click={decisions.check_sound(@granted)}>
       "Same as last time"
     </button>
     <p id="last-time">"{earlier.chapter.year}: {earlier.chapter.venue}"</p>
@@ -145,8 +147,8 @@ view KeySteps(group: Group) {
   <div class="key-steps" role="group" aria-label="Key">
     <KeyStep group={group} direction={:lower}><Icon name={icons.arrow_down}/>"Lower"</KeyStep>
     <p role="status">
-      <b>{key_name(game.arrangement.tonic)}</b>
-      if game.arrangement.tonic != @usual { <small>" from {key_name(@usual)}"</small> }
+      <b>{key_name(screen.arrangement.tonic)}</b>
+      if screen.arrangement.tonic != @usual { <small>" from {key_name(@usual)}"</small> }
     </p>
     <KeyStep group={group} direction={:higher}><Icon name={icons.arrow_up}/>"Higher"</KeyStep>
   </div>
@@ -154,12 +156,12 @@ view KeySteps(group: Group) {
 
 // A button that was really disabled at the last key would drop the keyboard's focus.
 view KeyStep(group: Group, direction: Direction, children: view()) {
-  live next = next_key(game.career.song, group, game.arrangement.tonic, direction)
+  live next = next_key(game.career.song, group, screen.arrangement.tonic, direction)
 
   fn step() {
     if @next is none { return }
     tonic = key_to_ask(game.career.song, group, @next)
-    game.check_sound(SoundCheck { ..group.sound_check, tonic })
+    decisions.check_sound(SoundCheck { ..group.sound_check, tonic })
   }
 
   <button aria-disabled={@next is none} on.click={step()}>children()</button>
@@ -168,7 +170,9 @@ view KeyStep(group: Group, direction: Direction, children: view()) {
 view SingerPicker(group: Group, part: Part) {
   live named = group.sound_check.singer_of(part)
 
-  fn pick(singer: Seat?) { game.check_sound(group.sound_check.naming(part, singer)) }
+  fn pick(singer: Seat?) {
+    decisions.check_sound(group.sound_check.naming(part, singer))
+  }
 
   <menus.Select class="picker" aria-label="Singer for the {part.label}" popup_class="singers">
     view label() {
@@ -204,7 +208,7 @@ view SingerPicker(group: Group, part: Part) {
 
 // Whoever has a part as things stand, which may change from line to line.
 fn singers_of(group: Group, part: Part) -> Text {
-  names = game.arrangement.lines.map(
+  names = screen.arrangement.lines.map(
     sung => sung.casting.singer_of(part).map(seat => group.name_of(seat)) else "nobody"
   )
   Set.of(names).keys().join(" or ")
