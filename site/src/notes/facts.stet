@@ -81,7 +81,7 @@ pub fn topics_of_line(group: Group, sung: SungLine) -> List<Topic> {
 }
 
 // Given lines and their reasons, gives each reason with just the lines that it's true of.
-pub fn by_reason(reasons: [(Int, Text)]) -> Map<Text, List<Int>> {
+pub fn by_reason<R: Key + Copy>(reasons: [(Int, R)]) -> Map<R, List<Int>> {
   claim every given in reasons {
     result.get(given.1) is some(sharing) and sharing.has(given.0)
   }
@@ -90,7 +90,7 @@ pub fn by_reason(reasons: [(Int, Text)]) -> Map<Text, List<Int>> {
     every line in sharing { reasons.has((line, reason)) }
   }
 
-  var found = Map<Text, List<Int>>()
+  var found = Map<R, List<Int>>()
   for at, (line, reason) in reasons {
     // Without this the proof is a long search, which an edit elsewhere can lose.
     invariant every done in reasons[..at] {

@@ -1,3 +1,4 @@
+import ../arranging/arrangement { arrange }
 import ../music/song { compose }
 import ../people/helpers { quintet, without }
 import ../story/playing { linked_career, random_career, sound_of }

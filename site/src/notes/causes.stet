@@ -1,0 +1,95 @@
+// Finds why something is so in a performance, or has stopped. The causes have no words here.
+import ../people/group { Seat }
+import ./facts { Topic }
+import ./version { Version }
+
+// Why a soloist who's still there has lost the bridge.
+pub type LostBridge = taken_over | not_promised | offered_to_absent(Seat) | offered_to_lead(Seat)
+
+pub fn why_no_solo(now: Version) -> LostBridge {
+  other = now.group.soloist else return :not_promised
+  if not now.group.is_present(other) { return :offered_to_absent(other) }
+  if now.is_leading(other) { :offered_to_lead(other) } else { :taken_over }
+}
+
+// Why something is no longer heard in a line. The "other" is the friend who was followed, or the
+// rival who was hummed behind.
+pub type Stop =
+  | recast
+  | sound_check
+  | other_gone
+  | other_silent
+  | other_holds_back(rival: Seat)
+  | other_below(singer: Seat)
+  | other_out_of_spotlight
+  | fell_out(since: Text)
+  | cooled(since: Text)
+  | made_peace(since: Text)
+  | has_tune
+  | has_no_part
+  | holds_back(singer: Seat, rival: Seat)
+  | follows(singer: Seat, friend: Seat)
+  | content
+  | snubs(singer: Seat, rival: Seat)
+  | has_spotlight
+
+pub fn why_stopped(now: Version, topic: Topic, line: Int) -> Stop {
+  match topic {
+    :covers(_, _) | :empty(_) | :idle(_) => if now.is_theirs(topic, line) {
+      :sound_check
+    } else {
+      :recast
+    }
+    :follows(seat, friend) => why_not_following(now, seat, friend, line)
+    :holds_back(seat, rival) => why_not_humming(now, seat, rival, line)
+    :flourishes(seat) => why_modest(now, seat, line)
+    else => panic("that doesn't stop line by line")
+  }
+}
+
+// This and the next go through what manner.stet asks of a harmony or a hum. The causes that hold in
+// every line come first, so that they get a single note.
+fn why_not_following(now: Version, seat: Seat, friend: Seat, line: Int) -> Stop {
+  if not now.group.is_present(friend) { return :other_gone }
+  bond = now.group.bond(seat, friend)
+  if bond.feeling == :rivals { return :fell_out(bond.since) }
+  if bond.feeling == :civil { return :cooled(bond.since) }
+  if why_not_backing(now, seat, friend, line) is some(cause) { return cause }
+  manners = now.arrangement.lines[line].manners
+  if manners[friend] is :holding_back(rival) { return :other_holds_back(rival) }
+  match manners[seat] {
+    :holding_back(rival) => :holds_back(seat, rival)
+    :following(other) => :follows(seat, other)
+    :plain | :guiding => :other_below(seat)
+  }
+}
+
+fn why_not_humming(now: Version, seat: Seat, rival: Seat, line: Int) -> Stop {
+  if not now.group.is_present(rival) { return :other_gone }
+  bond = now.group.bond(seat, rival)
+  if bond.feeling != :rivals { return :made_peace(bond.since) }
+  if why_not_backing(now, seat, rival, line) is some(cause) { return cause }
+  sung = now.arrangement.lines[line]
+  if sung.casting.parts[rival] == sung.answer and sung.manners[seat] is :holding_back(other) {
+    return :holds_back(seat, other)
+  }
+
+  :other_out_of_spotlight
+}
+
+// Why `seat` can't be singing behind `other` in this line, whatever lies between them.
+fn why_not_backing(now: Version, seat: Seat, other: Seat, line: Int) -> Stop? {
+  parts = now.arrangement.lines[line].casting.parts
+  if parts[seat] == :lead { return :has_tune }
+  if parts[seat] is none { return :has_no_part }
+  if parts[other] is none { :other_silent } else { none }
+}
+
+fn why_modest(now: Version, seat: Seat, line: Int) -> Stop {
+  if not now.group.singers[seat].is_ambitious() { return :content }
+  if now.arrangement.lines[line].manners[seat] is :holding_back(rival) {
+    return :snubs(seat, rival)
+  }
+
+  if now.has_tune(seat, line) { :has_spotlight } else { :has_no_part }
+}
