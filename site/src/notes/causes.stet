@@ -1,7 +1,71 @@
 // Finds why something is so in a performance, or has stopped. The causes have no words here.
-import ../people/group { Seat }
+import ../arranging/casting { can_sing, is_willing, named_part }
+import ../music/part { Part }
+import ../people/group { Seat, seats }
 import ./facts { Topic }
 import ./version { Version }
+
+// Whom the key was chosen for.
+pub type KeyCause = asked | for_lead(Seat) | for_lead_and_soloist(lead: Seat) | for_nobody
+
+pub fn why_in_key(now: Version) -> KeyCause {
+  if now.arrangement.tonic != now.their_way.tonic { return :asked }
+  lead = now.arrangement.lines[0].front?.seat else return :for_nobody
+  is_shared = now.arrangement.lines.any(sung => sung.front?.seat is some(other) and other != lead)
+  if is_shared { :for_lead_and_soloist(lead) } else { :for_lead(lead) }
+}
+
+// Why a part's owner isn't singing it in a line.
+pub type Vacancy = gone | out_of_reach | moved(to: Part)
+
+pub fn why_vacant(now: Version, part: Part, line: Int) -> Vacancy {
+  owner = now.group.owner(part)
+  if not now.group.is_present(owner) { return :gone }
+  if not can_sing(now.group, owner, part) { return :out_of_reach }
+  :moved(now.arrangement.lines[line].casting.parts[owner] else panic("an able owner is never idle"))
+}
+
+// Why nobody else has taken it.
+pub type Excuse = nobody_able | needed_elsewhere(able: List<Seat>) | rivalry(Seat) | sulking(Seat)
+
+fn why_uncovered(now: Version, part: Part, line: Int) -> Excuse {
+  owner = now.group.owner(part)
+  parts = now.arrangement.lines[line].casting.parts
+  able = seats.filter(seat => seat != owner and can_sing(now.group, seat, part))
+  if able.is_empty() { return :nobody_able }
+  refuser = able.first_where(seat => parts[seat] != :lead and not is_willing(now.group, seat, part))
+    else return :needed_elsewhere(able)
+
+  if now.group.feeling(refuser, owner) == :rivals { :rivalry(refuser) } else { :sulking(refuser) }
+}
+
+// A backing singer has a part that they wouldn't have had without the sound check. Either they were
+// named for it, or it was left to them.
+pub data Move { seat: Seat, part: Part, is_named: Bool }
+
+fn move_of(now: Version, seat: Seat, part: Part) -> Move {
+  Move { seat, part, is_named: named_part(now.group, seat) is not none }
+}
+
+pub type Gap = uncovered(Vacancy, Excuse) | singer_moved(Move)
+
+pub fn why_empty(now: Version, part: Part, line: Int) -> Gap {
+  usual = now.their_way.lines[line].casting.singer_of(part)
+    else return :uncovered(why_vacant(now, part, line), why_uncovered(now, part, line))
+
+  other =
+    now.arrangement.lines[line].casting.parts[usual] else panic("an idle singer would fill it")
+  :singer_moved(move_of(now, usual, other))
+}
+
+pub type Idleness = no_open_part | part_taken(Move)
+
+pub fn why_silent(now: Version, seat: Seat, line: Int) -> Idleness {
+  usual = now.their_way.lines[line].casting.parts[seat] else return :no_open_part
+  other =
+    now.arrangement.lines[line].casting.singer_of(usual) else panic("an idle singer would fill it")
+  :part_taken(move_of(now, other, usual))
+}
 
 // Why a soloist who's still there has lost the bridge.
 pub type LostBridge = taken_over | not_promised | offered_to_absent(Seat) | offered_to_lead(Seat)

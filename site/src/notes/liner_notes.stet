@@ -1,12 +1,15 @@
 // Explains each way in which one performance differs from an earlier one.
 import ../arranging/arrangement { sound_alike }
-import ../arranging/casting { can_sing, is_willing, named_part }
+import ../arranging/casting { named_part }
 import ../arranging/requests { does_favor }
 import ../music/part { Part }
 import ../music/pitch { key_name, pitch_name }
 import ../music/song { Song }
-import ../people/group { Group, Seat, seats }
-import ./causes { Stop, why_no_solo, why_stopped }
+import ../people/group { Group, Seat }
+import ./causes {
+  Excuse, Move, Stop, Vacancy, why_empty, why_in_key, why_no_solo, why_silent, why_stopped,
+  why_vacant,
+}
 import ./facts { Fact, Topic, by_reason, changes_between, facts_of }
 import ./version { Version }
 import ./wording { extent, every_line, listed, named_lines, partial_extent, semitones }
@@ -92,7 +95,7 @@ fn explain(now: Version, fact: Fact, then: Version) -> List<Text> {
     :absent(seat) => [explain_absence(now, seat)]
     :leads(seat) => [explain_lead(now, seat)]
     :solos(seat) => ["{now.name(seat)} steps forward for the bridge, as you promised."]
-    :key(_) => [explain_key(now, then)]
+    :key(_) => [explain_key(now, then.arrangement.tonic)]
     :style(style) => [
       "It's played as {style.label}, at {style.beats_a_minute.to_fixed(0)} beats a minute.",
     ]
@@ -126,14 +129,9 @@ pub fn writers(group: Group) -> Text {
 
 fn explain_absence(now: Version, seat: Seat) -> Text {
   singer = now.group.singers[seat]
-  grudge = if singer.slights.is_empty() {
-    ""
-  } else {
-    ", and hasn't forgiven {listed(singer.slights)}"
-  }
-
   absence = singer.absence else panic("that singer is still here")
-  "{singer.name} {absence}{grudge}."
+  if singer.slights.is_empty() { return "{singer.name} {absence}." }
+  "{singer.name} {absence}, and hasn't forgiven {listed(singer.slights)}."
 }
 
 fn explain_lead(now: Version, seat: Seat) -> Text {
@@ -142,93 +140,80 @@ fn explain_lead(now: Version, seat: Seat) -> Text {
     return "{now.name(seat)} sings the top line{place}, as you decided."
   }
 
-  "{now.name(seat)} takes up the top line for {now.name(now.group.lead)}{place}, {qualification(now, seat, :lead)}."
+  "{now.name(seat)} takes up the top line for {now.name(now.group.lead)}{place}, {motive_words(now, seat, :lead)}."
 }
 
-fn explain_key(now: Version, then: Version) -> Text {
-  (from, to) = (then.arrangement.tonic, now.arrangement.tonic)
-  is_asked = to != now.their_way.tonic
-  request = "as you asked. They'd have sung it in {key_name(now.their_way.tonic)}."
-  if from == to {
-    return if is_asked {
-      "The tune stays in {key_name(to)}, {request}"
-    } else {
-      "It's in {key_name(to)}."
-    }
+fn explain_key(now: Version, from: Int) -> Text {
+  (to, cause) = (now.arrangement.tonic, why_in_key(now))
+  tune = key_change_words(from, to)
+  match cause {
+    :asked => "{tune}, as you asked. They'd have sung it in {key_name(now.their_way.tonic)}."
+    _ if from == to => "It's in {key_name(to)}."
+    :for_lead(lead) => "{tune}, to suit {now.name(lead)}, whose top note is {top_note(now, lead)}."
+    :for_lead_and_soloist(lead) => "{tune}, to suit {now.name(lead)}, whose top note is {top_note(now, lead)}. The soloist has to reach it too."
+    :for_nobody => "{tune}."
   }
+}
 
+fn key_change_words(from: Int, to: Int) -> Text {
+  if from == to { return "The tune stays in {key_name(to)}" }
   move = "The tune moves {if to < from { "down" } else { "up" }} {semitones((to - from).abs())}"
-  keys = if key_name(from) == key_name(to) {
-    "still in {key_name(to)}"
+  if key_name(from) == key_name(to) {
+    "{move}, still in {key_name(to)}"
   } else {
-    "from {key_name(from)} to {key_name(to)}"
+    "{move}, from {key_name(from)} to {key_name(to)}"
   }
-
-  if is_asked { return "{move}, {keys}, {request}" }
-  seat = now.arrangement.lines[0].front?.seat else return "{move}, {keys}."
-  range = now.group.range(seat)
-  is_shared = now.arrangement.lines.any(sung => sung.front?.seat is some(other) and other != seat)
-  "{move}, {keys}, to suit {now.name(seat)}, whose top note is {pitch_name(range.high)}.{if is_shared { " The soloist has to reach it too." } else { "" }}"
 }
+
+fn top_note(now: Version, seat: Seat) -> Text { pitch_name(now.group.range(seat).high) }
 
 fn explain_cover(now: Version, seat: Seat, part: Part, lines: [Int]) -> List<Text> {
+  cover = "{now.name(seat)} covers the {part.label}"
   if named_part(now.group, seat) == part {
-    price = if does_favor(now.group, seat) { " It cost you a favor." } else { "" }
-    return ["{now.name(seat)} covers the {part.label}{extent(lines)}, as you asked.{price}"]
+    request = "{cover}{extent(lines)}, as you asked."
+    return [if does_favor(now.group, seat) { "{request} It cost you a favor." } else { request }]
   }
 
-  reasons = lines.map(line => {
-    blame = if now.is_theirs(:covers(seat, part), line) {
-      ""
-    } else {
-      ". That follows from your sound check"
-    }
-
-    (line, "{why_vacant(now, part, line)}{blame}")
+  causes = lines.map(line => {
+    (line, (why_vacant(now, part, line), now.is_theirs(:covers(seat, part), line)))
   })
 
-  by_reason(reasons).map((reason, sharing) => {
-    "{now.name(seat)} covers the {part.label}{partial_extent(sharing, lines)}, {qualification(now, seat, part)}. {reason}."
+  by_reason(causes).map(((vacancy, is_theirs), sharing) => {
+    note = "{cover}{partial_extent(sharing, lines)}, {motive_words(now, seat, part)}. {vacancy_words(now, part, vacancy)}."
+    if is_theirs { note } else { "{note} That follows from your sound check." }
   })
 }
 
 fn explain_gap(now: Version, part: Part, lines: [Int]) -> List<Text> {
-  by_reason(lines.map(line => (line, why_empty(now, part, line)))).map(
-    (reason, sharing) => "The {part.label} is empty{partial_extent(sharing, lines)}. {reason}."
-  )
-}
-
-fn why_empty(now: Version, part: Part, line: Int) -> Text {
-  usual = now.their_way.lines[line].casting.singer_of(part)
-    else return "{why_vacant(now, part, line)}, and {why_uncovered(now, part, line)}"
-
-  other =
-    now.arrangement.lines[line].casting.parts[usual] else panic("an idle singer would fill it")
-  "That's your doing: {now.name(usual)} would have sung it, but {giving(now, usual)} {now.group.singers[usual].them()} the {other.label}"
+  by_reason(lines.map(line => (line, why_empty(now, part, line)))).map((cause, sharing) => {
+    gap = "The {part.label} is empty{partial_extent(sharing, lines)}"
+    match cause {
+      :uncovered(vacancy, excuse) =>
+        "{gap}. {vacancy_words(now, part, vacancy)}, and {excuse_words(now, excuse)}."
+      :singer_moved(move) => {
+        singer = now.group.singers[move.seat]
+        "{gap}. That's your doing: {singer.name} would have sung it, but {giving_words(move)} {singer.them()} the {move.part.label}."
+      }
+    }
+  })
 }
 
 fn explain_silence(now: Version, seat: Seat, lines: [Int]) -> List<Text> {
-  by_reason(lines.map(line => (line, why_silent(now, seat, line)))).map(
-    (reason, sharing) => "{now.name(seat)} stands silent{partial_extent(sharing, lines)}{reason}."
-  )
-}
-
-fn why_silent(now: Version, seat: Seat, line: Int) -> Text {
   they = now.group.singers[seat].they()
-  usual = now.their_way.lines[line].casting.parts[seat]
-    else return ", with no open part that {they} can and will sing"
-
-  other =
-    now.arrangement.lines[line].casting.singer_of(usual) else panic("an idle singer would fill it")
-  ". That's your doing: {they} would have sung the {usual.label}, but {giving(now, other)} it to {now.name(other)}"
+  by_reason(lines.map(line => (line, why_silent(now, seat, line)))).map((cause, sharing) => {
+    silence = "{now.name(seat)} stands silent{partial_extent(sharing, lines)}"
+    match cause {
+      :no_open_part => "{silence}, with no open part that {they} can and will sing."
+      :part_taken(move) => "{silence}. That's your doing: {they} would have sung the {move.part.label}, but {giving_words(move)} it to {now.name(move.seat)}."
+    }
+  })
 }
 
-// How a backing singer came by a part that they wouldn't have had.
-fn giving(now: Version, seat: Seat) -> Str {
-  if named_part(now.group, seat) is none { "your sound check leaves" } else { "you gave" }
+fn giving_words(move: Move) -> Str {
+  if move.is_named { "you gave" } else { "your sound check leaves" }
 }
 
-fn qualification(now: Version, seat: Seat, part: Part) -> Text {
+fn motive_words(now: Version, seat: Seat, part: Part) -> Text {
   match now.group.feeling(seat, now.group.owner(part)) {
     :friends => "out of friendship"
     :rivals => "out of sheer ambition"
@@ -236,31 +221,23 @@ fn qualification(now: Version, seat: Seat, part: Part) -> Text {
   }
 }
 
-// Says why a part's owner isn't singing it in this line.
-fn why_vacant(now: Version, part: Part, line: Int) -> Text {
-  owner = now.group.owner(part)
-  if not now.group.is_present(owner) { return "{now.name(owner)} is gone" }
-  if not can_sing(now.group, owner, part) { return "{now.name(owner)} can no longer reach it" }
-  other = now.arrangement.lines[line].casting.parts[owner] else panic("an able owner is never idle")
-  "{now.name(owner)} has moved to the {other.label}"
+fn vacancy_words(now: Version, part: Part, vacancy: Vacancy) -> Text {
+  owner = now.name(now.group.owner(part))
+  match vacancy {
+    :gone => "{owner} is gone"
+    :out_of_reach => "{owner} can no longer reach it"
+    :moved(other) => "{owner} has moved to the {other.label}"
+  }
 }
 
-fn why_uncovered(now: Version, part: Part, line: Int) -> Text {
-  owner = now.group.owner(part)
-  parts = now.arrangement.lines[line].casting.parts
-  able = seats.filter(seat => seat != owner and can_sing(now.group, seat, part))
-  if able.is_empty() { return "nobody else has the notes" }
-  refuser = able.first_where(
-    seat => parts[seat] != :lead and not is_willing(now.group, seat, part)
-  ) else {
-    return "{listed(able.map(seat => now.name(seat)))} {if able.size == 1 { "is" } else { "are" }} needed elsewhere"
+fn excuse_words(now: Version, excuse: Excuse) -> Text {
+  match excuse {
+    :nobody_able => "nobody else has the notes"
+    :needed_elsewhere([only]) => "{now.name(only)} is needed elsewhere"
+    :needed_elsewhere(able) => "{listed(able.map(seat => now.name(seat)))} are needed elsewhere"
+    :rivalry(seat) => "{now.name(seat)} won't cover for a rival"
+    :sulking(seat) => "{now.name(seat)} is too sore to volunteer"
   }
-
-  if now.group.feeling(refuser, owner) == :rivals {
-    return "{now.name(refuser)} won't cover for a rival"
-  }
-
-  "{now.name(refuser)} is too sore to volunteer"
 }
 
 // Some facts end only by being replaced, or because their singer has gone, which has its own note.

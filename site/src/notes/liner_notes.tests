@@ -1,5 +1,6 @@
 import ../arranging/arrangement { arrange }
 import ../music/song { compose }
+import ../people/group { seats }
 import ../people/helpers { quintet, without }
 import ../story/playing { linked_career, random_career, sound_of }
 
