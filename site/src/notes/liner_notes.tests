@@ -1,4 +1,5 @@
 import ../arranging/arrangement { arrange }
+import ../music/part { Part }
 import ../music/song { compose }
 import ../people/group { seats }
 import ../people/helpers { quintet, without }

@@ -1,6 +1,7 @@
 // The reunion album: its cover, its liner notes, and the decisions that led to it.
 import ../drawing/head { Portrait }
-import ../notes/liner_notes { Heading, liner_notes, writers }
+import ../notes/liner_notes { Heading, liner_notes }
+import ../notes/sentences { writers }
 import ../notes/wording { listed }
 import ../people/group { Group, seats }
 import ../story/career { Career }
