@@ -16,7 +16,8 @@ import ./story/chapters { Chapter }
 import ./views/album { Album }
 import ./views/backstage { Decision, ScenePicture }
 import ./views/cast { Cast }
-import ./views/footer { BorrowedNotice, DamageNotice, Footer }
+import ./views/footer { Footer }
+import ./views/notices { BorrowedNotice, DamageNotice }
 import ./views/panels { Aftermath, Finale, Introduction, SoundCheckPanel }
 import ./views/performance { Performance }
 import ./views/timeline { Timeline }

@@ -5,28 +5,11 @@ import widgets/dialog
 import widgets/toasts
 
 import ../state/decisions
-import ../state/game { LinkDamage }
+import ../state/game
 import ../state/link
 import ../state/playback
+import ../state/recorder
 import ../state/screen
-import ../synth/band { Band }
-import ../synth/wav
-
-pub view BorrowedNotice() {
-  <p class="borrowed">
-    "This career came from a link. Nothing that you decide here touches your own."
-    <button class="link" on.click={screen.return_to_own()}>"Go to my own group"</button>
-  </p>
-}
-
-pub view DamageNotice(damage: LinkDamage) {
-  <p class="alert warning damage" role="status">
-    match damage {
-      :unreadable => "That link couldn't be read, so this is your own group."
-      :cut_short => "Part of that link couldn't be read, so the career stops here."
-    }
-  </p>
-}
 
 action copy_link() {
   skip if running
@@ -44,23 +27,11 @@ action copy_link() {
   }
 }
 
-const recording_rate = 32000
-
-// Records a quarter of a second at a time, so that the page keeps moving meanwhile.
 action download() {
   skip if running
 
   name = "{screen.group.name} - {game.career.song.title} ({screen.group.year}).wav"
-  score = playback.score()
-  pieces = (score.seconds * 4.0).ceil().to_int_clamped(1, 1000)
-  var band = Band(score, F64(recording_rate)), samples = List.filled(recording_rate / 2, F32(0.0))
-  var bytes = wav.header(u32(pieces * recording_rate / 4), recording_rate)
-  for _ in 0..pieces {
-    band.fill(edit samples)
-    wav.add_samples(edit bytes, samples)
-    await sleep(1ms)
-  }
-
+  bytes = await recorder.record(playback.score())
   Files.download(Files.from_bytes(name, "audio/wav", bytes))
 }
 
