@@ -10,10 +10,11 @@ import ./scene {
 pub fn solo_offer(group: Group) -> Scene {
   (star, wanderer) = (star_of(group), hungriest(group))
   loyal = backer_who(group, seat => feeling_for_star(group, seat) != :friends, besides: [wanderer])
-  (stars, wanderers, loyals) = (group.name_of(star), group.name_of(wanderer), group.name_of(loyal))
+  (star_name, wanderer_name, loyal_name) =
+    (group.name_of(star), group.name_of(wanderer), group.name_of(loyal))
   them = group.singers[wanderer].them()
   Scene {
-    narration: "A long car is idling at the stage door. The man inside has a contract with one name on it, and {wanderers} has already packed.",
+    narration: "A long car is idling at the stage door. The man inside has a contract with one name on it, and {wanderer_name} has already packed.",
     speeches: [
       says(star, "There's one top line. There has only ever been one."),
       says(loyal, "If it comes to lawyers, I want no part of it."),
@@ -22,15 +23,15 @@ pub fn solo_offer(group: Group) -> Scene {
     question: "Somebody is leaving tonight. Who?",
     choices: [
       Choice {
-        label: "Carry the suitcase for {wanderers}",
+        label: "Carry the suitcase for {wanderer_name}",
         hint: "You lose a voice, and keep a friend.",
         outcome: "You wave {them} off, and go back in to tell the others. Nobody moves the spare microphone.",
         effects: [:delight(wanderer), :leave(wanderer, "left for a solo career in 1969")],
       },
       Choice {
-        label: "Offer {wanderers} the top line",
-        hint: "{stars} will never stand in the back.",
-        outcome: "{wanderers} unpacks. {stars} looks at you for a long moment, and gets into the car instead.",
+        label: "Offer {wanderer_name} the top line",
+        hint: "{star_name} will never stand in the back.",
+        outcome: "{wanderer_name} unpacks. {star_name} looks at you for a long moment, and gets into the car instead.",
         effects: [
           :give_lead(wanderer),
           :delight(wanderer),
@@ -40,13 +41,13 @@ pub fn solo_offer(group: Group) -> Scene {
         ],
       },
       Choice {
-        label: "Hold {wanderers} to the contract",
-        hint: "It will work, and {loyals} meant it about the lawyers.",
-        outcome: "The lawyers win. {loyals} leaves a stage outfit folded on a chair, with no note.",
+        label: "Hold {wanderer_name} to the contract",
+        hint: "It will work, and {loyal_name} meant it about the lawyers.",
+        outcome: "The lawyers win. {loyal_name} leaves a stage outfit folded on a chair, with no note.",
         parting: Parting {
           seat: wanderer,
-          hint: "No contract is strong enough, and {loyals} will quit over the lawyers.",
-          outcome: "The lawyers win, and {wanderers} gets into the car anyway. {loyals} leaves a stage outfit folded on a chair, with no note.",
+          hint: "No contract is strong enough, and {loyal_name} will quit over the lawyers.",
+          outcome: "The lawyers win, and {wanderer_name} gets into the car anyway. {loyal_name} leaves a stage outfit folded on a chair, with no note.",
         },
         effects: [
           :slight(wanderer, "the lawyers in 1969"),
@@ -62,9 +63,9 @@ pub fn solo_offer(group: Group) -> Scene {
 pub fn doctors_orders(group: Group) -> Scene {
   star = star_of(group)
   understudy = backer_who(group, seat => feeling_for_star(group, seat) != :rivals)
-  (stars, understudys) = (group.name_of(star), group.name_of(understudy))
+  (star_name, understudy_name) = (group.name_of(star), group.name_of(understudy))
   Scene {
-    narration: "The doctor holds the picture up to the light, and says that {stars} needs six months of silence. You have ninety dates booked, and you've spent the advance.",
+    narration: "The doctor holds the picture up to the light, and says that {star_name} needs six months of silence. You have ninety dates booked, and you've spent the advance.",
     speeches: [
       says(star, "(whispering) I'm fine."),
       says(understudy, "I do know all the words. I'm only mentioning it."),
@@ -72,26 +73,26 @@ pub fn doctors_orders(group: Group) -> Scene {
     question: "Who sings the tour?",
     choices: [
       Choice {
-        label: "Tell {stars} to sing through it",
+        label: "Tell {star_name} to sing through it",
         hint: "Everyone gets paid. Those high notes won't come back.",
-        outcome: "You play all ninety. Somewhere around the sixtieth, {stars} reaches for a note and finds that it has gone.",
+        outcome: "You play all ninety. Somewhere around the sixtieth, {star_name} reaches for a note and finds that it has gone.",
         parting: Parting {
           seat: star,
           hint: "Everyone else gets paid. Those high notes won't come back.",
-          outcome: "{stars} gets as far as the first rehearsal, reaches for a note and finds that it has gone. You play all ninety, a voice short.",
+          outcome: "{star_name} gets as far as the first rehearsal, reaches for a note and finds that it has gone. You play all ninety, a voice short.",
         },
         effects: [:strain(star, 4), :slight(star, "the ninety dates in 1972"), :please(understudy)],
       },
       Choice {
-        label: "{understudys} takes the top line",
-        hint: "Just for now, you'll say. {stars} will spend years trying to win it back.",
-        outcome: "{stars} mimes in the back until {group.singers[star].their()} voice heals. By then the posters have been reprinted, and only the bridge is left.",
+        label: "{understudy_name} takes the top line",
+        hint: "Just for now, you'll say. {star_name} will spend years trying to win it back.",
+        outcome: "{star_name} mimes in the back until {group.singers[star].their()} voice heals. By then the posters have been reprinted, and only the bridge is left.",
         effects: [:give_lead(understudy), :delight(understudy), :give_bridge(star), :spur(star)],
       },
       Choice {
         label: "Cancel half, and slow the song down",
-        hint: "It's kind to {stars}, and hard on the rent.",
-        outcome: "At this speed it turns out to have been a sad song all along. {understudys} takes a day job.",
+        hint: "It's kind to {star_name}, and hard on the rent.",
+        outcome: "At this speed it turns out to have been a sad song all along. {understudy_name} takes a day job.",
         effects: [:restyle(:ballad), :strain(star, 1), :delight(star), :annoy(understudy)],
       },
     ],
@@ -181,9 +182,9 @@ fn keeping_lead(
 
 pub fn remake(group: Group, occasion: Str) -> Scene {
   (star, fresh) = (star_of(group), hungriest(group))
-  (stars, freshs) = (group.name_of(star), group.name_of(fresh))
+  (star_name, fresh_name) = (group.name_of(star), group.name_of(fresh))
   Scene {
-    narration: "A producer in a white suit believes that your song was always meant for dancing. He'd also like \"a fresher face\" out front, and he's looking at {freshs}.",
+    narration: "A producer in a white suit believes that your song was always meant for dancing. He'd also like \"a fresher face\" out front, and he's looking at {fresh_name}.",
     speeches: [
       says(star, "It's a love song. It is not an exercise class."),
       says(fresh, "I have already bought the boots."),
@@ -191,12 +192,12 @@ pub fn remake(group: Group, occasion: Str) -> Scene {
     question: "Do you make the disco record?",
     choices: [
       Choice {
-        label: "Yes, with {freshs} out front",
-        hint: "It's your last chance at the charts, and {stars} pays for it.",
-        outcome: "It reaches number nineteen in Belgium. {stars} is on the sleeve, behind a fern.",
+        label: "Yes, with {fresh_name} out front",
+        hint: "It's your last chance at the charts, and {star_name} pays for it.",
+        outcome: "It reaches number nineteen in Belgium. {star_name} is on the sleeve, behind a fern.",
         parting: Parting {
           seat: star,
-          outcome: "It reaches number nineteen in Belgium. Where {stars} should be on the sleeve, there's a fern.",
+          outcome: "It reaches number nineteen in Belgium. Where {star_name} should be on the sleeve, there's a fern.",
         },
         effects: [
           :restyle(:disco),
@@ -207,13 +208,13 @@ pub fn remake(group: Group, occasion: Str) -> Scene {
         ],
       },
       Choice {
-        label: "Yes, but {stars} keeps the lead",
-        hint: "{freshs} will have to get noticed from the back.",
-        outcome: "{stars} sings it with tremendous dignity. {freshs} wears the boots anyway.",
+        label: "Yes, but {star_name} keeps the lead",
+        hint: "{fresh_name} will have to get noticed from the back.",
+        outcome: "{star_name} sings it with tremendous dignity. {fresh_name} wears the boots anyway.",
         parting: Parting {
           seat: fresh,
-          hint: "{freshs} didn't buy those boots to stand at the back.",
-          outcome: "{stars} sings it with tremendous dignity. {freshs} leaves in the boots.",
+          hint: "{fresh_name} didn't buy those boots to stand at the back.",
+          outcome: "{star_name} sings it with tremendous dignity. {fresh_name} leaves in the boots.",
         },
         effects: keeping_lead(group, star, occasion, [
           :restyle(:disco),
@@ -223,7 +224,7 @@ pub fn remake(group: Group, occasion: Str) -> Scene {
       },
       Choice {
         label: "No. Cut it your own way",
-        hint: "{stars} will love you for it. {freshs} can't return the boots.",
+        hint: "{star_name} will love you for it. {fresh_name} can't return the boots.",
         outcome: "You use the studio time for a version that nobody asked for. It sells four hundred copies, and it's lovely.",
         effects: [
           :restyle(other_pace(group)),
@@ -237,7 +238,7 @@ pub fn remake(group: Group, occasion: Str) -> Scene {
 
 pub fn last_check(group: Group) -> Scene {
   (star, tired) = (star_of(group), sorest(group))
-  (stars, tireds) = (group.name_of(star), group.name_of(tired))
+  (star_name, tired_name) = (group.name_of(star), group.name_of(tired))
   Scene {
     narration: "There are eleven people in the lounge of the Airport Motor Inn. But a soap company has used the song, and you're holding the first real check in years, with the rights up for renewal.",
     speeches: [
@@ -247,12 +248,12 @@ pub fn last_check(group: Group) -> Scene {
     question: "Who gets the money, and the credit?",
     choices: [
       Choice {
-        label: "Sign it all over to {tireds}",
-        hint: "One of them goes home happy. {stars} finishes the tour for nothing.",
-        outcome: "{tireds} reads the check twice, and hugs you hard enough to hurt. The second set goes on without {group.singers[tired].them()}.",
+        label: "Sign it all over to {tired_name}",
+        hint: "One of them goes home happy. {star_name} finishes the tour for nothing.",
+        outcome: "{tired_name} reads the check twice, and hugs you hard enough to hurt. The second set goes on without {group.singers[tired].them()}.",
         parting: Parting {
           seat: star,
-          hint: "{tireds} goes home happy, and {stars} won't finish the tour for nothing.",
+          hint: "{tired_name} goes home happy, and {star_name} won't finish the tour for nothing.",
         },
         effects: [
           :give_credit(:sole(tired)),
@@ -264,8 +265,8 @@ pub fn last_check(group: Group) -> Scene {
       },
       Choice {
         label: "Mail a fifth to each of the five",
-        hint: "Everyone softens a little, wherever they are. {tireds} still goes.",
-        outcome: "You buy five stamps. {tireds} takes the morning bus, and the song finds a different pace.",
+        hint: "Everyone softens a little, wherever they are. {tired_name} still goes.",
+        outcome: "You buy five stamps. {tired_name} takes the morning bus, and the song finds a different pace.",
         effects: seats.map(seat => Effect.please(seat)) + [
           :give_credit(:shared),
           :leave(tired, "went home in 1979"),
@@ -274,12 +275,12 @@ pub fn last_check(group: Group) -> Scene {
       },
       Choice {
         label: "Spend it on one more year",
-        hint: "{stars} gets the year. {tireds} gets the bridge, and a worn-out voice.",
-        outcome: "You change the beat, and give {tireds} the bridge, as if that were the same as going home. It doesn't turn around.",
+        hint: "{star_name} gets the year. {tired_name} gets the bridge, and a worn-out voice.",
+        outcome: "You change the beat, and give {tired_name} the bridge, as if that were the same as going home. It doesn't turn around.",
         parting: Parting {
           seat: tired,
-          hint: "{stars} gets the year.",
-          outcome: "You change the beat, and {tireds} goes to look up the buses home. It doesn't turn around.",
+          hint: "{star_name} gets the year.",
+          outcome: "You change the beat, and {tired_name} goes to look up the buses home. It doesn't turn around.",
         },
         effects: [
           :delight(star),

@@ -57,7 +57,8 @@ pub fn small_print(group: Group) -> Scene {
     seat => not group.singers[seat].is_ambitious() and feeling_for_star(group, seat) == :civil,
   )
   other = backer_who(group, seat => feeling_for_star(group, seat) == :civil, besides: [writer])
-  (stars, writers, others) = (group.name_of(star), group.name_of(writer), group.name_of(other))
+  (star_name, writer_name, other_name) =
+    (group.name_of(star), group.name_of(writer), group.name_of(other))
   Scene {
     narration: "The record is at number four, and the label needs a name for the small print under the title. Whoever goes there gets paid for life.",
     speeches: [
@@ -68,15 +69,15 @@ pub fn small_print(group: Group) -> Scene {
     question: "Who gets the credit?",
     choices: [
       Choice {
-        label: "{writers}, who wrote it",
+        label: "{writer_name}, who wrote it",
         hint: "It's the truth, and it may go to {group.singers[writer].their()} head.",
-        outcome: "{writers} buys six copies just to read the label, and starts having ideas about the long notes.",
+        outcome: "{writer_name} buys six copies just to read the label, and starts having ideas about the long notes.",
         effects: [:give_credit(:sole(writer)), :delight(writer), :spur(writer), :annoy(star)],
       },
       Choice {
-        label: "{stars}, who sold it",
-        hint: "The label would like that. {writers} would not.",
-        outcome: "{stars} signs. {writers} folds the laundry ticket very small, and puts it away.",
+        label: "{star_name}, who sold it",
+        hint: "The label would like that. {writer_name} would not.",
+        outcome: "{star_name} signs. {writer_name} folds the laundry ticket very small, and puts it away.",
         effects: [
           :give_credit(:sole(star)),
           :delight(star),
@@ -87,7 +88,7 @@ pub fn small_print(group: Group) -> Scene {
       Choice {
         label: "All five of them",
         hint: "A fifth each is less than two of them expect.",
-        outcome: "The names barely fit. {others} takes {stars} out to spend the first check, and they come home at dawn, inseparable.",
+        outcome: "The names barely fit. {other_name} takes {star_name} out to spend the first check, and they come home at dawn, inseparable.",
         effects: [
           :give_credit(:shared),
           :annoy(writer),
@@ -107,7 +108,8 @@ pub fn television(group: Group) -> Scene {
     seat => group.singers[seat].is_ambitious() and feeling_for_star(group, seat) != :rivals,
   )
   shy = backer_who(group, seat => not group.singers[seat].is_ambitious(), besides: [hopeful])
-  (stars, hopefuls, shys) = (group.name_of(star), group.name_of(hopeful), group.name_of(shy))
+  (star_name, hopeful_name, shy_name) =
+    (group.name_of(star), group.name_of(hopeful), group.name_of(shy))
   is_show_off = group.singers[hopeful].is_ambitious()
   Scene {
     narration: "It's ten minutes to air, with thirty million watching. The director has a second camera, and wants a second face for the bridge.",
@@ -119,27 +121,27 @@ pub fn television(group: Group) -> Scene {
     question: "Who gets the solo?",
     choices: [
       Choice {
-        label: "Give {hopefuls} the bridge",
+        label: "Give {hopeful_name} the bridge",
         hint: if is_show_off {
           "It might be enough to stop the showing off."
         } else {
           "It's only one line, and it would mean the world."
         },
         outcome: if is_show_off {
-          "{hopefuls} gets nine syllables in close-up, and for once has nothing left to prove."
+          "{hopeful_name} gets nine syllables in close-up, and for once has nothing left to prove."
         } else {
-          "{hopefuls} gets nine syllables in close-up, and the whole street sees it."
+          "{hopeful_name} gets nine syllables in close-up, and the whole street sees it."
         },
         effects: [:give_bridge(hopeful), :delight(hopeful), :settle(hopeful), :annoy(star)],
       },
       Choice {
-        label: "Surprise {shys} with it",
-        hint: "{hopefuls} will have to stand there and smile.",
-        outcome: "The mail comes in sacks, and all of it is for {shys}. {hopefuls} has to carry it upstairs.",
+        label: "Surprise {shy_name} with it",
+        hint: "{hopeful_name} will have to stand there and smile.",
+        outcome: "The mail comes in sacks, and all of it is for {shy_name}. {hopeful_name} has to carry it upstairs.",
         parting: Parting {
           seat: hopeful,
-          hint: "{hopefuls} won't stand there and smile.",
-          outcome: "The mail comes in sacks, and all of it is for {shys}. {hopefuls} doesn't stay to carry it upstairs.",
+          hint: "{hopeful_name} won't stand there and smile.",
+          outcome: "The mail comes in sacks, and all of it is for {shy_name}. {hopeful_name} doesn't stay to carry it upstairs.",
         },
         effects: [
           :give_bridge(shy),
@@ -150,9 +152,9 @@ pub fn television(group: Group) -> Scene {
         ],
       },
       Choice {
-        label: "Keep the camera on {stars}",
+        label: "Keep the camera on {star_name}",
         hint: "One face sells records, and makes an enemy.",
-        outcome: "{stars} is magnificent. {hopefuls} has to telephone home, and tell them to give the television back.",
+        outcome: "{star_name} is magnificent. {hopeful_name} has to telephone home, and tell them to give the television back.",
         effects: [
           :please(star),
           :slight(hopeful, "the solo in 1965"),
@@ -167,7 +169,8 @@ pub fn night_bus(song: Song, group: Group, occasion: Str) -> Scene {
   star = star_of(group)
   hurt = backer_who(group, seat => feeling_for_star(group, seat) == :rivals)
   witness = backer_who(group, seat => feeling_for_star(group, seat) == :civil, besides: [hurt])
-  (stars, hurts, witnesses) = (group.name_of(star), group.name_of(hurt), group.name_of(witness))
+  (star_name, hurt_name, witness_name) =
+    (group.name_of(star), group.name_of(hurt), group.name_of(witness))
 
   // These two are only drawn in if a choice wouldn't be heard. The first has no friend in the
   // star's circle, or they might be singing the star's words already.
@@ -179,7 +182,7 @@ pub fn night_bus(song: Song, group: Group, occasion: Str) -> Scene {
   )
   bystander = next_rival(group, star, hurt, witness, occasion)
   Scene {
-    narration: "It's three in the morning, somewhere in Ohio. {stars} told a magazine that the others are \"lovely furniture\", and {hurts} has thrown {group.singers[star].their()} best shoes out of the window.",
+    narration: "It's three in the morning, somewhere in Ohio. {star_name} told a magazine that the others are \"lovely furniture\", and {hurt_name} has thrown {group.singers[star].their()} best shoes out of the window.",
     speeches: [
       says(hurt, "Furniture! I have been holding you up for five years."),
       says(witness, "That is what furniture does."),
@@ -188,8 +191,8 @@ pub fn night_bus(song: Song, group: Group, occasion: Str) -> Scene {
     question: "Who gets the apology?",
     choices: [
       Choice {
-        label: "{stars} apologizes to {hurts}",
-        hint: "It could mend everything between them, and {stars} will blame you.",
+        label: "{star_name} apologizes to {hurt_name}",
+        hint: "It could mend everything between them, and {star_name} will blame you.",
         outcome: "It takes forty miles. By Toledo they're sharing a blanket, and agreeing that it's all your fault.",
         effects: [
           :apologize(hurt),
@@ -201,15 +204,15 @@ pub fn night_bus(song: Song, group: Group, occasion: Str) -> Scene {
         group,
         occasion,
         :bond(star, outsider, :friends),
-        "{group.name_of(outsider)} thinks so too, and {stars} makes room under the blanket.",
+        "{group.name_of(outsider)} thinks so too, and {star_name} makes room under the blanket.",
       ),
       Choice {
-        label: "{hurts} apologizes to {stars}",
+        label: "{hurt_name} apologizes to {star_name}",
         hint: "You need your lead happy, and in shoes.",
-        outcome: "{hurts} says the words, and moves to the back of the bus. {witnesses} takes the empty seat beside {stars}.",
+        outcome: "{hurt_name} says the words, and moves to the back of the bus. {witness_name} takes the empty seat beside {star_name}.",
         parting: Parting {
           seat: hurt,
-          outcome: "{hurts} says the words, and gets off at the next stop. {witnesses} takes the empty seat beside {stars}.",
+          outcome: "{hurt_name} says the words, and gets off at the next stop. {witness_name} takes the empty seat beside {star_name}.",
         },
         effects: [
           :please(star),
@@ -220,15 +223,15 @@ pub fn night_bus(song: Song, group: Group, occasion: Str) -> Scene {
       },
       Choice {
         label: "Pretend to be asleep",
-        hint: "Neither will thank you, and {witnesses} sees an opening.",
-        outcome: "Nobody apologizes. With those two not speaking, {witnesses} notices how much room there is in the song.",
+        hint: "Neither will thank you, and {witness_name} sees an opening.",
+        outcome: "Nobody apologizes. With those two not speaking, {witness_name} notices how much room there is in the song.",
         effects: [:annoy(star), :annoy(hurt), :bond(star, hurt, :rivals), :spur(witness)],
       }.made_heard(
         song,
         group,
         occasion,
         :bond(star, bystander, :rivals),
-        "By dawn {group.name_of(bystander)} has read the magazine too, and isn't speaking to {stars} either.",
+        "By dawn {group.name_of(bystander)} has read the magazine too, and isn't speaking to {star_name} either.",
       ),
     ],
   }
