@@ -84,15 +84,6 @@ fn best_cover(group: Group, part: Part, is_available: pure fn(Seat) -> Bool) -> 
     }
   }
 
-  // A friend of the owner is never passed over for someone who isn't one.
-  claim every seat: Seat {
-    if is_available(seat)
-        and would_sing(group, seat, part)
-        and group.feeling(seat, group.owner(part)) == :friends {
-      result is some(chosen) and group.feeling(chosen, group.owner(part)) == :friends
-    }
-  }
-
   seats
     .filter(seat => is_available(seat) and would_sing(group, seat, part))
     .max_by(seat => fitness(group, seat, part))

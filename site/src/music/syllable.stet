@@ -15,10 +15,7 @@ pub fn syllables(line: Str) -> List<Syllable> {
   })
 }
 
-// Joins syllables into words, as they'd be printed.
-pub fn printed(line: [Syllable]) -> Text {
-  line.map(syllable => syllable.text).join(" ").replace("- ", "")
-}
+expect syllables("all:aw the:uh win-:ih dows:oh").map(syllable => syllable.text)
+  == ["all", "the", "win-", "dows"]
 
-expect printed(syllables("all:aw the:uh win-:ih dows:oh")) == "all the windows"
 expect syllables("night:eye") == [Syllable { text: "night", vowel: :eye }]
