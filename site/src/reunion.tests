@@ -10,7 +10,8 @@ import ./state/game { Founders }
 
 with test_tabs
 
-// Singers who start with four hearts never all end with fewer than three, so these start with one.
+// Without sound checks, singers who start with four hearts never all end with fewer than three. So
+// these start with one.
 type SoreFounders {}
 
 SoreFounders is Founders {

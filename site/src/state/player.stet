@@ -30,7 +30,7 @@ pub type Silence = unsupported | not_loaded
 // Why the latest performance had to go ahead without sound, if it did.
 pub var silence: Silence? = none
 
-// A browser allows sound only after a click or a key press, so this is made on the first one.
+// A browser allows sound only after a click or a key press, so this isn't made until a song starts.
 var audio: AudioContext? = none
 
 // A context that has failed to load the band never tries again, and it may fail after its song has

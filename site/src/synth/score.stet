@@ -2,7 +2,7 @@
 // voice.
 import ../arranging/arrangement { Arrangement, SungLine, arrange, due_at_front }
 import ../arranging/casting { leader }
-import ../music/phrase { Note, line_ticks }
+import ../music/phrase { Note, beat_ticks, line_ticks }
 import ../music/song { Line, Song, answer_start }
 import ../music/style { Style }
 import ../music/timing { later_ticks_come_later, seconds_at }
@@ -23,6 +23,10 @@ const anticipation = 0.035
 
 // The hall rings for this long after the last note.
 pub const ring_seconds = 1.2
+
+// The song's last note lasts for six beats. The drummer stops after the first, so that the voices
+// end alone.
+const unaccompanied_ticks: Int = 5 * beat_ticks
 
 // When a singer makes the sound that's written for this tick of this line.
 spec fn time_of(style: Style, line: Int, tick: Int) -> F64 {
@@ -136,6 +140,8 @@ pub fn score_of(song: Song, group: Group) -> Score {
     }
   }
 
+  // A range is in whole numbers and a cue's pitch is a float, so the prover has to be shown that
+  // converting keeps their order. It can check that pair by pair, and no voice goes beyond these.
   prove every low in 30..=90 {
     every high in low..=90 { F64(low) <= F64(high) }
   }
@@ -143,7 +149,7 @@ pub fn score_of(song: Song, group: Group) -> Score {
   prove is_in_key(tracks, song, group, arrangement.tonic)
   Score {
     tracks,
-    hits: hits(arrangement.style, song.ticks() - 20),
+    hits: hits(arrangement.style, song.ticks() - unaccompanied_ticks),
     seconds: seconds_at(arrangement.style, song.ticks()) + ring_seconds,
   }
 }
