@@ -140,12 +140,6 @@ pub fn score_of(song: Song, group: Group) -> Score {
     }
   }
 
-  // A range is in whole numbers and a cue's pitch is a float, so the prover has to be shown that
-  // converting keeps their order. It can check that pair by pair, and no voice goes beyond these.
-  prove every low in 30..=90 {
-    every high in low..=90 { F64(low) <= F64(high) }
-  }
-
   prove is_in_key(tracks, song, group, arrangement.tonic)
   Score {
     tracks,
